@@ -1,0 +1,21 @@
+# Notes
+
+## Open questions about the spec
+- **Should the extra pins be the fewest possible?** The spec only asks for pins that hold. We pick
+  a set in which none is spare, though a different set may be smaller. Finding the fewest means
+  searching the subsets of the candidates, which is slow on a long list.
+- **Is a corner with a straight angle a corner?** We say yes: a contact on any point that the
+  caller listed as a corner is refused.
+- **Does friction count when nothing squeezes the shape?** We assume that the pins can press as hard
+  as they need to, as a gripper's fingers do.
+
+## Rules that must always hold
+1. An escape motion really moves the shape, and presses into no contact at its first instant.
+2. If I'm told that my shape is held, no slide or turn gets past the contacts.
+3. A holding verdict has a force for every contact. Each pushes into the shape and asks for no more
+   friction than the contact has, and together they balance exactly.
+4. Adding a contact never frees a held shape.
+5. A contact that's off the boundary or exactly on a corner is refused, and one that's inside an
+   edge isn't.
+6. The pins that are picked for me hold the shape, and none of them is spare. I'm only told that
+   the candidates can't hold it if all of them together can't.

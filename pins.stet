@@ -1,0 +1,3 @@
+// Decides whether contacts around a flat shape stop every small slide and turn.
+
+pub module
