@@ -3,6 +3,7 @@
 // around, and then they cancel out with positive weights.
 
 import big { Integer }
+import random
 import ./triple { Triple, Vector }
 
 // `free` has a motion that every limit allows, and `balanced` has a weight for each limit.
@@ -39,21 +40,29 @@ fn perpendicular(vector: Triple) -> Triple {
 }
 
 // Gives every limit the same weight, and looks for three that can cancel the total by taking more.
-// This is the simplex method. Both of its choices take the earliest limit that will do (Bland's
-// rule), which is what keeps it from going round in circles.
+// This is the simplex method. Both of its choices take the limit that's earliest in one fixed order
+// (Bland's rule), which is what keeps it from going round in circles.
 fn pivot(limits: [Triple], start: Basis) -> Solution {
   total = total_of(limits)
+  order = search_order(limits.size)
   var basis = start
   loop {
     // A limit has to leave the basis if it would need less weight, and not more.
     leaving = basis.rotations().filter(rotation => rotation.share(limits, total).sign() > 0)
-    next = leaving.min_by(rotation => rotation.a)
+    next = leaving.min_by(rotation => order.find(rotation.a) else panic("order has every limit"))
       else return :balanced(weights_for(limits, basis, total))
-
     motion = next.normal(limits)
-    entering = limits.find_where(limit => limit.dot(motion).sign() < 0) else return :free(motion)
+    entering = order.first_where(at => limits[at].dot(motion).sign() < 0) else return :free(motion)
     basis = Basis { a: entering, b: next.c, c: next.b }
   }
+}
+
+// Contacts tend to be listed in order around a shape, and a search in that order creeps along in
+// quadratic time. The seed is fixed, so the same limits always get the same answer.
+fn search_order(count: Size) -> List<Size> {
+  var order = List<Size>.filled_by(count, at => at), rng = random.new(0)
+  rng.shuffle(edit order)
+  order
 }
 
 fn total_of(limits: [Triple]) -> Triple {

@@ -1,5 +1,3 @@
-import random
-
 // Small numbers make for many limits that are parallel, equal, zero or in one plane.
 type Small = Int where -2 <= it <= 2
 type Row = (Int, Int, Int)
@@ -59,3 +57,14 @@ test "ties never send the search round in circles" {
   // Both answers have to be common for this to be a fair test.
   expect 1_000 < balanced < 2_500
 }
+
+test "twenty thousand limits in order around a circle are solved quickly" {
+  limits = List.filled_by(20_000, at => {
+    angle = F64(at) * 0.000_314
+    Triple(scaled(angle.cos()), scaled(angle.sin()), scaled((2.0 * angle).sin()))
+  })
+
+  expect solve(limits) is :balanced(_)
+}
+
+fn scaled(number: F64) -> Int { (number * 1e12).to_int() else panic("a sine is small") }
