@@ -2,6 +2,8 @@
 // negative. Either some motion other than zero is allowed by every limit, or the limits point all
 // around, and then they cancel out with positive weights.
 
+part proofs/solver
+
 import big { Integer }
 import random
 import ./triple { Triple, Vector }
@@ -15,6 +17,8 @@ data Basis { a: Size, b: Size, c: Size }
 type Start = found(Basis) | flat(Triple)
 
 internal fn solve(limits: [Triple]) -> Solution {
+  claim is_solution(limits, result)
+
   match first_basis(limits) {
     :flat(normal) => :free(normal)
     :found(basis) => pivot(limits, basis)
@@ -23,18 +27,30 @@ internal fn solve(limits: [Triple]) -> Solution {
 
 // Finds a basis, or if the limits all lie in one plane, a vector at right angles to it.
 fn first_basis(limits: [Triple]) -> Start {
+  claim if result is :found(basis) { basis.is_valid(limits) }
+  claim if result is :flat(normal) { is_free(limits, normal.value()) }
+
   a = limits.find_where(limit => not limit.is_zero()) else return :flat(Triple(1, 0, 0))
-  b = limits.find_where(limit => not limits[a].cross(limit).is_zero())
-    else return :flat(perpendicular(limits[a]))
+  b = limits.find_where(limit => not limits[a].cross(limit).is_zero()) else {
+    normal = perpendicular(limits[a])
+    prove every limit in limits { limit.value().dot(normal.value()) == 0 } by {
+      parallels_share_normals(limits[a].value(), limit.value(), normal.value())
+    }
+
+    return :flat(normal)
+  }
 
   normal = limits[a].cross(limits[b])
-  c = limits.find_where(limit => not limit.dot(normal).is_zero()) else return :flat(normal)
-  :found(if limits[c].dot(normal).sign() > 0 { Basis { a, b, c } } else { Basis { a: b, b: a, c } })
+  c = limits.find_where(limit => limit.side(normal) != 0) else return :flat(normal)
+  proof volume_is_symmetric(limits[a].value(), limits[b].value(), limits[c].value())
+  :found(if limits[c].side(normal) > 0 { Basis { a, b, c } } else { Basis { a: b, b: a, c } })
 }
 
 // Returns a vector other than zero that's at right angles to this one. It has no z, so as a motion
 // it's a plain slide.
 fn perpendicular(vector: Triple) -> Triple {
+  claim not result.value().is_zero() and result.value().dot(vector.value()) == 0
+
   sideways = vector.cross(Triple(0, 0, 1))
   if sideways.is_zero() { Triple(1, 0, 0) } else { sideways }
 }
@@ -43,42 +59,126 @@ fn perpendicular(vector: Triple) -> Triple {
 // This is the simplex method. Both of its choices take the limit that's earliest in one fixed order
 // (Bland's rule), which is what keeps it from going round in circles.
 fn pivot(limits: [Triple], start: Basis) -> Solution {
+  proved require start.is_valid(limits)
+  claim is_solution(limits, result)
+
   total = total_of(limits)
   order = search_order(limits.size)
   var basis = start
   loop {
-    // A limit has to leave the basis if it would need less weight, and not more.
-    leaving = basis.rotations().filter(rotation => rotation.share(limits, total).sign() > 0)
-    next = leaving.min_by(rotation => order.find(rotation.a) else panic("order has every limit"))
-      else return :balanced(weights_for(limits, basis, total))
-    motion = next.normal(limits)
-    entering = order.first_where(at => limits[at].dot(motion).sign() < 0) else return :free(motion)
-    basis = Basis { a: entering, b: next.c, c: next.b }
+    invariant basis.is_valid(limits)
+
+    leaving = basis.rotated_to_leave(limits, total, order) else {
+      weights = weights_for(limits, basis, total)
+      proof balance_stops_every_motion(limits, weights, basis)
+      return :balanced(weights)
+    }
+
+    motion = leaving.normal(limits)
+    entering = first_to_refuse(limits, motion, order) else return :free(motion)
+    basis = leaving.with_first_replaced(limits, entering)
   }
+}
+
+// A limit has to leave the basis if cancelling the total would take less of it, and not more.
+// Returns the basis with the earliest such limit first.
+fn Basis.rotated_to_leave(self, limits: [Triple], total: Triple, order: [Size]) -> Basis? {
+  proved require @is_valid(limits)
+  claim if result is some(rotation) {
+    rotation.is_valid(limits)
+  } else {
+    @can_cancel(limits, total)
+  }
+
+  proof volume_is_symmetric(limits[@a].value(), limits[@b].value(), limits[@c].value())
+  var leavers = List<Basis>()
+  for rotation in @rotations() {
+    if total.side(rotation.normal(limits)) > 0 { leavers.push(rotation) }
+  }
+
+  leavers.min_by(rotation => order.find(rotation.a) else panic("the order has every limit"))
+}
+
+fn first_to_refuse(limits: [Triple], motion: Triple, order: [Size]) -> Size? {
+  proved require is_search_order(order, limits.size)
+  claim if result is some(at) {
+    at < limits.size and limits[at].value().dot(motion.value()) < 0
+  } else {
+    every limit in limits { limit.value().dot(motion.value()) >= 0 }
+  }
+
+  order.first_where(at => limits[at].side(motion) < 0)
+}
+
+// The new limit is on the far side of the other two, so they swap to keep the basis right-handed.
+fn Basis.with_first_replaced(self, limits: [Triple], entering: Size) -> Basis {
+  proved require @is_within(limits) and entering < limits.size
+  proved require limits[entering].value().dot(@normal_value(limits)) < 0
+  claim result.is_valid(limits)
+
+  proof volume_is_symmetric(limits[entering].value(), limits[@b].value(), limits[@c].value())
+  Basis { a: entering, b: @c, c: @b }
 }
 
 // Contacts tend to be listed in order around a shape, and a search in that order creeps along in
 // quadratic time. The seed is fixed, so the same limits always get the same answer.
 fn search_order(count: Size) -> List<Size> {
+  claim is_search_order(result, count)
+
   var order = List<Size>.filled_by(count, at => at), rng = random.new(0)
   rng.shuffle(edit order)
   order
 }
 
 fn total_of(limits: [Triple]) -> Triple {
+  claim result.value() == sum_of(limits, limits.size)
+
   var total = Triple(0, 0, 0)
-  for limit in limits { total = total.plus(limit) }
+  for at, limit in limits {
+    invariant total.value() == sum_of(limits, at)
+
+    total = total.plus(limit)
+  }
+
   total
 }
 
 // Returns weights that cancel out, given a basis in which none of the total's shares is positive.
 fn weights_for(limits: [Triple], basis: Basis, total: Triple) -> List<Integer> {
-  var weights = List.filled(limits.size, basis.share(limits, limits[basis.a]))
-  for rotation in basis.rotations() {
-    weights[rotation.a] = weights[rotation.a].sub(rotation.share(limits, total))
+  proved require basis.is_valid(limits) and total.value() == sum_of(limits, limits.size)
+  proved require basis.can_cancel(limits, total)
+  claim is_balance(limits, result)
+
+  volume = basis.share(limits, limits[basis.a])
+  var weights = List.filled(limits.size, volume)
+  proof even_weights(limits, weights, volume.value(), limits.size)
+  [first, second, third] = basis.rotations()
+  cancel_share(limits, first, total, edit weights)
+  cancel_share(limits, second, total, edit weights)
+  cancel_share(limits, third, total, edit weights)
+  proof cramers_rule(
+    limits[basis.a].value(),
+    limits[basis.b].value(),
+    limits[basis.c].value(),
+    total.value(),
+  )
+  weights
+}
+
+// Adds enough to the weight of the basis's first limit to cancel its share of the total.
+fn cancel_share(limits: [Triple], basis: Basis, total: Triple, edit weights: [Integer]) {
+  proved require basis.is_within(limits) and weights.size == limits.size
+
+  spec extra = -total.value().dot(basis.normal_value(limits))
+  claim if extra >= 0 {
+    every at in 0..weights.size { weights[at].value() >= (old weights)[at].value() }
   }
 
-  weights
+  claim weighted_sum(limits, weights, limits.size)
+    == weighted_sum(limits, old weights, limits.size).plus(limits[basis.a].value().times(extra))
+
+  weights[basis.a] = weights[basis.a].sub(basis.share(limits, total))
+  proof one_weight_changed(limits, old weights, weights, basis.a, limits.size)
 }
 
 // The same basis three times, with each of its limits first.
@@ -91,3 +191,29 @@ fn Basis.normal(self, limits: [Triple]) -> Triple { limits[@b].cross(limits[@c])
 
 // How much of the first limit a vector has in it, times the volume of the basis (Cramer's rule).
 fn Basis.share(self, limits: [Triple], vector: Triple) -> Integer { vector.dot(@normal(limits)) }
+
+internal spec fn is_solution(limits: [Triple], solution: Solution) -> Bool {
+  match solution {
+    :free(motion) => is_free(limits, motion.value())
+    :balanced(weights) => is_balance(limits, weights)
+      and every motion: Vector { not is_free(limits, motion) }
+  }
+}
+
+// Whether this is a real motion, and every limit allows it.
+internal spec fn is_free(limits: [Triple], motion: Vector) -> Bool {
+  not motion.is_zero() and every limit in limits { limit.value().dot(motion) >= 0 }
+}
+
+internal spec fn is_balance(limits: [Triple], weights: [Integer]) -> Bool {
+  weights.size == limits.size
+    and (every weight in weights { weight.value() > 0 })
+    and weighted_sum(limits, weights, limits.size).is_zero()
+}
+
+// The sum of the first `count` limits, each times its weight.
+internal spec fn weighted_sum(limits: [Triple], weights: [Integer], count: Int) -> Vector {
+  if not 0 < count <= min(limits.size, weights.size) { return Vector { x: 0, y: 0, z: 0 } }
+  last = limits[count - 1].value().times(weights[count - 1].value())
+  weighted_sum(limits, weights, count - 1).plus(last)
+}

@@ -41,6 +41,14 @@ internal fn Triple.dot(self, other: Triple) -> Integer {
   @x.mul(other.x).add(@y.mul(other.y)).add(@z.mul(other.z))
 }
 
+// Returns the sign of the dot product: 1 if the other vector is on this one's side of the plane at
+// right angles to it, -1 if it's on the far side, and 0 if it's in that plane.
+internal fn Triple.side(self, other: Triple) -> Int {
+  claim result == @value().dot(other.value()).sign()
+
+  @dot(other).compare(Integer.from_int(0))
+}
+
 internal fn Triple.cross(self, other: Triple) -> Triple {
   claim result.value() == @value().cross(other.value())
 
