@@ -3,5 +3,7 @@
 pub module
 
 import ./fraction
+import ./point
 
 pub type Fraction = fraction.Fraction
+pub type Point = point.Point

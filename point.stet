@@ -1,0 +1,97 @@
+// Points in the plane, and the edges between them.
+
+import ./fraction { Fraction }
+import ./triple { Triple, Vector }
+
+// A point with exact coordinates. They're kept over one denominator, which is `scaled.z`.
+pub type Point { internal readonly scaled: Triple }
+  claim @scaled.z.value() > 0
+
+pub Point is Equal
+
+pub Point is Shown {
+  fn text(self) -> Text { "({@x()}, {@y()})" }
+}
+
+pub fn Point.new(x: Fraction, y: Fraction) -> Point {
+  claim x.is_ratio(result.value().x, result.value().z)
+  claim y.is_ratio(result.value().y, result.value().z)
+
+  scaled = Triple {
+    x: x.numerator.mul(y.denominator),
+    y: y.numerator.mul(x.denominator),
+    z: x.denominator.mul(y.denominator),
+  }
+
+  Point { scaled }
+}
+
+// Returns a point whose coordinates are whole numbers.
+pub fn Point.whole(x: Int, y: Int) -> Point { Point(Fraction(x), Fraction(y)) }
+
+pub fn Point.x(self) -> Fraction { Fraction.ratio(@scaled.x, @scaled.z) }
+
+pub fn Point.y(self) -> Fraction { Fraction.ratio(@scaled.y, @scaled.z) }
+
+// Orders points from left to right, and then from bottom to top.
+internal fn Point.is_before(self, other: Point) -> Bool {
+  offset = @direction_to(other)
+  (offset.x.sign(), offset.y.sign()) > (0, 0)
+}
+
+// Returns a positive multiple of the step to the other point. Its z is 0.
+fn Point.direction_to(self, other: Point) -> Triple {
+  claim result.value() == @step_to(other)
+
+  other.scaled.times(@scaled.z).plus(@scaled.times(other.scaled.z).neg())
+}
+
+// A point is on the edge's line if its dot product with `line` is 0, and to the left if that's
+// positive. So the x and y of `line` point to the left, at right angles to the edge.
+internal type Edge { pub readonly from: Point, pub readonly to: Point, pub readonly line: Triple }
+  claim @line.value() == @from.value().cross(@to.value())
+
+internal fn Edge.new(from: Point, to: Point) -> Edge {
+  claim result.from == from and result.to == to
+
+  Edge { from, to, line: from.scaled.cross(to.scaled) }
+}
+
+// Returns 1 if the point is to the left of the edge's line, -1 if it's to the right, or else 0.
+internal fn Edge.side(self, point: Point) -> Int { @line.side(point.scaled) }
+
+// Whether the point is on the edge, and isn't one of its ends.
+internal fn Edge.has_inside(self, point: Point) -> Bool {
+  claim result == point.is_between(@from, @to)
+
+  prove point.step_to(@from).cross(point.step_to(@to)).z
+    == point.value().z * @line.value().dot(point.value())
+
+  @side(point) == 0 and point.direction_to(@from).side(point.direction_to(@to)) < 0
+}
+
+// Whether the edges share a point that's inside one of them.
+internal fn Edge.meets(self, other: Edge) -> Bool {
+  (@separates_ends(other) and other.separates_ends(self))
+    or @has_inside(other.from)
+    or @has_inside(other.to)
+    or other.has_inside(@from)
+    or other.has_inside(@to)
+}
+
+fn Edge.separates_ends(self, other: Edge) -> Bool { @side(other.from) * @side(other.to) < 0 }
+
+// The point's coordinates are x / z and y / z.
+internal spec fn Point.value(self) -> Vector { @scaled.value() }
+
+// The step to the other point, times both of their denominators.
+internal spec fn Point.step_to(self, other: Point) -> Vector {
+  here = @value()
+  there = other.value()
+  Vector { x: there.x * here.z - here.x * there.z, y: there.y * here.z - here.y * there.z, z: 0 }
+}
+
+// Whether the two ends are in exactly opposite directions from this point.
+internal spec fn Point.is_between(self, from: Point, to: Point) -> Bool {
+  @step_to(from).cross(@step_to(to)).z == 0 and @step_to(from).dot(@step_to(to)) < 0
+}
