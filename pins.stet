@@ -4,6 +4,9 @@ pub module
 
 import ./fraction
 import ./point
+import ./shape
 
 pub type Fraction = fraction.Fraction
 pub type Point = point.Point
+pub type Shape = shape.Shape
+pub type BadShape = shape.BadShape
