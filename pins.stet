@@ -6,6 +6,7 @@ import ./contact
 import ./fraction
 import ./point
 import ./shape
+import ./verdict
 
 pub type Fraction = fraction.Fraction
 pub type Point = point.Point
@@ -15,3 +16,12 @@ pub type Contact = contact.Contact
 pub type BadContact = contact.BadContact
 pub type Role = contact.Role
 pub type Fault = contact.Fault
+pub type Verdict = verdict.Verdict
+pub type Motion = verdict.Motion
+pub type Force = verdict.Force
+
+// Decides whether the contacts stop every small slide and turn. It returns a motion that escapes
+// them, or else a force for each contact, such that all of the forces balance.
+pub fn check(shape: Shape, contacts: [Contact]) -> Verdict fails BadContact {
+  verdict.judge(contact.place(shape, contacts, :contact))
+}

@@ -1,0 +1,65 @@
+import ./model { Pair }
+
+fn shape_of(outline: [Pair]) -> Shape { Shape(outline.map(((x, y)) => Point.whole(x, y))) }
+
+fn square() -> Shape { shape_of([(0, 0), (4, 0), (4, 4), (0, 4)]) }
+
+fn contacts_at(points: [Pair], friction: Fraction = Fraction(0)) -> List<Contact> {
+  points.map(((x, y)) => Contact { at: Point.whole(x, y), friction })
+}
+
+fn outcome(shape: Shape, contacts: [Contact]) -> Text {
+  match check(shape, contacts) {
+    :held(forces) => "held by {forces.map(force => "{force}").join(" ")}"
+    :escapes(motion) => "{motion}"
+  }
+}
+
+test "four pins hold a square if they oppose both turns" {
+  contacts = contacts_at([(1, 0), (4, 3), (3, 4), (0, 1)])
+  expect outcome(square(), contacts) == "held by (0, 1) (-1, 0) (0, -1) (1, 0)"
+}
+
+test "a square turns out of a pinwheel" {
+  expect check(square(), contacts_at([(1, 0), (4, 1), (3, 4), (0, 3)])) is :escapes(motion)
+    and motion.turn == Fraction(-1)
+}
+
+test "pins at the middles of the edges balance, but don't stop a turn at its first instant" {
+  expect check(square(), contacts_at([(2, 0), (4, 2), (2, 4), (0, 2)])) is :escapes(motion)
+    and motion.center() == Point.whole(2, 2)
+    and motion.velocity_at(Point.whole(2, 0)) == (motion.turn.mul(Fraction(2)), Fraction(0))
+}
+
+test "a shape slides out through an open side" {
+  contacts = contacts_at([(1, 0), (3, 0), (1, 4), (3, 4), (0, 2)])
+  expect outcome(square(), contacts) == "slide along (1, 0)"
+}
+
+test "no contacts hold nothing, and nor does one with any friction" {
+  expect outcome(square(), []) == "slide along (1, 0)"
+  expect check(square(), contacts_at([(1, 0)], Fraction(1_000))) is :escapes(motion)
+    and motion.center() == Point.whole(1, 0)
+}
+
+test "two fingers hold only if the line between them is strictly inside both friction cones" {
+  fingers: List<Pair> = [(1, 0), (3, 4)]
+  just_enough = Fraction(1, 2).add(Fraction(1, Int.max_value()))
+  expect outcome(square(), contacts_at(fingers, just_enough)) == "held by (1/2, 1) (-1/2, -1)"
+  expect check(square(), contacts_at(fingers, each(Fraction(0), Fraction(1, 2)))) is :escapes(_)
+}
+
+test "a bad contact is refused even if the others hold the shape" {
+  held = contacts_at([(1, 0), (4, 3), (3, 4), (0, 1)])
+  expect check(square(), held + contacts_at([(4, 4)])) fails BadContact {
+    position: 4,
+    fault: :on_corner,
+    role: :contact,
+  }
+
+  expect check(square(), held + contacts_at([(2, 2)])) fails BadContact {
+    position: 4,
+    fault: :off_boundary,
+    role: :contact,
+  }
+}
