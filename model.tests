@@ -58,3 +58,77 @@ pub fn random_outline(edit rng: Rng) -> List<Pair> {
   for _ in 0..3 + rng.below(5) { corners.push((rng.below(5) - 2, rng.below(5) - 2)) }
   corners
 }
+
+// A contact inside the given edge. Its friction is a number of quarters.
+pub data Touch { edge: Int, at: Pair, quarters: Int }
+
+// Corners are multiples of this, so that points part of the way along an edge are whole too.
+pub const grid = 6
+
+pub fn random_polygon(edit rng: Rng) -> List<Pair> {
+  loop {
+    outline = random_outline(edit rng)
+    if is_simple(outline) { return outline.map(((x, y)) => (x * grid, y * grid)) }
+  }
+}
+
+// Returns up to `most` contacts. In half of the lists, none of them has friction.
+pub fn random_touches(edit rng: Rng, corners: [Pair], most: Int) -> List<Touch> {
+  var touches = List<Touch>()
+  is_smooth = rng.below(2) == 0
+  for _ in 0..rng.below(most + 1) {
+    edge = rng.below(corners.size)
+    (from, to) = edge_ends(corners, edge)
+    (x, y) = minus(to, from)
+    steps = 1 + rng.below(grid - 1)
+    at = (from.0 + x / grid * steps, from.1 + y / grid * steps)
+    touches.push(Touch { edge, at, quarters: if is_smooth { 0 } else { rng.below(5) } })
+  }
+
+  touches
+}
+
+// Finds the inward side by stepping a little way off the edge, and casting a ray to the right.
+pub fn inward(corners: [Pair], touch: Touch) -> Pair {
+  zoom = 100_000
+  (start, end) = edge_ends(corners, touch.edge)
+  left = (start.1 - end.1, end.0 - start.0)
+  probe = (touch.at.0 * zoom + left.0, touch.at.1 * zoom + left.1)
+  zoomed = corners.map(((x, y)) => (x * zoom, y * zoom))
+
+  var is_inside = false
+  for edge in 0..corners.size {
+    (from, to) = edge_ends(zoomed, edge)
+    is_level = (from.1 > probe.1) != (to.1 > probe.1)
+    is_to_the_right = (cross(minus(to, from), minus(probe, from)) > 0) == (to.1 > from.1)
+    if is_level and is_to_the_right { is_inside = not is_inside }
+  }
+
+  if is_inside { left } else { (-left.0, -left.1) }
+}
+
+type Row = (Int, Int, Int)
+
+// If any motion escapes, then one does that just grazes two limits, or one limit and a coordinate
+// plane, or two of those planes. This tries them all.
+pub fn holds(corners: [Pair], touches: [Touch]) -> Bool {
+  var limits = List<Row>()
+  for touch in touches {
+    (x, y) = inward(corners, touch)
+    for drag in [touch.quarters, -touch.quarters] {
+      force = (4 * x + drag * y, 4 * y - drag * x)
+      limits.push((force.0, force.1, cross(touch.at, force)))
+    }
+  }
+
+  planes = limits + [(1, 0, 0), (0, 1, 0), (0, 0, 1)]
+  for a in planes {
+    for b in planes {
+      (x, y, turn) = (a.1 * b.2 - a.2 * b.1, a.2 * b.0 - a.0 * b.2, a.0 * b.1 - a.1 * b.0)
+      is_allowed = limits.all(limit => limit.0 * x + limit.1 * y + limit.2 * turn >= 0)
+      if is_allowed and (x, y, turn) != (0, 0, 0) { return false }
+    }
+  }
+
+  true
+}

@@ -1,0 +1,117 @@
+// Tries the package on random polygons and contacts, as a user would call it. Each verdict is
+// compared with the model's, and its evidence is worked through again in fractions.
+
+import pins { Contact, Force, Fraction, Motion, Point, Shape }
+import random
+import ../model { Pair, Touch }
+
+// The package gets the model's points shrunk and moved, which changes no verdict, so that their
+// coordinates have a mix of denominators.
+fn point_of(pair: Pair) -> Point {
+  Point(Fraction(pair.0, 12).add(Fraction(1, 7)), Fraction(pair.1, 12).sub(Fraction(5, 2)))
+}
+
+fn contact_of(touch: Touch) -> Contact {
+  Contact { at: point_of(touch.at), friction: Fraction(touch.quarters, 4) }
+}
+
+// Whether a vector points into the shape, at least steeply enough for the contact's friction.
+fn is_in_cone(corners: [Pair], touch: Touch, x: Fraction, y: Fraction, cone: Cone) -> Bool {
+  normal = model.inward(corners, touch)
+  inward = x.mul(Fraction(normal.0)).add(y.mul(Fraction(normal.1)))
+  along = x.mul(Fraction(normal.1)).sub(y.mul(Fraction(normal.0)))
+  friction = Fraction(touch.quarters, 4)
+  [along, along.neg()].all(sideways => match cone {
+    :force => inward.sign() > 0 and sideways.compare(inward.mul(friction)) <= 0
+    :velocity => inward.compare(sideways.mul(friction)) >= 0
+  })
+}
+
+type Cone = force | velocity
+
+fn expect_escape(corners: [Pair], touches: [Touch], motion: Motion) {
+  expect [motion.x, motion.y, motion.turn].any(part => part.sign() != 0)
+  for touch in touches {
+    (x, y) = motion.velocity_at(point_of(touch.at))
+    expect is_in_cone(corners, touch, x, y, :velocity)
+  }
+}
+
+fn expect_balance(corners: [Pair], touches: [Touch], forces: [Force]) {
+  expect forces.size == touches.size
+  var x = Fraction(0), y = Fraction(0), torque = Fraction(0)
+  for position, force in forces {
+    at = point_of(touches[position].at)
+    expect is_in_cone(corners, touches[position], force.x, force.y, :force)
+    expect force.torque == at.x().mul(force.y).sub(at.y().mul(force.x))
+    x = x.add(force.x)
+    y = y.add(force.y)
+    torque = torque.add(force.torque)
+  }
+
+  expect [x, y, torque].all(total => total.sign() == 0)
+}
+
+test "verdicts match the model, and their evidence stands up" {
+  var rng = random.new(3), held = 0
+  for _ in 0..3_000 {
+    corners = model.random_polygon(edit rng)
+    touches = model.random_touches(edit rng, corners, 9)
+    verdict = pins.check(Shape(corners.map(point_of)), touches.map(contact_of))
+    expect (verdict is :held(_)) == model.holds(corners, touches)
+    match verdict {
+      :escapes(motion) => expect_escape(corners, touches, motion)
+      :held(forces) => {
+        expect_balance(corners, touches, forces)
+        held += 1
+      }
+    }
+  }
+
+  // Both verdicts have to be common for this to be a fair test.
+  expect 750 < held < 2_250
+}
+
+test "adding a contact anywhere in the list never frees a held shape" {
+  var rng = random.new(4)
+  for _ in 0..300 {
+    corners = model.random_polygon(edit rng)
+    shape = Shape(corners.map(point_of))
+    var contacts = List<Contact>(), was_held = false
+    for touch in model.random_touches(edit rng, corners, 16) {
+      contacts.insert(rng.below(contacts.size + 1), contact_of(touch))
+      is_held = pins.check(shape, contacts) is :held(_)
+      expect is_held or not was_held
+      was_held = is_held
+    }
+  }
+}
+
+fn fault_at(shape: Shape, pair: Pair) -> pins.Fault? {
+  _ = pins.check(shape, [Contact { at: point_of(pair) }]) catch refusal { return refusal.fault }
+  none
+}
+
+test "of all the points on a grid, just those inside an edge are accepted" {
+  var rng = random.new(5)
+  for _ in 0..40 {
+    corners = model.random_polygon(edit rng)
+    shape = Shape(corners.map(point_of))
+    for x in -13..=13 {
+      for y in -13..=13 {
+        is_on_boundary = any edge in 0..corners.size {
+          model.is_on((x, y), corners[edge], corners[(edge + 1) % corners.size])
+        }
+
+        expect fault_at(shape, (x, y))
+          == if corners.has((x, y)) {
+            :on_corner
+          } else if is_on_boundary {
+            none
+          } else {
+            :off_boundary
+          }
+      }
+    }
+  }
+}
