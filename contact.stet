@@ -4,10 +4,14 @@
 // force (x, y) that a contact can exert, with its torque about the origin (z). Their dot product is
 // the work that the force does, which is negative if the force resists the motion.
 
+part proofs/contact
+
 import big { Integer }
 import ./fraction { Fraction }
+import ./meaning
 import ./point { Point }
 import ./shape { Shape }
+import ./solver
 import ./triple { Triple, Vector }
 
 // A pin that touches the shape. It can push but not pull, and can drag along the edge with up to
@@ -31,11 +35,19 @@ pub BadContact is Shown {
 
 // A contact that has been found on an edge. Its normal points into the shape.
 internal type Pin { pub readonly contact: Contact, pub readonly normal: Triple }
+  claim @normal.z.value() == 0 and not @normal.value().is_zero()
+  claim @contact.friction.numerator.value() >= 0
 
 // Finds each contact's edge, or fails with the first contact that's refused.
 internal fn place(shape: Shape, contacts: [Contact], role: Role) -> List<Pin> fails BadContact {
+  claim succeeds == meaning.are_accepted(shape, contacts)
+  claim if succeeds { are_placed(shape, contacts, result) }
+
   var pins = List<Pin>()
   for position, contact in contacts {
+    invariant meaning.are_accepted(shape, contacts[..position])
+    invariant are_placed(shape, contacts[..position], pins)
+
     pins.push(place_one(shape, contact) catch fault { fail BadContact { role, position, fault } })
   }
 
@@ -43,33 +55,86 @@ internal fn place(shape: Shape, contacts: [Contact], role: Role) -> List<Pin> fa
 }
 
 fn place_one(shape: Shape, contact: Contact) -> Pin fails Fault {
+  claim if meaning.fault_of(shape, contact) is some(fault) {
+    fails Fault(actual) and actual == fault
+  } else {
+    succeeds
+  }
+
+  claim if succeeds { result.contact == contact and result.is_on(shape) }
+
   // Two edges meet at a corner, so a pin there has no one direction to push in.
   if shape.corners.has(contact.at) { fail :on_corner }
   edge = shape.edges.first_where(edge => edge.has_inside(contact.at)) else fail :off_boundary
   if contact.friction.compare(Fraction(0)) < 0 { fail :negative_friction }
 
+  proof has_a_direction(edge.from, edge.to, contact.at)
   left = Triple { x: edge.line.x, y: edge.line.y, z: Integer.from_int(0) }
   Pin { contact, normal: if shape.is_clockwise { left.neg() } else { left } }
 }
 
-// The two sides of the pin's friction cone. Every force that it can exert is a mix of these, and
-// without friction they're the same.
-internal fn Pin.limits(self) -> [Triple; 2] {
-  friction = @contact.friction
-  push = @normal.times(friction.denominator)
-  drag = Triple(0, 0, 1).cross(@normal).times(friction.numerator)
-  [@with_torque(push.plus(drag)), @with_torque(push.plus(drag.neg()))]
-}
+// One side of the pin's friction cone, where `side` is 1 or -1. Every force that the pin can exert
+// is a mix of the two sides, and without friction they're the same.
+fn Pin.limit(self, side: Int) -> Triple {
+  claim result.value() == @limit_value(side)
 
-// Adds the torque of a force at this pin. All three parts are scaled up to keep them whole.
-fn Pin.with_torque(self, force: Triple) -> Triple {
+  push = @contact.friction.denominator
+  drag = @contact.friction.numerator.mul_int(side)
+  x = @normal.x.mul(push).sub(@normal.y.mul(drag))
+  y = @normal.y.mul(push).add(@normal.x.mul(drag))
+
+  // The force is scaled up by the point's denominator, so that its torque is whole.
   at = @contact.at.scaled
-  Triple { x: force.x.mul(at.z), y: force.y.mul(at.z), z: at.x.mul(force.y).sub(at.y.mul(force.x)) }
+  Triple { x: x.mul(at.z), y: y.mul(at.z), z: at.x.mul(y).sub(at.y.mul(x)) }
 }
 
 // The limits of the pin at position i are at 2i and 2i + 1.
 internal fn limits_of(pins: [Pin]) -> List<Triple> {
+  claim are_limits(pins, result)
+
   var limits = List<Triple>()
-  for pin in pins { limits.extend(pin.limits()) }
+  for at, pin in pins {
+    invariant are_limits(pins[..at], limits)
+
+    limits.push(pin.limit(1))
+    limits.push(pin.limit(-1))
+  }
+
   limits
+}
+
+internal spec fn Pin.is_on(self, shape: Shape) -> Bool {
+  @normal.value() == meaning.normal_at(shape, @contact.at)
+}
+
+internal spec fn are_placed(shape: Shape, contacts: [Contact], pins: [Pin]) -> Bool {
+  pins.size == contacts.size
+    and every at, pin in pins { pin.contact == contacts[at] and pin.is_on(shape) }
+}
+
+internal spec fn Pin.allows(self, motion: Vector) -> Bool {
+  opaque
+  meaning.allows(@contact, @normal.value(), motion)
+}
+
+internal spec fn Pin.limit_value(self, side: Int) -> Vector {
+  opaque
+  at = @contact.at.value()
+  normal = @normal.value()
+  push = @contact.friction.denominator.value()
+  drag = @contact.friction.numerator.value() * side
+  x = normal.x * push - normal.y * drag
+  y = normal.y * push + normal.x * drag
+  Vector { x: x * at.z, y: y * at.z, z: at.x * y - at.y * x }
+}
+
+internal spec fn are_limits(pins: [Pin], limits: [Triple]) -> Bool {
+  limits.size == 2 * pins.size and every at, pin in pins {
+    limits[2 * at].value() == pin.limit_value(1)
+      and limits[2 * at + 1].value() == pin.limit_value(-1)
+  }
+}
+
+internal spec fn is_free(pins: [Pin], motion: Vector) -> Bool {
+  not motion.is_zero() and every pin in pins { pin.allows(motion) }
 }

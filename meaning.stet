@@ -1,0 +1,67 @@
+// What the package's claims mean, in terms of velocities and forces. None of this is compiled.
+//
+// Lengths here are scaled by positive denominators to keep them whole, which changes no sign. A
+// Vector's numbers have no limit, so "every motion: Vector" covers every direction that fractions
+// can express.
+
+import ./contact { Contact, Fault }
+import ./point { Point }
+import ./shape { Shape }
+import ./triple { Vector }
+
+// Why a contact has to be refused, if it does.
+internal spec fn fault_of(shape: Shape, contact: Contact) -> Fault? {
+  if shape.corners.has(contact.at) { return :on_corner }
+  if not shape.edges.any(edge => contact.at.is_between(edge.from, edge.to)) { return :off_boundary }
+  if contact.friction.numerator.value() < 0 { :negative_friction } else { none }
+}
+
+internal spec fn are_accepted(shape: Shape, contacts: [Contact]) -> Bool {
+  every contact in contacts { fault_of(shape, contact) is none }
+}
+
+// The direction into the shape from a point on one of its edges. The inside is on the left of an
+// outline that goes counterclockwise.
+internal spec fn normal_at(shape: Shape, point: Point) -> Vector {
+  at = shape.edges.find_where(edge => point.is_between(edge.from, edge.to))
+    else return Vector { x: 0, y: 0, z: 0 }
+  along = shape.edges[at].from.step_to(shape.edges[at].to)
+  Vector { x: -along.y, y: along.x, z: 0 }.times(if shape.is_clockwise { -1 } else { 1 })
+}
+
+// The velocity of the part of the shape that's at this point.
+internal spec fn velocity(motion: Vector, point: Point) -> Vector {
+  at = point.value()
+  Vector { x: motion.x * at.z - motion.z * at.y, y: motion.y * at.z + motion.z * at.x, z: 0 }
+}
+
+// Whether the contact can do nothing to resist the motion. The shape doesn't press into it, and if
+// it slips along the contact, it also leaves too steeply for friction to catch it.
+internal spec fn allows(contact: Contact, normal: Vector, motion: Vector) -> Bool {
+  leaving = normal.dot(velocity(motion, contact.at))
+  slipping = normal.cross(velocity(motion, contact.at)).z
+  leaving >= 0
+    and leaving * contact.friction.denominator.value()
+      >= slipping.abs() * contact.friction.numerator.value()
+}
+
+// Whether the force pushes into the shape, drags no more than friction allows, and has the torque
+// that comes of acting at the contact.
+internal spec fn can_exert(contact: Contact, normal: Vector, force: Vector) -> Bool {
+  at = contact.at.value()
+  push = normal.x * force.x + normal.y * force.y
+  drag = normal.x * force.y - normal.y * force.x
+  push > 0
+    and drag.abs() * contact.friction.denominator.value()
+      <= push * contact.friction.numerator.value()
+    and force.z * at.z == at.x * force.y - at.y * force.x
+}
+
+internal spec fn is_escape(shape: Shape, contacts: [Contact], motion: Vector) -> Bool {
+  not motion.is_zero()
+    and every contact in contacts { allows(contact, normal_at(shape, contact.at), motion) }
+}
+
+internal spec fn holds(shape: Shape, contacts: [Contact]) -> Bool {
+  every motion: Vector { not is_escape(shape, contacts, motion) }
+}

@@ -1,0 +1,73 @@
+// Why a pin's two limits say the same as its friction cone.
+
+part of contact
+
+// An edge with a point between its ends has some length.
+proof fn has_a_direction(from: Point, to: Point, inside: Point) {
+  require inside.is_between(from, to)
+  claim not from.step_to(to).is_zero()
+
+  back = inside.step_to(from)
+  ahead = inside.step_to(to)
+  prove back.dot(ahead) * from.value().z
+    == back.dot(back) * to.value().z + back.dot(from.step_to(to)) * inside.value().z
+  prove back.dot(back) * to.value().z >= 0
+  prove back.dot(ahead) * from.value().z < 0
+}
+
+// A motion gets past some pins exactly when all of their limits allow it.
+internal proof fn limits_decide(pins: [Pin], limits: [Triple]) {
+  require are_limits(pins, limits)
+  claim every motion: Vector { is_free(pins, motion) == solver.is_free(limits, motion) } by {
+    if is_free(pins, motion) {
+      prove every at in 0..limits.size { limits[at].value().dot(motion) >= 0 } by {
+        limits_decide_motion(pins[at / 2], motion)
+      }
+    } else if solver.is_free(limits, motion) {
+      prove every at in 0..pins.size { pins[at].allows(motion) } by {
+        limits_decide_motion(pins[at], motion)
+        prove limits[2 * at].value().dot(motion) >= 0
+          and limits[2 * at + 1].value().dot(motion) >= 0
+      }
+    }
+  }
+}
+
+proof fn limits_decide_motion(pin: Pin, motion: Vector) {
+  claim pin.allows(motion)
+    == (pin.limit_value(1).dot(motion) >= 0 and pin.limit_value(-1).dot(motion) >= 0)
+
+  velocity = meaning.velocity(motion, pin.contact.at)
+  leaving = pin.normal.value().dot(velocity)
+  slipping = pin.normal.value().cross(velocity).z
+  push = pin.contact.friction.denominator.value()
+  drag = pin.contact.friction.numerator.value()
+  prove pin.limit_value(1).dot(motion) == leaving * push + slipping * drag
+  prove pin.limit_value(-1).dot(motion) == leaving * push - slipping * drag
+}
+
+internal proof fn mix_is_in_cone(pin: Pin, left: Int, right: Int) {
+  require left > 0, right > 0
+
+  spec force = pin.limit_value(1).times(left).plus(pin.limit_value(-1).times(right))
+  claim meaning.can_exert(pin.contact, pin.normal.value(), force)
+
+  normal = pin.normal.value()
+  at = pin.contact.at.value()
+  push = pin.contact.friction.denominator.value()
+  drag = pin.contact.friction.numerator.value()
+  scale = (normal.x * normal.x + normal.y * normal.y) * at.z
+  prove scale > 0
+  prove normal.x * force.x + normal.y * force.y == scale * push * (left + right)
+  prove normal.x * force.y - normal.y * force.x == scale * drag * (left - right)
+  prove force.z * at.z == at.x * force.y - at.y * force.x
+  cone_holds_mix(scale, push, drag, left, right)
+}
+
+proof fn cone_holds_mix(scale: Int, push: Int, drag: Int, left: Int, right: Int) {
+  require scale > 0, push > 0, drag >= 0, left > 0, right > 0
+  claim scale * push * (left + right) > 0
+  claim (scale * drag * (left - right)).abs() * push <= scale * push * (left + right) * drag
+
+  prove scale * push * drag * left >= 0 and scale * push * drag * right >= 0
+}
