@@ -4,6 +4,7 @@ pub module
 
 import ./contact
 import ./fraction
+import ./meaning
 import ./point
 import ./shape
 import ./verdict
@@ -23,5 +24,16 @@ pub type Force = verdict.Force
 // Decides whether the contacts stop every small slide and turn. It returns a motion that escapes
 // them, or else a force for each contact, such that all of the forces balance.
 pub fn check(shape: Shape, contacts: [Contact]) -> Verdict fails BadContact {
-  verdict.judge(contact.place(shape, contacts, :contact))
+  claim succeeds == meaning.are_accepted(shape, contacts)
+  claim if succeeds and result is :escapes(motion) {
+    meaning.is_escape(shape, contacts, motion.value())
+  }
+
+  claim if succeeds and result is :held(forces) {
+    meaning.holds(shape, contacts) and verdict.is_support(shape, contacts, forces)
+  }
+
+  pins = contact.place(shape, contacts, :contact)
+  proof contact.pins_stand_for_contacts(shape, contacts, pins)
+  verdict.judge(pins)
 }

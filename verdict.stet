@@ -1,9 +1,13 @@
 // The answer to whether some pins hold a shape, with its evidence.
 
+part proofs/verdict
+
 import big { Integer }
-import ./contact { Pin }
+import ./contact { Contact, Pin }
 import ./fraction { Fraction }
+import ./meaning
 import ./point { Point }
+import ./shape { Shape }
 import ./solver
 import ./triple { Triple, Vector }
 
@@ -21,6 +25,7 @@ pub type Motion {
   scaled: Triple,
   unit: Integer,
 }
+  claim stands_for(@x, @y, @turn, @scaled, @unit)
 
 pub Motion is Shown {
   fn text(self) -> Text {
@@ -30,6 +35,8 @@ pub Motion is Shown {
 }
 
 internal fn Motion.from_scaled(scaled: Triple) -> Motion {
+  claim result.value() == scaled.value()
+
   unit = if scaled.z.is_zero() { largest_part([scaled]) } else { scaled.z.abs() }
   Motion {
     x: Fraction.ratio(scaled.x, unit),
@@ -58,12 +65,16 @@ pub type Force {
   scaled: Triple,
   unit: Integer,
 }
+  claim stands_for(@x, @y, @torque, @scaled, @unit)
 
 pub Force is Shown {
   fn text(self) -> Text { "({@x}, {@y})" }
 }
 
 fn Force.from_scaled(scaled: Triple, unit: Integer) -> Force {
+  proved require unit.value() >= 0
+  claim result.value() == scaled.value() and result.unit == unit
+
   Force {
     x: Fraction.ratio(scaled.x, unit),
     y: Fraction.ratio(scaled.y, unit),
@@ -74,21 +85,37 @@ fn Force.from_scaled(scaled: Triple, unit: Integer) -> Force {
 }
 
 internal fn judge(pins: [Pin]) -> Verdict {
+  claim if result is :escapes(motion) { contact.is_free(pins, motion.value()) }
+  claim if result is :held(forces) {
+    are_exerted(pins, forces)
+      and are_balanced(forces)
+      and every motion: Vector { not contact.is_free(pins, motion) }
+  }
+
   limits = contact.limits_of(pins)
+  proof contact.limits_decide(pins, limits)
   match solver.solve(limits) {
     :free(motion) => :escapes(Motion.from_scaled(motion))
-    :balanced(weights) => :held(forces_of(limits, weights))
+    :balanced(weights) => {
+      forces = forces_of(limits, weights)
+      proof mixes_are_exerted(pins, limits, weights, forces)
+      proof mixes_add_up(limits, weights, forces, forces.size)
+      :held(forces)
+    }
   }
 }
 
 // Mixes each pin's two limits into one force. Only the forces' proportions matter, so they're
 // scaled to make the largest x or y among them 1 or -1.
 fn forces_of(limits: [Triple], weights: [Integer]) -> List<Force> {
-  var mixes = List<Triple>()
-  for pin in 0..limits.size / 2 {
+  proved require weights.size == limits.size
+  claim result.size == limits.size / 2 and share_a_unit(result)
+  claim are_mixes(limits, weights, result)
+
+  mixes = List.filled_by(limits.size / 2, pin => {
     (left, right) = (2 * pin, 2 * pin + 1)
-    mixes.push(limits[left].times(weights[left]).plus(limits[right].times(weights[right])))
-  }
+    limits[left].times(weights[left]).plus(limits[right].times(weights[right]))
+  })
 
   unit = largest_part(mixes)
   mixes.map(mix => Force.from_scaled(mix, unit))
@@ -96,6 +123,8 @@ fn forces_of(limits: [Triple], weights: [Integer]) -> List<Force> {
 
 // Returns the size of the largest x or y.
 fn largest_part(vectors: [Triple]) -> Integer {
+  claim result.value() >= 0
+
   var largest = Integer.from_int(0)
   for vector in vectors {
     for size in [vector.x.abs(), vector.y.abs()] {
@@ -104,4 +133,41 @@ fn largest_part(vectors: [Triple]) -> Integer {
   }
 
   largest
+}
+
+// Whether three fractions are the parts of `scaled`, each divided by a positive unit.
+spec fn stands_for(x: Fraction, y: Fraction, z: Fraction, scaled: Triple, unit: Integer) -> Bool {
+  unit.value() > 0
+    and x.is_ratio(scaled.x.value(), unit.value())
+    and y.is_ratio(scaled.y.value(), unit.value())
+    and z.is_ratio(scaled.z.value(), unit.value())
+}
+
+internal spec fn Motion.value(self) -> Vector { @scaled.value() }
+
+internal spec fn Force.value(self) -> Vector { @scaled.value() }
+
+// Whether each contact can exert its force, and the forces balance.
+internal spec fn is_support(shape: Shape, contacts: [Contact], forces: [Force]) -> Bool {
+  forces.size == contacts.size and are_balanced(forces) and every at, touch in contacts {
+    meaning.can_exert(touch, meaning.normal_at(shape, touch.at), forces[at].value())
+  }
+}
+
+internal spec fn are_exerted(pins: [Pin], forces: [Force]) -> Bool {
+  forces.size == pins.size and every at, pin in pins {
+    meaning.can_exert(pin.contact, pin.normal.value(), forces[at].value())
+  }
+}
+
+// Whether the forces add up to nothing, and so do their torques.
+internal spec fn are_balanced(forces: [Force]) -> Bool {
+  share_a_unit(forces)
+    and forces.sum(force => force.value().x) == 0
+    and forces.sum(force => force.value().y) == 0
+    and forces.sum(force => force.value().z) == 0
+}
+
+spec fn share_a_unit(forces: [Force]) -> Bool {
+  every force in forces { force.unit == forces[0].unit }
 }

@@ -15,6 +15,18 @@ proof fn has_a_direction(from: Point, to: Point, inside: Point) {
   prove back.dot(ahead) * from.value().z < 0
 }
 
+internal proof fn pins_stand_for_contacts(shape: Shape, contacts: [Contact], pins: [Pin]) {
+  require are_placed(shape, contacts, pins)
+  claim every motion: Vector {
+    is_free(pins, motion) == meaning.is_escape(shape, contacts, motion)
+  } by {
+    prove every at in 0..pins.size {
+      pins[at].allows(motion)
+        == meaning.allows(contacts[at], meaning.normal_at(shape, contacts[at].at), motion)
+    }
+  }
+}
+
 // A motion gets past some pins exactly when all of their limits allow it.
 internal proof fn limits_decide(pins: [Pin], limits: [Triple]) {
   require are_limits(pins, limits)

@@ -1,0 +1,39 @@
+// Why the solver's weights give forces that the pins can exert, and that balance.
+
+part of verdict
+
+// Whether each force is the weighted sum of its pin's two limits.
+spec fn are_mixes(limits: [Triple], weights: [Integer], forces: [Force]) -> Bool {
+  2 * forces.size <= limits.size and weights.size == limits.size and every at, force in forces {
+    force.value() == limits[2 * at].value()
+      .times(weights[2 * at].value())
+      .plus(limits[2 * at + 1].value().times(weights[2 * at + 1].value()))
+  }
+}
+
+proof fn mixes_are_exerted(pins: [Pin], limits: [Triple], weights: [Integer], forces: [Force]) {
+  require contact.are_limits(pins, limits), every weight in weights { weight.value() > 0 }
+  require forces.size == pins.size, are_mixes(limits, weights, forces)
+  claim are_exerted(pins, forces)
+
+  prove every at, pin in pins {
+    meaning.can_exert(pin.contact, pin.normal.value(), forces[at].value())
+  } by {
+    contact.mix_is_in_cone(pin, weights[2 * at].value(), weights[2 * at + 1].value())
+  }
+}
+
+proof fn mixes_add_up(limits: [Triple], weights: [Integer], forces: [Force], count: Int) {
+  require are_mixes(limits, weights, forces), 0 <= count <= forces.size
+
+  spec total = solver.weighted_sum(limits, weights, 2 * count)
+  claim forces[..count].sum(force => force.value().x) == total.x
+  claim forces[..count].sum(force => force.value().y) == total.y
+  claim forces[..count].sum(force => force.value().z) == total.z
+
+  if count > 0 {
+    mixes_add_up(limits, weights, forces, count - 1)
+    prove total
+      == solver.weighted_sum(limits, weights, 2 * (count - 1)).plus(forces[count - 1].value())
+  }
+}
