@@ -2,6 +2,7 @@
 
 pub module
 
+import ./choice
 import ./contact
 import ./fraction
 import ./meaning
@@ -20,6 +21,7 @@ pub type Fault = contact.Fault
 pub type Verdict = verdict.Verdict
 pub type Motion = verdict.Motion
 pub type Force = verdict.Force
+pub type Choice = choice.Choice
 
 // Decides whether the contacts stop every small slide and turn. It returns a motion that escapes
 // them, or else a force for each contact, such that all of the forces balance.
@@ -36,4 +38,13 @@ pub fn check(shape: Shape, contacts: [Contact]) -> Verdict fails BadContact {
   pins = contact.place(shape, contacts, :contact)
   proof contact.pins_stand_for_contacts(shape, contacts, pins)
   verdict.judge(pins)
+}
+
+// Picks candidates that hold the shape together with the contacts, or shows that even all of them
+// wouldn't. None of the picks is spare, so there are at most six, and none if the contacts already
+// hold the shape. A different set of candidates may be smaller.
+pub fn choose(shape: Shape, contacts: [Contact], candidates: [Contact]) -> Choice fails BadContact {
+  fixed = contact.place(shape, contacts, :contact)
+  offered = contact.place(shape, candidates, :candidate)
+  choice.pick(fixed, offered)
 }

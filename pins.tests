@@ -63,3 +63,38 @@ test "a bad contact is refused even if the others hold the shape" {
     role: :contact,
   }
 }
+
+test "the one candidate that closes the open side is chosen" {
+  contacts = contacts_at([(1, 0), (3, 0), (1, 4), (3, 4), (0, 2)])
+  candidates = contacts_at([(2, 0), (0, 1), (4, 1), (2, 4)])
+  expect choose(square(), contacts, candidates) is :held(chosen, forces)
+    and chosen == [2]
+    and forces.size == 6
+}
+
+test "a shape that's already held needs no candidates" {
+  held = contacts_at([(1, 0), (4, 3), (3, 4), (0, 1)])
+  expect choose(square(), held, contacts_at([(2, 0)])) is :held(chosen, _) and chosen.is_empty()
+}
+
+test "if the candidates can't hold the shape, the motion gets past them all" {
+  candidates = contacts_at([(3, 0), (1, 4), (3, 4), (0, 2)])
+  expect choose(square(), contacts_at([(1, 0)]), candidates) is :escapes(motion)
+    and "{motion}" == "slide along (1, 0)"
+}
+
+test "a jig can need six pins" {
+  // Three opposed pairs, whose lines of action don't meet in one point.
+  outline: List<Pair> = [(0, 0), (6, 0), (8, 2), (8, 8), (2, 8), (0, 6)]
+  candidates = contacts_at([(3, 0), (3, 8), (0, 3), (8, 3), (7, 1), (1, 7)])
+  expect choose(shape_of(outline), [], candidates) is :held(chosen, _) and chosen.size == 6
+}
+
+test "a bad candidate is refused even if it isn't needed" {
+  held = contacts_at([(1, 0), (4, 3), (3, 4), (0, 1)])
+  expect choose(square(), held, contacts_at([(2, 0), (0, 0)])) fails BadContact {
+    role: :candidate,
+    position: 1,
+    fault: :on_corner,
+  }
+}

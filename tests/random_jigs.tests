@@ -115,3 +115,32 @@ test "of all the points on a grid, just those inside an edge are accepted" {
     }
   }
 }
+
+test "chosen pins hold the shape with none to spare, or else nothing would" {
+  var rng = random.new(6), helped = 0, hopeless = 0
+  for _ in 0..1_500 {
+    corners = model.random_polygon(edit rng)
+    fixed = model.random_touches(edit rng, corners, 3)
+    candidates = model.random_touches(edit rng, corners, 12)
+    shape = Shape(corners.map(point_of))
+    match pins.choose(shape, fixed.map(contact_of), candidates.map(contact_of)) {
+      :escapes(motion) => {
+        expect_escape(corners, fixed + candidates, motion)
+        hopeless += 1
+      }
+      :held(chosen, forces) => {
+        all = fixed + chosen.map(at => candidates[at])
+        expect chosen.is_sorted() and chosen.size <= 6
+        expect model.holds(corners, all)
+        expect_balance(corners, all, forces)
+        for at in fixed.size..all.size {
+          expect not model.holds(corners, all[..at] + all[at + 1..])
+        }
+
+        if not chosen.is_empty() { helped += 1 }
+      }
+    }
+  }
+
+  expect helped > 300 and hopeless > 300
+}
