@@ -1,7 +1,11 @@
 // Picks extra pins from a list of candidates.
 
+part proofs/choice
+
 import big { Integer }
-import ./contact { Pin }
+import ./contact { Contact, Pin }
+import ./meaning
+import ./shape { Shape }
 import ./solver
 import ./triple { Triple, Vector }
 import ./verdict { Force, Motion }
@@ -14,15 +18,34 @@ pub type Choice = held(List<Size>, List<Force>) | escapes(Motion)
 // Blocks one escape after another until there's none left, and then drops the picks that later ones
 // made spare. A pick resists a motion that all the earlier ones allow, so none is picked twice.
 internal fn pick(fixed: [Pin], candidates: [Pin]) -> Choice {
+  claim if result is :escapes(motion) {
+    contact.is_free(fixed, motion.value()) and contact.is_free(candidates, motion.value())
+  }
+
+  claim if result is :held(positions, forces) {
+    are_positions(positions, candidates.size)
+      and contact.are_tight(joined(fixed, candidates, positions))
+      and verdict.are_exerted(joined(fixed, candidates, positions), forces)
+      and verdict.are_balanced(forces)
+      and none_is_spare(fixed, candidates, positions)
+  }
+
   limits = contact.limits_of(candidates)
+  proof contact.limits_decide(candidates, limits)
   var chosen = List<Size>()
   while escape_from(with_chosen(fixed, candidates, chosen)) is some(motion) {
+    invariant are_positions(chosen, candidates.size)
+
     limit = firmest_against(limits, motion) else return :escapes(Motion.from_scaled(motion))
     chosen.push(limit / 2)
   }
 
   chosen.sort()
-  while find_spare(fixed, candidates, chosen) is some(spare) { _ = chosen.remove(spare) }
+  while find_spare(fixed, candidates, chosen) is some(spare) {
+    invariant are_positions(chosen, candidates.size)
+
+    _ = chosen.remove(spare)
+  }
 
   :held(forces) = verdict.judge(with_chosen(fixed, candidates, chosen))
     else panic("no motion escapes the chosen pins")
@@ -30,18 +53,41 @@ internal fn pick(fixed: [Pin], candidates: [Pin]) -> Choice {
 }
 
 fn with_chosen(fixed: [Pin], candidates: [Pin], chosen: [Size]) -> List<Pin> {
+  proved require are_positions(chosen, candidates.size)
+  claim result == joined(fixed, candidates, chosen)
+
   fixed + chosen.map(at => candidates[at])
 }
 
 fn escape_from(pins: [Pin]) -> Triple? {
-  if solver.solve(contact.limits_of(pins)) is :free(motion) { motion } else { none }
+  claim if result is some(motion) {
+    contact.is_free(pins, motion.value())
+  } else {
+    contact.are_tight(pins)
+  }
+
+  limits = contact.limits_of(pins)
+  proof contact.limits_decide(pins, limits)
+  if solver.solve(limits) is :free(motion) { motion } else { none }
 }
 
 // Finds the limit that the motion runs into fastest, or the earliest of those that tie. Taking just
 // any that resists would creep around the shape, and end on a grip that only barely holds.
 fn firmest_against(limits: [Triple], motion: Triple) -> Size? {
+  claim if result is some(at) {
+    at < limits.size
+  } else {
+    every limit in limits { limit.value().dot(motion.value()) >= 0 }
+  }
+
   var firmest: (Size, Speed)? = none
   for at, limit in limits {
+    invariant if firmest is some((best, _)) {
+      best < limits.size
+    } else {
+      every earlier in limits[..at] { earlier.value().dot(motion.value()) >= 0 }
+    }
+
     if limit.side(motion) >= 0 { continue }
     speed = Speed(limit, motion)
     if firmest is some((_, best)) and not speed.exceeds(best) { continue }
@@ -67,11 +113,47 @@ fn Speed.exceeds(self, other: Speed) -> Bool {
 
 // Returns a position in `chosen` whose pin the shape is held without.
 fn find_spare(fixed: [Pin], candidates: [Pin], chosen: [Size]) -> Size? {
+  proved require are_positions(chosen, candidates.size)
+  claim if result is some(position) {
+    position < chosen.size
+  } else {
+    none_is_spare(fixed, candidates, chosen)
+  }
+
   for position in 0..chosen.size {
+    invariant every earlier in 0..position {
+      not contact.are_tight(joined(fixed, candidates, chosen.without(earlier)))
+    }
+
     var others = copy chosen
     _ = others.remove(position)
     if escape_from(with_chosen(fixed, candidates, others)) is none { return position }
   }
 
   none
+}
+
+internal spec fn are_positions(chosen: [Size], count: Int) -> Bool {
+  every at in chosen { at < count }
+}
+
+// The fixed items, followed by the chosen candidates.
+internal spec fn joined<T: Exact>(fixed: [T], candidates: [T], chosen: [Size]) -> [T] {
+  require are_positions(chosen, candidates.size)
+
+  fixed + chosen.map(at => candidates[at])
+}
+
+// Whether the shape is held with the chosen candidates, and isn't if any one of them is left out.
+internal spec fn just_holds(
+  shape: Shape,
+  contacts: [Contact],
+  candidates: [Contact],
+  chosen: [Size],
+) -> Bool {
+  are_positions(chosen, candidates.size)
+    and meaning.holds(shape, joined(contacts, candidates, chosen))
+    and every position in 0..chosen.size {
+      not meaning.holds(shape, joined(contacts, candidates, chosen.without(position)))
+    }
 }

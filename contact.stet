@@ -138,3 +138,7 @@ internal spec fn are_limits(pins: [Pin], limits: [Triple]) -> Bool {
 internal spec fn is_free(pins: [Pin], motion: Vector) -> Bool {
   not motion.is_zero() and every pin in pins { pin.allows(motion) }
 }
+
+internal spec fn are_tight(pins: [Pin]) -> Bool {
+  every motion: Vector { not is_free(pins, motion) }
+}

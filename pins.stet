@@ -44,7 +44,26 @@ pub fn check(shape: Shape, contacts: [Contact]) -> Verdict fails BadContact {
 // wouldn't. None of the picks is spare, so there are at most six, and none if the contacts already
 // hold the shape. A different set of candidates may be smaller.
 pub fn choose(shape: Shape, contacts: [Contact], candidates: [Contact]) -> Choice fails BadContact {
+  claim succeeds
+    == (meaning.are_accepted(shape, contacts) and meaning.are_accepted(shape, candidates))
+  claim if succeeds and result is :escapes(motion) {
+    meaning.is_escape(shape, contacts, motion.value())
+      and meaning.is_escape(shape, candidates, motion.value())
+  }
+
+  claim if succeeds and result is :held(chosen, forces) {
+    choice.just_holds(shape, contacts, candidates, chosen)
+      and verdict.is_support(shape, choice.joined(contacts, candidates, chosen), forces)
+  }
+
   fixed = contact.place(shape, contacts, :contact)
   offered = contact.place(shape, candidates, :candidate)
-  choice.pick(fixed, offered)
+  answer = choice.pick(fixed, offered)
+  proof contact.pins_stand_for_contacts(shape, contacts, fixed)
+  proof contact.pins_stand_for_contacts(shape, candidates, offered)
+  if answer is :held(chosen, _) {
+    proof choice.picks_stand_for_candidates(shape, contacts, fixed, candidates, offered, chosen)
+  }
+
+  answer
 }

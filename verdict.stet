@@ -87,9 +87,7 @@ fn Force.from_scaled(scaled: Triple, unit: Integer) -> Force {
 internal fn judge(pins: [Pin]) -> Verdict {
   claim if result is :escapes(motion) { contact.is_free(pins, motion.value()) }
   claim if result is :held(forces) {
-    are_exerted(pins, forces)
-      and are_balanced(forces)
-      and every motion: Vector { not contact.is_free(pins, motion) }
+    are_exerted(pins, forces) and are_balanced(forces) and contact.are_tight(pins)
   }
 
   limits = contact.limits_of(pins)

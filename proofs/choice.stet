@@ -1,0 +1,53 @@
+// Carries what's known of the chosen pins over to the caller's contacts.
+
+part of choice
+
+spec fn none_is_spare(fixed: [Pin], candidates: [Pin], chosen: [Size]) -> Bool {
+  are_positions(chosen, candidates.size) and every position in 0..chosen.size {
+    not contact.are_tight(joined(fixed, candidates, chosen.without(position)))
+  }
+}
+
+internal proof fn picks_stand_for_candidates(
+  shape: Shape,
+  contacts: [Contact],
+  fixed: [Pin],
+  candidates: [Contact],
+  offered: [Pin],
+  chosen: [Size],
+) {
+  require contact.are_placed(shape, contacts, fixed), contact.are_placed(shape, candidates, offered)
+  require none_is_spare(fixed, offered, chosen), contact.are_tight(joined(fixed, offered, chosen))
+  claim contact.are_placed(
+    shape,
+    joined(contacts, candidates, chosen),
+    joined(fixed, offered, chosen),
+  )
+  claim just_holds(shape, contacts, candidates, chosen)
+
+  joined_alike(shape, contacts, fixed, candidates, offered, chosen)
+  prove every position in 0..chosen.size {
+    not meaning.holds(shape, joined(contacts, candidates, chosen.without(position)))
+  } by {
+    joined_alike(shape, contacts, fixed, candidates, offered, chosen.without(position))
+  }
+}
+
+proof fn joined_alike(
+  shape: Shape,
+  contacts: [Contact],
+  fixed: [Pin],
+  candidates: [Contact],
+  offered: [Pin],
+  chosen: [Size],
+) {
+  require contact.are_placed(shape, contacts, fixed), contact.are_placed(shape, candidates, offered)
+  require are_positions(chosen, candidates.size)
+
+  spec all_contacts = joined(contacts, candidates, chosen)
+  spec all_pins = joined(fixed, offered, chosen)
+  claim contact.are_placed(shape, all_contacts, all_pins)
+  claim contact.are_tight(all_pins) == meaning.holds(shape, all_contacts)
+
+  contact.pins_stand_for_contacts(shape, all_contacts, all_pins)
+}
