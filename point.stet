@@ -29,9 +29,17 @@ pub fn Point.new(x: Fraction, y: Fraction) -> Point {
 // Returns a point whose coordinates are whole numbers.
 pub fn Point.whole(x: Int, y: Int) -> Point { Point(Fraction(x), Fraction(y)) }
 
-pub fn Point.x(self) -> Fraction { Fraction.ratio(@scaled.x, @scaled.z) }
+pub fn Point.x(self) -> Fraction {
+  claim result.is_ratio(@value().x, @value().z)
 
-pub fn Point.y(self) -> Fraction { Fraction.ratio(@scaled.y, @scaled.z) }
+  Fraction.ratio(@scaled.x, @scaled.z)
+}
+
+pub fn Point.y(self) -> Fraction {
+  claim result.is_ratio(@value().y, @value().z)
+
+  Fraction.ratio(@scaled.y, @scaled.z)
+}
 
 // Orders points from left to right, and then from bottom to top.
 internal fn Point.is_before(self, other: Point) -> Bool {

@@ -31,6 +31,10 @@ pub BadShape is Shown {
 // The corners may go around in either direction, and the shape may be concave. The outline may end
 // by repeating its first corner, as many drawing formats do.
 pub fn Shape.new(outline: [Point]) -> Shape fails BadShape {
+  claim if succeeds {
+    outline == result.corners or outline == result.corners + [result.corners[0]]
+  }
+
   is_closed = outline.size > 1 and outline[0] == outline[outline.size - 1]
   corners = if is_closed { outline[..outline.size - 1] } else { outline }
   if corners.size < 3 { fail :too_few_corners }
