@@ -34,18 +34,12 @@ internal fn pick(fixed: [Pin], candidates: [Pin]) -> Choice {
   proof contact.limits_decide(candidates, limits)
   var chosen = List<Size>()
   while escape_from(with_chosen(fixed, candidates, chosen)) is some(motion) {
-    invariant are_positions(chosen, candidates.size)
-
     limit = firmest_against(limits, motion) else return :escapes(Motion.from_scaled(motion))
     chosen.push(limit / 2)
   }
 
   chosen.sort()
-  while find_spare(fixed, candidates, chosen) is some(spare) {
-    invariant are_positions(chosen, candidates.size)
-
-    _ = chosen.remove(spare)
-  }
+  while find_spare(fixed, candidates, chosen) is some(spare) { _ = chosen.remove(spare) }
 
   :held(forces) = verdict.judge(with_chosen(fixed, candidates, chosen))
     else panic("no motion escapes the chosen pins")
@@ -121,10 +115,6 @@ fn find_spare(fixed: [Pin], candidates: [Pin], chosen: [Size]) -> Size? {
   }
 
   for position in 0..chosen.size {
-    invariant every earlier in 0..position {
-      not contact.are_tight(joined(fixed, candidates, chosen.without(earlier)))
-    }
-
     var others = copy chosen
     _ = others.remove(position)
     if escape_from(with_chosen(fixed, candidates, others)) is none { return position }

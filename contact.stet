@@ -45,9 +45,6 @@ internal fn place(shape: Shape, contacts: [Contact], role: Role) -> List<Pin> fa
 
   var pins = List<Pin>()
   for position, contact in contacts {
-    invariant meaning.are_accepted(shape, contacts[..position])
-    invariant are_placed(shape, contacts[..position], pins)
-
     pins.push(place_one(shape, contact) catch fault { fail BadContact { role, position, fault } })
   }
 
@@ -93,9 +90,7 @@ internal fn limits_of(pins: [Pin]) -> List<Triple> {
   claim are_limits(pins, result)
 
   var limits = List<Triple>()
-  for at, pin in pins {
-    invariant are_limits(pins[..at], limits)
-
+  for pin in pins {
     limits.push(pin.limit(1))
     limits.push(pin.limit(-1))
   }

@@ -59,8 +59,6 @@ pub fn choose(shape: Shape, contacts: [Contact], candidates: [Contact]) -> Choic
   fixed = contact.place(shape, contacts, :contact)
   offered = contact.place(shape, candidates, :candidate)
   answer = choice.pick(fixed, offered)
-  proof contact.pins_stand_for_contacts(shape, contacts, fixed)
-  proof contact.pins_stand_for_contacts(shape, candidates, offered)
   if answer is :held(chosen, _) {
     proof choice.picks_stand_for_candidates(shape, contacts, fixed, candidates, offered, chosen)
   }

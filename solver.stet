@@ -66,6 +66,7 @@ fn pivot(limits: [Triple], start: Basis) -> Solution {
   order = search_order(limits.size)
   var basis = start
   loop {
+    // Both answers rest on this alone, so the order of the pivots can't make one wrong.
     invariant basis.is_valid(limits)
 
     leaving = basis.rotated_to_leave(limits, total, order) else {
@@ -116,7 +117,6 @@ fn Basis.with_first_replaced(self, limits: [Triple], entering: Size) -> Basis {
   proved require limits[entering].value().dot(@normal_value(limits)) < 0
   claim result.is_valid(limits)
 
-  proof volume_is_symmetric(limits[entering].value(), limits[@b].value(), limits[@c].value())
   Basis { a: entering, b: @c, c: @b }
 }
 
@@ -134,11 +134,7 @@ fn total_of(limits: [Triple]) -> Triple {
   claim result.value() == sum_of(limits, limits.size)
 
   var total = Triple(0, 0, 0)
-  for at, limit in limits {
-    invariant total.value() == sum_of(limits, at)
-
-    total = total.plus(limit)
-  }
+  for limit in limits { total = total.plus(limit) }
 
   total
 }

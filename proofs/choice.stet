@@ -25,7 +25,6 @@ internal proof fn picks_stand_for_candidates(
   )
   claim just_holds(shape, contacts, candidates, chosen)
 
-  joined_alike(shape, contacts, fixed, candidates, offered, chosen)
   prove every position in 0..chosen.size {
     not meaning.holds(shape, joined(contacts, candidates, chosen.without(position)))
   } by {

@@ -11,7 +11,6 @@ proof fn has_a_direction(from: Point, to: Point, inside: Point) {
   ahead = inside.step_to(to)
   prove back.dot(ahead) * from.value().z
     == back.dot(back) * to.value().z + back.dot(from.step_to(to)) * inside.value().z
-  prove back.dot(back) * to.value().z >= 0
   prove back.dot(ahead) * from.value().z < 0
 }
 
@@ -38,8 +37,6 @@ internal proof fn limits_decide(pins: [Pin], limits: [Triple]) {
     } else if solver.is_free(limits, motion) {
       prove every at in 0..pins.size { pins[at].allows(motion) } by {
         limits_decide_motion(pins[at], motion)
-        prove limits[2 * at].value().dot(motion) >= 0
-          and limits[2 * at + 1].value().dot(motion) >= 0
       }
     }
   }
@@ -72,7 +69,6 @@ internal proof fn mix_is_in_cone(pin: Pin, left: Int, right: Int) {
   prove scale > 0
   prove normal.x * force.x + normal.y * force.y == scale * push * (left + right)
   prove normal.x * force.y - normal.y * force.x == scale * drag * (left - right)
-  prove force.z * at.z == at.x * force.y - at.y * force.x
   cone_holds_mix(scale, push, drag, left, right)
 }
 
@@ -80,6 +76,4 @@ proof fn cone_holds_mix(scale: Int, push: Int, drag: Int, left: Int, right: Int)
   require scale > 0, push > 0, drag >= 0, left > 0, right > 0
   claim scale * push * (left + right) > 0
   claim (scale * drag * (left - right)).abs() * push <= scale * push * (left + right) * drag
-
-  prove scale * push * drag * left >= 0 and scale * push * drag * right >= 0
 }

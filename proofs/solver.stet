@@ -39,9 +39,6 @@ proof fn volume_is_symmetric(a: Vector, b: Vector, c: Vector) {
 proof fn parallels_share_normals(a: Vector, b: Vector, normal: Vector) {
   require not a.is_zero(), a.cross(b).is_zero(), normal.dot(a) == 0
   claim b.dot(normal) == 0
-
-  prove normal.cross(a.cross(b)) == a.times(b.dot(normal)).plus(b.times(-normal.dot(a)))
-  prove a.times(b.dot(normal)).is_zero()
 }
 
 proof fn cramers_rule(a: Vector, b: Vector, c: Vector, vector: Vector) {
@@ -111,7 +108,6 @@ proof fn no_term_is_negative(limits: [Triple], weights: [Integer], motion: Vecto
     weight = weights[count - 1].value()
     work = limits[count - 1].value().dot(motion)
     prove total == weighted_sum(limits, weights, count - 1).dot(motion) + weight * work
-    prove weight * work >= work >= 0
   }
 }
 
