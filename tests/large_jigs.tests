@@ -1,0 +1,50 @@
+// Tries the package on many corners, and on numbers that no float or Int could hold.
+
+import big { Integer }
+import math { tau }
+import pins { Contact, Fraction, Point, Shape }
+
+fn exactly(number: F64) -> Fraction { Fraction.from_float(number) else panic("it's finite") }
+
+fn middles(shape: Shape) -> List<Contact> {
+  List.filled_by(shape.corners.size, edge => Contact {
+    at: shape.point_on_edge(edge, Fraction(1, 2)) else panic("that's inside an edge"),
+  })
+}
+
+test "four of a thousand candidates hold an ellipse that was drawn in floats" {
+  ellipse = Shape(List.filled_by(1_000, corner => {
+    angle = tau * F64(corner) / 1_000.0
+    Point(exactly(50.0 * angle.cos()), exactly(30.0 * angle.sin()))
+  }))
+
+  candidates = middles(ellipse)
+  expect pins.check(ellipse, candidates) is :held(forces) and forces.size == 1_000
+  expect pins.choose(ellipse, [], candidates) is :held(chosen, _) and chosen.size == 4
+}
+
+test "pins at the middles of a circle's chords always let it turn about its center" {
+  // These corners are exactly on the unit circle, and nearly all have different denominators.
+  corners = List.filled_by(200, corner => {
+    step = corner - 100
+    Point(Fraction(400 - step * step, 400 + step * step), Fraction(40 * step, 400 + step * step))
+  })
+
+  circle = Shape(corners)
+  expect pins.choose(circle, [], middles(circle)) is :escapes(motion)
+    and motion.center() == Point.whole(0, 0)
+}
+
+test "a shift of one part in 10^400 decides whether a square is held" {
+  square = Shape([(0, 0), (2, 0), (2, 2), (0, 2)].map(((x, y)) => Point.whole(x, y)))
+  shift = Fraction.ratio(Integer.from_int(1), Integer.from_int(10).pow(400))
+  before = Fraction(1, 2).sub(shift)
+  after = Fraction(1, 2).add(shift)
+  contacts = List.filled_by(4, edge => Contact {
+    at: square.point_on_edge(edge, if edge % 2 == 0 { before } else { after })
+      else panic("that's inside an edge"),
+  })
+
+  expect pins.check(square, middles(square)) is :escapes(_)
+  expect pins.check(square, contacts) is :held(_)
+}
