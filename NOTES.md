@@ -19,3 +19,13 @@
    edge isn't.
 6. The pins that are picked for me hold the shape, and none of them is spare. I'm only told that
    the candidates can't hold it if all of them together can't.
+
+## Other rules that a user would notice
+- An outline may end by repeating its first corner. Any other repeated corner is refused.
+- Two contacts may be at the same point.
+- A refusal names the first bad contact, and contacts come before candidates. A bad candidate is
+  refused even if it wouldn't have been needed.
+- Forces are scaled so that the largest x or y among them is 1 or -1. A motion is scaled so that its
+  turn is 1 or -1, or if it's a plain slide, so that the larger of its x and y is.
+- When several motions escape, any one of them may be returned, even one that only grazes the pins
+  while another gets clear. The same input always gets the same answer.
