@@ -52,7 +52,7 @@ Both calls fail with `BadContact` for a contact or candidate that's off the boun
 A thousand contacts on a thousand corners take about 0.1 s, and ten thousand of each about 8 s, nearly all of it in finding each contact's edge. Making a shape usually takes milliseconds, but ten thousand long edges stacked above each other take about 20 s.
 
 ## What's proved
-These hold for every call that returns. The claims are in pins.stet and proved.stet, and their terms in meaning.stet.
+These hold for every call that returns. The claims are in pins.stet and proved.stet, and most of their terms are defined in meaning.stet.
 - An escape motion isn't zero, and presses into no contact at its first instant. Nor can any contact's friction resist it.
 - If the verdict is held, no such motion exists. Every contact has a force that pushes into the shape and stays within its friction, and the forces and their torques add up to exactly zero.
 - Adding contacts never frees a held shape.
