@@ -42,6 +42,7 @@ internal type Pin { pub readonly contact: Contact, pub readonly normal: Triple }
 internal fn place(shape: Shape, contacts: [Contact], role: Role) -> List<Pin> fails BadContact {
   claim succeeds == meaning.are_accepted(shape, contacts)
   claim if succeeds { are_placed(shape, contacts, result) }
+  claim if fails BadContact(refusal) { meaning.names_first_bad(refusal, role, shape, contacts) }
 
   var pins = List<Pin>()
   for position, contact in contacts {

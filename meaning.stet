@@ -4,7 +4,7 @@
 // Vector's numbers have no limit, so "every motion: Vector" covers every direction that fractions
 // can express.
 
-import ./contact { Contact, Fault }
+import ./contact { BadContact, Contact, Fault, Role }
 import ./point { Point }
 import ./shape { Shape }
 import ./triple { Vector }
@@ -18,6 +18,19 @@ internal spec fn fault_of(shape: Shape, contact: Contact) -> Fault? {
 
 internal spec fn are_accepted(shape: Shape, contacts: [Contact]) -> Bool {
   every contact in contacts { fault_of(shape, contact) is none }
+}
+
+// Whether the refusal names the first bad one of these contacts, and says what's wrong with it.
+internal spec fn names_first_bad(
+  refusal: BadContact,
+  role: Role,
+  shape: Shape,
+  contacts: [Contact],
+) -> Bool {
+  refusal.role == role
+    and refusal.position < contacts.size
+    and fault_of(shape, contacts[refusal.position]) == refusal.fault
+    and are_accepted(shape, contacts[..refusal.position])
 }
 
 // The direction into the shape from a point on one of its edges. The inside is on the left of an

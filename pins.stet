@@ -27,6 +27,7 @@ pub type Choice = choice.Choice
 // them, or else a force for each contact, such that all of the forces balance.
 pub fn check(shape: Shape, contacts: [Contact]) -> Verdict fails BadContact {
   claim succeeds == meaning.are_accepted(shape, contacts)
+  claim if fails BadContact(refusal) { meaning.names_first_bad(refusal, :contact, shape, contacts) }
   claim if succeeds and result is :escapes(motion) {
     meaning.is_escape(shape, contacts, motion.value())
   }
@@ -46,6 +47,14 @@ pub fn check(shape: Shape, contacts: [Contact]) -> Verdict fails BadContact {
 pub fn choose(shape: Shape, contacts: [Contact], candidates: [Contact]) -> Choice fails BadContact {
   claim succeeds
     == (meaning.are_accepted(shape, contacts) and meaning.are_accepted(shape, candidates))
+  claim if fails BadContact(refusal) {
+    if meaning.are_accepted(shape, contacts) {
+      meaning.names_first_bad(refusal, :candidate, shape, candidates)
+    } else {
+      meaning.names_first_bad(refusal, :contact, shape, contacts)
+    }
+  }
+
   claim if succeeds and result is :escapes(motion) {
     meaning.is_escape(shape, contacts, motion.value())
       and meaning.is_escape(shape, candidates, motion.value())

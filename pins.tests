@@ -98,3 +98,13 @@ test "a bad candidate is refused even if it isn't needed" {
     fault: :on_corner,
   }
 }
+
+test "a bad contact is named before a bad candidate, even one that's earlier in its own list" {
+  contacts = contacts_at([(1, 0), (2, 2), (4, 4)])
+  candidates = contacts_at(each([(0, 0)], [(2, 0)]))
+  expect choose(square(), contacts, candidates) fails BadContact {
+    role: :contact,
+    position: 1,
+    fault: :off_boundary,
+  }
+}
