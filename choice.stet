@@ -27,6 +27,7 @@ internal fn pick(fixed: [Pin], candidates: [Pin]) -> Choice {
       and contact.are_tight(joined(fixed, candidates, positions))
       and verdict.are_exerted(joined(fixed, candidates, positions), forces)
       and verdict.are_balanced(forces)
+      and verdict.are_scaled(forces)
       and none_is_spare(fixed, candidates, positions)
   }
 

@@ -33,7 +33,9 @@ pub fn check(shape: Shape, contacts: [Contact]) -> Verdict fails BadContact {
   }
 
   claim if succeeds and result is :held(forces) {
-    meaning.holds(shape, contacts) and verdict.is_support(shape, contacts, forces)
+    meaning.holds(shape, contacts)
+      and verdict.is_support(shape, contacts, forces)
+      and verdict.are_scaled(forces)
   }
 
   pins = contact.place(shape, contacts, :contact)
@@ -63,6 +65,7 @@ pub fn choose(shape: Shape, contacts: [Contact], candidates: [Contact]) -> Choic
   claim if succeeds and result is :held(chosen, forces) {
     choice.just_holds(shape, contacts, candidates, chosen)
       and verdict.is_support(shape, choice.joined(contacts, candidates, chosen), forces)
+      and verdict.are_scaled(forces)
   }
 
   fixed = contact.place(shape, contacts, :contact)

@@ -36,6 +36,17 @@ test "a shape slides out through an open side" {
   expect outcome(square(), contacts) == "slide along (1, 0)"
 }
 
+test "a plain slide is scaled so that the larger of its x and y is 1 or -1" {
+  steep = shape_of([(0, 0), (4, 0), (8, 12), (4, 12)])
+  walls = contacts_at([(1, 3), (3, 9), (5, 3), (7, 9)])
+  expect outcome(steep, walls + contacts_at([(2, 0)])) == "slide along (1/3, 1)"
+  expect outcome(steep, walls + contacts_at([(6, 12)])) == "slide along (-1/3, -1)"
+
+  shallow = shape_of([(0, 0), (12, 4), (12, 8), (0, 4)])
+  expect outcome(shallow, contacts_at([(3, 1), (9, 3), (3, 5), (9, 7), (12, 6)]))
+    == "slide along (-1, -1/3)"
+}
+
 test "no contacts hold nothing, and nor does one with any friction" {
   expect outcome(square(), []) == "slide along (1, 0)"
   expect check(square(), contacts_at([(1, 0)], Fraction(1_000))) is :escapes(motion)

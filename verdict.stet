@@ -26,6 +26,9 @@ pub type Motion {
   unit: Integer,
 }
   claim stands_for(@x, @y, @turn, @scaled, @unit)
+  // The turn is 1 or -1, or else it's a plain slide, and the larger of its x and y is.
+  claim is_one(@turn)
+    or (@turn.is_ratio(0, 1) and is_within_one(@x, @y) and (is_one(@x) or is_one(@y)))
 
 pub Motion is Shown {
   fn text(self) -> Text {
@@ -74,6 +77,8 @@ pub Force is Shown {
 fn Force.from_scaled(scaled: Triple, unit: Integer) -> Force {
   proved require unit.value() >= 0
   claim result.value() == scaled.value() and result.unit == unit
+  claim if reach(scaled) <= unit.value() { is_within_one(result.x, result.y) }
+  claim if reach(scaled) == unit.value() { is_one(result.x) or is_one(result.y) }
 
   Force {
     x: Fraction.ratio(scaled.x, unit),
@@ -89,6 +94,8 @@ internal fn judge(pins: [Pin]) -> Verdict {
   claim if result is :held(forces) {
     are_exerted(pins, forces) and are_balanced(forces) and contact.are_tight(pins)
   }
+
+  claim if result is :held(forces) { are_scaled(forces) }
 
   limits = contact.limits_of(pins)
   proof contact.limits_decide(pins, limits)
@@ -109,6 +116,7 @@ fn forces_of(limits: [Triple], weights: [Integer]) -> List<Force> {
   proved require weights.size == limits.size
   claim result.size == limits.size / 2 and share_a_unit(result)
   claim are_mixes(limits, weights, result)
+  claim result.is_empty() or are_scaled(result)
 
   mixes = List.filled_by(limits.size / 2, pin => {
     (left, right) = (2 * pin, 2 * pin + 1)
@@ -116,15 +124,28 @@ fn forces_of(limits: [Triple], weights: [Integer]) -> List<Force> {
   })
 
   unit = largest_part(mixes)
-  mixes.map(mix => Force.from_scaled(mix, unit))
+  forces = mixes.map(mix => Force.from_scaled(mix, unit))
+  prove every at, force in forces { force.unit == unit and force.value() == mixes[at].value() }
+  prove every force in forces { is_within_one(force.x, force.y) }
+  prove every at, mix in mixes {
+    if reach(mix) == unit.value() { is_one(forces[at].x) or is_one(forces[at].y) }
+  }
+
+  forces
 }
 
 // Returns the size of the largest x or y.
 fn largest_part(vectors: [Triple]) -> Integer {
   claim result.value() >= 0
+  claim every vector in vectors { reach(vector) <= result.value() }
+  claim result.value() == 0 or any vector in vectors { reach(vector) == result.value() }
 
   var largest = Integer.from_int(0)
-  for vector in vectors {
+  for at, vector in vectors {
+    invariant every earlier in vectors[..at] { reach(earlier) <= largest.value() }
+    invariant largest.value() == 0
+      or any earlier in vectors[..at] { reach(earlier) == largest.value() }
+
     for size in [vector.x.abs(), vector.y.abs()] {
       if size.compare(largest) > 0 { largest = size }
     }
@@ -139,6 +160,21 @@ spec fn stands_for(x: Fraction, y: Fraction, z: Fraction, scaled: Triple, unit: 
     and x.is_ratio(scaled.x.value(), unit.value())
     and y.is_ratio(scaled.y.value(), unit.value())
     and z.is_ratio(scaled.z.value(), unit.value())
+}
+
+// Whether the fraction is 1 or -1.
+spec fn is_one(part: Fraction) -> Bool { part.numerator.value().abs() == part.denominator.value() }
+
+// Whether both fractions are from -1 to 1.
+spec fn is_within_one(x: Fraction, y: Fraction) -> Bool {
+  x.numerator.value().abs() <= x.denominator.value()
+    and y.numerator.value().abs() <= y.denominator.value()
+}
+
+// Whether the largest x or y among the forces is 1 or -1.
+internal spec fn are_scaled(forces: [Force]) -> Bool {
+  (every force in forces { is_within_one(force.x, force.y) })
+    and any force in forces { is_one(force.x) or is_one(force.y) }
 }
 
 internal spec fn Motion.value(self) -> Vector { @scaled.value() }

@@ -37,3 +37,5 @@ proof fn mixes_add_up(limits: [Triple], weights: [Integer], forces: [Force], cou
       == solver.weighted_sum(limits, weights, 2 * (count - 1)).plus(forces[count - 1].value())
   }
 }
+
+spec fn reach(vector: Triple) -> Int { max(vector.x.value().abs(), vector.y.value().abs()) }
