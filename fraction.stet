@@ -80,30 +80,57 @@ pub fn Fraction.from_float(number: F64) -> Fraction? {
 pub fn Fraction.to_float(self) -> F64? { @numerator.divide_to_float(@denominator) }
 
 // Returns -1, 0 or 1, as the fraction is negative, zero or positive.
-pub fn Fraction.sign(self) -> Int { @numerator.sign() }
+pub fn Fraction.sign(self) -> Int {
+  claim result == @top().sign()
+
+  @numerator.sign()
+}
 
 // Returns -1, 0 or 1, as this fraction is less than, equal to or greater than the other.
 pub fn Fraction.compare(self, other: Fraction) -> Int {
+  claim result == (@top() * other.bottom() - other.top() * @bottom()).sign()
+
   @numerator.mul(other.denominator).compare(other.numerator.mul(@denominator))
 }
 
 pub fn Fraction.neg(self) -> Fraction {
+  claim result.top() == -@top() and result.bottom() == @bottom()
+
   Fraction { numerator: @numerator.neg(), denominator: @denominator }
 }
 
 pub fn Fraction.add(self, other: Fraction) -> Fraction {
+  claim result.is_ratio(
+    @top() * other.bottom() + other.top() * @bottom(),
+    @bottom() * other.bottom(),
+  )
+
   numerator = @numerator.mul(other.denominator).add(other.numerator.mul(@denominator))
   Fraction.ratio(numerator, @denominator.mul(other.denominator))
 }
 
-pub fn Fraction.sub(self, other: Fraction) -> Fraction { @add(other.neg()) }
+pub fn Fraction.sub(self, other: Fraction) -> Fraction {
+  claim result.is_ratio(
+    @top() * other.bottom() - other.top() * @bottom(),
+    @bottom() * other.bottom(),
+  )
+
+  @add(other.neg())
+}
 
 pub fn Fraction.mul(self, other: Fraction) -> Fraction {
+  claim result.is_ratio(@top() * other.top(), @bottom() * other.bottom())
+
   Fraction.ratio(@numerator.mul(other.numerator), @denominator.mul(other.denominator))
 }
 
 // Returns none if the divisor is zero.
 pub fn Fraction.div(self, divisor: Fraction) -> Fraction? {
+  claim (result is none) == (divisor.top() == 0)
+  claim if result is some(quotient) {
+    quotient.is_ratio(@top() * divisor.bottom(), @bottom() * divisor.top())
+  }
+
   if divisor.numerator.is_zero() { return none }
   Fraction.ratio(@numerator.mul(divisor.denominator), @denominator.mul(divisor.numerator))
 }
@@ -112,3 +139,8 @@ pub fn Fraction.div(self, divisor: Fraction) -> Fraction? {
 pub spec fn Fraction.is_ratio(self, above: Int, below: Int) -> Bool {
   @numerator.value() * below == above * @denominator.value()
 }
+
+// The numerator and the denominator, as the plain numbers that a claim works with.
+internal spec fn Fraction.top(self) -> Int { @numerator.value() }
+
+internal spec fn Fraction.bottom(self) -> Int { @denominator.value() }
