@@ -1,5 +1,7 @@
 // Exact fractions of any size.
 
+part proofs/fraction
+
 import big { Integer }
 
 // A fraction in its lowest terms, so `==` compares values.

@@ -32,6 +32,16 @@ pub type Motion {
 
 pub Motion is Shown {
   fn text(self) -> Text {
+    claim if @center() is some(pivot) {
+      if @value().z > 0 {
+        result == "turn counterclockwise about {pivot}"
+      } else {
+        result == "turn clockwise about {pivot}"
+      }
+    } else {
+      result == "slide along ({@x}, {@y})"
+    }
+
     center = @center() else return "slide along ({@x}, {@y})"
     "turn {if @turn.sign() > 0 { "counterclockwise" } else { "clockwise" }} about {center}"
   }
@@ -51,11 +61,44 @@ internal fn Motion.from_scaled(scaled: Triple) -> Motion {
 }
 
 // Returns the point that the shape turns about, or none if it slides without turning.
-pub fn Motion.center(self) -> Point? { Point(try @y.neg().div(@turn), try @x.div(@turn)) }
+pub fn Motion.center(self) -> Point? {
+  claim (result is none) == (@value().z == 0)
+  claim if result is some(center) { meaning.velocity(@value(), center).is_zero() }
+
+  proof fraction.ratio_keeps_sign(@turn, @value().z, @unit.value())
+  x = try @y.neg().div(@turn)
+  y = try @x.div(@turn)
+  center = Point(x, y)
+  proof {
+    fraction.ratios_divide(@y.neg(), -@value().y, @turn, @value().z, @unit.value())
+    fraction.ratios_divide(@x, @value().x, @turn, @value().z, @unit.value())
+    fraction.equal_ratios(x, -@value().y, @value().z, center.value().x, center.value().z)
+    fraction.equal_ratios(y, @value().x, @value().z, center.value().y, center.value().z)
+  }
+
+  center
+}
 
 // Returns the velocity of the part of the shape that's at this point.
 pub fn Motion.velocity_at(self, point: Point) -> (Fraction, Fraction) {
-  (@x.sub(@turn.mul(point.y())), @y.add(@turn.mul(point.x())))
+  // This is the velocity that `check` proves presses into no contact, over a positive number.
+  spec velocity = meaning.velocity(@value(), point)
+  spec scale = @unit.value() * point.value().z
+  claim result.0.is_ratio(velocity.x, scale) and result.1.is_ratio(velocity.y, scale)
+
+  (left, up) = (@turn.mul(point.y()), @turn.mul(point.x()))
+  (x, y) = (@x.sub(left), @y.add(up))
+  proof {
+    (motion, unit, at) = (@value(), @unit.value(), point.value())
+    fraction.ratios_multiply(@turn, motion.z, unit, point.y(), at.y, at.z)
+    fraction.ratios_multiply(@turn, motion.z, unit, point.x(), at.x, at.z)
+    fraction.same_ratio(@x, motion.x, unit, motion.x * at.z, scale)
+    fraction.same_ratio(@y, motion.y, unit, motion.y * at.z, scale)
+    fraction.ratios_subtract(@x, motion.x * at.z, left, motion.z * at.y, scale)
+    fraction.ratios_add(@y, motion.y * at.z, up, motion.z * at.x, scale)
+  }
+
+  (x, y)
 }
 
 // What a contact exerts on the shape. The torque is about the origin, and counterclockwise.

@@ -29,10 +29,27 @@ fn is_in_cone(corners: [Pair], touch: Touch, x: Fraction, y: Fraction, cone: Con
 
 type Cone = force | velocity
 
+// Works out a point's velocity from a motion's text alone, as someone who reads it would.
+fn velocity_as_printed(text: Str, point: Point) -> (Fraction, Fraction) {
+  (words, some(pair)) = text.trim_suffix(")").cut('(') else panic("a motion names two numbers")
+  [x, y] = pair.split(',').filter_map(part => Fraction.parse(part.trim()))
+    else panic("a motion names two numbers")
+
+  // With y up, a counterclockwise turn lifts a point that's to the right of the center.
+  (right, above) = (point.x().sub(x), point.y().sub(y))
+  match words {
+    "slide along " => (x, y)
+    "turn counterclockwise about " => (above.neg(), right)
+    "turn clockwise about " => (above, right.neg())
+    else => panic("a motion is a slide or a turn")
+  }
+}
+
 fn expect_escape(corners: [Pair], touches: [Touch], motion: Motion) {
   expect [motion.x, motion.y, motion.turn].any(part => part.sign() != 0)
   for touch in touches {
     (x, y) = motion.velocity_at(point_of(touch.at))
+    expect (x, y) == velocity_as_printed("{motion}", point_of(touch.at))
     expect is_in_cone(corners, touch, x, y, :velocity)
   }
 }
