@@ -1,6 +1,7 @@
 // Points in the plane, and the edges between them.
 
 import ./fraction { Fraction }
+import ./plane
 import ./triple { Triple, Vector }
 
 // A point with exact coordinates. They're kept over one denominator, which is `scaled.z`.
@@ -43,6 +44,8 @@ pub fn Point.y(self) -> Fraction {
 
 // Orders points from left to right, and then from bottom to top.
 internal fn Point.is_before(self, other: Point) -> Bool {
+  claim result == (plane.order(@value(), other.value()) > 0)
+
   offset = @direction_to(other)
   (offset.x.sign(), offset.y.sign()) > (0, 0)
 }
@@ -66,7 +69,11 @@ internal fn Edge.new(from: Point, to: Point) -> Edge {
 }
 
 // Returns 1 if the point is to the left of the edge's line, -1 if it's to the right, or else 0.
-internal fn Edge.side(self, point: Point) -> Int { @line.side(point.scaled) }
+internal fn Edge.side(self, point: Point) -> Int {
+  claim result == plane.side(@from.value(), @to.value(), point.value())
+
+  @line.side(point.scaled)
+}
 
 // Whether the point is on the edge, and isn't one of its ends.
 internal fn Edge.has_inside(self, point: Point) -> Bool {
@@ -78,8 +85,17 @@ internal fn Edge.has_inside(self, point: Point) -> Bool {
   @side(point) == 0 and point.direction_to(@from).side(point.direction_to(@to)) < 0
 }
 
-// Whether the edges share a point that's inside one of them.
+// Whether the edges share a point that's inside one of them. It misses two edges that have the same
+// two ends, which an outline with no repeated corner can't have.
 internal fn Edge.meets(self, other: Edge) -> Bool {
+  spec a = @from.value()
+  spec b = @to.value()
+  spec c = other.from.value()
+  spec d = other.to.value()
+  claim if result { plane.segments_meet(a, b, c, d) }
+  claim if plane.segments_meet(a, b, c, d) { result or plane.have_same_ends(a, b, c, d) }
+
+  proof plane.meeting_by_signs(a, b, c, d)
   (@separates_ends(other) and other.separates_ends(self))
     or @has_inside(other.from)
     or @has_inside(other.to)
@@ -92,14 +108,8 @@ fn Edge.separates_ends(self, other: Edge) -> Bool { @side(other.from) * @side(ot
 // The point's coordinates are x / z and y / z.
 internal spec fn Point.value(self) -> Vector { @scaled.value() }
 
-// The step to the other point, times both of their denominators.
-internal spec fn Point.step_to(self, other: Point) -> Vector {
-  here = @value()
-  there = other.value()
-  Vector { x: there.x * here.z - here.x * there.z, y: there.y * here.z - here.y * there.z, z: 0 }
-}
+internal spec fn Point.step_to(self, other: Point) -> Vector { plane.step(@value(), other.value()) }
 
-// Whether the two ends are in exactly opposite directions from this point.
 internal spec fn Point.is_between(self, from: Point, to: Point) -> Bool {
-  @step_to(from).cross(@step_to(to)).z == 0 and @step_to(from).dot(@step_to(to)) < 0
+  plane.is_between(@value(), from.value(), to.value())
 }

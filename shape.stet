@@ -1,6 +1,8 @@
 // A flat shape, whose outline is a polygon that doesn't cross or touch itself.
 
 import ./fraction { Fraction }
+import ./outline as outlines
+import ./plane
 import ./point { Edge, Point }
 
 // Edge i runs from corner i to the next, and the last edge returns to corner 0.
@@ -13,6 +15,7 @@ pub type Shape {
   claim every at, edge in @edges {
     edge.from == @corners[at] and edge.to == @corners[(at + 1) % @corners.size]
   }
+  claim outlines.is_simple(@corners)
 
 // Why some corners don't make a shape. Such an outline has no clear inside for a contact to push
 // toward. The numbers are positions, counted from 0.
@@ -35,17 +38,19 @@ pub fn Shape.new(outline: [Point]) -> Shape fails BadShape {
     outline == result.corners or outline == result.corners + [result.corners[0]]
   }
 
+  spec listed = outlines.corners_of(outline)
+  claim succeeds == outlines.is_simple(listed)
+  claim if fails BadShape(refusal) { refusal.is_true_of(listed) }
+
   is_closed = outline.size > 1 and outline[0] == outline[outline.size - 1]
   corners = if is_closed { outline[..outline.size - 1] } else { outline }
   if corners.size < 3 { fail :too_few_corners }
 
-  order = corners.sorted_indexes((a, b) => a.is_before(b))
-  for rank in 1..order.size {
-    if corners[order[rank]] == corners[order[rank - 1]] { fail :repeated_corner(order[rank]) }
-  }
-
+  order = sweep_order(corners)
   edges = List.filled_by(corners.size, at => Edge(corners[at], corners[(at + 1) % corners.size]))
-  if meeting_edges(edges, order) is some((first, second)) { fail :edges_meet(first, second) }
+  if meeting_edges(corners, edges, order) is some((first, second)) {
+    fail :edges_meet(first, second)
+  }
 
   // The leftmost corner is convex, so the outline turns there the same way that it goes around.
   leftmost = order[0]
@@ -53,22 +58,72 @@ pub fn Shape.new(outline: [Point]) -> Shape fails BadShape {
   Shape { corners, is_clockwise, edges }
 }
 
+// Returns the corners' positions from left to right, or fails if two of them are in one place.
+fn sweep_order(corners: [Point]) -> List<Int> fails BadShape {
+  proved require corners.size >= 3
+  claim if succeeds { outlines.is_sweep(corners, result) }
+  claim if fails BadShape(refusal) { refusal.is_true_of(corners) }
+
+  order = corners.sorted_indexes((a, b) => a.is_before(b))
+  for rank in 1..order.size {
+    invariant every later in 1..rank {
+      plane.order(corners[order[later - 1]].value(), corners[order[later]].value()) > 0
+    }
+
+    (left, right) = (order[rank - 1], order[rank])
+    if corners[left].is_before(corners[right]) { continue }
+
+    // The sort is only proved for comparisons that can't run out of memory, so it's checked here.
+    if corners[right].is_before(corners[left]) { panic("the corners have been sorted") }
+    proof plane.pair(corners[left].value(), corners[right].value())
+    prove outlines.is_same_place(corners, min(left, right), max(left, right))
+    fail :repeated_corner(max(left, right))
+  }
+
+  proof outlines.neighbors_make_a_sweep(corners, order)
+  order
+}
+
 // Finds two edges that share more than a corner. It sweeps over the corners from left to right, in
 // the order given, and only compares edges that are under the sweep at the same time.
-fn meeting_edges(edges: [Edge], order: [Int]) -> (Size, Size)? {
+fn meeting_edges(corners: [Point], edges: [Edge], order: [Int]) -> (Size, Size)? {
+  proved require outlines.is_sweep(corners, order) and are_edges(corners, edges)
+  claim if result is some((first, second)) {
+    first < second < corners.size and outlines.edges_meet(corners, first, second)
+  } else {
+    outlines.is_simple(corners)
+  }
+
   var open = List<Size>()
-  for corner in order {
-    for edge in [Size((corner - 1).floor_mod(edges.size)), Size(corner)] {
+  for rank, corner in order {
+    invariant outlines.is_swept(corners, order, open, 2 * rank)
+
+    for half, edge in [Size((corner - 1).floor_mod(edges.size)), Size(corner)] {
+      invariant outlines.is_swept(corners, order, open, 2 * rank + half)
+
+      spec before = open
+      prove edge == if half == 0 { outlines.previous(corners, corner) } else { corner }
+      prove outlines.is_turn_of(corners, order, edge, 2 * rank + half)
+      prove open.all_distinct(other => other) and every other in open { other < corners.size }
       if open.find(edge) is some(position) {
         _ = open.swap_remove(position)
+        proof outlines.closing_keeps_sweep(corners, order, before, open, edge, 2 * rank + half)
       } else if open.first_where(other => edges[edge].meets(edges[other])) is some(other) {
+        prove outlines.edges_meet(corners, edge, other)
+        proof outlines.meeting_is_mutual(corners, edge, other)
         return (min(edge, other), max(edge, other))
       } else {
+        prove every other in open { not outlines.edges_meet(corners, edge, other) } by {
+          outlines.ends_differ(corners, order, edge, other)
+        }
+
+        proof outlines.opening_keeps_sweep(corners, order, open, edge, 2 * rank + half)
         open.push(edge)
       }
     }
   }
 
+  proof outlines.swept_is_simple(corners, order, open)
   none
 }
 
@@ -83,4 +138,21 @@ pub fn Shape.point_on_edge(self, edge: Int, share: Fraction) -> Point? {
 
 fn part_way(from: Fraction, to: Fraction, share: Fraction) -> Fraction {
   from.add(to.sub(from).mul(share))
+}
+
+spec fn are_edges(corners: [Point], edges: [Edge]) -> Bool {
+  edges.size == corners.size and every at, edge in edges {
+    edge.from.value() == outlines.corner(corners, at)
+      and edge.to.value() == outlines.corner(corners, outlines.next(corners, at))
+  }
+}
+
+spec fn BadShape.is_true_of(self, corners: [Point]) -> Bool {
+  match self {
+    :too_few_corners => corners.size < 3
+    :repeated_corner(at) => at < corners.size
+      and any earlier in 0..at { outlines.is_same_place(corners, earlier, at) }
+    :edges_meet(first, second) =>
+      first < second < corners.size and outlines.edges_meet(corners, first, second)
+  }
 }
