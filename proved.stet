@@ -1,11 +1,50 @@
-// Laws that compare two calls. This file is only here for its proofs.
+// Laws that aren't about a single call. This file is only here for its proofs.
 
-import ./pins { Contact, Shape }
+import ./meaning
+import ./outline
+import ./pins { Contact, Point, Shape }
+import ./plane
 
 // Adding contacts never frees a held shape, wherever they go in the list.
 pub proof fn more_contacts_still_hold(shape: Shape, fewer: [Contact], more: [Contact]) {
   require every contact in fewer { more.has(contact) }
   claim if pins.check(shape, fewer) returns :held(_) and pins.check(shape, more) returns verdict {
     verdict is :held(_)
+  }
+}
+
+// The direction that the other claims call inward really is. A ray down from the contact starts
+// inside the polygon, by a count of the edges that it crosses, just when it's on the normal's side
+// of the edge. The ray leans to the right, which decides it for an upright edge.
+pub proof fn normals_point_inward(shape: Shape, contact: Contact) {
+  require meaning.fault_of(shape, contact) is none
+
+  spec normal = meaning.normal_at(shape, contact.at)
+  claim outline.is_inside_below(shape.corners, contact.at.value())
+    == (normal.y < 0 or (normal.y == 0 and normal.x > 0))
+
+  if shape.edges.find_where(edge => contact.at.is_between(edge.from, edge.to)) is some(edge) {
+    (from, to) = (shape.edges[edge].from, shape.edges[edge].to)
+    prove from.value() == outline.corner(shape.corners, edge)
+    prove to.value() == outline.corner(shape.corners, outline.next(shape.corners, edge))
+    prove outline.is_inside_edge(shape.corners, edge, contact.at.value())
+    prove outline.is_inside_below(shape.corners, contact.at.value())
+      == (shape.is_clockwise == outline.goes_right(shape.corners, edge))
+    plane.part_of_segment(from.value(), to.value(), contact.at.value(), from.value())
+    prove plane.order(from.value(), to.value()) == plane.heading(from.step_to(to))
+  }
+}
+
+// A contact in the same place as a corner is refused, even if `==` were to tell the two apart.
+pub proof fn corners_are_refused(shape: Shape, contact: Contact, corner: Int) {
+  require 0 <= corner < shape.corners.size
+  require contact.at.step_to(shape.corners[corner]).is_zero()
+  claim meaning.fault_of(shape, contact) is not none
+
+  if shape.edges.find_where(edge => contact.at.is_between(edge.from, edge.to)) is some(edge) {
+    prove shape.edges[edge].from.value() == outline.corner(shape.corners, edge)
+    prove shape.edges[edge].to.value()
+      == outline.corner(shape.corners, outline.next(shape.corners, edge))
+    outline.no_corner_inside(shape.corners, edge, contact.at.value(), corner)
   }
 }

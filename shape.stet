@@ -16,6 +16,7 @@ pub type Shape {
     edge.from == @corners[at] and edge.to == @corners[(at + 1) % @corners.size]
   }
   claim outlines.is_simple(@corners)
+  claim outlines.goes_around(@corners, @is_clockwise)
 
 // Why some corners don't make a shape. Such an outline has no clear inside for a contact to push
 // toward. The numbers are positions, counted from 0.
@@ -55,6 +56,7 @@ pub fn Shape.new(outline: [Point]) -> Shape fails BadShape {
   // The leftmost corner is convex, so the outline turns there the same way that it goes around.
   leftmost = order[0]
   is_clockwise = edges[leftmost].side(corners[(leftmost - 1).floor_mod(corners.size)]) < 0
+  proof outlines.leftmost_turn_decides(corners, order)
   Shape { corners, is_clockwise, edges }
 }
 

@@ -274,3 +274,28 @@ internal proof fn kept_apart(a: Vector, b: Vector, middle: Vector, c: Vector, d:
     triangle(d, middle, point)
   }
 }
+
+internal proof fn same_place_is_between(from: Vector, to: Vector, point: Vector, twin: Vector) {
+  require from.z > 0, to.z > 0, point.z > 0, twin.z > 0
+  require is_between(point, from, to), order(point, twin) == 0
+  claim is_between(twin, from, to)
+
+  if side(point, twin, from) != 0 { line_has_length(point, twin, from) }
+  part_of_segment(from, to, point, twin)
+  triangle(from, point, twin)
+  triangle(to, point, twin)
+  between_by_signs(point, from, to)
+  between_by_signs(twin, from, to)
+}
+
+// Whatever meets part of a segment meets the whole.
+internal proof fn part_meets_less(from: Vector, to: Vector, stop: Vector, a: Vector, b: Vector) {
+  require from.z > 0, to.z > 0, stop.z > 0, a.z > 0, b.z > 0, is_between(stop, from, to)
+  claim if segments_meet(from, stop, a, b) { segments_meet(from, to, a, b) }
+
+  prove every point: Vector {
+    if point.z > 0 and is_between(point, from, stop) { is_between(point, from, to) }
+  } by {
+    part_of_segment(from, to, stop, point)
+  }
+}
