@@ -1,5 +1,7 @@
 // Points in the plane, and the edges between them.
 
+part proofs/point
+
 import ./fraction { Fraction }
 import ./plane
 import ./triple { Triple, Vector }
@@ -40,6 +42,54 @@ pub fn Point.y(self) -> Fraction {
   claim result.is_ratio(@value().y, @value().z)
 
   Fraction.ratio(@scaled.y, @scaled.z)
+}
+
+// Returns the point that's `share` of the way from this one to the other.
+internal fn Point.part_way_to(self, other: Point, share: Fraction) -> Point {
+  claim result.is_part_way(self, other, share)
+
+  x = part_way(@x(), other.x(), share)
+  y = part_way(@y(), other.y(), share)
+  point = Point(x, y)
+  proof {
+    (from, to, at) = (@value(), other.value(), point.value())
+    mix_is_part_way(
+      Coordinate { fraction: x, above: at.x, below: at.z },
+      Coordinate { fraction: @x(), above: from.x, below: from.z },
+      Coordinate { fraction: other.x(), above: to.x, below: to.z },
+      share,
+    )
+    mix_is_part_way(
+      Coordinate { fraction: y, above: at.y, below: at.z },
+      Coordinate { fraction: @y(), above: from.y, below: from.z },
+      Coordinate { fraction: other.y(), above: to.y, below: to.z },
+      share,
+    )
+  }
+
+  point
+}
+
+fn part_way(from: Fraction, to: Fraction, share: Fraction) -> Fraction {
+  claim is_mix(result, from, to, share)
+
+  gap = to.sub(from)
+  stride = gap.mul(share)
+  proof {
+    above = to.top() * from.bottom() - from.top() * to.bottom()
+    below = to.bottom() * from.bottom()
+    unit = below * share.bottom()
+    fraction.ratios_multiply(gap, above, below, share, share.top(), share.bottom())
+    fraction.ratios_add(
+      from,
+      from.top() * to.bottom() * share.bottom(),
+      stride,
+      above * share.top(),
+      unit,
+    )
+  }
+
+  from.add(stride)
 }
 
 // Orders points from left to right, and then from bottom to top.
@@ -112,4 +162,10 @@ internal spec fn Point.step_to(self, other: Point) -> Vector { plane.step(@value
 
 internal spec fn Point.is_between(self, from: Point, to: Point) -> Bool {
   plane.is_between(@value(), from.value(), to.value())
+}
+
+// Whether the step from `from` to this point is `share` times the step from `from` to `to`.
+internal spec fn Point.is_part_way(self, from: Point, to: Point, share: Fraction) -> Bool {
+  from.step_to(self).times(to.value().z * share.bottom())
+    == from.step_to(to).times(@value().z * share.top())
 }

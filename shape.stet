@@ -133,13 +133,29 @@ fn meeting_edges(corners: [Point], edges: [Edge], order: [Int]) -> (Size, Size)?
 // on the edge, which a rounded point on a sloping edge seldom is. Returns none unless the shape has
 // that edge, and the share is between 0 and 1, and isn't either of them.
 pub fn Shape.point_on_edge(self, edge: Int, share: Fraction) -> Point? {
+  claim (result is not none) == (0 <= edge < @corners.size and 0 < share.top() < share.bottom())
+  claim if result is some(point) {
+    point.is_part_way(@corners[edge], @corners[(edge + 1) % @corners.size], share)
+  }
+
+  // So `check` never finds fault with where it is.
+  claim if result is some(point) {
+    point.is_between(@edges[edge].from, @edges[edge].to) and not @corners.has(point)
+  }
+
   Edge { from, to, .. } = try @edges.get(edge)
   if share.sign() <= 0 or share.compare(Fraction(1)) >= 0 { return none }
-  Point(part_way(from.x(), to.x(), share), part_way(from.y(), to.y(), share))
-}
+  point = from.part_way_to(to, share)
+  prove from.value() == outlines.corner(@corners, edge)
+  prove to.value() == outlines.corner(@corners, outlines.next(@corners, edge))
+  proof outlines.are_apart(@corners, edge, outlines.next(@corners, edge))
+  proof plane.share_is_between(from.value(), to.value(), point.value(), share.top(), share.bottom())
+  prove every at, corner in @corners { corner != point } by {
+    outlines.no_corner_inside(@corners, edge, point.value(), at)
+    plane.pair(point.value(), point.value())
+  }
 
-fn part_way(from: Fraction, to: Fraction, share: Fraction) -> Fraction {
-  from.add(to.sub(from).mul(share))
+  point
 }
 
 spec fn are_edges(corners: [Point], edges: [Edge]) -> Bool {

@@ -299,3 +299,29 @@ internal proof fn part_meets_less(from: Vector, to: Vector, stop: Vector, a: Vec
     part_of_segment(from, to, stop, point)
   }
 }
+
+// A point that's `above / below` of the way along a segment is between its ends.
+internal proof fn share_is_between(
+  from: Vector,
+  to: Vector,
+  point: Vector,
+  above: Int,
+  below: Int,
+) {
+  require from.z > 0, to.z > 0, point.z > 0, order(from, to) != 0, 0 < above < below
+  require step(from, point).times(to.z * below) == step(from, to).times(point.z * above)
+  claim is_between(point, from, to)
+
+  whole = step(from, to)
+  prove step(point, from).times(to.z * below) == whole.times(-point.z * above)
+  prove step(point, to).times(from.z * below) == whole.times(point.z * (below - above))
+  heading_scales(step(point, from), to.z * below)
+  heading_scales(step(point, to), from.z * below)
+  heading_scales(whole, -point.z * above)
+  heading_scales(whole, point.z * (below - above))
+  prove order(point, from) == -order(from, to) and order(point, to) == order(from, to)
+  prove whole.cross(step(from, point)).z * (to.z * below) == 0
+  prove whole.cross(step(from, point)).z == from.z * from.cross(to).dot(point)
+  prove side(from, to, point) == 0
+  between_by_signs(point, from, to)
+}
