@@ -70,15 +70,15 @@ fn escape_from(pins: [Pin]) -> Triple? {
 // any that resists would creep around the shape, and end on a grip that only barely holds.
 fn firmest_against(limits: [Triple], motion: Triple) -> Size? {
   claim if result is some(at) {
-    at < limits.size
+    is_firmest(limits, motion.value(), at)
   } else {
     every limit in limits { limit.value().dot(motion.value()) >= 0 }
   }
 
   var firmest: (Size, Speed)? = none
   for at, limit in limits {
-    invariant if firmest is some((best, _)) {
-      best < limits.size
+    invariant if firmest is some((best, speed)) {
+      is_firmest(limits[..at], motion.value(), best) and speed.is_of(limits[best], motion)
     } else {
       every earlier in limits[..at] { earlier.value().dot(motion.value()) >= 0 }
     }
@@ -86,6 +86,10 @@ fn firmest_against(limits: [Triple], motion: Triple) -> Size? {
     if limit.side(motion) >= 0 { continue }
     speed = Speed(limit, motion)
     if firmest is some((_, best)) and not speed.exceeds(best) { continue }
+    if firmest is some((best, _)) {
+      proof firmer_than_firmest(limits, motion.value(), best, at)
+    }
+
     firmest = (at, speed)
   }
 
@@ -96,6 +100,8 @@ fn firmest_against(limits: [Triple], motion: Triple) -> Size? {
 data Speed { work_squared: Integer, force_squared: Integer }
 
 fn Speed.new(limit: Triple, motion: Triple) -> Speed {
+  claim result.is_of(limit, motion)
+
   Speed {
     work_squared: limit.dot(motion).pow(2),
     force_squared: limit.x.pow(2).add(limit.y.pow(2)),
@@ -122,6 +128,31 @@ fn find_spare(fixed: [Pin], candidates: [Pin], chosen: [Size]) -> Size? {
   }
 
   none
+}
+
+// Whether the motion runs into one limit faster than into another. A contact point's speed along a
+// force is their work divided by the force's length, so this compares the squares of those ratios.
+spec fn is_firmer(limit: Vector, other: Vector, motion: Vector) -> Bool {
+  opaque
+  work_squared(limit, motion) * force_squared(other)
+    > work_squared(other, motion) * force_squared(limit)
+}
+
+spec fn work_squared(limit: Vector, motion: Vector) -> Int { limit.dot(motion) * limit.dot(motion) }
+
+spec fn force_squared(limit: Vector) -> Int { limit.x * limit.x + limit.y * limit.y }
+
+// Whether this limit resists the motion, more firmly than any earlier one that does, and at least
+// as firmly as any later one.
+spec fn is_firmest(limits: [Triple], motion: Vector, best: Int) -> Bool {
+  0 <= best < limits.size and limits[best].value().dot(motion) < 0 and every at, limit in limits {
+    limit.value().dot(motion) >= 0
+      or if at < best {
+        is_firmer(limits[best].value(), limit.value(), motion)
+      } else {
+        not is_firmer(limit.value(), limits[best].value(), motion)
+      }
+  }
 }
 
 internal spec fn are_positions(chosen: [Size], count: Int) -> Bool {

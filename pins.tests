@@ -94,6 +94,23 @@ test "if the candidates can't hold the shape, the motion gets past them all" {
     and "{motion}" == "slide along (1, 0)"
 }
 
+test "of the candidates that block an escape, the one that meets it most squarely is chosen" {
+  // The house can only slide to the right, where it has a steep wall, an upright one and a roof.
+  house = shape_of([(0, 0), (10, 0), (12, 4), (12, 8), (4, 12), (0, 12)])
+  contacts = contacts_at([(1, 0), (9, 0), (1, 12), (3, 12), (0, 6)])
+  walls: List<Pair> = [(11, 2), (12, 6), (8, 10)]
+  first = each(0..3)
+  candidates = walls[first..] + walls[..first]
+  expect choose(house, contacts, contacts_at(candidates)) is :held(chosen, _)
+    and chosen.map(at => candidates[at]) == [(12, 6)]
+}
+
+test "of the candidates that block an escape equally well, the earliest is chosen" {
+  contacts = contacts_at([(1, 0), (3, 0), (1, 4), (3, 4), (0, 2)])
+  candidates = contacts_at(each([(4, 1), (4, 3)], [(4, 3), (4, 1)]))
+  expect choose(square(), contacts, candidates) is :held(chosen, _) and chosen == [0]
+}
+
 test "a jig can need six pins" {
   // Three opposed pairs, whose lines of action don't meet in one point.
   outline: List<Pair> = [(0, 0), (6, 0), (8, 2), (8, 8), (2, 8), (0, 6)]

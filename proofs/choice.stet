@@ -50,3 +50,47 @@ proof fn joined_alike(
 
   contact.pins_stand_for_contacts(shape, all_contacts, all_pins)
 }
+
+spec fn Speed.is_of(self, limit: Triple, motion: Triple) -> Bool {
+  @work_squared.value() == work_squared(limit.value(), motion.value())
+    and @force_squared.value() == force_squared(limit.value())
+}
+
+proof fn firmer_than_firmest(limits: [Triple], motion: Vector, best: Int, at: Int) {
+  require 0 <= at < limits.size, is_firmest(limits[..at], motion, best)
+  require limits[at].value().dot(motion) < 0
+  require is_firmer(limits[at].value(), limits[best].value(), motion)
+  claim is_firmest(limits[..at + 1], motion, at)
+
+  prove every earlier in 0..at {
+    limits[earlier].value().dot(motion) >= 0
+      or is_firmer(limits[at].value(), limits[earlier].value(), motion)
+  } by {
+    firmness_is_ordered(limits[at].value(), limits[best].value(), limits[earlier].value(), motion)
+  }
+}
+
+proof fn firmness_is_ordered(a: Vector, b: Vector, c: Vector, motion: Vector) {
+  claim not (is_firmer(b, c, motion) and is_firmer(c, b, motion))
+  claim if is_firmer(a, b, motion) and c.dot(motion) < 0 and not is_firmer(c, b, motion) {
+    is_firmer(a, c, motion)
+  }
+
+  prove if c.dot(motion) < 0 { work_squared(c, motion) > 0 }
+
+  ratios_are_ordered(
+    work_squared(a, motion),
+    force_squared(a),
+    work_squared(b, motion),
+    force_squared(b),
+    work_squared(c, motion),
+    force_squared(c),
+  )
+}
+
+proof fn ratios_are_ordered(a: Int, a_below: Int, b: Int, b_below: Int, c: Int, c_below: Int) {
+  require a >= 0, a_below >= 0, b >= 0, b_below >= 0, c >= 0, c_below >= 0
+  claim if a * b_below > b * a_below and c > 0 and c * b_below <= b * c_below {
+    a * c_below > c * a_below
+  }
+}

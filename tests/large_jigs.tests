@@ -20,7 +20,11 @@ test "four of a thousand candidates hold an ellipse that was drawn in floats" {
 
   candidates = middles(ellipse)
   expect pins.check(ellipse, candidates) is :held(forces) and forces.size == 1_000
-  expect pins.choose(ellipse, [], candidates) is :held(chosen, _) and chosen.size == 4
+  :held(chosen, _) = pins.choose(ellipse, [], candidates) else panic("the candidates hold it")
+  expect chosen.size == 4
+
+  // A careless pick ends with two pins on neighboring edges, in a grip that barely holds.
+  for at, pick in chosen { expect (chosen[(at + 1) % 4] - pick).floor_mod(1_000) >= 100 }
 }
 
 test "pins at the middles of a circle's chords always let it turn about its center" {
