@@ -2,7 +2,7 @@
 // negative. Either some motion other than zero is allowed by every limit, or the limits point all
 // around, and then they cancel out with positive weights.
 
-part proofs/solver
+part proofs/bland, proofs/solver
 
 import big { Integer }
 import random
@@ -17,6 +17,8 @@ data Basis { a: Size, b: Size, c: Size }
 type Start = found(Basis) | flat(Triple)
 
 internal fn solve(limits: [Triple]) -> Solution {
+  claim terminates
+  claim never panics except ["deep recursion"]
   claim is_solution(limits, result)
 
   match first_basis(limits) {
@@ -64,8 +66,11 @@ fn pivot(limits: [Triple], start: Basis) -> Solution {
 
   total = total_of(limits)
   order = search_order(limits.size)
+  spec search = Search { limits, total: total.value(), order }
   var basis = start
   loop {
+    decreases search.pivots_left(basis, 0)
+
     // Both answers rest on this alone, so the order of the pivots can't make one wrong.
     invariant basis.is_valid(limits)
 
@@ -77,16 +82,21 @@ fn pivot(limits: [Triple], start: Basis) -> Solution {
 
     motion = leaving.normal(limits)
     entering = first_to_refuse(limits, motion, order) else return :free(motion)
-    basis = leaving.with_first_replaced(limits, entering)
+    next = leaving.with_first_replaced(limits, entering)
+    prove search.is_entering(leaving, entering)
+    proof fewer_pivots_left(search, basis, leaving, next, 0)
+    basis = next
   }
 }
 
 // A limit has to leave the basis if cancelling the total would take less of it, and not more.
 // Returns the basis with the earliest such limit first.
 fn Basis.rotated_to_leave(self, limits: [Triple], total: Triple, order: [Size]) -> Basis? {
-  proved require @is_valid(limits)
+  proved require @is_valid(limits) and is_search_order(order, limits.size)
   claim if result is some(rotation) {
     rotation.is_valid(limits)
+      and (rotation == self or rotation == @rotated() or rotation == @rotated().rotated())
+      and Search { limits, total: total.value(), order }.is_leaving(rotation)
   } else {
     @can_cancel(limits, total)
   }
@@ -103,7 +113,11 @@ fn Basis.rotated_to_leave(self, limits: [Triple], total: Triple, order: [Size]) 
 fn first_to_refuse(limits: [Triple], motion: Triple, order: [Size]) -> Size? {
   proved require is_search_order(order, limits.size)
   claim if result is some(at) {
-    at < limits.size and limits[at].value().dot(motion.value()) < 0
+    at < limits.size and limits[at].value().dot(motion.value()) < 0 and every other: Size {
+      other >= limits.size
+        or limits[other].value().dot(motion.value()) >= 0
+        or rank(order, at) <= rank(order, other)
+    }
   } else {
     every limit in limits { limit.value().dot(motion.value()) >= 0 }
   }
@@ -115,7 +129,7 @@ fn first_to_refuse(limits: [Triple], motion: Triple, order: [Size]) -> Size? {
 fn Basis.with_first_replaced(self, limits: [Triple], entering: Size) -> Basis {
   proved require @is_within(limits) and entering < limits.size
   proved require limits[entering].value().dot(@normal_value(limits)) < 0
-  claim result.is_valid(limits)
+  claim result.is_valid(limits) and result == Basis { a: entering, b: @c, c: @b }
 
   Basis { a: entering, b: @c, c: @b }
 }
@@ -183,10 +197,19 @@ fn Basis.rotations(self) -> [Basis; 3] {
 }
 
 // A vector at right angles to the second and third limits, on the side of the first.
-fn Basis.normal(self, limits: [Triple]) -> Triple { limits[@b].cross(limits[@c]) }
+fn Basis.normal(self, limits: [Triple]) -> Triple {
+  proved require @is_within(limits)
+  claim result.value() == @normal_value(limits)
+
+  limits[@b].cross(limits[@c])
+}
 
 // How much of the first limit a vector has in it, times the volume of the basis (Cramer's rule).
-fn Basis.share(self, limits: [Triple], vector: Triple) -> Integer { vector.dot(@normal(limits)) }
+fn Basis.share(self, limits: [Triple], vector: Triple) -> Integer {
+  proved require @is_within(limits)
+
+  vector.dot(@normal(limits))
+}
 
 internal spec fn is_solution(limits: [Triple], solution: Solution) -> Bool {
   match solution {
