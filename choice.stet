@@ -24,6 +24,7 @@ internal fn pick(fixed: [Pin], candidates: [Pin]) -> Choice {
 
   claim if result is :held(positions, forces) {
     are_positions(positions, candidates.size)
+      and are_rising(positions)
       and contact.are_tight(joined(fixed, candidates, positions))
       and verdict.are_exerted(joined(fixed, candidates, positions), forces)
       and verdict.are_balanced(forces)
@@ -35,12 +36,24 @@ internal fn pick(fixed: [Pin], candidates: [Pin]) -> Choice {
   proof contact.limits_decide(candidates, limits)
   var chosen = List<Size>()
   while escape_from(with_chosen(fixed, candidates, chosen)) is some(motion) {
+    decreases candidates.size - chosen.size
+    invariant are_positions(chosen, candidates.size) and chosen.all_distinct(at => at)
+
     limit = firmest_against(limits, motion) else return :escapes(Motion.from_scaled(motion))
+    proof pick_is_new(fixed, candidates, chosen, limits, limit, motion.value())
     chosen.push(limit / 2)
+    proof pigeonhole_in_range(chosen, at => Int(at), 0, candidates.size)
   }
 
+  spec unsorted = chosen
   chosen.sort()
-  while find_spare(fixed, candidates, chosen) is some(spare) { _ = chosen.remove(spare) }
+  proof order_is_ignored(fixed, candidates, unsorted, chosen)
+  while find_spare(fixed, candidates, chosen) is some(spare) {
+    invariant are_positions(chosen, candidates.size) and are_rising(chosen)
+    invariant contact.are_tight(joined(fixed, candidates, chosen))
+
+    _ = chosen.remove(spare)
+  }
 
   :held(forces) = verdict.judge(with_chosen(fixed, candidates, chosen))
     else panic("no motion escapes the chosen pins")
@@ -117,6 +130,7 @@ fn find_spare(fixed: [Pin], candidates: [Pin], chosen: [Size]) -> Size? {
   proved require are_positions(chosen, candidates.size)
   claim if result is some(position) {
     position < chosen.size
+      and contact.are_tight(joined(fixed, candidates, chosen.without(position)))
   } else {
     none_is_spare(fixed, candidates, chosen)
   }
@@ -157,6 +171,12 @@ spec fn is_firmest(limits: [Triple], motion: Vector, best: Int) -> Bool {
 
 internal spec fn are_positions(chosen: [Size], count: Int) -> Bool {
   every at in chosen { at < count }
+}
+
+internal spec fn are_rising(chosen: [Size]) -> Bool {
+  every later in 0..chosen.size {
+    every earlier in 0..later { chosen[earlier] < chosen[later] }
+  }
 }
 
 // The fixed items, followed by the chosen candidates.

@@ -26,6 +26,8 @@ pub type Choice = choice.Choice
 // Decides whether the contacts stop every small slide and turn. It returns a motion that escapes
 // them, or else a force for each contact, such that all of the forces balance.
 pub fn check(shape: Shape, contacts: [Contact]) -> Verdict fails BadContact {
+  claim terminates
+  claim never panics except [fraction.divide_exactly, "deep recursion"]
   claim succeeds == meaning.are_accepted(shape, contacts)
   claim if fails BadContact(refusal) { meaning.names_first_bad(refusal, :contact, shape, contacts) }
   claim if succeeds and result is :escapes(motion) {
@@ -47,6 +49,8 @@ pub fn check(shape: Shape, contacts: [Contact]) -> Verdict fails BadContact {
 // wouldn't. None of the picks is spare, so there are at most six, and none if the contacts already
 // hold the shape. A different set of candidates may be smaller.
 pub fn choose(shape: Shape, contacts: [Contact], candidates: [Contact]) -> Choice fails BadContact {
+  claim terminates
+  claim never panics except [fraction.divide_exactly, "deep recursion"]
   claim succeeds
     == (meaning.are_accepted(shape, contacts) and meaning.are_accepted(shape, candidates))
   claim if fails BadContact(refusal) {
@@ -64,6 +68,7 @@ pub fn choose(shape: Shape, contacts: [Contact], candidates: [Contact]) -> Choic
 
   claim if succeeds and result is :held(chosen, forces) {
     choice.just_holds(shape, contacts, candidates, chosen)
+      and choice.are_rising(chosen)
       and verdict.is_support(shape, choice.joined(contacts, candidates, chosen), forces)
       and verdict.are_scaled(forces)
   }

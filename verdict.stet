@@ -48,6 +48,7 @@ pub Motion is Shown {
 }
 
 internal fn Motion.from_scaled(scaled: Triple) -> Motion {
+  proved require not scaled.value().is_zero()
   claim result.value() == scaled.value()
 
   unit = if scaled.z.is_zero() { largest_part([scaled]) } else { scaled.z.abs() }
@@ -118,7 +119,7 @@ pub Force is Shown {
 }
 
 fn Force.from_scaled(scaled: Triple, unit: Integer) -> Force {
-  proved require unit.value() >= 0
+  proved require unit.value() > 0
   claim result.value() == scaled.value() and result.unit == unit
   claim if reach(scaled) <= unit.value() { is_within_one(result.x, result.y) }
   claim if reach(scaled) == unit.value() { is_one(result.x) or is_one(result.y) }
@@ -145,6 +146,7 @@ internal fn judge(pins: [Pin]) -> Verdict {
   match solver.solve(limits) {
     :free(motion) => :escapes(Motion.from_scaled(motion))
     :balanced(weights) => {
+      proof first_pin_pushes(pins, limits, weights)
       forces = forces_of(limits, weights)
       proof mixes_are_exerted(pins, limits, weights, forces)
       proof mixes_add_up(limits, weights, forces, forces.size)
@@ -156,10 +158,10 @@ internal fn judge(pins: [Pin]) -> Verdict {
 // Mixes each pin's two limits into one force. Only the forces' proportions matter, so they're
 // scaled to make the largest x or y among them 1 or -1.
 fn forces_of(limits: [Triple], weights: [Integer]) -> List<Force> {
-  proved require weights.size == limits.size
+  proved require weights.size == limits.size and has_a_push(limits, weights)
   claim result.size == limits.size / 2 and share_a_unit(result)
   claim are_mixes(limits, weights, result)
-  claim result.is_empty() or are_scaled(result)
+  claim are_scaled(result)
 
   mixes = List.filled_by(limits.size / 2, pin => {
     (left, right) = (2 * pin, 2 * pin + 1)

@@ -94,3 +94,46 @@ proof fn ratios_are_ordered(a: Int, a_below: Int, b: Int, b_below: Int, c: Int, 
     a * c_below > c * a_below
   }
 }
+
+proof fn each_pick_allows(fixed: [Pin], candidates: [Pin], chosen: [Size], motion: Vector) {
+  require are_positions(chosen, candidates.size)
+
+  spec pins = joined(fixed, candidates, chosen)
+  claim (every pin in pins { pin.allows(motion) })
+    == ((every pin in fixed { pin.allows(motion) })
+      and every at in chosen { candidates[at].allows(motion) })
+
+  prove every position, at in chosen { pins[fixed.size + position] == candidates[at] }
+  prove every position, pin in fixed { pins[position] == pin }
+}
+
+// A candidate that resists a motion isn't among the picks that let it escape.
+proof fn pick_is_new(
+  fixed: [Pin],
+  candidates: [Pin],
+  chosen: [Size],
+  limits: [Triple],
+  limit: Size,
+  motion: Vector,
+) {
+  require are_positions(chosen, candidates.size), contact.are_limits(candidates, limits)
+  require contact.is_free(joined(fixed, candidates, chosen), motion)
+  require limit < limits.size, limits[limit].value().dot(motion) < 0
+  claim not chosen.has(limit / 2)
+
+  each_pick_allows(fixed, candidates, chosen, motion)
+  contact.limits_decide_motion(candidates[limit / 2], motion)
+}
+
+proof fn order_is_ignored(fixed: [Pin], candidates: [Pin], chosen: [Size], reordered: [Size]) {
+  require are_positions(chosen, candidates.size), are_positions(reordered, candidates.size)
+  require (every at in chosen { reordered.has(at) }),
+    contact.are_tight(joined(fixed, candidates, chosen))
+  claim every motion: Vector {
+    not contact.is_free(joined(fixed, candidates, reordered), motion)
+  } by {
+    prove not contact.is_free(joined(fixed, candidates, chosen), motion)
+    each_pick_allows(fixed, candidates, chosen, motion)
+    each_pick_allows(fixed, candidates, reordered, motion)
+  }
+}

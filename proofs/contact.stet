@@ -42,7 +42,7 @@ internal proof fn limits_decide(pins: [Pin], limits: [Triple]) {
   }
 }
 
-proof fn limits_decide_motion(pin: Pin, motion: Vector) {
+internal proof fn limits_decide_motion(pin: Pin, motion: Vector) {
   claim pin.allows(motion)
     == (pin.limit_value(1).dot(motion) >= 0 and pin.limit_value(-1).dot(motion) >= 0)
 

@@ -39,3 +39,22 @@ proof fn mixes_add_up(limits: [Triple], weights: [Integer], forces: [Force], cou
 }
 
 spec fn reach(vector: Triple) -> Int { max(vector.x.value().abs(), vector.y.value().abs()) }
+
+// Whether the first pin's force isn't zero, so that there's something to scale the forces by.
+spec fn has_a_push(limits: [Triple], weights: [Integer]) -> Bool {
+  if limits.size < 2 or weights.size < 2 { return false }
+  force =
+    limits[0].value().times(weights[0].value()).plus(limits[1].value().times(weights[1].value()))
+  force.x != 0 or force.y != 0
+}
+
+proof fn first_pin_pushes(pins: [Pin], limits: [Triple], weights: [Integer]) {
+  require contact.are_limits(pins, limits),
+    solver.is_balance(limits, weights),
+    contact.are_tight(pins)
+  claim has_a_push(limits, weights)
+
+  prove not contact.is_free(pins, Vector { x: 1, y: 0, z: 0 })
+
+  contact.mix_is_in_cone(pins[0], weights[0].value(), weights[1].value())
+}
