@@ -45,4 +45,6 @@ test "a refusal names the first bad contact" {
   }
 
   expect "{refusal}" == "candidate 1 has negative friction"
+  expect "{BadContact { role: :contact, position: 0, fault: :off_boundary }}"
+    == "contact 0 isn't on the shape's boundary"
 }

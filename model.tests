@@ -59,6 +59,26 @@ pub fn random_outline(edit rng: Rng) -> List<Pair> {
   corners
 }
 
+// Returns the outline with one more corner, close to the one before it. Keeping those that are
+// still simple grows long, winding outlines, whose edges often line up or nearly touch.
+pub fn with_random_corner(edit rng: Rng, corners: [Pair]) -> List<Pair> {
+  at = rng.below(corners.size)
+  added = (corners[at].0 + rng.below(9) - 4, corners[at].1 + rng.below(9) - 4)
+  corners[..at + 1] + [added] + corners[at + 1..]
+}
+
+// A simple polygon with this many corners, which go around in either direction.
+pub fn winding_polygon(edit rng: Rng, count: Int) -> List<Pair> {
+  var corners: List<Pair> = [(0, 0), (6, 0), (0, 6)]
+  while corners.size < count {
+    grown = with_random_corner(edit rng, corners)
+    if is_simple(grown) { corners = grown }
+  }
+
+  if rng.below(2) == 0 { corners.reverse() }
+  corners.map(((x, y)) => (x * grid, y * grid))
+}
+
 // A contact inside the given edge. Its friction is a number of quarters.
 pub data Touch { edge: Int, at: Pair, quarters: Int }
 

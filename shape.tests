@@ -41,6 +41,37 @@ test "outlines are accepted and oriented as the model says" {
   expect accepted > 2_000
 }
 
+test "winding outlines of up to sixty corners are accepted and oriented as the model says" {
+  var rng = random.new(7), refused = 0
+  for _ in 0..12 {
+    var corners: List<Pair> = [(0, 0), (6, 0), (0, 6)]
+    while corners.size < 60 {
+      // The list may start at any corner, and go around in either direction.
+      start = rng.below(corners.size)
+      var outline = model.with_random_corner(edit rng, corners[start..] + corners[..start])
+      if rng.below(2) == 0 { outline.reverse() }
+      if outline[0] == outline[outline.size - 1] { continue }
+
+      shape = try_shape_of(outline)
+      expect (shape is not none) == model.is_simple(outline)
+      if shape is some(simple) {
+        expect simple.is_clockwise == (model.double_area(outline) < 0)
+        corners = outline
+      } else {
+        refused += 1
+      }
+    }
+  }
+
+  expect refused > 1_000
+}
+
+test "each refusal of an outline says what's wrong" {
+  expect "{BadShape.too_few_corners}" == "a shape needs at least three corners"
+  expect "{BadShape.repeated_corner(2)}" == "corner 2 repeats an earlier corner"
+  expect "{BadShape.edges_meet(0, 3)}" == "edges 0 and 3 cross, touch or overlap"
+}
+
 test "a point can be placed exactly on an edge" {
   triangle = shape_of([(0, 0), (4, 0), (0, 3)])
   expect triangle.point_on_edge(1, Fraction(1, 3)) == Point(Fraction(8, 3), Fraction(1))

@@ -69,24 +69,40 @@ fn expect_balance(corners: [Pair], touches: [Touch], forces: [Force]) {
   expect [x, y, torque].all(total => total.sign() == 0)
 }
 
+// Compares a verdict with the model's, checks its evidence, and returns whether it's held.
+fn is_held_as_in_model(corners: [Pair], touches: [Touch]) -> Bool {
+  verdict = pins.check(Shape(corners.map(point_of)), touches.map(contact_of))
+  expect (verdict is :held(_)) == model.holds(corners, touches)
+  match verdict {
+    :escapes(motion) => expect_escape(corners, touches, motion)
+    :held(forces) => expect_balance(corners, touches, forces)
+  }
+
+  verdict is :held(_)
+}
+
 test "verdicts match the model, and their evidence stands up" {
   var rng = random.new(3), held = 0
   for _ in 0..3_000 {
     corners = model.random_polygon(edit rng)
     touches = model.random_touches(edit rng, corners, 9)
-    verdict = pins.check(Shape(corners.map(point_of)), touches.map(contact_of))
-    expect (verdict is :held(_)) == model.holds(corners, touches)
-    match verdict {
-      :escapes(motion) => expect_escape(corners, touches, motion)
-      :held(forces) => {
-        expect_balance(corners, touches, forces)
-        held += 1
-      }
-    }
+    if is_held_as_in_model(corners, touches) { held += 1 }
   }
 
   // Both verdicts have to be common for this to be a fair test.
   expect 750 < held < 2_250
+}
+
+test "verdicts match the model on winding outlines of forty corners" {
+  var rng = random.new(8), held = 0
+  for _ in 0..20 {
+    corners = model.winding_polygon(edit rng, 40)
+    for _ in 0..15 {
+      if is_held_as_in_model(corners, model.random_touches(edit rng, corners, 9)) { held += 1 }
+    }
+  }
+
+  expect 75 < held < 225
 }
 
 test "adding a contact anywhere in the list never frees a held shape" {
