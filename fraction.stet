@@ -13,6 +13,10 @@ pub Fraction is Equal
 // Prints as "3" or "-1/2", which `parse` reads back.
 pub Fraction is Shown {
   fn text(self) -> Text {
+    claim result.bytes
+      == signed_decimal(@top())
+        + if @bottom() == 1 { [] } else { ['/'] + signed_decimal(@bottom()) }
+
     if @denominator.to_int() == 1 { "{@numerator}" } else { "{@numerator}/{@denominator}" }
   }
 }

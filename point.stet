@@ -30,7 +30,11 @@ pub fn Point.new(x: Fraction, y: Fraction) -> Point {
 }
 
 // Returns a point whose coordinates are whole numbers.
-pub fn Point.whole(x: Int, y: Int) -> Point { Point(Fraction(x), Fraction(y)) }
+pub fn Point.whole(x: Int, y: Int) -> Point {
+  claim result.value().x == x * result.value().z and result.value().y == y * result.value().z
+
+  Point(Fraction(x), Fraction(y))
+}
 
 pub fn Point.x(self) -> Fraction {
   claim result.is_ratio(@value().x, @value().z)
