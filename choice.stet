@@ -49,7 +49,6 @@ internal fn pick(fixed: [Pin], candidates: [Pin]) -> Choice {
   chosen.sort()
   proof order_is_ignored(fixed, candidates, unsorted, chosen)
   while find_spare(fixed, candidates, chosen) is some(spare) {
-    invariant are_positions(chosen, candidates.size) and are_rising(chosen)
     invariant contact.are_tight(joined(fixed, candidates, chosen))
 
     _ = chosen.remove(spare)

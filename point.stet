@@ -83,7 +83,6 @@ fn part_way(from: Fraction, to: Fraction, share: Fraction) -> Fraction {
     above = to.top() * from.bottom() - from.top() * to.bottom()
     below = to.bottom() * from.bottom()
     unit = below * share.bottom()
-    fraction.ratios_multiply(gap, above, below, share, share.top(), share.bottom())
     fraction.ratios_add(
       from,
       from.top() * to.bottom() * share.bottom(),

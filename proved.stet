@@ -30,7 +30,6 @@ pub proof fn normals_point_inward(shape: Shape, contact: Contact) {
     prove outline.is_inside_edge(shape.corners, edge, contact.at.value())
     prove outline.is_inside_below(shape.corners, contact.at.value())
       == (shape.is_clockwise == outline.goes_right(shape.corners, edge))
-    plane.part_of_segment(from.value(), to.value(), contact.at.value(), from.value())
     prove plane.order(from.value(), to.value()) == plane.heading(from.step_to(to))
   }
 }
@@ -42,9 +41,6 @@ pub proof fn corners_are_refused(shape: Shape, contact: Contact, corner: Int) {
   claim meaning.fault_of(shape, contact) is not none
 
   if shape.edges.find_where(edge => contact.at.is_between(edge.from, edge.to)) is some(edge) {
-    prove shape.edges[edge].from.value() == outline.corner(shape.corners, edge)
-    prove shape.edges[edge].to.value()
-      == outline.corner(shape.corners, outline.next(shape.corners, edge))
     outline.no_corner_inside(shape.corners, edge, contact.at.value(), corner)
   }
 }

@@ -68,17 +68,12 @@ fn sweep_order(corners: [Point]) -> List<Int> fails BadShape {
 
   order = corners.sorted_indexes((a, b) => a.is_before(b))
   for rank in 1..order.size {
-    invariant every later in 1..rank {
-      plane.order(corners[order[later - 1]].value(), corners[order[later]].value()) > 0
-    }
-
     (left, right) = (order[rank - 1], order[rank])
     if corners[left].is_before(corners[right]) { continue }
 
     // The sort is only proved for comparisons that can't run out of memory, so it's checked here.
     if corners[right].is_before(corners[left]) { panic("the corners have been sorted") }
     proof plane.pair(corners[left].value(), corners[right].value())
-    prove outlines.is_same_place(corners, min(left, right), max(left, right))
     fail :repeated_corner(max(left, right))
   }
 
@@ -98,13 +93,11 @@ fn meeting_edges(corners: [Point], edges: [Edge], order: [Int]) -> (Size, Size)?
 
   var open = List<Size>()
   for rank, corner in order {
-    invariant outlines.is_swept(corners, order, open, 2 * rank)
-
     for half, edge in [Size((corner - 1).floor_mod(edges.size)), Size(corner)] {
+      // The open edges are those with one end behind the sweep, and no two edges so far meet.
       invariant outlines.is_swept(corners, order, open, 2 * rank + half)
 
       spec before = open
-      prove edge == if half == 0 { outlines.previous(corners, corner) } else { corner }
       prove outlines.is_turn_of(corners, order, edge, 2 * rank + half)
       prove open.all_distinct(other => other) and every other in open { other < corners.size }
       if open.find(edge) is some(position) {
@@ -146,8 +139,6 @@ pub fn Shape.point_on_edge(self, edge: Int, share: Fraction) -> Point? {
   Edge { from, to, .. } = try @edges.get(edge)
   if share.sign() <= 0 or share.compare(Fraction(1)) >= 0 { return none }
   point = from.part_way_to(to, share)
-  prove from.value() == outlines.corner(@corners, edge)
-  prove to.value() == outlines.corner(@corners, outlines.next(@corners, edge))
   proof outlines.are_apart(@corners, edge, outlines.next(@corners, edge))
   proof plane.share_is_between(from.value(), to.value(), point.value(), share.top(), share.bottom())
   prove every at, corner in @corners { corner != point } by {

@@ -91,6 +91,8 @@ pub fn Motion.velocity_at(self, point: Point) -> (Fraction, Fraction) {
   (x, y) = (@x.sub(left), @y.add(up))
   proof {
     (motion, unit, at) = (@value(), @unit.value(), point.value())
+
+    // Each term is written over `scale`, and then they're added.
     fraction.ratios_multiply(@turn, motion.z, unit, point.y(), at.y, at.z)
     fraction.ratios_multiply(@turn, motion.z, unit, point.x(), at.x, at.z)
     fraction.same_ratio(@x, motion.x, unit, motion.x * at.z, scale)
@@ -188,8 +190,6 @@ fn largest_part(vectors: [Triple]) -> Integer {
   var largest = Integer.from_int(0)
   for at, vector in vectors {
     invariant every earlier in vectors[..at] { reach(earlier) <= largest.value() }
-    invariant largest.value() == 0
-      or any earlier in vectors[..at] { reach(earlier) == largest.value() }
 
     for size in [vector.x.abs(), vector.y.abs()] {
       if size.compare(largest) > 0 { largest = size }

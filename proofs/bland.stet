@@ -123,7 +123,8 @@ proof fn no_round_trip(search: Search, left: Basis, entered: Basis) {
     works_of_a_basis(search, left)
     works_of_a_basis(search, entered)
     shares_add_up(search, left, entered)
-    prove search.order.has(left.a) and search.order.has(left.b) and search.order.has(left.c)
+
+    // That sum is positive, but by the order of the two choices, none of its terms is.
     prove search.share(left) * search.work(entered, left.a) < 0
     prove search.share(left.rotated()) * search.work(entered, left.b) <= 0
     prove search.share(left.rotated().rotated()) * search.work(entered, left.c) <= 0
@@ -154,10 +155,6 @@ proof fn later_limit_moves(search: Search, basis: Basis, leaving: Basis, next: B
   claim search.has_moved(next, later) and not search.has_moved(basis, later)
 
   works_of_a_basis(search, leaving)
-  prove next.a < search.limits.size and search.work(leaving, next.a) < 0
-  prove search.order.has(next.a) and search.order.has(leaving.a)
-  prove not basis.has(next.a) and not next.has(leaving.a)
-  prove search.moved_from(leaving, next, later)
   prove every earlier: Basis { not search.moved_from(earlier, basis, later) } by {
     if search.moved_from(earlier, basis, later) {
       if later == next.a {
@@ -172,10 +169,6 @@ proof fn later_limit_moves(search: Search, basis: Basis, leaving: Basis, next: B
 proof fn even_later_limits_stay(search: Search, basis: Basis, next: Basis, at: Size, place: Int) {
   require agree_after(search.order, basis, next, place), place < rank(search.order, at)
   claim search.has_moved(basis, at) == search.has_moved(next, at)
-
-  prove every earlier: Basis {
-    search.moved_from(earlier, basis, at) == search.moved_from(earlier, next, at)
-  }
 }
 
 proof fn fewer_pivots_left(search: Search, basis: Basis, leaving: Basis, next: Basis, place: Int) {

@@ -77,22 +77,6 @@ proof fn firmness_is_ordered(a: Vector, b: Vector, c: Vector, motion: Vector) {
   }
 
   prove if c.dot(motion) < 0 { work_squared(c, motion) > 0 }
-
-  ratios_are_ordered(
-    work_squared(a, motion),
-    force_squared(a),
-    work_squared(b, motion),
-    force_squared(b),
-    work_squared(c, motion),
-    force_squared(c),
-  )
-}
-
-proof fn ratios_are_ordered(a: Int, a_below: Int, b: Int, b_below: Int, c: Int, c_below: Int) {
-  require a >= 0, a_below >= 0, b >= 0, b_below >= 0, c >= 0, c_below >= 0
-  claim if a * b_below > b * a_below and c > 0 and c * b_below <= b * c_below {
-    a * c_below > c * a_below
-  }
 }
 
 proof fn each_pick_allows(fixed: [Pin], candidates: [Pin], chosen: [Size], motion: Vector) {
@@ -102,9 +86,6 @@ proof fn each_pick_allows(fixed: [Pin], candidates: [Pin], chosen: [Size], motio
   claim (every pin in pins { pin.allows(motion) })
     == ((every pin in fixed { pin.allows(motion) })
       and every at in chosen { candidates[at].allows(motion) })
-
-  prove every position, at in chosen { pins[fixed.size + position] == candidates[at] }
-  prove every position, pin in fixed { pins[position] == pin }
 }
 
 // A candidate that resists a motion isn't among the picks that let it escape.
@@ -121,7 +102,6 @@ proof fn pick_is_new(
   require limit < limits.size, limits[limit].value().dot(motion) < 0
   claim not chosen.has(limit / 2)
 
-  each_pick_allows(fixed, candidates, chosen, motion)
   contact.limits_decide_motion(candidates[limit / 2], motion)
 }
 
@@ -132,8 +112,6 @@ proof fn order_is_ignored(fixed: [Pin], candidates: [Pin], chosen: [Size], reord
   claim every motion: Vector {
     not contact.is_free(joined(fixed, candidates, reordered), motion)
   } by {
-    prove not contact.is_free(joined(fixed, candidates, chosen), motion)
     each_pick_allows(fixed, candidates, chosen, motion)
-    each_pick_allows(fixed, candidates, reordered, motion)
   }
 }

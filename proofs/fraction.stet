@@ -5,16 +5,11 @@ part of fraction
 internal proof fn same_ratio(fraction: Fraction, a: Int, b: Int, c: Int, d: Int) {
   require fraction.is_ratio(a, b), b != 0, a * d == c * b
   claim fraction.is_ratio(c, d)
-
-  prove (fraction.top() * d - c * fraction.bottom()) * b
-    == (fraction.top() * b - a * fraction.bottom()) * d + (a * d - c * b) * fraction.bottom()
 }
 
 internal proof fn equal_ratios(fraction: Fraction, a: Int, b: Int, c: Int, d: Int) {
   require fraction.is_ratio(a, b), fraction.is_ratio(c, d)
   claim a * d == c * b
-
-  prove (a * d - c * b) * fraction.bottom() == 0
 }
 
 internal proof fn ratio_keeps_sign(fraction: Fraction, above: Int, below: Int) {
@@ -59,7 +54,6 @@ internal proof fn ratios_divide(left: Fraction, a: Int, right: Fraction, c: Int,
   if left.div(right) returns some(quotient) {
     above = left.top() * right.bottom()
     below = left.bottom() * right.top()
-    prove (above * c - a * below) * unit == 0
     same_ratio(quotient, above, below, a, c)
   }
 }

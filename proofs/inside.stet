@@ -54,8 +54,6 @@ proof fn apart_is_even(p: Vector, q: Vector, a: Vector, b: Vector) {
   plane.triangle(a, b, q)
   plane.fan(p, q, a, b)
   plane.fan(q, p, a, b)
-  plane.fan(a, b, p, q)
-  plane.fan(b, a, p, q)
 }
 
 // An edge that shares an end with the walk is the exception.
@@ -68,7 +66,6 @@ proof fn joined_is_uneven(hub: Vector, toward: Vector, other: Vector) {
 
   plane.triangle(hub, toward, other)
   plane.pair(hub, toward)
-  plane.pair(hub, other)
 }
 
 // Whether a walk along the edge from its start may stop at this point.
@@ -118,11 +115,7 @@ proof fn whole_edge(corners: [Point], edge: Int, other: Int) {
   (p, q) = (corner(corners, edge), corner(corners, end))
   (a, b) = (corner(corners, other), corner(corners, next(corners, other)))
   are_apart(corners, edge, end)
-  are_apart(corners, edge, other)
   are_apart(corners, edge, next(corners, other))
-  are_apart(corners, end, other)
-  are_apart(corners, end, next(corners, other))
-  are_apart(corners, other, next(corners, other))
   plane.pair(p, q)
   if other == previous(corners, edge) {
     joined_is_uneven(p, q, a)
@@ -145,16 +138,12 @@ proof fn part_of_edge(corners: [Point], edge: Int, stop: Vector, other: Int) {
   are_apart(corners, edge, next(corners, other))
   are_apart(corners, other, next(corners, other))
   no_corner_inside(corners, edge, stop, other)
-  no_corner_inside(corners, edge, stop, next(corners, other))
   plane.part_of_segment(p, q, stop, a)
   if other == edge {
     plane.between_by_signs(stop, p, q)
     plane.triangle(p, q, stop)
-    plane.pair(p, q)
-    plane.pair(p, stop)
   } else if other == previous(corners, edge) {
     joined_is_uneven(p, stop, a)
-    prove dips(p, stop, a) == dips(p, q, a)
   } else {
     plane.part_meets_less(p, q, stop, a, b)
     apart_is_even(p, stop, a, b)
@@ -169,7 +158,6 @@ internal proof fn no_corner_inside(corners: [Point], edge: Int, point: Vector, a
 
   (from, to) = (corner(corners, edge), corner(corners, next(corners, edge)))
   are_apart(corners, edge, at)
-  plane.between_by_signs(point, from, to)
   if plane.order(point, corner(corners, at)) == 0 {
     plane.same_place_is_between(from, to, point, corner(corners, at))
   }
@@ -211,12 +199,8 @@ proof fn next_edge_agrees(corners: [Point], edge: Int) {
   end = next(corners, edge)
   (from, hub, to) =
     (corner(corners, edge), corner(corners, end), corner(corners, next(corners, end)))
-  are_apart(corners, edge, end)
-  are_apart(corners, end, next(corners, end))
-  are_apart(corners, edge, next(corners, end))
   walk_along(corners, edge, hub, corners.size)
   one_dips_if_turning_back(from, hub, to)
-  prove previous(corners, end) == edge
 }
 
 proof fn one_dips_if_turning_back(from: Vector, hub: Vector, to: Vector) {
@@ -275,6 +259,7 @@ internal proof fn leftmost_turn_decides(corners: [Point], order: [Int]) {
       }
     }
   } by {
+    // What holds for the edge at the leftmost corner holds all the way around.
     all_edges_agree(corners, edge)
     if point.z > 0 and is_inside_edge(corners, edge, point) {
       whole_edge_agrees(corners, edge, point)

@@ -73,7 +73,6 @@ internal proof fn ranks_compare(corners: [Point], order: [Int], a: Int, b: Int) 
   claim (rank_of(order, a) == rank_of(order, b)) == (a == b)
 
   plane.pair(corner(corners, a), corner(corners, b))
-  prove order.has(a) and order.has(b)
 }
 
 // The sweep takes two turns at each corner: one for the edge that ends there, and then one for the
@@ -116,9 +115,6 @@ proof fn one_edge_a_turn(corners: [Point], order: [Int], edge: Int, turn: Int) {
   claim every other in 0..corners.size {
     visits(corners, order, other, turn + 1)
       == visits(corners, order, other, turn) + if other == edge { 1 } else { 0 }
-  } by {
-    ranks_compare(corners, order, edge, other)
-    ranks_compare(corners, order, next(corners, edge), next(corners, other))
   }
 }
 
@@ -137,8 +133,6 @@ internal proof fn closing_keeps_sweep(
   claim is_swept(corners, order, left_open, turn + 1)
 
   one_edge_a_turn(corners, order, edge, turn)
-  prove visits(corners, order, edge, turn) == 1
-  prove are_clear(corners, order, turn + 1)
 }
 
 internal proof fn opening_keeps_sweep(
@@ -154,18 +148,14 @@ internal proof fn opening_keeps_sweep(
   claim is_swept(corners, order, open + [edge], turn + 1)
 
   one_edge_a_turn(corners, order, edge, turn)
-  prove visits(corners, order, edge, turn) == 0
   prove every other in 0..corners.size {
     visits(corners, order, other, turn) == 0
       or not (edges_meet(corners, edge, other) or edges_meet(corners, other, edge))
   } by {
-    meeting_is_mutual(corners, edge, other)
     if visits(corners, order, other, turn) == 2 {
       closed_is_behind(corners, order, other, edge, turn)
     }
   }
-
-  prove are_clear(corners, order, turn + 1)
 }
 
 internal proof fn meeting_is_mutual(corners: [Point], first: Int, second: Int) {
@@ -181,9 +171,6 @@ proof fn closed_is_behind(corners: [Point], order: [Int], closed: Int, edge: Int
 
   here = if turn % 2 == 0 { next(corners, edge) } else { edge }
   ranks_compare(corners, order, closed, here)
-  ranks_compare(corners, order, next(corners, closed), here)
-  ranks_compare(corners, order, here, edge)
-  ranks_compare(corners, order, here, next(corners, edge))
   plane.kept_apart(
     corner(corners, closed),
     corner(corners, next(corners, closed)),

@@ -24,18 +24,11 @@ proof fn headings_cancel(u: Vector, a: Int, v: Vector, b: Int, w: Vector, c: Int
     signed(b.sign(), heading(v)),
     signed(c.sign(), heading(w)),
   )
-
-  heading_scales(u, a)
-  heading_scales(v, b)
-  heading_scales(w, c)
-  prove can_cancel(heading(u.times(a)), heading(v.times(b)), heading(w.times(c)))
 }
 
 internal proof fn pair(a: Vector, b: Vector) {
   claim order(b, a) == -order(a, b) and order(a, a) == 0 and order(b, b) == 0
   claim side(a, b, a) == 0 and side(a, b, b) == 0 and side(b, a, a) == 0 and side(b, a, b) == 0
-
-  prove step(b, a) == step(a, b).times(-1)
 }
 
 // The order has no cycles, and swapping two points swaps left and right.
@@ -50,11 +43,7 @@ internal proof fn triangle(a: Vector, b: Vector, c: Vector) {
   claim side(b, c, a) == turn and side(c, a, b) == turn
   claim side(b, a, c) == -turn and side(c, b, a) == -turn and side(a, c, b) == -turn
 
-  pair(a, b)
-  pair(b, c)
-  pair(c, a)
   volume = a.cross(b).dot(c)
-  prove b.cross(c).dot(a) == volume and c.cross(a).dot(b) == volume
   prove b.cross(a).dot(c) == -volume and c.cross(b).dot(a) == -volume
   prove a.cross(c).dot(b) == -volume
 }
@@ -87,18 +76,6 @@ internal proof fn between_by_signs(point: Vector, from: Vector, to: Vector) {
 
   (back, ahead) = (step(point, from), step(point, to))
   prove back.cross(ahead).z == point.z * from.cross(to).dot(point)
-  prove (back.cross(ahead).z == 0) == (side(from, to, point) == 0)
-  if back.cross(ahead).z == 0 { opposite_by_headings(back, ahead) }
-}
-
-proof fn opposite_by_headings(u: Vector, v: Vector) {
-  require u.z == 0, v.z == 0, u.cross(v).z == 0
-  claim u.dot(v).sign() == signed(heading(u), heading(v))
-
-  if not u.is_zero() {
-    prove u.dot(u) > 0
-    headings_cancel(u, u.dot(v), v, -u.dot(u), u, 0)
-  }
 }
 
 // Part of a segment has the same left and right as the whole.
@@ -163,10 +140,8 @@ internal proof fn mix_is_between(a: Vector, b: Vector, of_a: Int, of_b: Int) {
   spec mix = a.times(of_a).plus(b.times(of_b))
   claim mix.z > 0 and is_between(mix, a, b)
 
-  prove mix.z > 0
   prove step(mix, a) == step(a, b).times(-of_b) and step(mix, b) == step(a, b).times(of_a)
   heading_scales(step(a, b), -of_b)
-  heading_scales(step(a, b), of_a)
   prove a.cross(b).dot(mix) == 0
   between_by_signs(mix, a, b)
 }
@@ -175,13 +150,9 @@ proof fn crossing_has_a_point(a: Vector, b: Vector, c: Vector, d: Vector) {
   require a.z > 0, b.z > 0, c.z > 0, d.z > 0, segments_cross(a, b, c, d)
   claim segments_meet(a, b, c, d)
 
-  prove order(a, b) != 0 by { line_has_length(a, b, c) }
-  prove order(c, d) != 0 by { line_has_length(c, d, a) }
-
   // Each end is weighted by how far the other end is from the other segment's line.
   (of_a, of_b) = (c.cross(d).dot(b), -c.cross(d).dot(a))
   (of_c, of_d) = (-a.cross(b).dot(d), a.cross(b).dot(c))
-  prove a.times(of_a).plus(b.times(of_b)) == c.times(of_c).plus(d.times(of_d))
   mixes_meet(a, b, c, d, of_a, of_b, of_c, of_d)
 }
 
@@ -191,11 +162,8 @@ proof fn mixes_meet(a: Vector, b: Vector, c: Vector, d: Vector, p: Int, q: Int, 
   require a.times(p).plus(b.times(q)) == c.times(r).plus(d.times(s))
   claim segments_meet(a, b, c, d)
 
-  prove p.sign() == r.sign()
-
   mix_is_between(a, b, p.abs(), q.abs())
   mix_is_between(c, d, r.abs(), s.abs())
-  prove a.times(p.abs()).plus(b.times(q.abs())) == c.times(r.abs()).plus(d.times(s.abs()))
 }
 
 proof fn line_has_length(from: Vector, to: Vector, point: Vector) {
@@ -245,7 +213,6 @@ proof fn sides_from_inside(from: Vector, to: Vector, point: Vector, other: Vecto
   claim side(point, to, other) == turn and side(point, other, to) == -turn
   claim side(point, from, other) == -turn and side(point, other, from) == turn
 
-  between_by_signs(point, from, to)
   part_of_segment(from, to, point, other)
   part_of_segment(to, from, point, other)
   triangle(from, to, other)
@@ -315,11 +282,9 @@ internal proof fn share_is_between(
   whole = step(from, to)
   prove step(point, from).times(to.z * below) == whole.times(-point.z * above)
   prove step(point, to).times(from.z * below) == whole.times(point.z * (below - above))
-  heading_scales(step(point, from), to.z * below)
   heading_scales(step(point, to), from.z * below)
   heading_scales(whole, -point.z * above)
   heading_scales(whole, point.z * (below - above))
-  prove order(point, from) == -order(from, to) and order(point, to) == order(from, to)
   prove whole.cross(step(from, point)).z * (to.z * below) == 0
   prove whole.cross(step(from, point)).z == from.z * from.cross(to).dot(point)
   prove side(from, to, point) == 0
