@@ -19,10 +19,16 @@
    edge isn't.
 6. The pins that are picked for me hold the shape, and none of them is spare. I'm only told that
    the candidates can't hold it if all of them together can't.
+7. An outline that crosses or touches itself is refused, and on any other, contacts push toward the
+   inside.
+8. A motion's center, velocities and text all describe the motion that escapes.
+9. `check` and `choose` always come to an answer or a refusal.
 
 ## Other rules that a user would notice
 - An outline may end by repeating its first corner. Any other repeated corner is refused.
 - Two contacts may be at the same point.
+- `choose` blocks each escape with the candidate that meets it most squarely, or the earliest of
+  those that tie, and then drops any picks that later ones made spare.
 - A refusal names the first bad contact, and contacts come before candidates. A bad candidate is
   refused even if it wouldn't have been needed.
 - Forces are scaled so that the largest x or y among them is 1 or -1. A motion is scaled so that its

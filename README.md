@@ -52,18 +52,37 @@ Both calls fail with `BadContact` for a contact or candidate that's off the boun
 A thousand contacts on a thousand corners take about 0.1 s, and ten thousand of each about 8 s, nearly all of it in finding each contact's edge. Making a shape usually takes milliseconds, but ten thousand long edges stacked above each other take about 20 s.
 
 ## What's proved
-These hold for every call that returns. The claims are in pins.stet and proved.stet, and most of their terms are defined in meaning.stet.
+These hold for every call that returns. The claims on `check` and `choose` are in pins.stet and proved.stet, and each of the others is beside its code. Most of their terms are defined in meaning.stet, outline.stet and plane.stet.
+
+**Verdicts**
 - An escape motion isn't zero, and presses into no contact at its first instant. Nor can any contact's friction resist it.
 - If the verdict is held, no such motion exists. Every contact has a force that pushes into the shape and stays within its friction, and the forces and their torques add up to exactly zero.
 - Adding contacts never frees a held shape.
-- A call is refused exactly when one of its contacts or candidates is a corner, is inside no edge or has negative friction.
-- The chosen pins hold the shape, with forces as above, and wouldn't without any one of them. If `choose` returns a motion, it escapes every contact and every candidate.
+- A call is refused exactly when one of its contacts or candidates is a corner, is inside no edge or has negative friction. The refusal names the first bad contact, or if there's none, the first bad candidate, and says what's wrong with it.
+- The chosen pins hold the shape, with forces as above, and wouldn't without any one of them. Their positions are in rising order. If `choose` returns a motion, it escapes every contact and every candidate.
+- The largest x or y among the forces is 1 or -1. So is a motion's turn, or for a plain slide, the larger of its x and y.
 
-The proofs take the shape's word for which side of its outline is the inside. Working that out is only tested.
+**Shapes**
+- An outline is accepted exactly when it has three corners or more, no two are in one place, and its edges share no point but the corners between neighbors. A corner or a pair of edges that a refusal names really is at fault.
+- The side of each edge that contacts push toward is the inside, as judged by whether a ray from there crosses the outline an odd number of times. `is_clockwise` is true just when that side is on the right.
+- `point_on_edge` returns a point for every edge and every share that's strictly between 0 and 1. The point is exactly that share of the way along, and is inside the edge and on no corner.
+
+**Reading an answer**
+- `velocity_at` gives the velocity under the motion that's proved to escape. `center` gives the point that stays still, and is none just for a plain slide.
+- A turn's text has that center and the right direction, and a slide's has its x and y.
+- The `add`, `sub`, `mul`, `div`, `neg`, `sign` and `compare` of fractions are exact, and a fraction prints as its numerator and denominator.
+
+`check` and `choose` are also proved to finish, though not how soon, and to finish without a panic, with two exceptions. One is the check on reducing a fraction, below. The other is running out of memory or stack on huge numbers. All of the proofs take the claims of Stet's own `big`, `random` and standard library as given.
+
+## What's checked on every call
+Each of these panics if it fails, and no test has made one fail.
+- Reducing a fraction leaves no remainder. The greatest common divisor comes from `big`, which only tests it.
+- Sorting an outline's corners leaves them in order.
 
 ## What's only tested
-- Which side is the inside, and that an outline that crosses or touches itself is refused. These and the verdicts are compared with a plain model, on thousands of random shapes.
-- That every call finishes, and doesn't panic.
-- That the picks are in rising order and number at most six, and that a refusal names the first bad contact.
-- `point_on_edge`, `center`, `velocity_at`, printing, and the arithmetic, parsing and float conversions of fractions.
-- That fractions are in their lowest terms, which `==` on points relies on. That reducing one leaves no remainder is checked on every call.
+- That the picks number at most six.
+- That the picks make a firm grip. The search for the candidate that resists an escape most squarely is proved, but that `choose` uses it, and that this spreads the pins out, are only tested.
+- That fractions are in their lowest terms, which `==` on fractions and points relies on. Without it, an outline that ends on its first corner could be refused, and a contact on a corner would still be refused, but could be called off the boundary.
+- The text of points (so also of a turn's center), forces and refusals, and the parsing and float conversions of fractions.
+- That calls other than `check` and `choose` finish without a panic.
+- That the claims' terms mean what they should. Outlines and verdicts are compared with a plain model that shares no code with them, on thousands of random shapes, some with up to sixty corners.
