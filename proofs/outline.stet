@@ -148,6 +148,9 @@ internal proof fn opening_keeps_sweep(
   claim is_swept(corners, order, open + [edge], turn + 1)
 
   one_edge_a_turn(corners, order, edge, turn)
+
+  // The edge is new. It was compared with each open edge, and each closed one is behind it.
+  prove visits(corners, order, edge, turn) == 0
   prove every other in 0..corners.size {
     visits(corners, order, other, turn) == 0
       or not (edges_meet(corners, edge, other) or edges_meet(corners, other, edge))
