@@ -105,6 +105,17 @@ test "of the candidates that block an escape, the one that meets it most squarel
     and chosen.map(at => candidates[at]) == [(12, 6)]
 }
 
+test "friction doesn't make a glancing candidate look firmer than one that's met head on" {
+  house = shape_of([(0, 0), (10, 0), (12, 4), (12, 8), (4, 12), (0, 12)])
+  contacts = contacts_at([(1, 0), (9, 0), (1, 12), (3, 12), (0, 6)])
+
+  // The steep wall, the roof and the floor, each with enough friction to block the slide.
+  (glancing, friction) =
+    each(((11, 2), Fraction(3, 10)), ((8, 10), Fraction(6, 5)), ((5, 0), Fraction(6, 5)))
+  expect choose(house, contacts, contacts_at([(12, 6), glancing], friction)) is :held(chosen, _)
+    and chosen == [0]
+}
+
 test "of the candidates that block an escape equally well, the earliest is chosen" {
   contacts = contacts_at([(1, 0), (3, 0), (1, 4), (3, 4), (0, 2)])
   candidates = contacts_at(each([(4, 1), (4, 3)], [(4, 3), (4, 1)]))
