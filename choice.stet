@@ -39,9 +39,9 @@ internal fn pick(fixed: [Pin], candidates: [Pin]) -> Choice {
     decreases candidates.size - chosen.size
     invariant are_positions(chosen, candidates.size) and chosen.all_distinct(at => at)
 
-    limit = firmest_against(limits, motion) else return :escapes(Motion.from_scaled(motion))
-    proof pick_is_new(fixed, candidates, chosen, limits, limit, motion.value())
-    chosen.push(limit / 2)
+    firmest =
+      firmest_against(candidates, limits, motion) else return :escapes(Motion.from_scaled(motion))
+    chosen.push(firmest)
     proof pigeonhole_in_range(chosen, at => Int(at), 0, candidates.size)
   }
 
@@ -78,31 +78,22 @@ fn escape_from(pins: [Pin]) -> Triple? {
   if solver.solve(limits) is :free(motion) { motion } else { none }
 }
 
-// Finds the limit that the motion runs into fastest, or the earliest of those that tie. Taking just
-// any that resists would creep around the shape, and end on a grip that only barely holds.
-fn firmest_against(limits: [Triple], motion: Triple) -> Size? {
+// Of the candidates that resist the motion, finds the one that it presses into fastest, or the
+// earliest of those that tie. Taking just any that resists would creep around the shape.
+fn firmest_against(candidates: [Pin], limits: [Triple], motion: Triple) -> Size? {
+  proved require contact.are_limits(candidates, limits)
   claim if result is some(at) {
-    is_firmest(limits, motion.value(), at)
+    is_firmest(candidates, motion.value(), at)
   } else {
-    every limit in limits { limit.value().dot(motion.value()) >= 0 }
+    every pin in candidates { pin.allows(motion.value()) }
   }
 
   var firmest: (Size, Speed)? = none
   for at, limit in limits {
-    invariant if firmest is some((best, speed)) {
-      is_firmest(limits[..at], motion.value(), best) and speed.is_of(limits[best], motion)
-    } else {
-      every earlier in limits[..at] { earlier.value().dot(motion.value()) >= 0 }
-    }
-
     if limit.side(motion) >= 0 { continue }
     speed = Speed(limit, motion)
     if firmest is some((_, best)) and not speed.exceeds(best) { continue }
-    if firmest is some((best, _)) {
-      proof firmer_than_firmest(limits, motion.value(), best, at)
-    }
-
-    firmest = (at, speed)
+    firmest = (at / 2, speed)
   }
 
   (try firmest).0
@@ -112,8 +103,6 @@ fn firmest_against(limits: [Triple], motion: Triple) -> Size? {
 data Speed { work_squared: Integer, force_squared: Integer }
 
 fn Speed.new(limit: Triple, motion: Triple) -> Speed {
-  claim result.is_of(limit, motion)
-
   Speed {
     work_squared: limit.dot(motion).pow(2),
     force_squared: limit.x.pow(2).add(limit.y.pow(2)),
@@ -143,27 +132,33 @@ fn find_spare(fixed: [Pin], candidates: [Pin], chosen: [Size]) -> Size? {
   none
 }
 
-// Whether the motion runs into one limit faster than into another. A contact point's speed along a
-// force is their work divided by the force's length, so this compares the squares of those ratios.
-spec fn is_firmer(limit: Vector, other: Vector, motion: Vector) -> Bool {
+// Whether the motion presses into one pin faster than into another. Friction has no part in it.
+spec fn is_firmer(pin: Pin, other: Pin, motion: Vector) -> Bool {
   opaque
-  work_squared(limit, motion) * force_squared(other)
-    > work_squared(other, motion) * force_squared(limit)
+  pressing(pin, motion) * scale_of(other) > pressing(other, motion) * scale_of(pin)
 }
 
-spec fn work_squared(limit: Vector, motion: Vector) -> Int { limit.dot(motion) * limit.dot(motion) }
+// The square of the speed at which the shape moves into the pin, times `scale_of(pin)`. It's
+// negative if the shape is moving away.
+spec fn pressing(pin: Pin, motion: Vector) -> Int {
+  leaving = pin.normal.value().dot(meaning.velocity(motion, pin.contact.at))
+  -leaving * leaving.abs()
+}
 
-spec fn force_squared(limit: Vector) -> Int { limit.x * limit.x + limit.y * limit.y }
+spec fn scale_of(pin: Pin) -> Int {
+  normal = pin.normal.value().times(pin.contact.at.value().z)
+  normal.dot(normal)
+}
 
-// Whether this limit resists the motion, more firmly than any earlier one that does, and at least
-// as firmly as any later one.
-spec fn is_firmest(limits: [Triple], motion: Vector, best: Int) -> Bool {
-  0 <= best < limits.size and limits[best].value().dot(motion) < 0 and every at, limit in limits {
-    limit.value().dot(motion) >= 0
+// Whether this pin resists the motion, more firmly than any earlier one that does, and at least as
+// firmly as any later one.
+spec fn is_firmest(pins: [Pin], motion: Vector, best: Int) -> Bool {
+  0 <= best < pins.size and not pins[best].allows(motion) and every at, pin in pins {
+    pin.allows(motion)
       or if at < best {
-        is_firmer(limits[best].value(), limit.value(), motion)
+        is_firmer(pins[best], pin, motion)
       } else {
-        not is_firmer(limit.value(), limits[best].value(), motion)
+        not is_firmer(pin, pins[best], motion)
       }
   }
 }

@@ -51,34 +51,6 @@ proof fn joined_alike(
   contact.pins_stand_for_contacts(shape, all_contacts, all_pins)
 }
 
-spec fn Speed.is_of(self, limit: Triple, motion: Triple) -> Bool {
-  @work_squared.value() == work_squared(limit.value(), motion.value())
-    and @force_squared.value() == force_squared(limit.value())
-}
-
-proof fn firmer_than_firmest(limits: [Triple], motion: Vector, best: Int, at: Int) {
-  require 0 <= at < limits.size, is_firmest(limits[..at], motion, best)
-  require limits[at].value().dot(motion) < 0
-  require is_firmer(limits[at].value(), limits[best].value(), motion)
-  claim is_firmest(limits[..at + 1], motion, at)
-
-  prove every earlier in 0..at {
-    limits[earlier].value().dot(motion) >= 0
-      or is_firmer(limits[at].value(), limits[earlier].value(), motion)
-  } by {
-    firmness_is_ordered(limits[at].value(), limits[best].value(), limits[earlier].value(), motion)
-  }
-}
-
-proof fn firmness_is_ordered(a: Vector, b: Vector, c: Vector, motion: Vector) {
-  claim not (is_firmer(b, c, motion) and is_firmer(c, b, motion))
-  claim if is_firmer(a, b, motion) and c.dot(motion) < 0 and not is_firmer(c, b, motion) {
-    is_firmer(a, c, motion)
-  }
-
-  prove if c.dot(motion) < 0 { work_squared(c, motion) > 0 }
-}
-
 proof fn each_pick_allows(fixed: [Pin], candidates: [Pin], chosen: [Size], motion: Vector) {
   require are_positions(chosen, candidates.size)
 
@@ -86,23 +58,6 @@ proof fn each_pick_allows(fixed: [Pin], candidates: [Pin], chosen: [Size], motio
   claim (every pin in pins { pin.allows(motion) })
     == ((every pin in fixed { pin.allows(motion) })
       and every at in chosen { candidates[at].allows(motion) })
-}
-
-// A candidate that resists a motion isn't among the picks that let it escape.
-proof fn pick_is_new(
-  fixed: [Pin],
-  candidates: [Pin],
-  chosen: [Size],
-  limits: [Triple],
-  limit: Size,
-  motion: Vector,
-) {
-  require are_positions(chosen, candidates.size), contact.are_limits(candidates, limits)
-  require contact.is_free(joined(fixed, candidates, chosen), motion)
-  require limit < limits.size, limits[limit].value().dot(motion) < 0
-  claim not chosen.has(limit / 2)
-
-  contact.limits_decide_motion(candidates[limit / 2], motion)
 }
 
 proof fn order_is_ignored(fixed: [Pin], candidates: [Pin], chosen: [Size], reordered: [Size]) {
