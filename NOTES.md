@@ -27,8 +27,9 @@
 ## Other rules that a user would notice
 - An outline may end by repeating its first corner. Any other repeated corner is refused.
 - Two contacts may be at the same point.
-- `choose` blocks each escape with the candidate that meets it most squarely, or the earliest of
-  those that tie, and then drops any picks that later ones made spare.
+- `choose` blocks each escape with the candidate that the shape would move into fastest, or the
+  earliest of those that tie, and then drops any picks that later ones made spare. Friction only
+  decides which candidates can block it.
 - A refusal names the first bad contact, and contacts come before candidates. A bad candidate is
   refused even if it wouldn't have been needed.
 - Forces are scaled so that the largest x or y among them is 1 or -1. A motion is scaled so that its

@@ -81,7 +81,7 @@ Each of these panics if it fails, and no test has made one fail.
 
 ## What's only tested
 - That the picks number at most six.
-- That the picks make a firm grip. The search for the candidate that resists an escape most squarely is proved, but that `choose` uses it, and that this spreads the pins out, are only tested.
+- That the picks make a firm grip. The search for the blocking candidate that an escape presses into fastest is proved, but that `choose` uses it, and that this spreads the pins out, are only tested.
 - That fractions are in their lowest terms, which `==` on fractions and points relies on. Without it, an outline that ends on its first corner could be refused, and a contact on a corner would still be refused, but could be called off the boundary.
 - The text of points (so also of a turn's center), forces and refusals, and the parsing and float conversions of fractions.
 - That calls other than `check` and `choose` finish without a panic.

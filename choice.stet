@@ -33,7 +33,6 @@ internal fn pick(fixed: [Pin], candidates: [Pin]) -> Choice {
   }
 
   limits = contact.limits_of(candidates)
-  proof contact.limits_decide(candidates, limits)
   var chosen = List<Size>()
   while escape_from(with_chosen(fixed, candidates, chosen)) is some(motion) {
     decreases candidates.size - chosen.size
@@ -89,28 +88,43 @@ fn firmest_against(candidates: [Pin], limits: [Triple], motion: Triple) -> Size?
   }
 
   var firmest: (Size, Speed)? = none
-  for at, limit in limits {
-    if limit.side(motion) >= 0 { continue }
-    speed = Speed(limit, motion)
+  for at, pin in candidates {
+    invariant if firmest is some((best, speed)) {
+      is_firmest(candidates[..at], motion.value(), best)
+        and speed.is_of(candidates[best], motion.value())
+    } else {
+      every earlier in candidates[..at] { earlier.allows(motion.value()) }
+    }
+
+    proof contact.limits_decide_motion(pin, motion.value())
+    if limits[2 * at].side(motion) >= 0 and limits[2 * at + 1].side(motion) >= 0 { continue }
+    speed = Speed(pin, motion)
     if firmest is some((_, best)) and not speed.exceeds(best) { continue }
-    firmest = (at / 2, speed)
+    if firmest is some((best, _)) {
+      proof firmer_than_firmest(candidates, motion.value(), best, at)
+    }
+
+    firmest = (at, speed)
   }
 
   (try firmest).0
 }
 
-// How fast a contact point moves along a limit's force. It's squared to keep it exact.
-data Speed { work_squared: Integer, force_squared: Integer }
+// How fast the shape moves into a pin. To keep it exact, it's `pressing / scale`, which is the
+// speed's square with the speed's sign.
+data Speed { pressing: Integer, scale: Integer }
 
-fn Speed.new(limit: Triple, motion: Triple) -> Speed {
-  Speed {
-    work_squared: limit.dot(motion).pow(2),
-    force_squared: limit.x.pow(2).add(limit.y.pow(2)),
-  }
+fn Speed.new(pin: Pin, motion: Triple) -> Speed {
+  claim result.is_of(pin, motion.value())
+
+  push = pin.push()
+  leaving = push.dot(motion)
+  prove leaving.value() == pin.normal.value().dot(meaning.velocity(motion.value(), pin.contact.at))
+  Speed { pressing: leaving.neg().mul(leaving.abs()), scale: push.x.pow(2).add(push.y.pow(2)) }
 }
 
 fn Speed.exceeds(self, other: Speed) -> Bool {
-  @work_squared.mul(other.force_squared).compare(other.work_squared.mul(@force_squared)) > 0
+  @pressing.mul(other.scale).compare(other.pressing.mul(@scale)) > 0
 }
 
 // Returns a position in `chosen` whose pin the shape is held without.

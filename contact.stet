@@ -80,8 +80,14 @@ fn Pin.limit(self, side: Int) -> Triple {
   drag = @contact.friction.numerator.mul_int(side)
   x = @normal.x.mul(push).sub(@normal.y.mul(drag))
   y = @normal.y.mul(push).add(@normal.x.mul(drag))
+  @exerting(x, y)
+}
 
-  // The force is scaled up by the point's denominator, so that its torque is whole.
+// A force straight into the shape, with its torque.
+internal fn Pin.push(self) -> Triple { @exerting(@normal.x, @normal.y) }
+
+// The force is scaled up by the point's denominator, so that its torque is whole.
+fn Pin.exerting(self, x: Integer, y: Integer) -> Triple {
   at = @contact.at.scaled
   Triple { x: x.mul(at.z), y: y.mul(at.z), z: at.x.mul(y).sub(at.y.mul(x)) }
 }

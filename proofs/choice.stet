@@ -51,6 +51,29 @@ proof fn joined_alike(
   contact.pins_stand_for_contacts(shape, all_contacts, all_pins)
 }
 
+spec fn Speed.is_of(self, pin: Pin, motion: Vector) -> Bool {
+  @pressing.value() == pressing(pin, motion) and @scale.value() == scale_of(pin)
+}
+
+proof fn firmer_than_firmest(pins: [Pin], motion: Vector, best: Int, at: Int) {
+  require 0 <= at < pins.size, is_firmest(pins[..at], motion, best)
+  require not pins[at].allows(motion), is_firmer(pins[at], pins[best], motion)
+  claim is_firmest(pins[..at + 1], motion, at)
+
+  prove every earlier in 0..at {
+    pins[earlier].allows(motion) or is_firmer(pins[at], pins[earlier], motion)
+  } by {
+    firmness_is_ordered(pins[at], pins[best], pins[earlier], motion)
+  }
+}
+
+proof fn firmness_is_ordered(a: Pin, b: Pin, c: Pin, motion: Vector) {
+  claim not (is_firmer(b, c, motion) and is_firmer(c, b, motion))
+  claim if is_firmer(a, b, motion) and not is_firmer(c, b, motion) { is_firmer(a, c, motion) }
+
+  prove scale_of(a) > 0 and scale_of(b) > 0 and scale_of(c) > 0
+}
+
 proof fn each_pick_allows(fixed: [Pin], candidates: [Pin], chosen: [Size], motion: Vector) {
   require are_positions(chosen, candidates.size)
 
