@@ -52,3 +52,18 @@ test "a shift of one part in 10^400 decides whether a square is held" {
   expect pins.check(square, middles(square)) is :escapes(_)
   expect pins.check(square, contacts) is :held(_)
 }
+
+// A gear with sixty teeth, as it might be traced from a scan.
+fn gear(count: Int) -> List<Point> {
+  List.filled_by(count, corner => {
+    angle = tau * F64(corner) / F64(count)
+    radius = 50.0 + 2.0 * (60.0 * angle).sin()
+    Point(exactly(radius * angle.cos()), exactly(radius * angle.sin()))
+  })
+}
+
+// Trying every edge for every candidate would run into the limit on a test's work.
+test "pins are chosen for a gear with a candidate on each of twenty thousand edges" {
+  shape = Shape(gear(20_000))
+  expect pins.choose(shape, [], middles(shape)) is :held(chosen, _) and chosen.size == 4
+}
