@@ -2,7 +2,8 @@
 
 import big { Integer }
 import math { tau }
-import pins { Contact, Fraction, Point, Shape }
+import pins { BadContact, Contact, Fraction, Point, Shape }
+import random
 
 fn exactly(number: F64) -> Fraction { Fraction.from_float(number) else panic("it's finite") }
 
@@ -66,4 +67,28 @@ fn gear(count: Int) -> List<Point> {
 test "pins are chosen for a gear with a candidate on each of twenty thousand edges" {
   shape = Shape(gear(20_000))
   expect pins.choose(shape, [], middles(shape)) is :held(chosen, _) and chosen.size == 4
+}
+
+// A bar that stands upright, with both of its long sides cut into short edges.
+fn bar(count: Int) -> List<Point> {
+  side = List.filled_by(count / 2, step => exactly(0.1 * F64(step)))
+  side.map(y => Point(exactly(1.1), y)) + side.reversed().map(y => Point(exactly(0.1), y))
+}
+
+type Listing = backward | shuffled | crowded
+
+test "many contacts on many edges are placed or refused quickly, however they're listed" {
+  count = 20_000
+  shape = Shape(if each(true, false) { gear(count) } else { bar(count) })
+  var contacts = middles(shape), rng = random.new(10)
+  listing = each(Listing.all)
+  match listing {
+    :backward => contacts.reverse()
+    :shuffled => rng.shuffle(edit contacts)
+    :crowded => contacts = List.filled(count, contacts[count - 2])
+  }
+
+  expect (pins.check(shape, contacts) is :held(_)) == (listing != :crowded)
+  contacts.push(Contact { at: shape.corners[count - 1] })
+  expect pins.check(shape, contacts) fails BadContact { position: 20_000, fault: :on_corner, .. }
 }
