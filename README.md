@@ -49,7 +49,7 @@ Both calls fail with `BadContact` for a contact or candidate that's off the boun
 - **The forces are one balance out of many,** with no outside load. Only their proportions matter.
 - **None of the chosen pins is spare,** but a different set of candidates may be smaller.
 
-A thousand contacts on a thousand corners take about 0.1 s, and ten thousand of each about 8 s, nearly all of it in finding each contact's edge. Making a shape usually takes milliseconds, but ten thousand long edges stacked above each other take about 20 s.
+Thirty thousand contacts on ten thousand corners take about 0.3 s, and making the shape takes less. The slow case is a comb of thousands of long edges stacked above each other: with ten thousand, making the shape takes about 12 s, and placing those contacts about 4 s.
 
 ## What's proved
 These hold for every call that returns. The claims on `check` and `choose` are in pins.stet and proved.stet, and each of the others is beside its code. Most of their terms are defined in meaning.stet, outline.stet and plane.stet.
@@ -81,6 +81,7 @@ Each of these panics if it fails, and no test has made one fail.
 
 ## What's only tested
 - That the picks number at most six.
+- That large jigs are answered quickly.
 - That the picks make a firm grip. The search for the blocking candidate that an escape presses into fastest is proved, but that `choose` uses it, and that this spreads the pins out, are only tested.
 - That fractions are in their lowest terms, which `==` on fractions and points relies on. Without it, an outline that ends on its first corner could be refused, and a contact on a corner would still be refused, but could be called off the boundary.
 - The text of points (so also of a turn's center), forces and refusals, and the parsing and float conversions of fractions.

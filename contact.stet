@@ -9,6 +9,8 @@ part proofs/contact
 import big { Integer }
 import ./fraction { Fraction }
 import ./meaning
+import ./outline
+import ./plane
 import ./point { Point }
 import ./shape { Shape }
 import ./solver
@@ -44,15 +46,23 @@ internal fn place(shape: Shape, contacts: [Contact], role: Role) -> List<Pin> fa
   claim if succeeds { are_placed(shape, contacts, result) }
   claim if fails BadContact(refusal) { meaning.names_first_bad(refusal, role, shape, contacts) }
 
+  edges = shape.find_edges(contacts.map(contact => contact.at))
   var pins = List<Pin>()
   for position, contact in contacts {
-    pins.push(place_one(shape, contact) catch fault { fail BadContact { role, position, fault } })
+    pin = place_one(shape, contact, edges[position]) catch fault {
+      fail BadContact { role, position, fault }
+    }
+
+    pins.push(pin)
   }
 
   pins
 }
 
-fn place_one(shape: Shape, contact: Contact) -> Pin fails Fault {
+// `found` is the contact's edge, if that's known. If not, every corner and edge is tried, so a
+// refusal doesn't rest on the quick search, whose sort isn't proved.
+fn place_one(shape: Shape, contact: Contact, found: Size? = none) -> Pin fails Fault {
+  proved require if found is some(edge) { shape.is_inside_edge(edge, contact.at) }
   claim if meaning.fault_of(shape, contact) is some(fault) {
     fails Fault(actual) and actual == fault
   } else {
@@ -61,9 +71,15 @@ fn place_one(shape: Shape, contact: Contact) -> Pin fails Fault {
 
   claim if succeeds { result.contact == contact and result.is_on(shape) }
 
+  if found is some(edge) {
+    proof edge_is_the_only_one(shape, edge, contact.at)
+  }
+
   // Two edges meet at a corner, so a pin there has no one direction to push in.
-  if shape.corners.has(contact.at) { fail :on_corner }
-  edge = shape.edges.first_where(edge => edge.has_inside(contact.at)) else fail :off_boundary
+  if found is none and shape.corners.has(contact.at) { fail :on_corner }
+  position =
+    found else shape.edges.find_where(edge => edge.has_inside(contact.at)) else fail :off_boundary
+  edge = shape.edges[position]
   if contact.friction.compare(Fraction(0)) < 0 { fail :negative_friction }
 
   proof has_a_direction(edge.from, edge.to, contact.at)

@@ -149,6 +149,31 @@ pub fn Shape.point_on_edge(self, edge: Int, share: Fraction) -> Point? {
   point
 }
 
+// Looks for the edge that each point is inside. The points are sorted from left to right, so that
+// an edge is only tried on those that come between its ends.
+internal fn Shape.find_edges(self, points: [Point]) -> List<Size?> {
+  claim result.size == points.size
+  claim every at, found in result {
+    if found is some(edge) { @is_inside_edge(edge, points[at]) }
+  }
+
+  order = points.sorted_indexes((a, b) => a.is_before(b))
+  ranks = @corners.map(corner => order.partition_point(at => points[at].is_before(corner)))
+  var found = List<Size?>.filled(points.size, none)
+  for position, edge in @edges {
+    (from, to) = (ranks[position], ranks[(position + 1) % ranks.size])
+    for at in order[min(from, to)..max(from, to)] {
+      if found[at] is none and edge.has_inside(points[at]) { found[at] = position }
+    }
+  }
+
+  found
+}
+
+internal spec fn Shape.is_inside_edge(self, edge: Int, point: Point) -> Bool {
+  0 <= edge < @edges.size and point.is_between(@edges[edge].from, @edges[edge].to)
+}
+
 spec fn are_edges(corners: [Point], edges: [Edge]) -> Bool {
   edges.size == corners.size and every at, edge in edges {
     edge.from.value() == outlines.corner(corners, at)

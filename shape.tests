@@ -79,3 +79,14 @@ test "a point can be placed exactly on an edge" {
   expect triangle.point_on_edge(each(-1, 3), Fraction(1, 2)) is none
   expect triangle.point_on_edge(0, Fraction(each(-1, 0, 1, 2))) is none
 }
+
+// `check` would get over a miss, but only by trying every edge.
+test "the quick search finds the edge of every point that's inside one" {
+  var rng = random.new(11)
+  for _ in 0..1_000 {
+    corners = model.random_polygon(edit rng)
+    touches = model.random_touches(edit rng, corners, 16)
+    points = (touches.map(touch => touch.at) + corners).map(((x, y)) => Point.whole(x, y))
+    for at, found in shape_of(corners).find_edges(points) { expect found == touches.get(at)?.edge }
+  }
+}

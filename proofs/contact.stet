@@ -14,6 +14,28 @@ proof fn has_a_direction(from: Point, to: Point, inside: Point) {
   prove back.dot(ahead) * from.value().z < 0
 }
 
+// A point that's inside one edge is on no corner, and inside no other edge.
+proof fn edge_is_the_only_one(shape: Shape, edge: Int, point: Point) {
+  require shape.is_inside_edge(edge, point)
+  claim every at, corner in shape.corners { corner != point } by {
+    outline.no_corner_inside(shape.corners, edge, point.value(), at)
+    plane.pair(point.value(), point.value())
+  }
+
+  claim every other in 0..shape.edges.size {
+    other == edge or not shape.is_inside_edge(other, point)
+  } by {
+    outline.are_apart(shape.corners, edge, other)
+    prove if shape.is_inside_edge(other, point) {
+      outline.is_inside_edge(shape.corners, other, point.value())
+    }
+
+    prove if shape.is_inside_edge(other, point) { outline.edges_meet(shape.corners, edge, other) }
+  }
+
+  prove outline.is_inside_edge(shape.corners, edge, point.value())
+}
+
 internal proof fn pins_stand_for_contacts(shape: Shape, contacts: [Contact], pins: [Pin]) {
   require are_placed(shape, contacts, pins)
   claim every motion: Vector {
