@@ -99,8 +99,9 @@ fn part_way(from: Fraction, to: Fraction, share: Fraction) -> Fraction {
 internal fn Point.is_before(self, other: Point) -> Bool {
   claim result == (plane.order(@value(), other.value()) > 0)
 
-  offset = @direction_to(other)
-  (offset.x.sign(), offset.y.sign()) > (0, 0)
+  (a, b) = (@scaled, other.scaled)
+  across = a.x.mul(b.z).compare(b.x.mul(a.z))
+  if across != 0 { across < 0 } else { a.y.mul(b.z).compare(b.y.mul(a.z)) < 0 }
 }
 
 // Returns a positive multiple of the step to the other point. Its z is 0.
