@@ -1,6 +1,20 @@
 # Notes
 
 ## Open questions about the spec
+- **Should a grip have to hold by some margin?** Today any margin counts, so rounding can be all
+  that holds a part. Take a 60 by 20 plate that's turned 10° and rounded to (0, 0), (59.088, 10.419),
+  (55.616, 30.115), (-3.473, 19.696), with candidates at the quarters of each edge. `choose` puts no
+  pin on one end, since the long sides now form a very slight wedge, and `check` agrees that it's
+  held. A real plate would slide out. The alternative is a tolerance that the caller gives. Rule 6
+  would have to follow it too, since the pin that closes that end counts as spare today.
+- **Should an escape get clear of the pins whenever one can?** Today it may only graze them. With
+  pins at the middles of three sides of a square, we show the turn about its center, which would jam
+  a real square, and not the slide out of the open side.
+- **Should the forces be shared out evenly?** Today they're any balance. Where there's a choice, it
+  depends on how the points are written: with 1.1 as a float among whole numbers, a well-placed pin
+  can get 10^-16 of the largest force. So they can't be used to size pins, or to judge a grip.
+- **Do real parts have thousands of long edges stacked above each other?** We assume not. The time
+  grows with the square of their number (see README.md), and curing that means a new sweep and proof.
 - **Should the extra pins be the fewest possible?** The spec only asks for pins that hold. We pick
   a set in which none is spare, though a different set may be smaller. Finding the fewest means
   searching the subsets of the candidates, which is slow on a long list.

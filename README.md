@@ -45,11 +45,12 @@ Both calls fail with `BadContact` for a contact or candidate that's off the boun
 
 ## What the answers mean
 - **Only a motion's first instant counts.** Pins at the middles of a square's edges don't hold it, since it can start to turn about its center, though a real square would jam at once. So a shape needs at least four pins without friction, or two with it.
+- **Held may mean only just held,** since there's no tolerance. If a tilted rectangle's corners are rounded, to floats or to decimals, its sides are no longer quite parallel. That slight wedge counts as holding it, so `check` can pass a jig with an open end, and `choose` often picks one. Give exact corners, by drawing the part along its own axes, and look at the picks before you build them.
 - **With friction, held assumes that the pins can squeeze** as hard as they need to. A motion only escapes if no contact can resist it, by pushing or by dragging.
-- **The forces are one balance out of many,** with no outside load. Only their proportions matter.
-- **None of the chosen pins is spare,** but a different set of candidates may be smaller.
+- **The forces are one balance out of many,** with no outside load. Only their proportions matter, and they can be very uneven even in a firm grip.
+- **None of the chosen pins is spare,** but a different set of candidates may be smaller, or much firmer.
 
-Thirty thousand contacts on ten thousand corners take about 0.3 s, and making the shape takes less. The slow case is a comb of thousands of long edges stacked above each other: with ten thousand, making the shape takes about 12 s, and placing those contacts about 4 s.
+Thirty thousand contacts on ten thousand corners take about 0.3 s, and making the shape takes less. The slow case is a comb of thousands of long edges stacked above each other: with ten thousand, making the shape takes about 13 s, and placing those contacts about 4 s.
 
 ## What's proved
 These hold for every call that returns. The claims on `check` and `choose` are in pins.stet and proved.stet, and each of the others is beside its code. Most of their terms are defined in meaning.stet, outline.stet and plane.stet.
@@ -82,7 +83,7 @@ Each of these panics if it fails, and no test has made one fail.
 ## What's only tested
 - That the picks number at most six.
 - That large jigs are answered quickly.
-- That the picks make a firm grip. The search for the blocking candidate that an escape presses into fastest is proved, but that `choose` uses it, and that this spreads the pins out, are only tested.
+- That `choose` blocks each escape with the candidate that the shape would move into fastest. The search for that candidate is proved, but not that `choose` uses it.
 - That fractions are in their lowest terms, which `==` on fractions and points relies on. Without it, an outline that ends on its first corner could be refused, and a contact on a corner would still be refused, but could be called off the boundary.
 - The text of points (so also of a turn's center), forces and refusals, and the parsing and float conversions of fractions.
 - That calls other than `check` and `choose` finish without a panic.
