@@ -2,11 +2,12 @@
 
 ## Open questions about the spec
 - **Should a grip have to hold by some margin?** Today any margin counts, so rounding can be all
-  that holds a part. Take a 60 by 20 plate that's turned 10° and rounded to (0, 0), (59.088, 10.419),
-  (55.616, 30.115), (-3.473, 19.696), with candidates at the quarters of each edge. `choose` puts no
-  pin on one end, since the long sides now form a very slight wedge, and `check` agrees that it's
-  held. A real plate would slide out. The alternative is a tolerance that the caller gives. Rule 6
-  would have to follow it too, since the pin that closes that end counts as spare today.
+  that holds a part. Take a 60 by 20 plate that's turned 10° and rounded to (0, 0),
+  (59.088, 10.419), (55.616, 30.115), (-3.473, 19.696), with candidates at the quarters of each
+  edge. `choose` puts no pin on one end, since the long sides now form a very slight wedge, and
+  `check` agrees that it's held. A real plate would slide out. The alternative is a tolerance that
+  the caller gives. Rule 6 would have to follow it too, since the pin that closes that end counts as
+  spare today.
 - **Should an escape get clear of the pins whenever one can?** Today it may only graze them. With
   pins at the middles of three sides of a square, we show the turn about its center, which would jam
   a real square, and not the slide out of the open side.

@@ -26,14 +26,7 @@ proof fn edge_is_the_only_one(shape: Shape, edge: Int, point: Point) {
     other == edge or not shape.is_inside_edge(other, point)
   } by {
     outline.are_apart(shape.corners, edge, other)
-    prove if shape.is_inside_edge(other, point) {
-      outline.is_inside_edge(shape.corners, other, point.value())
-    }
-
-    prove if shape.is_inside_edge(other, point) { outline.edges_meet(shape.corners, edge, other) }
   }
-
-  prove outline.is_inside_edge(shape.corners, edge, point.value())
 }
 
 internal proof fn pins_stand_for_contacts(shape: Shape, contacts: [Contact], pins: [Pin]) {
