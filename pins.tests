@@ -20,9 +20,14 @@ test "four pins hold a square if they oppose both turns" {
   expect outcome(square(), contacts) == "held by (0, 1) (-1, 0) (0, -1) (1, 0)"
 }
 
-test "a square turns out of a pinwheel" {
-  expect check(square(), contacts_at([(1, 0), (4, 1), (3, 4), (0, 3)])) is :escapes(motion)
-    and motion.turn == Fraction(-1)
+test "a square turns out of a pinwheel, clear of every pin" {
+  :escapes(motion) = check(square(), contacts_at([(1, 0), (4, 1), (3, 4), (0, 3)]))
+    else panic("nothing stops a clockwise turn")
+  center = motion.center() else panic("every slide is stopped")
+  expect motion.turn == Fraction(-1)
+  for part in [center.x(), center.y()] {
+    expect part.compare(Fraction(1)) > 0 and part.compare(Fraction(3)) < 0
+  }
 }
 
 test "pins at the middles of the edges balance, but don't stop a turn at its first instant" {
@@ -34,6 +39,16 @@ test "pins at the middles of the edges balance, but don't stop a turn at its fir
 test "a shape slides out through an open side" {
   contacts = contacts_at([(1, 0), (3, 0), (1, 4), (3, 4), (0, 2)])
   expect outcome(square(), contacts) == "slide along (1, 0)"
+}
+
+test "a square with an open side is shown the slide out, and not a turn that would jam" {
+  sides: List<Pair> = [(2, 0), (2, 4), (0, 2)]
+  first = each(0..3)
+  rotated = sides[first..] + sides[..first]
+  contacts = contacts_at(if each(false, true) { rotated.reversed() } else { rotated })
+  expect outcome(square(), contacts) == "slide along (1, 0)"
+  expect choose(square(), contacts[..1], contacts[1..]) is :escapes(motion)
+    and "{motion}" == "slide along (1, 0)"
 }
 
 test "a plain slide is scaled so that the larger of its x and y is 1 or -1" {
