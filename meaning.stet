@@ -75,6 +75,22 @@ internal spec fn is_escape(shape: Shape, contacts: [Contact], motion: Vector) ->
     and every contact in contacts { allows(contact, normal_at(shape, contact.at), motion) }
 }
 
+// Whether the shape moves away from every contact, and so grazes none.
+internal spec fn is_clear(shape: Shape, contacts: [Contact], motion: Vector) -> Bool {
+  every contact in contacts {
+    normal_at(shape, contact.at).dot(velocity(motion, contact.at)) > 0
+  }
+}
+
+// Whether the motion escapes, is a plain slide if any escape is, and otherwise is clear if any is.
+internal spec fn is_best_escape(shape: Shape, contacts: [Contact], motion: Vector) -> Bool {
+  is_escape(shape, contacts, motion) and every other: Vector {
+    if motion.z != 0 and is_escape(shape, contacts, other) {
+      other.z != 0 and (is_clear(shape, contacts, motion) or not is_clear(shape, contacts, other))
+    }
+  }
+}
+
 internal spec fn holds(shape: Shape, contacts: [Contact]) -> Bool {
   every motion: Vector { not is_escape(shape, contacts, motion) }
 }

@@ -127,28 +127,58 @@ pub fn inward(corners: [Pair], touch: Touch) -> Pair {
   if is_inside { left } else { (-left.0, -left.1) }
 }
 
+// A motion's x, y and turn, or a force's x, y and torque.
 type Row = (Int, Int, Int)
 
-// If any motion escapes, then one does that just grazes two limits, or one limit and a coordinate
-// plane, or two of those planes. This tries them all.
-pub fn holds(corners: [Pair], touches: [Touch]) -> Bool {
-  var limits = List<Row>()
-  for touch in touches {
-    (x, y) = inward(corners, touch)
-    for drag in [touch.quarters, -touch.quarters] {
-      force = (4 * x + drag * y, 4 * y - drag * x)
-      limits.push((force.0, force.1, cross(touch.at, force)))
-    }
-  }
+fn work(force: Row, motion: Row) -> Int {
+  force.0 * motion.0 + force.1 * motion.1 + force.2 * motion.2
+}
 
+fn square_to_both(a: Row, b: Row) -> Row {
+  (a.1 * b.2 - a.2 * b.1, a.2 * b.0 - a.0 * b.2, a.0 * b.1 - a.1 * b.0)
+}
+
+// The two sides of a contact's friction cone.
+fn cone_sides(corners: [Pair], touch: Touch) -> List<Row> {
+  (x, y) = inward(corners, touch)
+  [touch.quarters, -touch.quarters].map(drag => {
+    force = (4 * x + drag * y, 4 * y - drag * x)
+    (force.0, force.1, cross(touch.at, force))
+  })
+}
+
+// Every escape is a mix of those that just graze two limits, or one limit and a coordinate plane,
+// or two of those planes. This tries them all.
+fn basic_escapes(corners: [Pair], touches: [Touch]) -> List<Row> {
+  limits = touches.flat_map(touch => cone_sides(corners, touch))
   planes = limits + [(1, 0, 0), (0, 1, 0), (0, 0, 1)]
+  var escapes = List<Row>()
   for a in planes {
     for b in planes {
-      (x, y, turn) = (a.1 * b.2 - a.2 * b.1, a.2 * b.0 - a.0 * b.2, a.0 * b.1 - a.1 * b.0)
-      is_allowed = limits.all(limit => limit.0 * x + limit.1 * y + limit.2 * turn >= 0)
-      if is_allowed and (x, y, turn) != (0, 0, 0) { return false }
+      motion = square_to_both(a, b)
+      is_allowed = limits.all(limit => work(limit, motion) >= 0)
+      if is_allowed and motion != (0, 0, 0) { escapes.push(motion) }
     }
   }
 
-  true
+  escapes
+}
+
+pub fn holds(corners: [Pair], touches: [Touch]) -> Bool {
+  basic_escapes(corners, touches).is_empty()
+}
+
+pub type Escape = slide | clear_turn | grazing_turn
+
+// The best kind of escape from contacts that don't hold the shape. If each contact is left behind
+// by some escape, then the sum of those leaves them all.
+pub fn best_escape(corners: [Pair], touches: [Touch]) -> Escape {
+  escapes = basic_escapes(corners, touches)
+  if escapes.any(motion => motion.2 == 0) { return :slide }
+  can_clear = touches.all(touch => {
+    push = inward(corners, touch)
+    escapes.any(motion => work((push.0, push.1, cross(touch.at, push)), motion) > 0)
+  })
+
+  if can_clear { :clear_turn } else { :grazing_turn }
 }

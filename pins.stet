@@ -31,7 +31,7 @@ pub fn check(shape: Shape, contacts: [Contact]) -> Verdict fails BadContact {
   claim succeeds == meaning.are_accepted(shape, contacts)
   claim if fails BadContact(refusal) { meaning.names_first_bad(refusal, :contact, shape, contacts) }
   claim if succeeds and result is :escapes(motion) {
-    meaning.is_escape(shape, contacts, motion.value())
+    meaning.is_best_escape(shape, contacts, motion.value())
   }
 
   claim if succeeds and result is :held(forces) {
@@ -62,8 +62,7 @@ pub fn choose(shape: Shape, contacts: [Contact], candidates: [Contact]) -> Choic
   }
 
   claim if succeeds and result is :escapes(motion) {
-    meaning.is_escape(shape, contacts, motion.value())
-      and meaning.is_escape(shape, candidates, motion.value())
+    meaning.is_best_escape(shape, contacts + candidates, motion.value())
   }
 
   claim if succeeds and result is :held(chosen, forces) {

@@ -52,6 +52,14 @@ fn expect_escape(corners: [Pair], touches: [Touch], motion: Motion) {
     expect (x, y) == velocity_as_printed("{motion}", point_of(touch.at))
     expect is_in_cone(corners, touch, x, y, :velocity)
   }
+
+  expect kind_of(corners, touches, motion) == model.best_escape(corners, touches)
+}
+
+fn kind_of(corners: [Pair], touches: [Touch], motion: Motion) -> model.Escape {
+  if motion.turn.sign() == 0 { return :slide }
+  is_clear = touches.all(touch => pressing(corners, touch, motion).sign() < 0)
+  if is_clear { :clear_turn } else { :grazing_turn }
 }
 
 fn expect_balance(corners: [Pair], touches: [Touch], forces: [Force]) {
@@ -103,6 +111,21 @@ test "verdicts match the model on winding outlines of forty corners" {
   }
 
   expect 75 < held < 225
+}
+
+test "an escape is a slide if it can be, or else gets clear of every contact if it can" {
+  var rng = random.new(11), kinds = List<model.Escape>()
+  for _ in 0..4_000 {
+    corners = model.random_polygon(edit rng)
+    touches = model.random_touches(edit rng, corners, 6)
+    :escapes(motion) =
+      pins.check(Shape(corners.map(point_of)), touches.map(contact_of)) else continue
+    expect_escape(corners, touches, motion)
+    kinds.push(kind_of(corners, touches, motion))
+  }
+
+  // Each kind has to come up for this to be a fair test.
+  for kind in model.Escape.all { expect kinds.count(other => other == kind) >= 10 }
 }
 
 test "adding a contact anywhere in the list never frees a held shape" {
