@@ -16,21 +16,54 @@ data Basis { a: Size, b: Size, c: Size }
 
 type Start = found(Basis) | flat(Triple)
 
+// A motion that every limit allows and that favors a total, or a basis that shows there's none.
+type Finish = favors(Triple) | cancels(Basis)
+
 internal fn solve(limits: [Triple]) -> Solution {
   claim terminates
   claim never panics except ["deep recursion"]
   claim is_solution(limits, result)
 
-  match first_basis(limits) {
-    :flat(normal) => :free(normal)
-    :found(basis) => pivot(limits, basis)
+  start = match first_basis(limits) {
+    :flat(normal) => return :free(normal)
+    :found(basis) => basis
+  }
+
+  // Every limit gets the same weight, and then three of them take more, to cancel the total.
+  total = total_of(limits)
+  match pivot(limits, start, total) {
+    :favors(motion) => :free(motion)
+    :cancels(basis) => {
+      weights = weights_for(limits, basis, total)
+      proof balance_stops_every_motion(limits, weights, basis)
+      :balanced(weights)
+    }
+  }
+}
+
+// Looks for a motion that every limit allows, and whose dot product with the goal is positive. It
+// gives up if the limits all lie in one plane.
+internal fn solve_toward(limits: [Triple], goal: Triple) -> Triple? {
+  claim if result is some(motion) {
+    is_free(limits, motion.value()) and goal.value().dot(motion.value()) > 0
+  } else {
+    is_flat(limits) or none_favors(limits, goal.value())
+  }
+
+  :found(start) = first_basis(limits) else return none
+  match pivot(limits, start, goal) {
+    :favors(motion) => motion
+    :cancels(basis) => {
+      proof cancelled_goal_is_out_of_reach(limits, basis, goal)
+      none
+    }
   }
 }
 
 // Finds a basis, or if the limits all lie in one plane, a vector at right angles to it.
 fn first_basis(limits: [Triple]) -> Start {
   claim if result is :found(basis) { basis.is_valid(limits) }
-  claim if result is :flat(normal) { is_free(limits, normal.value()) }
+  claim if result is :flat(normal) { is_square_to_all(limits, normal.value()) }
 
   a = limits.find_where(limit => not limit.is_zero()) else return :flat(Triple(1, 0, 0))
   b = limits.find_where(limit => not limits[a].cross(limit).is_zero()) else {
@@ -57,14 +90,17 @@ fn perpendicular(vector: Triple) -> Triple {
   if sideways.is_zero() { Triple(1, 0, 0) } else { sideways }
 }
 
-// Gives every limit the same weight, and looks for three that can cancel the total by taking more.
-// This is the simplex method. Both of its choices take the limit that's earliest in one fixed order
-// (Bland's rule), which is what keeps it from going round in circles.
-fn pivot(limits: [Triple], start: Basis) -> Solution {
+// Looks for three limits that can cancel the total, with weights that aren't negative. This is the
+// simplex method. Both of its choices take the limit that's earliest in one fixed order (Bland's
+// rule), which is what keeps it from going round in circles.
+fn pivot(limits: [Triple], start: Basis, total: Triple) -> Finish {
   proved require start.is_valid(limits)
-  claim is_solution(limits, result)
+  claim if result is :favors(motion) {
+    is_free(limits, motion.value()) and total.value().dot(motion.value()) > 0
+  }
 
-  total = total_of(limits)
+  claim if result is :cancels(basis) { basis.is_valid(limits) and basis.can_cancel(limits, total) }
+
   order = search_order(limits.size)
   spec search = Search { limits, total: total.value(), order }
   var basis = start
@@ -74,14 +110,9 @@ fn pivot(limits: [Triple], start: Basis) -> Solution {
     // Both answers rest on this alone, so the order of the pivots can't make one wrong.
     invariant basis.is_valid(limits)
 
-    leaving = basis.rotated_to_leave(limits, total, order) else {
-      weights = weights_for(limits, basis, total)
-      proof balance_stops_every_motion(limits, weights, basis)
-      return :balanced(weights)
-    }
-
+    leaving = basis.rotated_to_leave(limits, total, order) else return :cancels(basis)
     motion = leaving.normal(limits)
-    entering = first_to_refuse(limits, motion, order) else return :free(motion)
+    entering = first_to_refuse(limits, motion, order) else return :favors(motion)
     next = leaving.with_first_replaced(limits, entering)
     prove search.is_entering(leaving, entering)
     proof fewer_pivots_left(search, basis, leaving, next, 0)
@@ -222,6 +253,19 @@ internal spec fn is_solution(limits: [Triple], solution: Solution) -> Bool {
 // Whether this is a real motion, and every limit allows it.
 internal spec fn is_free(limits: [Triple], motion: Vector) -> Bool {
   not motion.is_zero() and every limit in limits { limit.value().dot(motion) >= 0 }
+}
+
+internal spec fn is_square_to_all(limits: [Triple], motion: Vector) -> Bool {
+  not motion.is_zero() and every limit in limits { limit.value().dot(motion) == 0 }
+}
+
+// Whether the limits all lie in one plane.
+internal spec fn is_flat(limits: [Triple]) -> Bool {
+  any normal: Vector { is_square_to_all(limits, normal) }
+}
+
+internal spec fn none_favors(limits: [Triple], goal: Vector) -> Bool {
+  every motion: Vector { not is_free(limits, motion) or goal.dot(motion) <= 0 }
 }
 
 internal spec fn is_balance(limits: [Triple], weights: [Integer]) -> Bool {

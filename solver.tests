@@ -39,6 +39,12 @@ test "limits that cancel out within a line or a plane leave a motion" {
   expect not is_balanced([(1, 0, 0), (0, 1, 0), (-1, -1, 0)])
 }
 
+test "a motion toward a goal is found if the limits allow one" {
+  corner = [Triple(1, 0, 0), Triple(0, 1, 0), Triple(0, 0, 1)]
+  expect solve_toward(corner, Triple(-1, 1, -1)) == Triple(0, 1, 0)
+  expect solve_toward(corner, each(Triple(-1, 0, -1), Triple(0, 0, 0))) is none
+}
+
 test "every list of limits gets an answer with evidence" (rows: List<(Small, Small, Small)>) {
   _ = is_balanced(rows.map(((x, y, z)) => (x, y, z)))
 }

@@ -121,3 +121,25 @@ proof fn only_zero_is_square_to_all(a: Vector, b: Vector, c: Vector, motion: Vec
       .plus(c.cross(a).times(b.dot(motion)))
       .plus(a.cross(b).times(c.dot(motion)))
 }
+
+// The goal is a mix of the basis with no positive share, so no allowed motion favors it.
+proof fn cancelled_goal_is_out_of_reach(limits: [Triple], basis: Basis, goal: Triple) {
+  require basis.is_valid(limits), basis.can_cancel(limits, goal)
+  claim none_favors(limits, goal.value())
+
+  (a, b, c) = (limits[basis.a].value(), limits[basis.b].value(), limits[basis.c].value())
+  prove every motion: Vector { not is_free(limits, motion) or goal.value().dot(motion) <= 0 } by {
+    if is_free(limits, motion) { no_share_no_work(a, b, c, goal.value(), motion) }
+  }
+}
+
+proof fn no_share_no_work(a: Vector, b: Vector, c: Vector, goal: Vector, motion: Vector) {
+  require a.dot(b.cross(c)) > 0, a.dot(motion) >= 0, b.dot(motion) >= 0, c.dot(motion) >= 0
+  require goal.dot(b.cross(c)) <= 0, goal.dot(c.cross(a)) <= 0, goal.dot(a.cross(b)) <= 0
+  claim goal.dot(motion) <= 0
+
+  work_by_cramers_rule(a, b, c, goal, motion)
+  prove goal.dot(b.cross(c)) * a.dot(motion) <= 0
+  prove goal.dot(c.cross(a)) * b.dot(motion) <= 0
+  prove goal.dot(a.cross(b)) * c.dot(motion) <= 0
+}
