@@ -8,9 +8,6 @@
   `check` agrees that it's held. A real plate would slide out. The alternative is a tolerance that
   the caller gives. Rule 6 would have to follow it too, since the pin that closes that end counts as
   spare today.
-- **Should an escape get clear of the pins whenever one can?** Today it may only graze them. With
-  pins at the middles of three sides of a square, we show the turn about its center, which would jam
-  a real square, and not the slide out of the open side.
 - **Should the forces be shared out evenly?** Today they're any balance. Where there's a choice, it
   depends on how the points are written: with 1.1 as a float among whole numbers, a well-placed pin
   can get 10^-16 of the largest force. So they can't be used to size pins, or to judge a grip.
@@ -38,16 +35,19 @@
    inside.
 8. A motion's center, velocities and text all describe the motion that escapes.
 9. `check` and `choose` always come to an answer or a refusal.
+10. I'm never shown a turn that grazes a pin when a slide or a clear escape exists. A clear escape
+    moves away from every contact, and a slide comes before a clear turn. When choosing, the
+    candidates count as contacts here.
 
 ## Other rules that a user would notice
 - An outline may end by repeating its first corner. Any other repeated corner is refused.
 - Two contacts may be at the same point.
 - `choose` blocks each escape with the candidate that the shape would move into fastest, or the
   earliest of those that tie, and then drops any picks that later ones made spare. Friction only
-  decides which candidates can block it.
+  decides which candidates can block it. These escapes needn't be the ones that `check` would show.
 - A refusal names the first bad contact, and contacts come before candidates. A bad candidate is
   refused even if it wouldn't have been needed.
 - Forces are scaled so that the largest x or y among them is 1 or -1. A motion is scaled so that its
   turn is 1 or -1, or if it's a plain slide, so that the larger of its x and y is.
-- When several motions escape, any one of them may be returned, even one that only grazes the pins
+- Of the escapes that rule 10 allows, any one may be returned. So a slide may run along some pins
   while another gets clear. The same input always gets the same answer.

@@ -4,6 +4,7 @@ part proofs/choice
 
 import big { Integer }
 import ./contact { Contact, Pin }
+import ./escape
 import ./meaning
 import ./shape { Shape }
 import ./solver
@@ -18,10 +19,7 @@ pub type Choice = held(List<Size>, List<Force>) | escapes(Motion)
 // Blocks one escape after another until there's none left, and then drops the picks that later ones
 // made spare. A pick resists a motion that all the earlier ones allow, so none is picked twice.
 internal fn pick(fixed: [Pin], candidates: [Pin]) -> Choice {
-  claim if result is :escapes(motion) {
-    contact.is_free(fixed, motion.value()) and contact.is_free(candidates, motion.value())
-  }
-
+  claim if result is :escapes(motion) { escape.is_best(fixed + candidates, motion.value()) }
   claim if result is :held(positions, forces) {
     are_positions(positions, candidates.size)
       and are_rising(positions)
@@ -38,8 +36,11 @@ internal fn pick(fixed: [Pin], candidates: [Pin]) -> Choice {
     decreases candidates.size - chosen.size
     invariant are_positions(chosen, candidates.size) and chosen.all_distinct(at => at)
 
-    firmest =
-      firmest_against(candidates, limits, motion) else return :escapes(Motion.from_scaled(motion))
+    firmest = firmest_against(candidates, limits, motion) else {
+      all = fixed + candidates
+      return :escapes(Motion.from_scaled(escape.best(all, contact.limits_of(all), motion)))
+    }
+
     chosen.push(firmest)
     proof pigeonhole_in_range(chosen, at => Int(at), 0, candidates.size)
   }

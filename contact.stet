@@ -100,7 +100,13 @@ fn Pin.limit(self, side: Int) -> Triple {
 }
 
 // A force straight into the shape, with its torque.
-internal fn Pin.push(self) -> Triple { @exerting(@normal.x, @normal.y) }
+internal fn Pin.push(self) -> Triple {
+  claim every motion: Vector { result.value().dot(motion) == @parting(motion) } by {
+    unfold @parting(motion)
+  }
+
+  @exerting(@normal.x, @normal.y)
+}
 
 // The force is scaled up by the point's denominator, so that its torque is whole.
 fn Pin.exerting(self, x: Integer, y: Integer) -> Triple {
@@ -133,6 +139,12 @@ internal spec fn are_placed(shape: Shape, contacts: [Contact], pins: [Pin]) -> B
 internal spec fn Pin.allows(self, motion: Vector) -> Bool {
   opaque
   meaning.allows(@contact, @normal.value(), motion)
+}
+
+// How fast the shape moves away from the pin, times a positive number.
+internal spec fn Pin.parting(self, motion: Vector) -> Int {
+  opaque
+  @normal.value().dot(meaning.velocity(motion, @contact.at))
 }
 
 internal spec fn Pin.limit_value(self, side: Int) -> Vector {

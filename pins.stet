@@ -4,6 +4,7 @@ pub module
 
 import ./choice
 import ./contact
+import ./escape
 import ./fraction
 import ./meaning
 import ./point
@@ -24,7 +25,8 @@ pub type Force = verdict.Force
 pub type Choice = choice.Choice
 
 // Decides whether the contacts stop every small slide and turn. It returns a motion that escapes
-// them, or else a force for each contact, such that all of the forces balance.
+// them, or else a force for each contact, such that all of the forces balance. The motion is a
+// plain slide if one escapes, or else moves away from every contact if any escape does.
 pub fn check(shape: Shape, contacts: [Contact]) -> Verdict fails BadContact {
   claim terminates
   claim never panics except [fraction.divide_exactly, "deep recursion"]
@@ -42,6 +44,7 @@ pub fn check(shape: Shape, contacts: [Contact]) -> Verdict fails BadContact {
 
   pins = contact.place(shape, contacts, :contact)
   proof contact.pins_stand_for_contacts(shape, contacts, pins)
+  proof escape.best_stands_for_contacts(shape, contacts, pins)
   verdict.judge(pins)
 }
 
@@ -74,6 +77,7 @@ pub fn choose(shape: Shape, contacts: [Contact], candidates: [Contact]) -> Choic
 
   fixed = contact.place(shape, contacts, :contact)
   offered = contact.place(shape, candidates, :candidate)
+  proof escape.best_stands_for_contacts(shape, contacts + candidates, fixed + offered)
   answer = choice.pick(fixed, offered)
   if answer is :held(chosen, _) {
     proof choice.picks_stand_for_candidates(shape, contacts, fixed, candidates, offered, chosen)

@@ -65,7 +65,8 @@ test "a plain slide is scaled so that the larger of its x and y is 1 or -1" {
 test "no contacts hold nothing, and nor does one with any friction" {
   expect outcome(square(), []) == "slide along (1, 0)"
   expect check(square(), contacts_at([(1, 0)], Fraction(1_000))) is :escapes(motion)
-    and motion.center() == Point.whole(1, 0)
+    and motion.center() is none
+    and motion.y.compare(motion.x.mul(Fraction(1_000 * motion.x.sign()))) >= 0
 }
 
 test "two fingers hold only if the line between them is strictly inside both friction cones" {

@@ -11,6 +11,11 @@ pub proof fn more_contacts_still_hold(shape: Shape, fewer: [Contact], more: [Con
   claim if pins.check(shape, fewer) returns :held(_) and pins.check(shape, more) returns verdict {
     verdict is :held(_)
   }
+
+  if pins.check(shape, more) returns :escapes(motion) {
+    prove meaning.is_escape(shape, more, motion.value())
+    prove meaning.is_escape(shape, fewer, motion.value())
+  }
 }
 
 // The direction that the other claims call inward really is. A ray down from the contact starts

@@ -4,6 +4,7 @@ part proofs/verdict
 
 import big { Integer }
 import ./contact { Contact, Pin }
+import ./escape
 import ./fraction { Fraction }
 import ./meaning
 import ./point { Point }
@@ -136,7 +137,7 @@ fn Force.from_scaled(scaled: Triple, unit: Integer) -> Force {
 }
 
 internal fn judge(pins: [Pin]) -> Verdict {
-  claim if result is :escapes(motion) { contact.is_free(pins, motion.value()) }
+  claim if result is :escapes(motion) { escape.is_best(pins, motion.value()) }
   claim if result is :held(forces) {
     are_exerted(pins, forces) and are_balanced(forces) and contact.are_tight(pins)
   }
@@ -146,7 +147,7 @@ internal fn judge(pins: [Pin]) -> Verdict {
   limits = contact.limits_of(pins)
   proof contact.limits_decide(pins, limits)
   match solver.solve(limits) {
-    :free(motion) => :escapes(Motion.from_scaled(motion))
+    :free(motion) => :escapes(Motion.from_scaled(escape.best(pins, limits, motion)))
     :balanced(weights) => {
       proof first_pin_pushes(pins, limits, weights)
       forces = forces_of(limits, weights)

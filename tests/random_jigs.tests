@@ -3,31 +3,8 @@
 
 import pins { Contact, Force, Fraction, Motion, Point, Shape }
 import random
+import ../drawn { contact_of, is_in_cone, point_of, pressing }
 import ../model { Pair, Touch }
-
-// The package gets the model's points shrunk and moved, which changes no verdict, so that their
-// coordinates have a mix of denominators.
-fn point_of(pair: Pair) -> Point {
-  Point(Fraction(pair.0, 12).add(Fraction(1, 7)), Fraction(pair.1, 12).sub(Fraction(5, 2)))
-}
-
-fn contact_of(touch: Touch) -> Contact {
-  Contact { at: point_of(touch.at), friction: Fraction(touch.quarters, 4) }
-}
-
-// Whether a vector points into the shape, at least steeply enough for the contact's friction.
-fn is_in_cone(corners: [Pair], touch: Touch, x: Fraction, y: Fraction, cone: Cone) -> Bool {
-  normal = model.inward(corners, touch)
-  inward = x.mul(Fraction(normal.0)).add(y.mul(Fraction(normal.1)))
-  along = x.mul(Fraction(normal.1)).sub(y.mul(Fraction(normal.0)))
-  friction = Fraction(touch.quarters, 4)
-  [along, along.neg()].all(sideways => match cone {
-    :force => inward.sign() > 0 and sideways.compare(inward.mul(friction)) <= 0
-    :velocity => inward.compare(sideways.mul(friction)) >= 0
-  })
-}
-
-type Cone = force | velocity
 
 // Works out a point's velocity from a motion's text alone, as someone who reads it would.
 fn velocity_as_printed(text: Str, point: Point) -> (Fraction, Fraction) {
@@ -199,40 +176,4 @@ test "chosen pins hold the shape with none to spare, or else nothing would" {
   }
 
   expect helped > 300 and hopeless > 300
-}
-
-// The square of the speed at which the shape moves into a contact, or minus that if it's leaving.
-fn pressing(corners: [Pair], touch: Touch, motion: Motion) -> Fraction {
-  normal = model.inward(corners, touch)
-  (x, y) = motion.velocity_at(point_of(touch.at))
-  leaving = x.mul(Fraction(normal.0)).add(y.mul(Fraction(normal.1)))
-  leaving.mul(leaving).mul(Fraction(-leaving.sign(), model.dot(normal, normal)))
-}
-
-test "the candidate that an escape presses into fastest is the only pick, if it's enough" {
-  var rng = random.new(9), contested = 0
-  for _ in 0..2_000 {
-    corners = model.random_polygon(edit rng)
-    fixed = model.random_touches(edit rng, corners, 4)
-    candidates = model.random_touches(edit rng, corners, 12)
-    shape = Shape(corners.map(point_of))
-    :escapes(motion) = pins.check(shape, fixed.map(contact_of)) else continue
-
-    var blockers = List<(Size, Fraction)>()
-    for at, touch in candidates {
-      (x, y) = motion.velocity_at(point_of(touch.at))
-      if not is_in_cone(corners, touch, x, y, :velocity) {
-        blockers.push((at, pressing(corners, touch, motion)))
-      }
-    }
-
-    blockers.sort_with((a, b) => a.1.compare(b.1) > 0)
-    (fastest, _) = blockers.first() else continue
-    if not model.holds(corners, fixed + [candidates[fastest]]) { continue }
-    expect pins.choose(shape, fixed.map(contact_of), candidates.map(contact_of)) is :held(chosen, _)
-      and chosen == [fastest]
-    if blockers.size > 1 { contested += 1 }
-  }
-
-  expect contested > 200
 }
