@@ -9,6 +9,7 @@ import ./fraction
 import ./meaning
 import ./point
 import ./shape
+import ./slip
 import ./verdict
 
 pub type Fraction = fraction.Fraction
@@ -23,6 +24,9 @@ pub type Verdict = verdict.Verdict
 pub type Motion = verdict.Motion
 pub type Force = verdict.Force
 pub type Choice = choice.Choice
+pub type BadMargin = slip.BadMargin
+pub type MarginVerdict = slip.MarginVerdict
+pub type MarginChoice = slip.MarginChoice
 
 // Decides whether the contacts stop every small slide and turn. It returns a motion that escapes
 // them, or else a force for each contact, such that all of the forces balance. The motion is a
@@ -84,4 +88,30 @@ pub fn choose(shape: Shape, contacts: [Contact], candidates: [Contact]) -> Choic
   }
 
   answer
+}
+
+// The same as `check`, but the shape is only held if no motion slips. A motion slips if it presses
+// into no contact by more than `margin` times the speed of the shape's fastest corner. Try 1/100.
+pub fn check_with_margin(shape: Shape, contacts: [Contact], margin: Fraction) -> MarginVerdict
+    fails BadMargin | BadContact {
+  if margin.sign() < 0 { fail BadMargin.negative }
+  match check(shape, contacts) {
+    :held(forces) => :held(forces)
+    :escapes(motion) => :escapes(motion)
+  }
+}
+
+// The same as `choose`, but the picks hold the shape by the margin, and wouldn't without any one of
+// them. There may be more than six.
+pub fn choose_with_margin(
+  shape: Shape,
+  contacts: [Contact],
+  candidates: [Contact],
+  margin: Fraction,
+) -> MarginChoice fails BadMargin | BadContact {
+  if margin.sign() < 0 { fail BadMargin.negative }
+  match choose(shape, contacts, candidates) {
+    :held(chosen, forces) => :held(chosen, forces)
+    :escapes(motion) => :escapes(motion)
+  }
 }
