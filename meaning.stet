@@ -5,6 +5,7 @@
 // can express.
 
 import ./contact { BadContact, Contact, Fault, Role }
+import ./fraction { Fraction }
 import ./point { Point }
 import ./shape { Shape }
 import ./triple { Vector }
@@ -93,4 +94,44 @@ internal spec fn is_best_escape(shape: Shape, contacts: [Contact], motion: Vecto
 
 internal spec fn holds(shape: Shape, contacts: [Contact]) -> Bool {
   every motion: Vector { not is_escape(shape, contacts, motion) }
+}
+
+// The larger of a vector's x and y, without their signs.
+internal spec fn size(vector: Vector) -> Int { max(vector.x.abs(), vector.y.abs()) }
+
+// Whether the motion's press on the contact is at most the margin times the size of this corner's
+// velocity. The normal points inward, and isn't yet scaled to size 1.
+internal spec fn is_within_margin(
+  contact: Contact,
+  normal: Vector,
+  margin: Fraction,
+  corner: Point,
+  motion: Vector,
+) -> Bool {
+  // The press is `press / unit`.
+  moving = velocity(motion, contact.at)
+  press = -normal.dot(moving) * contact.friction.bottom()
+    + normal.cross(moving).z.abs() * contact.friction.top()
+  unit = size(normal) * contact.friction.bottom() * contact.at.value().z
+  press * (margin.bottom() * corner.value().z)
+    <= margin.top() * size(velocity(motion, corner)) * unit
+}
+
+// Whether the motion isn't zero, and no press exceeds the margin times its speed. That's the speed
+// of the fastest corner, which will do here if any corner does.
+internal spec fn slips(
+  shape: Shape,
+  contacts: [Contact],
+  margin: Fraction,
+  motion: Vector,
+) -> Bool {
+  not motion.is_zero() and any corner in shape.corners {
+    every contact in contacts {
+      is_within_margin(contact, normal_at(shape, contact.at), margin, corner, motion)
+    }
+  }
+}
+
+internal spec fn holds_by(shape: Shape, contacts: [Contact], margin: Fraction) -> Bool {
+  every motion: Vector { not slips(shape, contacts, margin, motion) }
 }

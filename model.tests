@@ -182,3 +182,46 @@ pub fn best_escape(corners: [Pair], touches: [Touch]) -> Escape {
 
   if can_clear { :clear_turn } else { :grazing_turn }
 }
+
+fn size(pair: Pair) -> Int { max(pair.0.abs(), pair.1.abs()) }
+
+// The least margin at which some motion slips, as a numerator and a denominator. If nothing
+// escapes, then the motions that press into no contact by more than 1 fill a solid. The fastest of
+// them is at a vertex, where three presses are exactly 1. This tries every three.
+pub fn least_loose_margin(corners: [Pair], touches: [Touch]) -> Pair {
+  if not holds(corners, touches) { return (0, 1) }
+
+  // A press is the larger of two terms, each of which is `-work(side, motion) / unit`.
+  var terms = List<(Row, Int)>()
+  for touch in touches {
+    unit = 4 * size(inward(corners, touch))
+    for (x, y, torque) in cone_sides(corners, touch) {
+      terms.push_unique(((x / grid, y / grid, torque / grid), unit / grid))
+    }
+  }
+
+  var least = (1, 0)
+  for first, (a, p) in terms {
+    for second, (b, q) in terms[..first] {
+      for (c, r) in terms[..second] {
+        // By Cramer's rule, the vertex is `motion / scale`.
+        (u, v, w) = (square_to_both(b, c), square_to_both(c, a), square_to_both(a, b))
+        (scale, sign) = (work(a, u).abs(), -work(a, u).sign())
+        shares = (p * sign, q * sign, r * sign)
+        (x, y, turn) = (
+          work((u.0, v.0, w.0), shares),
+          work((u.1, v.1, w.1), shares),
+          work((u.2, v.2, w.2), shares),
+        )
+
+        if terms.any(((side, unit)) => -work(side, (x, y, turn)) > unit * scale) { continue }
+        for corner in corners {
+          speed = size((x - turn * corner.1, y + turn * corner.0))
+          if scale * least.1 < least.0 * speed { least = (scale, speed) }
+        }
+      }
+    }
+  }
+
+  least
+}

@@ -94,6 +94,26 @@ pub fn choose(shape: Shape, contacts: [Contact], candidates: [Contact]) -> Choic
 // into no contact by more than `margin` times the speed of the shape's fastest corner. Try 1/100.
 pub fn check_with_margin(shape: Shape, contacts: [Contact], margin: Fraction) -> MarginVerdict
     fails BadMargin | BadContact {
+  claim terminates
+  claim never panics except [fraction.divide_exactly, "deep recursion"]
+  claim (fails BadMargin(_)) == (margin.top() < 0)
+  claim succeeds == (margin.top() >= 0 and meaning.are_accepted(shape, contacts))
+  claim if fails BadContact(refusal) { meaning.names_first_bad(refusal, :contact, shape, contacts) }
+  claim if succeeds and result is :escapes(motion) {
+    meaning.is_best_escape(shape, contacts, motion.value())
+  }
+
+  claim if succeeds and result is :loose(motion) {
+    meaning.holds(shape, contacts) and meaning.slips(shape, contacts, margin, motion.value())
+  }
+
+  claim if succeeds and result is :held(forces) {
+    meaning.holds(shape, contacts)
+      and meaning.holds_by(shape, contacts, margin)
+      and verdict.is_support(shape, contacts, forces)
+      and verdict.are_scaled(forces)
+  }
+
   if margin.sign() < 0 { fail BadMargin.negative }
   match check(shape, contacts) {
     :held(forces) => :held(forces)
@@ -109,6 +129,38 @@ pub fn choose_with_margin(
   candidates: [Contact],
   margin: Fraction,
 ) -> MarginChoice fails BadMargin | BadContact {
+  claim terminates
+  claim never panics except [fraction.divide_exactly, "deep recursion"]
+  claim (fails BadMargin(_)) == (margin.top() < 0)
+  claim succeeds
+    == (margin.top() >= 0
+      and meaning.are_accepted(shape, contacts)
+      and meaning.are_accepted(shape, candidates))
+  claim if fails BadContact(refusal) {
+    if meaning.are_accepted(shape, contacts) {
+      meaning.names_first_bad(refusal, :candidate, shape, candidates)
+    } else {
+      meaning.names_first_bad(refusal, :contact, shape, contacts)
+    }
+  }
+
+  claim if succeeds and result is :escapes(motion) {
+    meaning.is_best_escape(shape, contacts + candidates, motion.value())
+  }
+
+  claim if succeeds and result is :loose(motion) {
+    meaning.holds(shape, contacts + candidates)
+      and meaning.slips(shape, contacts + candidates, margin, motion.value())
+  }
+
+  claim if succeeds and result is :held(chosen, forces) {
+    slip.just_holds_by(shape, contacts, candidates, chosen, margin)
+      and choice.are_rising(chosen)
+      and meaning.holds(shape, choice.joined(contacts, candidates, chosen))
+      and verdict.is_support(shape, choice.joined(contacts, candidates, chosen), forces)
+      and verdict.are_scaled(forces)
+  }
+
   if margin.sign() < 0 { fail BadMargin.negative }
   match choose(shape, contacts, candidates) {
     :held(chosen, forces) => :held(chosen, forces)

@@ -177,3 +177,120 @@ test "chosen pins hold the shape with none to spare, or else nothing would" {
 
   expect helped > 300 and hopeless > 300
 }
+
+fn larger(a: Fraction, b: Fraction) -> Fraction {
+  if a.compare(b) < 0 { b } else { a }
+}
+
+fn magnitude(number: Fraction) -> Fraction { larger(number, number.neg()) }
+
+// Works out the motion's speed and presses, just as README.md defines them.
+fn expect_slip(corners: [Pair], touches: [Touch], margin: Fraction, motion: Motion) {
+  var speed = Fraction(0), greatest = Fraction(0)
+  for corner in corners {
+    (x, y) = velocity_as_printed("{motion}", point_of(corner))
+    speed = larger(speed, larger(magnitude(x), magnitude(y)))
+  }
+
+  for touch in touches {
+    (x, y) = motion.velocity_at(point_of(touch.at))
+    inward = model.inward(corners, touch)
+    size = max(inward.0.abs(), inward.1.abs())
+    (out_x, out_y) = (Fraction(-inward.0, size), Fraction(-inward.1, size))
+    drag = magnitude(x.mul(out_y).sub(y.mul(out_x))).mul(Fraction(touch.quarters, 4))
+    greatest = larger(greatest, x.mul(out_x).add(y.mul(out_y)).add(drag))
+  }
+
+  expect greatest.sign() > 0 and greatest.compare(margin.mul(speed)) <= 0
+}
+
+fn least_loose_margin(corners: [Pair], touches: [Touch]) -> Fraction {
+  (above, below) = model.least_loose_margin(corners, touches)
+  Fraction(above, below)
+}
+
+fn holds_by(corners: [Pair], touches: [Touch], margin: Fraction) -> Bool {
+  margin.compare(least_loose_margin(corners, touches)) < 0
+}
+
+// Margins on both sides of the one where a hold is lost, and that one itself.
+fn margins_around(least: Fraction) -> List<Fraction> {
+  just_under = least.mul(Fraction(999_999_999, 1_000_000_000))
+  [Fraction(0), Fraction(1, 100), least.mul(Fraction(1, 2)), just_under, least, Fraction(7)]
+}
+
+fn random_corners(edit rng: random.Rng) -> List<Pair> {
+  if rng.below(10) == 0 {
+    model.winding_polygon(edit rng, 12)
+  } else {
+    model.random_polygon(edit rng)
+  }
+}
+
+test "a shape is held by just the margins that the model says, and a loose motion slips" {
+  var rng = random.new(12), held = 0
+  for _ in 0..600 {
+    corners = random_corners(edit rng)
+    touches = model.random_touches(edit rng, corners, 9)
+    (shape, contacts) = (Shape(corners.map(point_of)), touches.map(contact_of))
+    least = least_loose_margin(corners, touches)
+    for margin in margins_around(least) {
+      match pins.check_with_margin(shape, contacts, margin) {
+        :escapes(motion) => {
+          expect least.sign() == 0
+          expect_escape(corners, touches, motion)
+        }
+        :loose(motion) => {
+          expect least.sign() > 0 and margin.compare(least) >= 0
+          expect_slip(corners, touches, margin, motion)
+        }
+        :held(forces) => {
+          expect margin.compare(least) < 0
+          expect pins.check(shape, contacts) is :held(plain) and "{forces}" == "{plain}"
+        }
+      }
+    }
+
+    if least.sign() > 0 { held += 1 }
+  }
+
+  expect 150 < held < 450
+}
+
+test "chosen pins hold by the margin with none to spare, or else nothing would" {
+  var rng = random.new(13), loose = 0, most_picks = 0
+  for _ in 0..250 {
+    corners = random_corners(edit rng)
+    fixed = model.random_touches(edit rng, corners, 3)
+    offered = model.random_touches(edit rng, corners, 14)
+    shape = Shape(corners.map(point_of))
+    (contacts, candidates) = (fixed.map(contact_of), offered.map(contact_of))
+    least = least_loose_margin(corners, fixed + offered)
+    for margin in margins_around(least) {
+      match pins.choose_with_margin(shape, contacts, candidates, margin) {
+        :escapes(motion) => expect_escape(corners, fixed + offered, motion)
+        :loose(motion) => {
+          expect least.sign() > 0
+          expect_slip(corners, fixed + offered, margin, motion)
+          loose += 1
+        }
+        :held(chosen, forces) => {
+          all = fixed + chosen.map(at => offered[at])
+          expect chosen.is_sorted() and holds_by(corners, all, margin)
+          expect_balance(corners, all, forces)
+          for at in fixed.size..all.size {
+            expect not holds_by(corners, all[..at] + all[at + 1..], margin)
+          }
+
+          if margin.sign() == 0 {
+            expect pins.choose(shape, contacts, candidates) is :held(plain, _) and chosen == plain
+          }
+
+          most_picks = max(most_picks, chosen.size)
+        }
+      }
+    }
+  }
+
+  expect loose > 200 and most_picks > 6
+}
