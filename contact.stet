@@ -96,7 +96,7 @@ fn Pin.limit(self, side: Int) -> Triple {
   drag = @contact.friction.numerator.mul_int(side)
   x = @normal.x.mul(push).sub(@normal.y.mul(drag))
   y = @normal.y.mul(push).add(@normal.x.mul(drag))
-  @exerting(x, y)
+  @contact.at.exerting(x, y)
 }
 
 // A force straight into the shape, with its torque.
@@ -105,13 +105,16 @@ internal fn Pin.push(self) -> Triple {
     unfold @parting(motion)
   }
 
-  @exerting(@normal.x, @normal.y)
+  @contact.at.exerting(@normal.x, @normal.y)
 }
 
-// The force is scaled up by the point's denominator, so that its torque is whole.
-fn Pin.exerting(self, x: Integer, y: Integer) -> Triple {
-  at = @contact.at.scaled
-  Triple { x: x.mul(at.z), y: y.mul(at.z), z: at.x.mul(y).sub(at.y.mul(x)) }
+// What the pin's limits would be divided by, if its normal had size 1 and they weren't kept whole.
+internal fn Pin.unit(self) -> Integer {
+  claim result.value() == @unit_value()
+
+  (x, y) = (@normal.x.abs(), @normal.y.abs())
+  size = if x.compare(y) > 0 { x } else { y }
+  size.mul(@contact.friction.denominator).mul(@contact.at.scaled.z)
 }
 
 // The limits of the pin at position i are at 2i and 2i + 1.
@@ -145,6 +148,19 @@ internal spec fn Pin.allows(self, motion: Vector) -> Bool {
 internal spec fn Pin.parting(self, motion: Vector) -> Int {
   opaque
   @normal.value().dot(meaning.velocity(motion, @contact.at))
+}
+
+// The motion's press on the pin, times its unit.
+internal spec fn Pin.press(self, motion: Vector) -> Int {
+  opaque
+  moving = meaning.velocity(motion, @contact.at)
+  -@normal.value().dot(moving) * @contact.friction.bottom()
+    + @normal.value().cross(moving).z.abs() * @contact.friction.top()
+}
+
+internal spec fn Pin.unit_value(self) -> Int {
+  opaque
+  meaning.size(@normal.value()) * @contact.friction.bottom() * @contact.at.value().z
 }
 
 internal spec fn Pin.limit_value(self, side: Int) -> Vector {

@@ -108,6 +108,8 @@ internal spec fn is_within_margin(
   corner: Point,
   motion: Vector,
 ) -> Bool {
+  opaque
+
   // The press is `press / unit`.
   moving = velocity(motion, contact.at)
   press = -normal.dot(moving) * contact.friction.bottom()

@@ -6,6 +6,7 @@ import ./choice
 import ./contact
 import ./escape
 import ./fraction
+import ./margin as margins
 import ./meaning
 import ./point
 import ./shape
@@ -115,10 +116,15 @@ pub fn check_with_margin(shape: Shape, contacts: [Contact], margin: Fraction) ->
   }
 
   if margin.sign() < 0 { fail BadMargin.negative }
-  match check(shape, contacts) {
-    :held(forces) => :held(forces)
-    :escapes(motion) => :escapes(motion)
+  pins = contact.place(shape, contacts, :contact)
+  allowances = margins.allowances(shape, margin)
+  proof {
+    contact.pins_stand_for_contacts(shape, contacts, pins)
+    escape.best_stands_for_contacts(shape, contacts, pins)
+    margins.allowances_stand_for_margin(shape, contacts, pins, margin, allowances)
   }
+
+  slip.judge(pins, allowances)
 }
 
 // The same as `choose`, but the picks hold the shape by the margin, and wouldn't without any one of

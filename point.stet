@@ -2,6 +2,7 @@
 
 part proofs/point
 
+import big { Integer }
 import ./fraction { Fraction }
 import ./plane
 import ./triple { Triple, Vector }
@@ -105,10 +106,16 @@ internal fn Point.is_before(self, other: Point) -> Bool {
 }
 
 // Returns a positive multiple of the step to the other point. Its z is 0.
-fn Point.direction_to(self, other: Point) -> Triple {
+internal fn Point.direction_to(self, other: Point) -> Triple {
   claim result.value() == @step_to(other)
 
   other.scaled.times(@scaled.z).plus(@scaled.times(other.scaled.z).neg())
+}
+
+// A force at this point, with its torque. It's scaled up by the point's denominator, so that the
+// torque is whole.
+internal fn Point.exerting(self, x: Integer, y: Integer) -> Triple {
+  Triple { x: x.mul(@scaled.z), y: y.mul(@scaled.z), z: @scaled.x.mul(y).sub(@scaled.y.mul(x)) }
 }
 
 // A point is on the edge's line if its dot product with `line` is 0, and to the left if that's

@@ -70,6 +70,17 @@ internal proof fn limits_decide_motion(pin: Pin, motion: Vector) {
   prove pin.limit_value(-1).dot(motion) == leaving * push - slipping * drag
 }
 
+// A press is the work against whichever limit resists more.
+internal proof fn press_by_limits(pin: Pin, motion: Vector) {
+  claim pin.press(motion) == -min(pin.limit_value(1).dot(motion), pin.limit_value(-1).dot(motion))
+
+  velocity = meaning.velocity(motion, pin.contact.at)
+  leaving = pin.normal.value().dot(velocity) * pin.contact.friction.bottom()
+  slipping = pin.normal.value().cross(velocity).z * pin.contact.friction.top()
+  prove pin.limit_value(1).dot(motion) == leaving + slipping
+  prove pin.limit_value(-1).dot(motion) == leaving - slipping
+}
+
 internal proof fn mix_is_in_cone(pin: Pin, left: Int, right: Int) {
   require left > 0, right > 0
 
