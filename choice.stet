@@ -59,7 +59,7 @@ internal fn pick(fixed: [Pin], candidates: [Pin]) -> Choice {
   :held(chosen, forces)
 }
 
-fn with_chosen(fixed: [Pin], candidates: [Pin], chosen: [Size]) -> List<Pin> {
+internal fn with_chosen(fixed: [Pin], candidates: [Pin], chosen: [Size]) -> List<Pin> {
   proved require are_positions(chosen, candidates.size)
   claim result == joined(fixed, candidates, chosen)
 

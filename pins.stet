@@ -168,8 +168,23 @@ pub fn choose_with_margin(
   }
 
   if margin.sign() < 0 { fail BadMargin.negative }
-  match choose(shape, contacts, candidates) {
-    :held(chosen, forces) => :held(chosen, forces)
-    :escapes(motion) => :escapes(motion)
+  fixed = contact.place(shape, contacts, :contact)
+  offered = contact.place(shape, candidates, :candidate)
+  allowances = margins.allowances(shape, margin)
+  proof {
+    (all, pins) = (contacts + candidates, fixed + offered)
+    contact.pins_stand_for_contacts(shape, all, pins)
+    escape.best_stands_for_contacts(shape, all, pins)
+    margins.allowances_stand_for_margin(shape, all, pins, margin, allowances)
+    margins.escapes_slip(shape, margin, allowances)
   }
+
+  answer = slip.pick(fixed, offered, allowances)
+  if answer is :held(chosen, _) {
+    proof slip.picks_stand_for_candidates(
+      shape, contacts, fixed, candidates, offered, chosen, margin, allowances,
+    )
+  }
+
+  answer
 }

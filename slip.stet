@@ -1,5 +1,8 @@
 // Decides whether some pins hold a shape by a margin.
 
+part proofs/slip
+
+import big { Integer }
 import ./choice
 import ./contact { Contact, Pin }
 import ./escape
@@ -49,6 +52,135 @@ internal fn judge(pins: [Pin], allowances: [Allowance]) -> MarginVerdict {
   }
 }
 
+// Starts from the picks that leave no escape, adds more until nothing slips, and then drops those
+// that later ones made spare.
+internal fn pick(fixed: [Pin], candidates: [Pin], allowances: [Allowance]) -> MarginChoice {
+  proved require margins.let_escapes_slip(allowances)
+  claim if result is :escapes(motion) { escape.is_best(fixed + candidates, motion.value()) }
+  claim if result is :loose(motion) {
+    contact.are_tight(fixed + candidates)
+      and margins.slips(fixed + candidates, allowances, motion.value())
+  }
+
+  claim if result is :held(positions, forces) {
+    are_just_enough(fixed, candidates, positions, allowances)
+      and choice.are_rising(positions)
+      and contact.are_tight(choice.joined(fixed, candidates, positions))
+      and verdict.are_exerted(choice.joined(fixed, candidates, positions), forces)
+      and verdict.are_balanced(forces)
+      and verdict.are_scaled(forces)
+  }
+
+  var chosen = match choice.pick(fixed, candidates) {
+    :escapes(motion) => return :escapes(motion)
+    :held(positions, _) => positions
+  }
+
+  // This is settled first, since finding it out one pick at a time can take thousands of them.
+  if slip_from(fixed + candidates, allowances) is some(motion) {
+    proof all_are_tight(fixed, candidates, chosen)
+    return :loose(Motion.from_scaled(motion))
+  }
+
+  block_slips(fixed, candidates, allowances, edit chosen)
+  spec unsorted = chosen
+  chosen.sort()
+  proof more_are_enough(fixed, candidates, unsorted, chosen, allowances)
+  drop_spares(fixed, candidates, allowances, edit chosen)
+
+  pins = choice.with_chosen(fixed, candidates, chosen)
+  proof margins.firm_is_tight(pins, allowances)
+  :held(forces) = verdict.judge(pins) else panic("no motion escapes the chosen pins")
+  :held(chosen, forces)
+}
+
+// Takes the allowances in turn, since more picks never undo a hold. A pick resists a motion that
+// slips past all the earlier ones, so none is picked twice.
+fn block_slips(fixed: [Pin], candidates: [Pin], allowances: [Allowance], edit chosen: List<Size>) {
+  proved require margins.are_firm(fixed + candidates, allowances)
+  proved require are_picks(chosen, candidates.size)
+  claim are_picks(chosen, candidates.size) and are_enough(fixed, candidates, chosen, allowances)
+
+  limits = contact.limits_of(candidates)
+  for done in 0..allowances.size {
+    invariant are_picks(chosen, candidates.size)
+    invariant are_enough(fixed, candidates, chosen, allowances[..done])
+
+    current = allowances[done..done + 1]
+    while slip_from(choice.with_chosen(fixed, candidates, chosen), current) is some(motion) {
+      decreases candidates.size - chosen.size
+      invariant are_picks(chosen, candidates.size)
+      invariant are_enough(fixed, candidates, chosen, allowances[..done])
+
+      spec before = chosen
+      proof a_new_pick_blocks(fixed, candidates, chosen, current[0], motion.value())
+      chosen.push(most_pressed(candidates, limits, motion) else panic("some candidate blocks it"))
+      proof pigeonhole_in_range(chosen, at => Int(at), 0, candidates.size)
+      proof more_are_enough(fixed, candidates, before, chosen, allowances[..done])
+    }
+  }
+}
+
+// A pick that's needed is still needed once others have gone, so each is only tried once.
+fn drop_spares(fixed: [Pin], candidates: [Pin], allowances: [Allowance], edit chosen: List<Size>) {
+  proved require choice.are_rising(chosen) and are_enough(fixed, candidates, chosen, allowances)
+  claim choice.are_rising(chosen) and are_just_enough(fixed, candidates, chosen, allowances)
+
+  var kept = 0
+  while kept < chosen.size {
+    decreases chosen.size - kept
+    invariant 0 <= kept <= chosen.size and choice.are_rising(chosen)
+    invariant are_enough(fixed, candidates, chosen, allowances)
+    invariant are_needed(fixed, candidates, chosen, allowances, kept)
+
+    var others = copy chosen
+    _ = others.remove(kept)
+    if slip_from(choice.with_chosen(fixed, candidates, others), allowances) is none {
+      proof still_needed(fixed, candidates, chosen, allowances, kept)
+      chosen = others
+    } else {
+      kept += 1
+    }
+  }
+}
+
+// Finds the pin with the greatest press, or the earliest of those that tie. The one that the shape
+// moves into fastest may barely exceed the margin, and picking those would creep around the shape.
+fn most_pressed(pins: [Pin], limits: [Triple], motion: Triple) -> Size? {
+  proved require contact.are_limits(pins, limits)
+  claim if result is some(at) { is_most_pressed(pins, motion.value(), at) } else { pins.is_empty() }
+
+  var most: (Size, Press)? = none
+  for at, pin in pins {
+    invariant if most is some((best, greatest)) {
+      is_most_pressed(pins[..at], motion.value(), best)
+        and greatest.is_of(pins[best], motion.value())
+    } else {
+      at == 0
+    }
+
+    proof contact.press_by_limits(pin, motion.value())
+    (left, right) = (limits[2 * at].dot(motion), limits[2 * at + 1].dot(motion))
+    least = if left.compare(right) < 0 { left } else { right }
+    press = Press { amount: least.neg(), unit: pin.unit() }
+    if most is some((best, greatest)) {
+      proof one_more_press(pins, motion.value(), best, at)
+      if not press.exceeds(greatest) { continue }
+    }
+
+    most = (at, press)
+  }
+
+  (try most).0
+}
+
+// A motion's press on a pin. To keep it exact, it's `amount / unit`.
+data Press { amount: Integer, unit: Integer }
+
+fn Press.exceeds(self, other: Press) -> Bool {
+  @amount.mul(other.unit).compare(other.amount.mul(@unit)) > 0
+}
+
 fn slip_from(pins: [Pin], allowances: [Allowance]) -> Triple? {
   claim if result is some(motion) {
     margins.slips(pins, allowances, motion.value())
@@ -66,6 +198,18 @@ fn slip_from(pins: [Pin], allowances: [Allowance]) -> Triple? {
   }
 
   none
+}
+
+spec fn presses_more(pin: Pin, other: Pin, motion: Vector) -> Bool {
+  opaque
+  pin.press(motion) * other.unit_value() > other.press(motion) * pin.unit_value()
+}
+
+spec fn is_most_pressed(pins: [Pin], motion: Vector, best: Int) -> Bool {
+  0 <= best < pins.size and every at, pin in pins {
+    not presses_more(pin, pins[best], motion)
+      and (at >= best or presses_more(pins[best], pin, motion))
+  }
 }
 
 // Whether the shape is held by the margin with the chosen candidates, and isn't if any one of them

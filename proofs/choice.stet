@@ -32,7 +32,7 @@ internal proof fn picks_stand_for_candidates(
   }
 }
 
-proof fn joined_alike(
+internal proof fn joined_alike(
   shape: Shape,
   contacts: [Contact],
   fixed: [Pin],
@@ -74,7 +74,12 @@ proof fn firmness_is_ordered(a: Pin, b: Pin, c: Pin, motion: Vector) {
   prove scale_of(a) > 0 and scale_of(b) > 0 and scale_of(c) > 0
 }
 
-proof fn each_pick_allows(fixed: [Pin], candidates: [Pin], chosen: [Size], motion: Vector) {
+internal proof fn each_pick_allows(
+  fixed: [Pin],
+  candidates: [Pin],
+  chosen: [Size],
+  motion: Vector,
+) {
   require are_positions(chosen, candidates.size)
 
   spec pins = joined(fixed, candidates, chosen)

@@ -229,3 +229,85 @@ spec fn is_fast_enough(
     meaning.is_within_margin(touch, meaning.normal_at(shape, touch.at), margin, corner, motion)
   }
 }
+
+// Whether every motion has an allowance that isn't negative.
+internal spec fn let_escapes_slip(allowances: [Allowance]) -> Bool {
+  every motion: Vector {
+    any allowance in allowances { allowance.is_open(motion) }
+  }
+}
+
+spec fn Allowance.is_open(self, motion: Vector) -> Bool {
+  opaque
+  @margin.top() >= 0 and @pace(@corner, motion) >= 0
+}
+
+internal proof fn escapes_slip(shape: Shape, margin: Fraction, allowances: [Allowance]) {
+  require are_of(shape, margin, allowances), margin.top() >= 0
+  claim let_escapes_slip(allowances)
+
+  prove shape.corners.size >= 3
+  prove every motion: Vector {
+    any allowance in allowances { allowance.is_open(motion) }
+  } by {
+    if allowances.first_where(allowance => allowance.keeps_up(shape.corners[0], motion))
+        is some(allowance) {
+      prove allowance.is_open(motion)
+    }
+  }
+}
+
+internal proof fn firm_is_tight(pins: [Pin], allowances: [Allowance]) {
+  require let_escapes_slip(allowances), are_firm(pins, allowances)
+  claim every motion: Vector { not contact.is_free(pins, motion) } by {
+    if contact.is_free(pins, motion)
+        and allowances.first_where(allowance => allowance.is_open(motion)) is some(allowance) {
+      prove every pin in pins { allowance.covers(pin, motion) } by {
+        allowed_is_covered(allowance, pin, motion)
+      }
+
+      prove allowance.lets_slip(pins, motion)
+      prove slips(pins, allowances, motion)
+    }
+  }
+}
+
+proof fn allowed_is_covered(allowance: Allowance, pin: Pin, motion: Vector) {
+  require allowance.is_open(motion), pin.allows(motion)
+  claim allowance.covers(pin, motion)
+
+  contact.limits_decide_motion(pin, motion)
+  contact.press_by_limits(pin, motion)
+  prove pin.unit_value() > 0
+  prove pin.press(motion) * (allowance.margin.bottom() * allowance.corner.value().z) <= 0
+  prove allowance.margin.top() * allowance.pace(allowance.corner, motion) * pin.unit_value() >= 0
+}
+
+internal proof fn lesser_press_is_covered(
+  allowance: Allowance,
+  pin: Pin,
+  other: Pin,
+  motion: Vector,
+) {
+  require allowance.covers(other, motion)
+  require pin.press(motion) * other.unit_value() <= other.press(motion) * pin.unit_value()
+  claim allowance.covers(pin, motion)
+
+  scale = allowance.margin.bottom() * allowance.corner.value().z
+  allowed = allowance.margin.top() * allowance.pace(allowance.corner, motion)
+  prove pin.unit_value() > 0 and other.unit_value() > 0 and scale > 0
+  ratios_are_ordered(
+    pin.press(motion),
+    pin.unit_value(),
+    other.press(motion),
+    other.unit_value(),
+    allowed,
+    scale,
+  )
+}
+
+// If a / b <= c / d <= e / f, then a / b <= e / f.
+proof fn ratios_are_ordered(a: Int, b: Int, c: Int, d: Int, e: Int, f: Int) {
+  require b > 0, d > 0, f > 0, a * d <= c * b, c * f <= e * d
+  claim a * f <= e * b
+}

@@ -7,11 +7,14 @@ import random
 
 fn exactly(number: F64) -> Fraction { Fraction.from_float(number) else panic("it's finite") }
 
-fn middles(shape: Shape) -> List<Contact> {
+fn all_around(shape: Shape, share: Fraction, friction: Fraction = Fraction(0)) -> List<Contact> {
   List.filled_by(shape.corners.size, edge => Contact {
-    at: shape.point_on_edge(edge, Fraction(1, 2)) else panic("that's inside an edge"),
+    at: shape.point_on_edge(edge, share) else panic("that's inside an edge"),
+    friction,
   })
 }
+
+fn middles(shape: Shape) -> List<Contact> { all_around(shape, Fraction(1, 2)) }
 
 test "four of a thousand candidates hold an ellipse that was drawn in floats" {
   ellipse = Shape(List.filled_by(1_000, corner => {
@@ -67,6 +70,47 @@ fn gear(count: Int) -> List<Point> {
 test "pins are chosen for a gear with a candidate on each of twenty thousand edges" {
   shape = Shape(gear(20_000))
   expect pins.choose(shape, [], middles(shape)) is :held(chosen, _) and chosen.size == 4
+}
+
+test "a gear with a contact on each of twenty thousand edges is checked by a margin" {
+  shape = Shape(gear(20_000))
+  contacts = middles(shape)
+  expect pins.check_with_margin(shape, contacts, Fraction(1, 100)) is :held(_)
+  expect pins.check_with_margin(shape, contacts, Fraction(2)) is :loose(_)
+}
+
+fn disc(count: Int) -> Shape {
+  Shape(List.filled_by(count, corner => {
+    angle = tau * F64(corner) / F64(count)
+    Point(exactly(50.0 * angle.cos()), exactly(50.0 * angle.sin()))
+  }))
+}
+
+// Each pick trims just a little from the motions that slip, so picking can't be how it finds out.
+test "a disc that's only held by its facets is loose, whichever of many candidates are picked" {
+  shape = disc(10_000)
+  candidates = all_around(shape, Fraction(1, 4)) + all_around(shape, Fraction(3, 4))
+  expect pins.choose_with_margin(shape, [], candidates, Fraction(1, 100)) is :loose(_)
+}
+
+test "a few of many fingers hold a disc by nearly the margin that all of them would" {
+  shape = disc(20_000)
+  fingers = all_around(shape, Fraction(1, 2), Fraction(3, 10))
+  fixed = each(0, 10_000)
+  expect pins.choose_with_margin(shape, fingers[..fixed], fingers[fixed..], Fraction(21, 50))
+      is :held(chosen, _)
+    and 0 < chosen.size <= 8
+}
+
+test "a disc turns clear of a pinwheel of twenty thousand pins" {
+  shape = disc(20_000)
+  contacts = all_around(shape, Fraction(1, 4))
+  :escapes(motion) = pins.check(shape, contacts) else panic("nothing stops a clockwise turn")
+  for edge in 0..contacts.size by 100 {
+    (from, to) = (shape.corners[edge], shape.corners[edge + 1])
+    (x, y) = motion.velocity_at(contacts[edge].at)
+    expect to.x().sub(from.x()).mul(y).compare(to.y().sub(from.y()).mul(x)) > 0
+  }
 }
 
 // A bar that stands upright, with both of its long sides cut into short edges.

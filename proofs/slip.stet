@@ -1,0 +1,207 @@
+// Why the picks hold by the margin, and none is spare.
+
+part of slip
+
+spec fn are_picks(chosen: [Size], count: Int) -> Bool {
+  choice.are_positions(chosen, count) and chosen.all_distinct(at => at)
+}
+
+spec fn are_enough(
+  fixed: [Pin],
+  candidates: [Pin],
+  chosen: [Size],
+  allowances: [Allowance],
+) -> Bool {
+  choice.are_positions(chosen, candidates.size)
+    and margins.are_firm(choice.joined(fixed, candidates, chosen), allowances)
+}
+
+// Whether something slips without any one of the first `count` picks.
+spec fn are_needed(
+  fixed: [Pin],
+  candidates: [Pin],
+  chosen: [Size],
+  allowances: [Allowance],
+  count: Int,
+) -> Bool {
+  count <= chosen.size and every position in 0..count {
+    not are_enough(fixed, candidates, chosen.without(position), allowances)
+  }
+}
+
+spec fn are_just_enough(
+  fixed: [Pin],
+  candidates: [Pin],
+  chosen: [Size],
+  allowances: [Allowance],
+) -> Bool {
+  are_enough(fixed, candidates, chosen, allowances)
+    and are_needed(fixed, candidates, chosen, allowances, chosen.size)
+}
+
+proof fn each_pick_is_covered(
+  fixed: [Pin],
+  candidates: [Pin],
+  chosen: [Size],
+  allowance: Allowance,
+  motion: Vector,
+) {
+  require choice.are_positions(chosen, candidates.size)
+
+  spec pins = choice.joined(fixed, candidates, chosen)
+  claim (every pin in pins { allowance.covers(pin, motion) })
+    == ((every pin in fixed { allowance.covers(pin, motion) })
+      and every at in chosen { allowance.covers(candidates[at], motion) })
+}
+
+proof fn more_are_enough(
+  fixed: [Pin],
+  candidates: [Pin],
+  fewer: [Size],
+  more: [Size],
+  allowances: [Allowance],
+) {
+  require choice.are_positions(more, candidates.size), every at in fewer { more.has(at) }
+  require are_enough(fixed, candidates, fewer, allowances)
+  claim are_enough(fixed, candidates, more, allowances)
+
+  prove every motion: Vector {
+    every allowance in allowances {
+      not allowance.lets_slip(choice.joined(fixed, candidates, more), motion)
+    }
+  } by {
+    prove not margins.slips(choice.joined(fixed, candidates, fewer), allowances, motion)
+    prove not allowance.lets_slip(choice.joined(fixed, candidates, fewer), motion)
+    each_pick_is_covered(fixed, candidates, fewer, allowance, motion)
+    each_pick_is_covered(fixed, candidates, more, allowance, motion)
+  }
+}
+
+proof fn still_needed(
+  fixed: [Pin],
+  candidates: [Pin],
+  chosen: [Size],
+  allowances: [Allowance],
+  kept: Int,
+) {
+  require choice.are_positions(chosen, candidates.size), 0 <= kept < chosen.size
+  require are_needed(fixed, candidates, chosen, allowances, kept)
+  claim are_needed(fixed, candidates, chosen.without(kept), allowances, kept)
+
+  prove every position in 0..kept {
+    not are_enough(fixed, candidates, chosen.without(kept).without(position), allowances)
+  } by {
+    (fewer, more) = (chosen.without(kept).without(position), chosen.without(position))
+    prove fewer == more.without(kept - 1)
+    if are_enough(fixed, candidates, fewer, allowances) {
+      more_are_enough(fixed, candidates, fewer, more, allowances)
+    }
+  }
+}
+
+proof fn all_are_tight(fixed: [Pin], candidates: [Pin], chosen: [Size]) {
+  require choice.are_positions(chosen, candidates.size)
+  require contact.are_tight(choice.joined(fixed, candidates, chosen))
+  claim every motion: Vector { not contact.is_free(fixed + candidates, motion) } by {
+    choice.each_pick_allows(fixed, candidates, chosen, motion)
+    prove not contact.is_free(choice.joined(fixed, candidates, chosen), motion)
+  }
+}
+
+spec fn Press.is_of(self, pin: Pin, motion: Vector) -> Bool {
+  @amount.value() == pin.press(motion) and @unit.value() == pin.unit_value()
+}
+
+proof fn one_more_press(pins: [Pin], motion: Vector, best: Int, at: Int) {
+  require 0 <= at < pins.size, is_most_pressed(pins[..at], motion, best)
+  claim is_most_pressed(
+    pins[..at + 1],
+    motion,
+    if presses_more(pins[at], pins[best], motion) { at } else { best },
+  )
+
+  prove not presses_more(pins[at], pins[at], motion)
+
+  if presses_more(pins[at], pins[best], motion) {
+    prove every earlier in 0..at {
+      presses_more(pins[at], pins[earlier], motion)
+        and not presses_more(pins[earlier], pins[at], motion)
+    } by {
+      presses_are_ordered(pins[at], pins[best], pins[earlier], motion)
+    }
+  }
+}
+
+proof fn presses_are_ordered(a: Pin, b: Pin, c: Pin, motion: Vector) {
+  require presses_more(a, b, motion), not presses_more(c, b, motion)
+  claim presses_more(a, c, motion) and not presses_more(c, a, motion)
+
+  prove a.unit_value() > 0 and b.unit_value() > 0 and c.unit_value() > 0
+}
+
+// Some candidate blocks the slip, so the one with the greatest press does, and isn't yet picked.
+proof fn a_new_pick_blocks(
+  fixed: [Pin],
+  candidates: [Pin],
+  chosen: [Size],
+  allowance: Allowance,
+  motion: Vector,
+) {
+  require choice.are_positions(chosen, candidates.size)
+  require allowance.lets_slip(choice.joined(fixed, candidates, chosen), motion)
+  require not allowance.lets_slip(fixed + candidates, motion)
+  claim not candidates.is_empty()
+  claim every best in chosen { not is_most_pressed(candidates, motion, best) } by {
+    each_pick_is_covered(fixed, candidates, chosen, allowance, motion)
+    if is_most_pressed(candidates, motion, best) {
+      prove every pin in candidates { allowance.covers(pin, motion) } by {
+        prove not presses_more(pin, candidates[best], motion)
+        margins.lesser_press_is_covered(allowance, pin, candidates[best], motion)
+      }
+    }
+  }
+
+  each_pick_is_covered(fixed, candidates, chosen, allowance, motion)
+}
+
+internal proof fn picks_stand_for_candidates(
+  shape: Shape,
+  contacts: [Contact],
+  fixed: [Pin],
+  candidates: [Contact],
+  offered: [Pin],
+  chosen: [Size],
+  margin: Fraction,
+  allowances: [Allowance],
+) {
+  require contact.are_placed(shape, contacts, fixed), contact.are_placed(shape, candidates, offered)
+  require margins.are_of(shape, margin, allowances), margin.top() >= 0
+  require are_just_enough(fixed, offered, chosen, allowances)
+
+  spec all_contacts = choice.joined(contacts, candidates, chosen)
+  spec all_pins = choice.joined(fixed, offered, chosen)
+  claim contact.are_placed(shape, all_contacts, all_pins)
+  claim contact.are_tight(all_pins) == meaning.holds(shape, all_contacts)
+  claim just_holds_by(shape, contacts, candidates, chosen, margin)
+
+  choice.joined_alike(shape, contacts, fixed, candidates, offered, chosen)
+  margins.allowances_stand_for_margin(shape, all_contacts, all_pins, margin, allowances)
+  prove every position in 0..chosen.size {
+    not meaning.holds_by(
+      shape,
+      choice.joined(contacts, candidates, chosen.without(position)),
+      margin,
+    )
+  } by {
+    others = chosen.without(position)
+    prove not are_enough(fixed, offered, others, allowances)
+    choice.joined_alike(shape, contacts, fixed, candidates, offered, others)
+    margins.allowances_stand_for_margin(
+      shape,
+      choice.joined(contacts, candidates, others),
+      choice.joined(fixed, offered, others),
+      margin,
+      allowances,
+    )
+  }
+}
