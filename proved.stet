@@ -1,9 +1,11 @@
 // Laws that aren't about a single call. This file is only here for its proofs.
 
+import ./margin as margins
 import ./meaning
 import ./outline
-import ./pins { Contact, Point, Shape }
+import ./pins { Contact, Fraction, Point, Shape }
 import ./plane
+import ./triple { Vector }
 
 // Adding contacts never frees a held shape, wherever they go in the list.
 pub proof fn more_contacts_still_hold(shape: Shape, fewer: [Contact], more: [Contact]) {
@@ -15,6 +17,53 @@ pub proof fn more_contacts_still_hold(shape: Shape, fewer: [Contact], more: [Con
   if pins.check(shape, more) returns :escapes(motion) {
     prove meaning.is_escape(shape, more, motion.value())
     prove meaning.is_escape(shape, fewer, motion.value())
+  }
+}
+
+// Adding contacts or lowering the margin never loses a hold.
+pub proof fn more_contacts_or_less_margin_still_hold(
+  shape: Shape,
+  fewer: [Contact],
+  more: [Contact],
+  higher: Fraction,
+  lower: Fraction,
+) {
+  require every contact in fewer { more.has(contact) }
+  require lower.top() * higher.bottom() <= higher.top() * lower.bottom()
+  claim if pins.check_with_margin(shape, fewer, higher) returns :held(_)
+      and pins.check_with_margin(shape, more, lower) returns verdict {
+    verdict is :held(_)
+  }
+
+  if pins.check_with_margin(shape, more, lower) returns :escapes(motion) {
+    prove meaning.is_escape(shape, more, motion.value())
+    prove meaning.is_escape(shape, fewer, motion.value())
+  }
+
+  if pins.check_with_margin(shape, more, lower) returns :loose(motion) {
+    margins.still_slips(shape, fewer, more, higher, lower, motion.value())
+  }
+}
+
+// A margin of 0 gives the same verdict as no margin, and with any margin, a shape escapes just when
+// it does with none.
+pub proof fn a_margin_only_adds_loose(shape: Shape, contacts: [Contact], margin: Fraction) {
+  claim if pins.check(shape, contacts) returns plain
+      and pins.check_with_margin(shape, contacts, margin) returns verdict {
+    (verdict is :escapes(_)) == (plain is :escapes(_))
+      and (margin.top() > 0 or verdict is not :loose(_))
+  }
+
+  if pins.check(shape, contacts) returns :escapes(motion) {
+    prove meaning.is_escape(shape, contacts, motion.value())
+  }
+
+  if pins.check_with_margin(shape, contacts, margin) returns :escapes(motion) {
+    prove meaning.is_escape(shape, contacts, motion.value())
+  }
+
+  if margin.top() == 0 and pins.check_with_margin(shape, contacts, margin) returns :loose(motion) {
+    margins.slip_at_zero_escapes(shape, contacts, margin, motion.value())
   }
 }
 

@@ -311,3 +311,92 @@ proof fn ratios_are_ordered(a: Int, b: Int, c: Int, d: Int, e: Int, f: Int) {
   require b > 0, d > 0, f > 0, a * d <= c * b, c * f <= e * d
   claim a * f <= e * b
 }
+
+internal proof fn still_slips(
+  shape: Shape,
+  fewer: [Contact],
+  more: [Contact],
+  higher: Fraction,
+  lower: Fraction,
+  motion: Vector,
+) {
+  require every touch in fewer { more.has(touch) }
+  require lower.top() * higher.bottom() <= higher.top() * lower.bottom()
+  require meaning.slips(shape, more, lower, motion)
+  claim meaning.slips(shape, fewer, higher, motion)
+
+  if shape.corners.first_where(corner => is_fast_enough(shape, more, lower, corner, motion))
+      is some(corner) {
+    prove is_fast_enough(shape, fewer, higher, corner, motion) by {
+      prove every touch in fewer {
+        meaning.is_within_margin(touch, meaning.normal_at(shape, touch.at), higher, corner, motion)
+      } by {
+        still_within(touch, meaning.normal_at(shape, touch.at), higher, lower, corner, motion)
+      }
+    }
+  }
+}
+
+proof fn still_within(
+  touch: Contact,
+  normal: Vector,
+  higher: Fraction,
+  lower: Fraction,
+  corner: Point,
+  motion: Vector,
+) {
+  require lower.top() * higher.bottom() <= higher.top() * lower.bottom()
+  require meaning.is_within_margin(touch, normal, lower, corner, motion)
+  claim meaning.is_within_margin(touch, normal, higher, corner, motion)
+
+  moving = meaning.velocity(motion, touch.at)
+  press = -normal.dot(moving) * touch.friction.bottom()
+    + normal.cross(moving).z.abs() * touch.friction.top()
+  unit = meaning.size(normal) * touch.friction.bottom() * touch.at.value().z
+  speed = meaning.size(meaning.velocity(motion, corner))
+  prove speed * unit >= 0
+  greater_share(press * corner.value().z, speed * unit, higher, lower)
+}
+
+proof fn greater_share(part: Int, whole: Int, higher: Fraction, lower: Fraction) {
+  require whole >= 0, lower.top() * higher.bottom() <= higher.top() * lower.bottom()
+  require part * lower.bottom() <= lower.top() * whole
+  claim part * higher.bottom() <= higher.top() * whole
+}
+
+internal proof fn slip_at_zero_escapes(
+  shape: Shape,
+  contacts: [Contact],
+  margin: Fraction,
+  motion: Vector,
+) {
+  require meaning.are_accepted(shape, contacts), margin.top() == 0
+  require meaning.slips(shape, contacts, margin, motion)
+  claim meaning.is_escape(shape, contacts, motion)
+
+  if shape.corners.first_where(corner => is_fast_enough(shape, contacts, margin, corner, motion))
+      is some(corner) {
+    prove every touch in contacts {
+      meaning.allows(touch, meaning.normal_at(shape, touch.at), motion)
+    } by {
+      within_zero_allows(touch, meaning.normal_at(shape, touch.at), margin, corner, motion)
+    }
+  }
+}
+
+proof fn within_zero_allows(
+  touch: Contact,
+  normal: Vector,
+  margin: Fraction,
+  corner: Point,
+  motion: Vector,
+) {
+  require touch.friction.top() >= 0, margin.top() == 0
+  require meaning.is_within_margin(touch, normal, margin, corner, motion)
+  claim meaning.allows(touch, normal, motion)
+
+  moving = meaning.velocity(motion, touch.at)
+  drag = normal.cross(moving).z.abs() * touch.friction.top()
+  prove drag >= 0 and margin.bottom() * corner.value().z > 0
+  prove -normal.dot(moving) * touch.friction.bottom() + drag <= 0
+}
