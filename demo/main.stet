@@ -2,6 +2,9 @@
 
 import pins { Contact, Fraction, Point, Shape }
 
+// With this margin, a grip that only holds by a slight wedge is called loose.
+const margin = Fraction(1, 100)
+
 fn main() {
   outline = [(0, 0), (60, 0), (60, 20), (20, 20), (20, 40), (0, 40)]
   bracket = Shape(outline.map(((x, y)) => Point.whole(x, y)))
@@ -19,27 +22,29 @@ fn main() {
     }
   }
 
-  match pins.choose(bracket, locators, candidates) {
+  match pins.choose_with_margin(bracket, locators, candidates, margin) {
     :held(chosen, _) => {
       clamps = chosen.map(position => candidates[position])
       report("With {clamps.size.with_noun("clamp", "clamps")}", bracket, locators + clamps)
     }
+    :loose(motion) => Console.print("Whatever is clamped, it's loose, and may {motion}")
     :escapes(motion) => Console.print("Whatever is clamped, it can {motion}")
   }
 
-  for friction in [Fraction(1, 5), Fraction(3, 10)] {
+  for friction in [Fraction(1, 5), Fraction(13, 50), Fraction(3, 10)] {
     fingers = [(35, 0), (40, 20)].map(((x, y)) => Contact { at: Point.whole(x, y), friction })
     report("Two fingers with friction {friction}", bracket, fingers)
   }
 
-  _ = pins.check(bracket, [Contact { at: Point.whole(20, 20) }]) catch refusal {
+  _ = pins.check_with_margin(bracket, [Contact { at: Point.whole(20, 20) }], margin) catch refusal {
     Console.print("A pin in the crook: refused, since {refusal}")
   }
 }
 
 fn report(title: Str, shape: Shape, contacts: [Contact]) {
-  match pins.check(shape, contacts) {
+  match pins.check_with_margin(shape, contacts, margin) {
     :escapes(motion) => Console.print("{title}: it can {motion}")
+    :loose(motion) => Console.print("{title}: it's loose, and may {motion}")
     :held(forces) => {
       Console.print("{title}: held")
       for position, force in forces {

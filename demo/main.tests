@@ -13,6 +13,7 @@ test "the demo clamps the bracket, and grips it once there's enough friction" {
       the contact at (60, 5) pushes with (-1, 0)
       the contact at (5, 40) pushes with (0, -1)
     Two fingers with friction 1/5: it can turn clockwise about (159/4, 85/4)
+    Two fingers with friction 13/50: it's loose, and may turn clockwise about (201/5, 20)
     Two fingers with friction 3/10: held
       the contact at (35, 0) pushes with (1/4, 1)
       the contact at (40, 20) pushes with (-1/4, -1)
