@@ -82,6 +82,13 @@ test "contacts that only just hold get more pins" {
     and forces.size == 6
 }
 
+test "a slip is blocked by the candidate with the greatest press, or the earliest of a tie" {
+  candidates = contacts_at([(30, 0), (10, 0), (10, 0), (70, 0), (90, 0), (80, 0)])
+  expect pins.choose_with_margin(rectangle(100, 60), near_middles(), candidates, percent)
+      is :held(picks, _)
+    and picks == [1, 4]
+}
+
 test "a negative margin is refused before a bad contact, and that before a bad candidate" {
   (plate, corner) = (rectangle(100, 60), contacts_at([(0, 0)]))
   contacts = near_middles() + corner
