@@ -58,7 +58,6 @@ fn furthest(corners: [Point], x: Int, y: Int) -> Point {
   toward = Triple(x, y, 0)
   var best = 0
   for at, corner in corners {
-    invariant 0 <= best < corners.size
     invariant every earlier in corners[..at] { not is_further(earlier, corners[best], x, y) }
 
     if corners[best].direction_to(corner).side(toward) > 0 {

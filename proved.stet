@@ -54,14 +54,6 @@ pub proof fn a_margin_only_adds_loose(shape: Shape, contacts: [Contact], margin:
       and (margin.top() > 0 or verdict is not :loose(_))
   }
 
-  if pins.check(shape, contacts) returns :escapes(motion) {
-    prove meaning.is_escape(shape, contacts, motion.value())
-  }
-
-  if pins.check_with_margin(shape, contacts, margin) returns :escapes(motion) {
-    prove meaning.is_escape(shape, contacts, motion.value())
-  }
-
   if margin.top() == 0 and pins.check_with_margin(shape, contacts, margin) returns :loose(motion) {
     margins.slip_at_zero_escapes(shape, contacts, margin, motion.value())
   }

@@ -78,7 +78,6 @@ internal fn pick(fixed: [Pin], candidates: [Pin], allowances: [Allowance]) -> Ma
 
   // This is settled first, since finding it out one pick at a time can take thousands of them.
   if slip_from(fixed + candidates, allowances) is some(motion) {
-    proof all_are_tight(fixed, candidates, chosen)
     return :loose(Motion.from_scaled(motion))
   }
 
@@ -103,14 +102,13 @@ fn block_slips(fixed: [Pin], candidates: [Pin], allowances: [Allowance], edit ch
 
   limits = contact.limits_of(candidates)
   for done in 0..allowances.size {
-    invariant are_picks(chosen, candidates.size)
+    // Nothing slips within the allowances that are done.
     invariant are_enough(fixed, candidates, chosen, allowances[..done])
+    invariant are_picks(chosen, candidates.size)
 
     current = allowances[done..done + 1]
     while slip_from(choice.with_chosen(fixed, candidates, chosen), current) is some(motion) {
       decreases candidates.size - chosen.size
-      invariant are_picks(chosen, candidates.size)
-      invariant are_enough(fixed, candidates, chosen, allowances[..done])
 
       spec before = chosen
       proof a_new_pick_blocks(fixed, candidates, chosen, current[0], motion.value())
@@ -129,8 +127,9 @@ fn drop_spares(fixed: [Pin], candidates: [Pin], allowances: [Allowance], edit ch
   var kept = 0
   while kept < chosen.size {
     decreases chosen.size - kept
-    invariant 0 <= kept <= chosen.size and choice.are_rising(chosen)
     invariant are_enough(fixed, candidates, chosen, allowances)
+
+    // Something slips without any one of the picks that have been kept so far.
     invariant are_needed(fixed, candidates, chosen, allowances, kept)
 
     var others = copy chosen
@@ -189,11 +188,7 @@ fn slip_from(pins: [Pin], allowances: [Allowance]) -> Triple? {
   }
 
   limits = contact.limits_of(pins)
-  for at, allowance in allowances {
-    invariant every earlier in allowances[..at] {
-      every motion: Vector { not earlier.lets_slip(pins, motion) }
-    }
-
+  for allowance in allowances {
     if solver.solve(allowance.ease(pins, limits)) is :free(motion) { return motion }
   }
 

@@ -74,12 +74,7 @@ proof fn firmness_is_ordered(a: Pin, b: Pin, c: Pin, motion: Vector) {
   prove scale_of(a) > 0 and scale_of(b) > 0 and scale_of(c) > 0
 }
 
-internal proof fn each_pick_allows(
-  fixed: [Pin],
-  candidates: [Pin],
-  chosen: [Size],
-  motion: Vector,
-) {
+proof fn each_pick_allows(fixed: [Pin], candidates: [Pin], chosen: [Size], motion: Vector) {
   require are_positions(chosen, candidates.size)
 
   spec pins = joined(fixed, candidates, chosen)

@@ -93,9 +93,6 @@ proof fn flat_limits_graze(pins: [Pin], limits: [Triple], at: Int, motion: Vecto
   require solver.is_free(limits, motion), solver.is_square_to_all(limits, normal)
   claim pins[at].parting(motion) <= 0
 
-  prove solver.is_free(limits, normal)
-  prove normal.z != 0
-
   (keep, cancel) = (normal.z * normal.z, -motion.z * normal.z)
   rest = mix_of(motion, keep, normal, cancel)
   prove keep > 0 and rest.z == 0
@@ -103,6 +100,7 @@ proof fn flat_limits_graze(pins: [Pin], limits: [Triple], at: Int, motion: Vecto
     work_of_a_mix(limit.value(), motion, keep, normal, cancel)
   }
 
+  // No slide escapes, so nothing is left, and the escape was that same turn.
   prove not solver.is_free(limits, rest)
   prove rest.is_zero()
   prove pins[at].parting(rest) == 0

@@ -110,7 +110,6 @@ proof fn covered_is_within(allowance: Allowance, pin: Pin, motion: Vector) {
 
   size = meaning.size(meaning.velocity(motion, allowance.corner))
   prove allowance.pace(allowance.corner, motion) <= size
-  press_decides(pin, allowance.margin, allowance.corner, motion)
   faster_covers_more(
     pin.press(motion),
     pin.unit_value(),
@@ -166,9 +165,6 @@ proof fn faster_covers_more(
   require unit > 0, margin.top() >= 0, b > 0, d > 0, a * d <= c * b
   require press * (margin.bottom() * b) <= margin.top() * a * unit
   claim press * (margin.bottom() * d) <= margin.top() * c * unit
-
-  prove press * (margin.bottom() * b) * d <= margin.top() * a * unit * d
-  prove margin.top() * unit * (a * d) <= margin.top() * unit * (c * b)
 }
 
 internal proof fn allowances_stand_for_margin(
@@ -211,8 +207,6 @@ internal proof fn allowances_stand_for_margin(
         prove every at in 0..pins.size { allowance.covers(pins[at], motion) } by {
           within_is_covered(allowance, pins[at], corner, motion)
         }
-
-        prove allowance.lets_slip(pins, motion)
       }
     }
   }
@@ -245,16 +239,6 @@ spec fn Allowance.is_open(self, motion: Vector) -> Bool {
 internal proof fn escapes_slip(shape: Shape, margin: Fraction, allowances: [Allowance]) {
   require are_of(shape, margin, allowances), margin.top() >= 0
   claim let_escapes_slip(allowances)
-
-  prove shape.corners.size >= 3
-  prove every motion: Vector {
-    any allowance in allowances { allowance.is_open(motion) }
-  } by {
-    if allowances.first_where(allowance => allowance.keeps_up(shape.corners[0], motion))
-        is some(allowance) {
-      prove allowance.is_open(motion)
-    }
-  }
 }
 
 internal proof fn firm_is_tight(pins: [Pin], allowances: [Allowance]) {
@@ -265,9 +249,6 @@ internal proof fn firm_is_tight(pins: [Pin], allowances: [Allowance]) {
       prove every pin in pins { allowance.covers(pin, motion) } by {
         allowed_is_covered(allowance, pin, motion)
       }
-
-      prove allowance.lets_slip(pins, motion)
-      prove slips(pins, allowances, motion)
     }
   }
 }
@@ -280,7 +261,6 @@ proof fn allowed_is_covered(allowance: Allowance, pin: Pin, motion: Vector) {
   contact.press_by_limits(pin, motion)
   prove pin.unit_value() > 0
   prove pin.press(motion) * (allowance.margin.bottom() * allowance.corner.value().z) <= 0
-  prove allowance.margin.top() * allowance.pace(allowance.corner, motion) * pin.unit_value() >= 0
 }
 
 internal proof fn lesser_press_is_covered(
@@ -348,20 +328,6 @@ proof fn still_within(
   require lower.top() * higher.bottom() <= higher.top() * lower.bottom()
   require meaning.is_within_margin(touch, normal, lower, corner, motion)
   claim meaning.is_within_margin(touch, normal, higher, corner, motion)
-
-  moving = meaning.velocity(motion, touch.at)
-  press = -normal.dot(moving) * touch.friction.bottom()
-    + normal.cross(moving).z.abs() * touch.friction.top()
-  unit = meaning.size(normal) * touch.friction.bottom() * touch.at.value().z
-  speed = meaning.size(meaning.velocity(motion, corner))
-  prove speed * unit >= 0
-  greater_share(press * corner.value().z, speed * unit, higher, lower)
-}
-
-proof fn greater_share(part: Int, whole: Int, higher: Fraction, lower: Fraction) {
-  require whole >= 0, lower.top() * higher.bottom() <= higher.top() * lower.bottom()
-  require part * lower.bottom() <= lower.top() * whole
-  claim part * higher.bottom() <= higher.top() * whole
 }
 
 internal proof fn slip_at_zero_escapes(

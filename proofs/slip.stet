@@ -39,21 +39,6 @@ spec fn are_just_enough(
     and are_needed(fixed, candidates, chosen, allowances, chosen.size)
 }
 
-proof fn each_pick_is_covered(
-  fixed: [Pin],
-  candidates: [Pin],
-  chosen: [Size],
-  allowance: Allowance,
-  motion: Vector,
-) {
-  require choice.are_positions(chosen, candidates.size)
-
-  spec pins = choice.joined(fixed, candidates, chosen)
-  claim (every pin in pins { allowance.covers(pin, motion) })
-    == ((every pin in fixed { allowance.covers(pin, motion) })
-      and every at in chosen { allowance.covers(candidates[at], motion) })
-}
-
 proof fn more_are_enough(
   fixed: [Pin],
   candidates: [Pin],
@@ -70,10 +55,7 @@ proof fn more_are_enough(
       not allowance.lets_slip(choice.joined(fixed, candidates, more), motion)
     }
   } by {
-    prove not margins.slips(choice.joined(fixed, candidates, fewer), allowances, motion)
     prove not allowance.lets_slip(choice.joined(fixed, candidates, fewer), motion)
-    each_pick_is_covered(fixed, candidates, fewer, allowance, motion)
-    each_pick_is_covered(fixed, candidates, more, allowance, motion)
   }
 }
 
@@ -92,19 +74,9 @@ proof fn still_needed(
     not are_enough(fixed, candidates, chosen.without(kept).without(position), allowances)
   } by {
     (fewer, more) = (chosen.without(kept).without(position), chosen.without(position))
-    prove fewer == more.without(kept - 1)
     if are_enough(fixed, candidates, fewer, allowances) {
       more_are_enough(fixed, candidates, fewer, more, allowances)
     }
-  }
-}
-
-proof fn all_are_tight(fixed: [Pin], candidates: [Pin], chosen: [Size]) {
-  require choice.are_positions(chosen, candidates.size)
-  require contact.are_tight(choice.joined(fixed, candidates, chosen))
-  claim every motion: Vector { not contact.is_free(fixed + candidates, motion) } by {
-    choice.each_pick_allows(fixed, candidates, chosen, motion)
-    prove not contact.is_free(choice.joined(fixed, candidates, chosen), motion)
   }
 }
 
@@ -119,8 +91,6 @@ proof fn one_more_press(pins: [Pin], motion: Vector, best: Int, at: Int) {
     motion,
     if presses_more(pins[at], pins[best], motion) { at } else { best },
   )
-
-  prove not presses_more(pins[at], pins[at], motion)
 
   if presses_more(pins[at], pins[best], motion) {
     prove every earlier in 0..at {
@@ -152,16 +122,12 @@ proof fn a_new_pick_blocks(
   require not allowance.lets_slip(fixed + candidates, motion)
   claim not candidates.is_empty()
   claim every best in chosen { not is_most_pressed(candidates, motion, best) } by {
-    each_pick_is_covered(fixed, candidates, chosen, allowance, motion)
     if is_most_pressed(candidates, motion, best) {
       prove every pin in candidates { allowance.covers(pin, motion) } by {
-        prove not presses_more(pin, candidates[best], motion)
         margins.lesser_press_is_covered(allowance, pin, candidates[best], motion)
       }
     }
   }
-
-  each_pick_is_covered(fixed, candidates, chosen, allowance, motion)
 }
 
 internal proof fn picks_stand_for_candidates(
@@ -194,8 +160,6 @@ internal proof fn picks_stand_for_candidates(
     )
   } by {
     others = chosen.without(position)
-    prove not are_enough(fixed, offered, others, allowances)
-    choice.joined_alike(shape, contacts, fixed, candidates, offered, others)
     margins.allowances_stand_for_margin(
       shape,
       choice.joined(contacts, candidates, others),

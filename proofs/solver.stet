@@ -139,7 +139,4 @@ proof fn no_share_no_work(a: Vector, b: Vector, c: Vector, goal: Vector, motion:
   claim goal.dot(motion) <= 0
 
   work_by_cramers_rule(a, b, c, goal, motion)
-  prove goal.dot(b.cross(c)) * a.dot(motion) <= 0
-  prove goal.dot(c.cross(a)) * b.dot(motion) <= 0
-  prove goal.dot(a.cross(b)) * c.dot(motion) <= 0
 }
