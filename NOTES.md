@@ -1,7 +1,10 @@
 # Notes
 
 ## Open questions about the spec
-None.
+- The ticket on loads lets any contact have its own strength, and also says that old programs still
+  compile. A new field in `Contact` would break each program that takes one apart, as in
+  `Contact { at, friction } = pin`. So the strength is in a `RatedContact`, which holds a contact,
+  and the calls without loads are given that contact. Would you rather have the field?
 
 ## Rules that must always hold
 1. An escape motion really moves the shape, and presses into no contact at its first instant.
@@ -12,17 +15,27 @@ None.
 5. A contact that's off the boundary or exactly on a corner is refused, and one that's inside an
    edge isn't.
 6. The pins that are picked for me hold the shape, by the margin if I gave one, and none of them is
-   spare. I'm only told that the candidates can't hold it if all of them together can't.
+   spare. I'm only told that the candidates can't hold it if all of them together can't. Picks for
+   loads follow rule 16 instead.
 7. An outline that crosses or touches itself is refused, and on any other, contacts push toward the
    inside.
 8. A motion's center, velocities and text all describe the motion that escapes or slips.
-9. Checking and choosing always come to an answer or a refusal, with or without a margin.
+9. Checking and choosing always come to an answer or a refusal, with or without a margin or loads.
 10. I'm never shown a turn that grazes a pin when a slide or a clear escape exists. A clear escape
     moves away from every contact, and a slide comes before a clear turn. When choosing, the
-    candidates count as contacts here.
+    candidates count as contacts here. Under a load, only the escapes that it drives count.
 11. If I'm told that my shape is held by a margin, nothing slips. A motion that's shown as loose
     really slips, and is never called an escape. README.md defines slipping.
 12. Adding a contact or lowering the margin never loses a hold.
+13. If a load is borne, the forces balance it exactly, and no pin pulls, drags beyond its friction
+    or exceeds its strength.
+14. No balance has a lower usage than I'm told, so adding a contact never raises it. Of the balances
+    with that usage, none has less total effort than the one that I'm shown.
+15. A load only gives way by an escape that it drives, so never on a held shape.
+16. The pins that are picked for my loads bear every one, and hold the shape by the margin if I gave
+    one. None of them is spare. I'm only told that no picks would do if all of them together won't.
+17. A strength of 0 or less is refused, after every other refusal. The general one comes first, then
+    the contacts' and then the candidates'.
 
 ## Other rules that a user would notice
 - An outline may end by repeating its first corner. Any other repeated corner is refused.
@@ -35,8 +48,11 @@ None.
   the spare picks, earliest first.
 - A refusal names the first bad contact, and contacts come before candidates. A bad candidate is
   refused even if it wouldn't have been needed.
-- Forces are scaled so that the largest x or y among them is 1 or -1. A motion is scaled so that its
-  turn is 1 or -1, or if it's a plain slide, so that the larger of its x and y is.
+- A general strength of 0 or less is refused even if every contact has its own.
+- When choosing for loads, a margin of 0 asks for the shape to be held, and no margin doesn't.
+- Without a load, forces are scaled so that the largest x or y among them is 1 or -1. A motion is
+  scaled so that its turn is 1 or -1, or if it's a plain slide, so that the larger of its x and y is.
+- Of the balances that rule 14 allows, any one may be returned, so like pins may bear unlike shares.
 - Of the escapes that rule 10 allows, any one may be returned. So a slide may run along some pins
   while another gets clear. A loose motion may be any that slips, even a turn where a slide would.
   The same input always gets the same answer.
