@@ -41,16 +41,47 @@ internal fn solve(limits: [Triple]) -> Solution {
   }
 }
 
-// Looks for a motion that every limit allows, and whose dot product with the goal is positive. It
-// gives up if the limits all lie in one plane.
+// Looks for a motion that every limit allows, and whose dot product with the goal is positive.
 internal fn solve_toward(limits: [Triple], goal: Triple) -> Triple? {
   claim if result is some(motion) {
     is_free(limits, motion.value()) and goal.value().dot(motion.value()) > 0
   } else {
-    is_flat(limits) or none_favors(limits, goal.value())
+    none_favors(limits, goal.value())
   }
 
-  :found(start) = first_basis(limits) else return none
+  if first_basis(limits) is :found(start) { return pivot_toward(limits, start, goal) }
+
+  // Limits that lie in one plane have no basis, but the three walls of an octant make one.
+  var walled = copy limits
+  for (x, y, z) in octants {
+    walled.truncate(limits.size)
+    walled.extend([Triple(x, 0, 0), Triple(0, y, 0), Triple(0, 0, z)])
+    :found(start) = first_basis(walled) else panic("an octant's walls aren't in one plane")
+    if pivot_toward(walled, start, goal) is some(motion) { return motion }
+  }
+
+  none
+}
+
+const octants = [
+  (1, 1, 1),
+  (-1, 1, 1),
+  (1, -1, 1),
+  (-1, -1, 1),
+  (1, 1, -1),
+  (-1, 1, -1),
+  (1, -1, -1),
+  (-1, -1, -1),
+]
+
+fn pivot_toward(limits: [Triple], start: Basis, goal: Triple) -> Triple? {
+  proved require start.is_valid(limits)
+  claim if result is some(motion) {
+    is_free(limits, motion.value()) and goal.value().dot(motion.value()) > 0
+  } else {
+    none_favors(limits, goal.value())
+  }
+
   match pivot(limits, start, goal) {
     :favors(motion) => motion
     :cancels(basis) => {

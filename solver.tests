@@ -45,6 +45,13 @@ test "a motion toward a goal is found if the limits allow one" {
   expect solve_toward(corner, each(Triple(-1, 0, -1), Triple(0, 0, 0))) is none
 }
 
+test "a motion toward a goal is found even if the limits lie in one plane" {
+  expect solve_toward([], Triple(0, 0, -5)) == Triple(0, 0, -1)
+  slot = [Triple(1, 0, 0), Triple(-1, 0, 0), Triple(0, 1, 0)]
+  expect solve_toward(slot, Triple(7, 1, 0)) == Triple(0, 1, 0)
+  expect solve_toward(slot, each(Triple(7, -1, 0), Triple(0, 0, 0))) is none
+}
+
 test "every list of limits gets an answer with evidence" (rows: List<(Small, Small, Small)>) {
   _ = is_balanced(rows.map(((x, y, z)) => (x, y, z)))
 }
