@@ -42,7 +42,7 @@ pub fn Fraction.ratio(numerator: Integer, denominator: Integer) -> Fraction {
   }
 }
 
-fn divide_exactly(number: Integer, divisor: Integer) -> Integer {
+internal fn divide_exactly(number: Integer, divisor: Integer) -> Integer {
   claim result.value() * divisor.value() == number.value() and divisor.value() != 0
 
   division = number.div_rem_truncated(divisor) else panic("a common divisor isn't zero")

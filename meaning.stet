@@ -6,6 +6,7 @@
 
 import ./contact { BadContact, Contact, Fault, Role }
 import ./fraction { Fraction }
+import ./load { Load, Push }
 import ./point { Point }
 import ./shape { Shape }
 import ./triple { Vector }
@@ -136,4 +137,35 @@ internal spec fn slips(
 
 internal spec fn holds_by(shape: Shape, contacts: [Contact], margin: Fraction) -> Bool {
   every motion: Vector { not slips(shape, contacts, margin, motion) }
+}
+
+// A force (x, y) and its torque about the origin (z), which are `scaled` divided by `unit`.
+internal spec data Amount { scaled: Vector, unit: Int }
+
+internal spec fn Amount.plus(self, other: Amount) -> Amount {
+  Amount {
+    scaled: @scaled.times(other.unit).plus(other.scaled.times(@unit)),
+    unit: @unit * other.unit,
+  }
+}
+
+internal spec fn Amount.equals(self, other: Amount) -> Bool {
+  @scaled.times(other.unit) == other.scaled.times(@unit)
+}
+
+internal spec fn amount_of(push: Push) -> Amount {
+  at = push.at.value()
+  (x, y) = (push.x.top() * push.y.bottom(), push.y.top() * push.x.bottom())
+  Amount {
+    scaled: Vector { x: x * at.z, y: y * at.z, z: at.x * y - at.y * x },
+    unit: push.x.bottom() * push.y.bottom() * at.z,
+  }
+}
+
+internal spec fn total_of(pushes: [Push], torque: Fraction) -> Amount {
+  claim result.unit > 0
+
+  last = pushes.last()
+    else return Amount { scaled: Vector { x: 0, y: 0, z: torque.top() }, unit: torque.bottom() }
+  total_of(pushes[..pushes.size - 1], torque).plus(amount_of(last))
 }

@@ -1,0 +1,38 @@
+// Forces with their torques, as exact amounts and not just directions.
+
+import big { Integer }
+import ./fraction
+import ./meaning { Amount }
+import ./triple { Triple }
+
+// A force (x, y) and its torque about the origin (z), which are `scaled` divided by `unit`.
+internal type Wrench { pub readonly scaled: Triple, pub readonly unit: Integer }
+  claim @unit.value() > 0
+
+// Takes out any common factor, since the units of many wrenches get multiplied together.
+internal fn Wrench.new(scaled: Triple, unit: Integer) -> Wrench {
+  proved require unit.value() > 0
+  claim result.value().equals(Amount { scaled: scaled.value(), unit: unit.value() })
+
+  common = greatest_divisor(greatest_divisor(unit, scaled.x), greatest_divisor(scaled.y, scaled.z))
+  Wrench {
+    scaled: Triple {
+      x: fraction.divide_exactly(scaled.x, common),
+      y: fraction.divide_exactly(scaled.y, common),
+      z: fraction.divide_exactly(scaled.z, common),
+    },
+    unit: fraction.divide_exactly(unit, common),
+  }
+}
+
+internal fn Wrench.plus(self, other: Wrench) -> Wrench {
+  claim result.value().equals(@value().plus(other.value()))
+
+  Wrench(@scaled.times(other.unit).plus(other.scaled.times(@unit)), @unit.mul(other.unit))
+}
+
+fn greatest_divisor(a: Integer, b: Integer) -> Integer { a.magnitude.gcd(b.magnitude).to_integer() }
+
+internal spec fn Wrench.value(self) -> Amount {
+  Amount { scaled: @scaled.value(), unit: @unit.value() }
+}
