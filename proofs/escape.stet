@@ -12,6 +12,20 @@ spec fn all_graze(pins: [Pin], limits: [Triple]) -> Bool {
   }
 }
 
+// Whether no motion that the limits allow moves into a pin.
+spec fn guard_pins(limits: [Triple], pins: [Pin]) -> Bool {
+  every motion: Vector {
+    not solver.is_free(limits, motion) or every pin in pins { pin.parting(motion) >= 0 }
+  }
+}
+
+// Whether the limits allow the motion, and it's clear of each one that `known` is clear of.
+spec fn stays_clear(limits: [Triple], known: Vector, motion: Vector) -> Bool {
+  solver.is_free(limits, motion) and every limit in limits {
+    limit.value().dot(known) <= 0 or limit.value().dot(motion) > 0
+  }
+}
+
 proof fn turns_are_ruled_out(limits: [Triple], without_turns: [Triple]) {
   require without_turns.size == limits.size + 2, without_turns[..limits.size] == limits
   require without_turns[limits.size].value() == Vector { x: 0, y: 0, z: 1 }
@@ -44,69 +58,47 @@ proof fn mix_leaves_one_more(
   pins: [Pin],
   limits: [Triple],
   at: Int,
+  known: Vector,
   motion: Vector,
+  keep: Int,
   leaving: Vector,
-  mix: Vector,
+  add: Int,
 ) {
-  require contact.are_limits(pins, limits), 0 <= at < pins.size, all_turn(limits)
-  require solver.is_free(limits, motion), is_clear(pins[..at], motion)
+  require guard_pins(limits, pins), 0 <= at < pins.size, keep > 0, add > 0
+  require stays_clear(limits, known, motion), is_clear(pins[..at], motion)
   require solver.is_free(limits, leaving), pins[at].parting(leaving) > 0
-  require mix == mix_of(motion, leaving.z.abs(), leaving, motion.z.abs())
-  claim solver.is_free(limits, mix) and is_clear(pins[..at + 1], mix)
 
-  prove motion.z != 0 and leaving.z != 0
-  prove every limit in limits { limit.value().dot(mix) >= 0 } by {
-    work_of_a_mix(limit.value(), motion, leaving.z.abs(), leaving, motion.z.abs())
+  spec mix = mix_of(motion, keep, leaving, add)
+  claim stays_clear(limits, known, mix) and is_clear(pins[..at + 1], mix)
+
+  prove every limit in limits {
+    limit.value().dot(mix) >= 0 and (limit.value().dot(motion) == 0 or limit.value().dot(mix) > 0)
+  } by {
+    work_of_a_mix(limit.value(), motion, keep, leaving, add)
   }
 
   prove every earlier in 0..at + 1 { pins[earlier].parting(mix) > 0 } by {
-    parting_by_limits(pins[earlier], motion)
-    parting_by_limits(pins[earlier], leaving)
     prove pins[earlier].parting(motion) >= 0 and pins[earlier].parting(leaving) >= 0
-    parting_of_a_mix(pins[earlier], motion, leaving.z.abs(), leaving, motion.z.abs())
+    parting_of_a_mix(pins[earlier], motion, keep, leaving, add)
   }
 
   prove pins[at].parting(mix) > 0
   prove not mix.is_zero()
 }
 
-proof fn pin_is_always_grazed(pins: [Pin], limits: [Triple], at: Int, push: Vector) {
-  require contact.are_limits(pins, limits), 0 <= at < pins.size, all_turn(limits)
-  require every motion: Vector { push.dot(motion) == pins[at].parting(motion) }
-  require solver.is_flat(limits) or solver.none_favors(limits, push)
-  claim all_graze(pins, limits)
+proof fn own_limits_guard(pins: [Pin], limits: [Triple]) {
+  require contact.are_limits(pins, limits)
+  claim guard_pins(limits, pins)
 
-  prove every motion: Vector { not solver.is_free(limits, motion) or push.dot(motion) <= 0 } by {
-    prove every normal: Vector {
-      if solver.is_free(limits, motion) and solver.is_square_to_all(limits, normal) {
-        pins[at].parting(motion) <= 0
-      }
-    } by {
-      flat_limits_graze(pins, limits, at, motion, normal)
+  prove every motion: Vector {
+    if solver.is_free(limits, motion) {
+      every at in 0..pins.size { pins[at].parting(motion) >= 0 }
+    }
+  } by {
+    prove every at in 0..pins.size { pins[at].parting(motion) >= 0 } by {
+      parting_by_limits(pins[at], motion)
     }
   }
-}
-
-// A turn that's allowed both ways could cancel any other escape's turn, and would leave a slide.
-proof fn flat_limits_graze(pins: [Pin], limits: [Triple], at: Int, motion: Vector, normal: Vector) {
-  require contact.are_limits(pins, limits), 0 <= at < pins.size, all_turn(limits)
-  require solver.is_free(limits, motion), solver.is_square_to_all(limits, normal)
-  claim pins[at].parting(motion) <= 0
-
-  (keep, cancel) = (normal.z * normal.z, -motion.z * normal.z)
-  rest = mix_of(motion, keep, normal, cancel)
-  prove keep > 0 and rest.z == 0
-  prove every limit in limits { limit.value().dot(rest) >= 0 } by {
-    work_of_a_mix(limit.value(), motion, keep, normal, cancel)
-  }
-
-  // No slide escapes, so nothing is left, and the escape was that same turn.
-  prove not solver.is_free(limits, rest)
-  prove rest.is_zero()
-  prove pins[at].parting(rest) == 0
-  parting_by_limits(pins[at], normal)
-  prove pins[at].parting(normal) == 0
-  parting_of_a_mix(pins[at], motion, keep, normal, cancel)
 }
 
 internal proof fn best_stands_for_contacts(shape: Shape, contacts: [Contact], pins: [Pin]) {
