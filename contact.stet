@@ -89,7 +89,7 @@ fn place_one(shape: Shape, contact: Contact, found: Size? = none) -> Pin fails F
 
 // One side of the pin's friction cone, where `side` is 1 or -1. Every force that the pin can exert
 // is a mix of the two sides, and without friction they're the same.
-fn Pin.limit(self, side: Int) -> Triple {
+internal fn Pin.limit(self, side: Int) -> Triple {
   claim result.value() == @limit_value(side)
 
   push = @contact.friction.denominator

@@ -59,6 +59,13 @@ internal fn Triple.cross(self, other: Triple) -> Triple {
   }
 }
 
+// A force's effort, which never understates its length.
+internal fn Triple.effort(self) -> Integer {
+  claim result.value() == @value().effort()
+
+  @x.abs().add(@y.abs())
+}
+
 // What a Triple stands for in a claim.
 internal spec data Vector { x: Int, y: Int, z: Int }
 
@@ -87,3 +94,5 @@ internal spec fn Vector.cross(self, other: Vector) -> Vector {
     z: @x * other.y - @y * other.x,
   }
 }
+
+internal spec fn Vector.effort(self) -> Int { @x.abs() + @y.abs() }
