@@ -59,6 +59,13 @@ internal fn Triple.cross(self, other: Triple) -> Triple {
   }
 }
 
+// Compares the x of each, then the y if those tie, and then the z.
+internal fn Triple.is_after(self, other: Triple) -> Bool {
+  claim result == @value().is_after(other.value())
+
+  (@x.compare(other.x), @y.compare(other.y), @z.compare(other.z)) > (0, 0, 0)
+}
+
 // A force's effort, which never understates its length.
 internal fn Triple.effort(self) -> Integer {
   claim result.value() == @value().effort()
@@ -96,3 +103,7 @@ internal spec fn Vector.cross(self, other: Vector) -> Vector {
 }
 
 internal spec fn Vector.effort(self) -> Int { @x.abs() + @y.abs() }
+
+internal spec fn Vector.is_after(self, other: Vector) -> Bool {
+  if @x != other.x { @x > other.x } else if @y != other.y { @y > other.y } else { @z > other.z }
+}

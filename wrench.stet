@@ -31,6 +31,25 @@ internal fn Wrench.plus(self, other: Wrench) -> Wrench {
   Wrench(@scaled.times(other.unit).plus(other.scaled.times(@unit)), @unit.mul(other.unit))
 }
 
+// The least number that each wrench's unit divides.
+internal fn common_unit(wrenches: [Wrench]) -> Integer {
+  claim result.value() > 0
+
+  var common = Integer.from_int(1)
+  for wrench in wrenches {
+    common = common.mul(fraction.divide_exactly(wrench.unit, greatest_divisor(common, wrench.unit)))
+  }
+
+  common
+}
+
+// The wrench times a common unit, which makes it whole.
+internal fn Wrench.scaled_by(self, common: Integer) -> Triple {
+  claim @value().equals(Amount { scaled: result.value(), unit: common.value() })
+
+  @scaled.times(fraction.divide_exactly(common, @unit))
+}
+
 fn greatest_divisor(a: Integer, b: Integer) -> Integer { a.magnitude.gcd(b.magnitude).to_integer() }
 
 internal spec fn Wrench.value(self) -> Amount {
