@@ -15,9 +15,14 @@ internal type Plan {
   pub readonly cost: Triple,
 }
 
+internal fn Plan.idle(supports: [Support]) -> Plan {
+  nothing = Triple(0, 0, 0)
+  Plan { forces: List.filled(supports.size, nothing), total: nothing, cost: nothing }
+}
+
 // A plan whose pins do nothing, so that all of its total is made up.
 internal fn Plan.made_up(supports: [Support], total: Triple) -> Plan {
-  Plan { forces: List.filled(supports.size, Triple(0, 0, 0)), total, cost: Triple(1, 0, 0) }
+  Plan { ..Plan.idle(supports), total, cost: Triple(1, 0, 0) }
 }
 
 internal fn Plan.mixed(self, weight: Integer, other: Plan, other_weight: Integer) -> Plan {

@@ -114,7 +114,7 @@ fn first_basis(limits: [Triple]) -> Start {
 
 // Returns a vector other than zero that's at right angles to this one. It has no z, so as a motion
 // it's a plain slide.
-fn perpendicular(vector: Triple) -> Triple {
+internal fn perpendicular(vector: Triple) -> Triple {
   claim not result.value().is_zero() and result.value().dot(vector.value()) == 0
 
   sideways = vector.cross(Triple(0, 0, 1))
