@@ -1,16 +1,20 @@
-// Decides whether contacts around a flat shape stop every small slide and turn.
+// Decides whether contacts around a flat shape stop every small slide and turn, and whether they
+// bear its loads.
 
 pub module
 
+import ./bearing
 import ./choice
 import ./contact
 import ./escape
 import ./fraction
+import ./load as loading { Resultant }
 import ./margin as margins
 import ./meaning
 import ./point
 import ./shape
 import ./slip
+import ./support
 import ./verdict
 
 pub type Fraction = fraction.Fraction
@@ -28,6 +32,12 @@ pub type Choice = choice.Choice
 pub type BadMargin = slip.BadMargin
 pub type MarginVerdict = slip.MarginVerdict
 pub type MarginChoice = slip.MarginChoice
+pub type Push = loading.Push
+pub type Load = loading.Load
+pub type RatedContact = support.RatedContact
+pub type BadStrength = support.BadStrength
+pub type Balance = bearing.Balance
+pub type LoadVerdict = bearing.LoadVerdict
 
 // Decides whether the contacts stop every small slide and turn. It returns a motion that escapes
 // them, or else a force for each contact, such that all of the forces balance. The motion is a
@@ -187,4 +197,16 @@ pub fn choose_with_margin(
   }
 
   answer
+}
+
+// Decides whether the contacts bear the load. `strength` is for those that have none of their own.
+// It returns the balance with the least usage, or else an escape that the load drives.
+pub fn check_load(
+  shape: Shape,
+  contacts: [RatedContact],
+  strength: Fraction,
+  load: Load,
+) -> LoadVerdict fails BadContact | BadStrength {
+  pins = contact.place(shape, support.contacts_of(contacts), :contact)
+  bearing.judge(support.rate(pins, contacts, strength, :contact), Resultant(load))
 }

@@ -6,6 +6,7 @@
 
 import arrays
 import big { Integer }
+import ./fraction { Fraction }
 import ./plan { Plan, Prices }
 import ./solver
 import ./support { Support }
@@ -14,6 +15,8 @@ import ./wrench { Wrench }
 
 // The plan's forces and costs are divided by `unit`. No plan makes a profit at the prices.
 internal data Sharing { plan: Plan, unit: Integer, prices: Prices }
+
+internal fn Sharing.usage(self) -> Fraction { Fraction.ratio(@plan.cost.y, @unit) }
 
 // Three plans whose totals don't lie in one plane, in right-handed order.
 data Basis { a: Plan, b: Plan, c: Plan }

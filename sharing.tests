@@ -1,5 +1,4 @@
 import ./contact { Contact }
-import ./fraction { Fraction }
 import ./point { Point }
 import ./shape { Shape }
 import ./support { RatedContact }

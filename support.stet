@@ -12,6 +12,10 @@ import ./wrench { Wrench }
 // A contact that bears loads. If it has no strength of its own, it has the general one.
 pub data RatedContact { contact: Contact, strength: Fraction? = none }
 
+internal fn contacts_of(contacts: [RatedContact]) -> List<Contact> {
+  contacts.map(rated => rated.contact)
+}
+
 // Whose strength is 0 or less. Positions count from 0.
 pub type BadStrength = general | contact(Size) | candidate(Size)
 

@@ -121,7 +121,7 @@ pub Force is Shown {
   fn text(self) -> Text { "({@x}, {@y})" }
 }
 
-fn Force.from_scaled(scaled: Triple, unit: Integer) -> Force {
+internal fn Force.from_scaled(scaled: Triple, unit: Integer) -> Force {
   proved require unit.value() > 0
   claim result.value() == scaled.value() and result.unit == unit
   claim if reach(scaled) <= unit.value() { is_within_one(result.x, result.y) }

@@ -1,0 +1,135 @@
+// Tries loads on jigs whose answers were worked out by hand.
+
+import pins {
+  BadContact, BadStrength, Balance, Contact, Fraction, Load, Point, Push, RatedContact, Shape,
+}
+
+type Pair = (Int, Int)
+
+fn polygon(corners: [Pair]) -> Shape { Shape(corners.map(((x, y)) => Point.whole(x, y))) }
+
+fn plate() -> Shape { polygon([(0, 0), (100, 0), (100, 60), (0, 60)]) }
+
+fn square() -> Shape { polygon([(0, 0), (4, 0), (4, 4), (0, 4)]) }
+
+fn pins_at(points: [Pair], friction: Fraction = Fraction(0)) -> List<RatedContact> {
+  points.map(((x, y)) => RatedContact { contact: Contact { at: Point.whole(x, y), friction } })
+}
+
+fn locators() -> List<RatedContact> { pins_at([(20, 0), (80, 0), (0, 30)]) }
+
+fn clamps() -> List<RatedContact> { pins_at([(50, 0), (100, 30), (50, 60)]) }
+
+fn push(force: Pair, at: Pair) -> Push {
+  Push { at: Point.whole(at.0, at.1), x: Fraction(force.0), y: Fraction(force.1) }
+}
+
+fn pushing(force: Pair, at: Pair) -> Load { Load { pushes: [push(force, at)] } }
+
+fn weight() -> Load { pushing((0, -100), (50, 30)) }
+
+fn text_of(balance: Balance) -> Text { "{balance.usage} by {balance.forces}" }
+
+fn outcome(shape: Shape, contacts: [RatedContact], strength: Int, load: Load) -> Text {
+  match pins.check_load(shape, contacts, Fraction(strength), load) {
+    :borne(balance) => "borne at {text_of(balance)}"
+    :overloaded(balance) => "overloaded at {text_of(balance)}"
+    :gives_way(motion) => "{motion}"
+  }
+}
+
+fn is_less(a: Fraction, b: Fraction) -> Bool { a.compare(b) < 0 }
+
+test "a clamp seats a plate on its locators, if they're strong enough" {
+  load = Load { pushes: [push((0, -200), (50, 30)), push((-100, 0), (100, 60))] }
+  forces = "[(0, 150), (0, 50), (100, 0)]"
+  expect outcome(plate(), locators(), 200, load) == "borne at 3/4 by {forces}"
+  expect outcome(plate(), locators(), 150, load) == "borne at 1 by {forces}"
+  expect outcome(plate(), locators(), 100, load) == "overloaded at 3/2 by {forces}"
+}
+
+test "a push beyond the locators tips the plate clear of them" {
+  :gives_way(motion) = pins.check_load(
+    plate(),
+    locators(),
+    Fraction(100),
+    pushing((0, -100), (90, 60)),
+  ) else panic("nothing is under the push")
+  expect motion.turn == Fraction(-1)
+  expect motion.center() is some(center)
+    and is_less(Fraction(80), center.x())
+    and is_less(center.x(), Fraction(90))
+    and is_less(center.y(), Fraction(30))
+}
+
+test "a push away from the side locator slides the plate" {
+  :gives_way(motion) = pins.check_load(
+    plate(),
+    locators(),
+    Fraction(100),
+    pushing((10, -100), (50, 30)),
+  ) else panic("nothing is on the right")
+  expect motion.turn == Fraction(0) and motion.x == Fraction(1)
+  expect motion.y.sign() >= 0 and is_less(motion.y, Fraction(1, 10))
+}
+
+test "pins share a weight by their strengths, and don't squeeze needlessly" {
+  var contacts = locators() + clamps()
+  expect outcome(plate(), contacts, 100, weight())
+    == "borne at 1/3 by [(0, 100/3), (0, 100/3), (0, 0), (0, 100/3), (0, 0), (0, 0)]"
+  contacts[0].strength = Fraction(50)
+  expect outcome(plate(), contacts, 100, weight())
+    == "borne at 1/2 by [(0, 25), (0, 25), (0, 0), (0, 50), (0, 0), (0, 0)]"
+}
+
+test "fingers have to squeeze to bear a weight by friction" {
+  load = pushing((0, -10), (2, 2))
+  expect outcome(square(), pins_at([(0, 2), (4, 2)], Fraction(3, 10)), 20, load)
+    == "overloaded at 13/12 by [(50/3, 5), (-50/3, 5)]"
+  expect outcome(square(), pins_at([(0, 2), (4, 2)]), 20, load) == "slide along (0, -1)"
+}
+
+test "effort follows the axes" {
+  wedge = polygon([(0, 0), (40, 40), (-40, 40)])
+  expect outcome(wedge, pins_at([(20, 20), (-20, 20)]), 100, pushing((0, -100), (0, 30)))
+    == "borne at 1 by [(-50, 50), (50, 50)]"
+}
+
+test "a torque gives way by a turn, though a slide escapes too" {
+  :gives_way(motion) = pins.check_load(square(), pins_at([(2, 0), (2, 4)]), Fraction(1), Load {
+    torque: Fraction(5),
+  }) else panic("the pins are in line")
+
+  expect motion.turn == Fraction(1) and motion.center()?.x() == Fraction(2)
+}
+
+test "a load that comes to nothing is borne, even with no contacts" {
+  expect outcome(square(), [], 1, Load {}) == "borne at 0 by []"
+  couple = Load { pushes: [push((0, 1), (9, 0)), push((0, -1), (7, 5))], torque: Fraction(-2) }
+  expect outcome(square(), pins_at([(2, 0)]), 1, couple) == "borne at 0 by [(0, 0)]"
+}
+
+test "a slight wedge is overloaded by a light push" {
+  corners = [(0, 0), (59_088, 10_419), (55_616, 30_115), (-3_473, 19_696)]
+  tilted = Shape(corners.map(((x, y)) => Point(Fraction(x, 1_000), Fraction(y, 1_000))))
+  contacts = [(0, 3), (2, 1), (2, 3), (3, 1)].map(((edge, quarters)) => {
+    at = tilted.point_on_edge(edge, Fraction(quarters, 4)) else panic("that's inside an edge")
+    RatedContact { contact: Contact { at } }
+  })
+
+  expect pins.check_load(tilted, contacts, Fraction(100), pushing((10, 0), (28, 15)))
+      is :overloaded(balance)
+    and balance.usage == Fraction(1_369_033_041, 34_730)
+}
+
+test "a check refuses a bad contact, then the general strength, and then a contact's own" {
+  var contacts = locators()
+  contacts[1].strength = Fraction(0)
+  expect outcome(plate(), contacts, 50, weight()) fails BadStrength.contact(1)
+  expect outcome(plate(), contacts, 0, weight()) fails BadStrength.general
+  expect outcome(plate(), contacts + pins_at([(0, 0)]), 0, weight()) fails BadContact {
+    role: :contact,
+    position: 3,
+    fault: :on_corner,
+  }
+}
