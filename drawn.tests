@@ -1,7 +1,7 @@
 // Carries the model's jigs over to the package's types, and measures what comes back.
 
-import ./model { Pair, Touch }
-import ./pins { Contact, Fraction, Motion, Point }
+import ./model { Pair, Pull, Touch }
+import ./pins { Contact, Fraction, Load, Motion, Point, Push }
 
 // The package gets the model's points shrunk and moved, which changes no verdict, so that their
 // coordinates have a mix of denominators.
@@ -11,6 +11,13 @@ pub fn point_of(pair: Pair) -> Point {
 
 pub fn contact_of(touch: Touch) -> Contact {
   Contact { at: point_of(touch.at), friction: Fraction(touch.quarters, 4) }
+}
+
+// Forces keep their size, so a torque shrinks with the points.
+pub fn load_of(pull: Pull) -> Load {
+  pushes =
+    pull.pushes.map(((at, (x, y))) => Push { at: point_of(at), x: Fraction(x), y: Fraction(y) })
+  Load { pushes, torque: Fraction(pull.torque, 12) }
 }
 
 // Whether a vector points into the shape, at least steeply enough for the contact's friction.
@@ -33,4 +40,10 @@ pub fn pressing(corners: [Pair], touch: Touch, motion: Motion) -> Fraction {
   (x, y) = motion.velocity_at(point_of(touch.at))
   leaving = x.mul(Fraction(normal.0)).add(y.mul(Fraction(normal.1)))
   leaving.mul(leaving).mul(Fraction(-leaving.sign(), model.dot(normal, normal)))
+}
+
+pub fn kind_of(corners: [Pair], touches: [Touch], motion: Motion) -> model.Escape {
+  if motion.turn.sign() == 0 { return :slide }
+  is_clear = touches.all(touch => pressing(corners, touch, motion).sign() < 0)
+  if is_clear { :clear_turn } else { :grazing_turn }
 }

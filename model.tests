@@ -138,6 +138,34 @@ fn square_to_both(a: Row, b: Row) -> Row {
   (a.1 * b.2 - a.2 * b.1, a.2 * b.0 - a.0 * b.2, a.0 * b.1 - a.1 * b.0)
 }
 
+// A load. Each of its pushes is a point, and then a force.
+pub data Pull { pushes: List<(Pair, Pair)>, torque: Int }
+
+pub fn Pull.total(self) -> (Int, Int, Int) {
+  torque = @torque + @pushes.sum(((at, force)) => cross(at, force))
+  (@pushes.sum(((_, force)) => force.0), @pushes.sum(((_, force)) => force.1), torque)
+}
+
+// Half of the loads push straight against some of the contacts, so even a few pins can bear them.
+pub fn random_pull(edit rng: Rng, corners: [Pair], touches: [Touch]) -> Pull {
+  var pushes = List<(Pair, Pair)>()
+  if rng.below(2) == 0 {
+    for touch in touches {
+      (x, y) = inward(corners, touch)
+      if rng.below(2) == 0 { pushes.push((touch.at, (-x / grid, -y / grid))) }
+    }
+
+    return Pull { pushes, torque: 0 }
+  }
+
+  for _ in 0..rng.below(3) {
+    at = (rng.below(41) - 20, rng.below(41) - 20)
+    pushes.push((at, (rng.below(5) - 2, rng.below(5) - 2)))
+  }
+
+  Pull { pushes, torque: 10 * (rng.below(3) - 1) }
+}
+
 // The two sides of a contact's friction cone.
 fn cone_sides(corners: [Pair], touch: Touch) -> List<Row> {
   (x, y) = inward(corners, touch)
@@ -171,10 +199,15 @@ pub fn holds(corners: [Pair], touches: [Touch]) -> Bool {
 pub type Escape = slide | clear_turn | grazing_turn
 
 // The best kind of escape from contacts that don't hold the shape. If each contact is left behind
-// by some escape, then the sum of those leaves them all.
-pub fn best_escape(corners: [Pair], touches: [Touch]) -> Escape {
+// by some escape, then the sum of those leaves them all. With a load, only the escapes that it
+// drives count, but adding enough of one of those to that sum makes it driven too.
+pub fn best_escape(corners: [Pair], touches: [Touch], pull: Pull? = none) -> Escape {
   escapes = basic_escapes(corners, touches)
-  if escapes.any(motion => motion.2 == 0) { return :slide }
+  slides = escapes.filter(motion => motion.2 == 0)
+  if slides.any(slide => if pull is some(load) { work(load.total(), slide) > 0 } else { true }) {
+    return :slide
+  }
+
   can_clear = touches.all(touch => {
     push = inward(corners, touch)
     escapes.any(motion => work((push.0, push.1, cross(touch.at, push)), motion) > 0)

@@ -3,7 +3,7 @@
 
 import pins { Contact, Force, Fraction, Motion, Point, Shape }
 import random
-import ../drawn { contact_of, is_in_cone, point_of, pressing }
+import ../drawn { contact_of, is_in_cone, kind_of, point_of }
 import ../model { Pair, Touch }
 
 // Works out a point's velocity from a motion's text alone, as someone who reads it would.
@@ -31,12 +31,6 @@ fn expect_escape(corners: [Pair], touches: [Touch], motion: Motion) {
   }
 
   expect kind_of(corners, touches, motion) == model.best_escape(corners, touches)
-}
-
-fn kind_of(corners: [Pair], touches: [Touch], motion: Motion) -> model.Escape {
-  if motion.turn.sign() == 0 { return :slide }
-  is_clear = touches.all(touch => pressing(corners, touch, motion).sign() < 0)
-  if is_clear { :clear_turn } else { :grazing_turn }
 }
 
 fn expect_balance(corners: [Pair], touches: [Touch], forces: [Force]) {

@@ -1,0 +1,150 @@
+// Tries loads on random jigs, as a user would. Each answer is compared with the models', and its
+// evidence is worked through again in fractions.
+
+import pins { Balance, Fraction, Motion, RatedContact, Shape }
+import random { Rng }
+import ../drawn { contact_of, is_in_cone, kind_of, load_of, point_of }
+import ../model { Pair, Pull }
+import ../statics { Least, Rated }
+
+const general = Fraction(5, 2)
+
+// A third of the contacts have a strength of their own. Some have a wide friction cone, which can
+// take in two axes.
+fn random_rated(edit rng: Rng, corners: [Pair], most: Int) -> List<Rated> {
+  var contacts = List<Rated>()
+  for touch in model.random_touches(edit rng, corners, most) {
+    quarters = touch.quarters * if rng.below(5) == 0 { 6 } else { 1 }
+    strength = if rng.below(3) == 0 { Fraction(1 + rng.below(12), 3) } else { general }
+    contacts.push(Rated { touch: model.Touch { ..touch, quarters }, strength })
+  }
+
+  contacts
+}
+
+fn rated_of(rated: Rated) -> RatedContact {
+  strength = if rated.strength == general { none } else { some(rated.strength) }
+  RatedContact { contact: contact_of(rated.touch), strength }
+}
+
+fn magnitude(number: Fraction) -> Fraction { number.mul(Fraction(number.sign())) }
+
+fn expect_least_balance(corners: [Pair], contacts: [Rated], pull: Pull, balance: Balance) {
+  load = load_of(pull)
+  var x = Fraction(0), y = Fraction(0), torque = load.torque
+  for push in load.pushes {
+    x = x.add(push.x)
+    y = y.add(push.y)
+    torque = torque.add(push.at.x().mul(push.y).sub(push.at.y().mul(push.x)))
+  }
+
+  expect balance.forces.size == contacts.size
+  var usage = Fraction(0), total_effort = Fraction(0)
+  for position, force in balance.forces {
+    Rated { touch, strength } = contacts[position]
+    effort = magnitude(force.x).add(magnitude(force.y))
+    expect effort.sign() == 0 or is_in_cone(corners, touch, force.x, force.y, :force)
+    at = point_of(touch.at)
+    expect force.torque == at.x().mul(force.y).sub(at.y().mul(force.x))
+    x = x.add(force.x)
+    y = y.add(force.y)
+    torque = torque.add(force.torque)
+    total_effort = total_effort.add(effort)
+    if effort.compare(usage.mul(strength)) > 0 { usage = statics.quotient(effort, strength) }
+  }
+
+  expect [x, y, torque].all(total => total.sign() == 0)
+  expect balance.usage == usage
+  expect statics.least(corners, contacts, pull) == Least { usage, effort: total_effort }
+}
+
+fn expect_driven_escape(corners: [Pair], contacts: [Rated], pull: Pull, motion: Motion) {
+  touches = contacts.map(rated => rated.touch)
+  for touch in touches {
+    (x, y) = motion.velocity_at(point_of(touch.at))
+    expect is_in_cone(corners, touch, x, y, :velocity)
+  }
+
+  load = load_of(pull)
+  var work = load.torque.mul(motion.turn)
+  for push in load.pushes {
+    (x, y) = motion.velocity_at(push.at)
+    work = work.add(push.x.mul(x)).add(push.y.mul(y))
+  }
+
+  expect work.sign() > 0
+  expect kind_of(corners, touches, motion) == model.best_escape(corners, touches, pull)
+}
+
+test "verdicts on loads match the model, and their evidence stands up" {
+  var rng = random.new(each(20, 21, 22, 23)), borne = 0, overloaded = 0, gave_way = 0
+  for _ in 0..250 {
+    corners = model.random_polygon(edit rng)
+    contacts = random_rated(edit rng, corners, 7)
+    pull = model.random_pull(edit rng, corners, contacts.map(rated => rated.touch))
+    match pins.check_load(
+      Shape(corners.map(point_of)),
+      contacts.map(rated_of),
+      general,
+      load_of(pull),
+    ) {
+      :borne(balance) => {
+        expect_least_balance(corners, contacts, pull, balance)
+        expect balance.usage.compare(Fraction(1)) <= 0
+        if balance.usage.sign() > 0 { borne += 1 }
+      }
+      :overloaded(balance) => {
+        expect_least_balance(corners, contacts, pull, balance)
+        expect balance.usage.compare(Fraction(1)) > 0
+        overloaded += 1
+      }
+      :gives_way(motion) => {
+        expect_driven_escape(corners, contacts, pull, motion)
+        expect statics.least(corners, contacts, pull) is none
+        gave_way += 1
+      }
+    }
+  }
+
+  // Each verdict has to be common for this to be a fair test.
+  expect borne > 30 and overloaded > 30 and gave_way > 30
+}
+
+test "a load gives way by a slide if it drives one, or else by a clear turn if there's one" {
+  var rng = random.new(24), kinds = List<model.Escape>()
+  for _ in 0..4_000 {
+    corners = model.random_polygon(edit rng)
+    contacts = random_rated(edit rng, corners, 5)
+    touches = contacts.map(rated => rated.touch)
+    pull = model.random_pull(edit rng, corners, touches)
+    shape = Shape(corners.map(point_of))
+    :gives_way(motion) =
+      pins.check_load(shape, contacts.map(rated_of), general, load_of(pull)) else continue
+    expect_driven_escape(corners, contacts, pull, motion)
+    expect not model.holds(corners, touches)
+    kinds.push(kind_of(corners, touches, motion))
+  }
+
+  for kind in model.Escape.all { expect kinds.count(other => other == kind) >= 10 }
+}
+
+test "adding a contact anywhere in the list never raises the usage" {
+  var rng = random.new(25)
+  for _ in 0..100 {
+    corners = model.random_polygon(edit rng)
+    shape = Shape(corners.map(point_of))
+    all = random_rated(edit rng, corners, 16)
+    load = load_of(model.random_pull(edit rng, corners, all.map(rated => rated.touch)))
+    var contacts = List<RatedContact>(), usage: Fraction? = none
+    for rated in all {
+      contacts.insert(rng.below(contacts.size + 1), rated_of(rated))
+      match pins.check_load(shape, contacts, general, load) {
+        :gives_way(_) => expect usage is none
+        :borne(balance) | :overloaded(balance) => {
+          expect balance.usage.compare(usage else balance.usage) <= 0
+          usage = balance.usage
+        }
+      }
+    }
+  }
+}
