@@ -59,7 +59,11 @@ internal fn pick(fixed: [Pin], candidates: [Pin]) -> Choice {
   :held(chosen, forces)
 }
 
-internal fn with_chosen(fixed: [Pin], candidates: [Pin], chosen: [Size]) -> List<Pin> {
+internal fn with_chosen<T: Copy + Owned + Equal>(
+  fixed: [T],
+  candidates: [T],
+  chosen: [Size],
+) -> List<T> {
   proved require are_positions(chosen, candidates.size)
   claim result == joined(fixed, candidates, chosen)
 

@@ -9,7 +9,8 @@ import ./contact
 import ./escape
 import ./fraction
 import ./load as loading { Resultant }
-import ./margin as margins
+import ./load_choice
+import ./margin as margins { Allowance }
 import ./meaning
 import ./point
 import ./shape
@@ -38,6 +39,7 @@ pub type RatedContact = support.RatedContact
 pub type BadStrength = support.BadStrength
 pub type Balance = bearing.Balance
 pub type LoadVerdict = bearing.LoadVerdict
+pub type LoadChoice = load_choice.LoadChoice
 
 // Decides whether the contacts stop every small slide and turn. It returns a motion that escapes
 // them, or else a force for each contact, such that all of the forces balance. The motion is a
@@ -209,4 +211,28 @@ pub fn check_load(
 ) -> LoadVerdict fails BadContact | BadStrength {
   pins = contact.place(shape, support.contacts_of(contacts), :contact)
   bearing.judge(support.rate(pins, contacts, strength, :contact), Resultant(load))
+}
+
+// Picks candidates that, with the contacts, bear each of the loads, which act one at a time. With a
+// margin, even one of 0, they also hold the shape by it. None of the picks is spare, though a
+// different set of candidates may be smaller.
+pub fn choose_for_loads(
+  shape: Shape,
+  contacts: [RatedContact],
+  candidates: [RatedContact],
+  strength: Fraction,
+  loads: [Load],
+  margin: Fraction? = none,
+) -> LoadChoice fails BadMargin | BadContact | BadStrength {
+  var allowances = List<Allowance>()
+  if margin is some(given) {
+    if given.sign() < 0 { fail BadMargin.negative }
+    allowances = margins.allowances(shape, given)
+  }
+
+  fixed_pins = contact.place(shape, support.contacts_of(contacts), :contact)
+  offered_pins = contact.place(shape, support.contacts_of(candidates), :candidate)
+  fixed = support.rate(fixed_pins, contacts, strength, :contact)
+  offered = support.rate(offered_pins, candidates, strength, :candidate)
+  load_choice.pick(fixed, offered, loads.map(load => Resultant(load)), allowances)
 }

@@ -42,6 +42,12 @@ internal fn Plan.mixed(self, weight: Integer, other: Plan, other_weight: Integer
 // much of that part the force saves.
 internal data Prices { shortfall: Triple, usage: Triple, effort: Triple, unit: Integer }
 
+// The prices at which a force is only worth how much it resists the motion.
+internal fn Prices.against(motion: Triple) -> Prices {
+  nothing = Triple(0, 0, 0)
+  Prices { shortfall: motion.neg(), usage: nothing, effort: nothing, unit: Integer.from_int(0) }
+}
+
 // What a force with this cost would save beyond its cost, times the prices' unit.
 internal fn Prices.profit(self, force: Triple, cost: Triple) -> Triple {
   saving = Triple { x: @shortfall.dot(force), y: @usage.dot(force), z: @effort.dot(force) }

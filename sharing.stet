@@ -29,8 +29,7 @@ data Target { needed: Triple, nudge: Triple, lesser_nudge: Triple }
 internal fn share(supports: [Support], load: Wrench) -> Sharing {
   needed = load.scaled.neg()
   if needed.is_zero() {
-    prices = Prices { shortfall: needed, usage: needed, effort: needed, unit: load.unit }
-    return Sharing { plan: Plan.idle(supports), unit: load.unit, prices }
+    return Sharing { plan: Plan.idle(supports), unit: load.unit, prices: Prices.against(needed) }
   }
 
   nudge = solver.perpendicular(needed)

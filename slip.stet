@@ -180,7 +180,7 @@ fn Press.exceeds(self, other: Press) -> Bool {
   @amount.mul(other.unit).compare(other.amount.mul(@unit)) > 0
 }
 
-fn slip_from(pins: [Pin], allowances: [Allowance]) -> Triple? {
+internal fn slip_from(pins: [Pin], allowances: [Allowance]) -> Triple? {
   claim if result is some(motion) {
     margins.slips(pins, allowances, motion.value())
   } else {

@@ -1,7 +1,8 @@
 // Tries loads on jigs whose answers were worked out by hand.
 
 import pins {
-  BadContact, BadStrength, Balance, Contact, Fraction, Load, Point, Push, RatedContact, Shape,
+  BadContact, BadMargin, BadStrength, Balance, Contact, Fraction, Load, Point, Push, RatedContact,
+  Shape,
 }
 
 type Pair = (Int, Int)
@@ -132,4 +133,101 @@ test "a check refuses a bad contact, then the general strength, and then a conta
     position: 3,
     fault: :on_corner,
   }
+}
+
+fn picks(
+  contacts: [RatedContact],
+  candidates: [RatedContact],
+  strength: Int,
+  margin: Fraction? = none,
+) -> Text {
+  loads = [weight(), pushing((30, -60), (50, 30))]
+  match pins.choose_for_loads(plate(), contacts, candidates, Fraction(strength), loads, margin) {
+    :borne(chosen, balances) => "{chosen} at {balances.map(balance => balance.usage)}"
+    :escapes(motion) => "it can {motion}"
+    :loose(_) => "it's loose"
+    :gives_way(load, motion) =>
+      "load {load} gives way by a {if motion.center() is none { "slide" } else { "turn" }}"
+    :overloaded(load, usage) => "load {load} is overloaded at {usage}"
+  }
+}
+
+const percent = Fraction(1, 100)
+
+test "one pick bears both loads, though it doesn't hold the plate" {
+  loads = [weight(), pushing((30, -60), (50, 30))]
+  :borne(chosen, balances) = pins.choose_for_loads(
+    plate(),
+    locators(),
+    clamps(),
+    Fraction(50),
+    loads,
+  ) else panic("a side clamp will do")
+  expect chosen == [1]
+  expect balances.map(text_of)
+    == ["1 by [(0, 50), (0, 50), (0, 0), (0, 0)]", "3/5 by [(0, 30), (0, 30), (0, 0), (-30, 0)]"]
+}
+
+test "weaker pins take more picks, until none would do" {
+  expect picks(locators(), clamps(), 40) == "[0, 1] at [5/6, 3/4]"
+  expect picks(locators(), clamps(), 30) == "load 0 is overloaded at 10/9"
+}
+
+test "a pick that's only needed for the margin isn't spare" {
+  expect picks(locators(), clamps(), 50, each(percent, Fraction(0))) == "[1, 2] at [1, 3/5]"
+}
+
+test "an escape or a loose grip comes before a load that isn't borne" {
+  expect picks(locators(), clamps()[..2], each(50, 30), percent) == "it can slide along (0, 1)"
+  expect picks(locators(), clamps(), each(50, 30), Fraction(1, 2)) == "it's loose"
+}
+
+test "the first load that isn't borne is named, however it fails" {
+  candidates = [clamps()[0], clamps()[2]]
+  expect picks(locators(), candidates, 50) == "load 1 gives way by a slide"
+  expect picks(locators(), candidates, 30) == "load 0 is overloaded at 10/9"
+}
+
+test "with no loads, the only picks are those for a margin" {
+  expect pins.choose_for_loads(plate(), locators(), clamps(), Fraction(50), []) is :borne([], [])
+  expect pins.choose_for_loads(plate(), locators(), clamps(), Fraction(50), [], percent)
+    is :borne([1, 2], [])
+}
+
+test "strengths are refused last: the general one, then contacts, then candidates" {
+  var contacts = locators(), candidates = clamps()
+  candidates[2].strength = Fraction(0)
+  expect picks(contacts, candidates, 50) fails BadStrength.candidate(2)
+  expect picks(contacts, candidates, -1) fails BadStrength.general
+  cornered = contacts + pins_at([(0, 0)])
+  expect picks(cornered, candidates, -1) fails BadContact {
+    role: :contact,
+    position: 3,
+    fault: :on_corner,
+  }
+
+  expect picks(contacts, candidates + pins_at([(1, 1)]), -1) fails BadContact {
+    role: :candidate,
+    position: 3,
+    fault: :off_boundary,
+  }
+
+  expect picks(cornered, candidates, -1, percent.neg()) fails BadMargin.negative
+  contacts[1].strength = Fraction(-3)
+  expect picks(contacts, candidates, 50) fails BadStrength.contact(1)
+}
+
+test "choosing without loads takes no account of strengths" {
+  var candidates = clamps()
+  candidates[2].strength = each(none, Fraction(0), Fraction(7))
+  (fixed, offered) =
+    (locators().map(rated => rated.contact), candidates.map(rated => rated.contact))
+  expect pins.choose(plate(), fixed, offered) is :held([1, 2], forces)
+    and "{forces}" == "[(0, 1/2), (0, 1/2), (3/10, 0), (-3/10, 0), (0, -1)]"
+}
+
+// A field that was added to Contact would stop this compiling.
+test "a program can still take a contact apart" {
+  Contact { at, friction } = locators()[0].contact
+  expect at == Point.whole(20, 0) and friction == Fraction(0)
 }
