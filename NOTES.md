@@ -46,6 +46,9 @@
 - `choose_with_margin` starts from the picks of `choose`. It blocks each slip with the candidate
   that has the greatest press, friction included, or the earliest of those that tie. Then it drops
   the spare picks, earliest first.
+- `choose_for_loads` starts from the picks of `choose_with_margin`, if there's a margin. For each load
+  in turn, it adds the candidate that could resist hardest, strength included, or the earliest of
+  those that tie. Past 17 picks it adds several at once. Then it drops the spare ones, earliest first.
 - A refusal names the first bad contact, and contacts come before candidates. A bad candidate is
   refused even if it wouldn't have been needed.
 - A general strength of 0 or less is refused even if every contact has its own.

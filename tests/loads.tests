@@ -194,6 +194,23 @@ test "with no loads, the only picks are those for a margin" {
     is :borne([1, 2], [])
 }
 
+test "the pick is the candidate that could resist hardest, or the earliest of those that tie" {
+  var candidates = pins_at([(50, 60), (100, 30), (100, 30), (100, 30)])
+  expect picks(locators(), candidates, 50) == "[1] at [1, 3/5]"
+  candidates[3].strength = Fraction(51)
+  expect picks(locators(), candidates, 50) == "[3] at [1, 3/5]"
+}
+
+test "a load that takes many weak pins gets just enough of them" {
+  candidates = pins_at(List.filled(120, (50, 0)))
+  expect pins.choose_for_loads(plate(), [], candidates, Fraction(1), [weight()])
+      is :borne(chosen, _)
+    and chosen.size == 100
+  expect pins.choose_for_loads(plate(), [], candidates[..99], Fraction(1), [weight()])
+      is :overloaded(0, usage)
+    and usage == Fraction(100, 99)
+}
+
 test "strengths are refused last: the general one, then contacts, then candidates" {
   var contacts = locators(), candidates = clamps()
   candidates[2].strength = Fraction(0)

@@ -148,3 +148,71 @@ test "adding a contact anywhere in the list never raises the usage" {
     }
   }
 }
+
+fn is_borne(corners: [Pair], contacts: [Rated], pull: Pull) -> Bool {
+  statics.least(corners, contacts, pull) is some(least) and least.usage.compare(Fraction(1)) <= 0
+}
+
+fn holds_by(corners: [Pair], contacts: [Rated], margin: Fraction?) -> Bool {
+  given = margin else return true
+  (above, below) = model.least_loose_margin(corners, contacts.map(rated => rated.touch))
+  given.compare(Fraction(above, below)) < 0
+}
+
+fn will_do(corners: [Pair], contacts: [Rated], pulls: [Pull], margin: Fraction?) -> Bool {
+  holds_by(corners, contacts, margin) and pulls.all(pull => is_borne(corners, contacts, pull))
+}
+
+test "chosen pins bear every load with none to spare, or else nothing would" {
+  margin = each(none, Fraction(0), Fraction(1, 10))
+  var rng = random.new(26), helped = 0, gave_way = 0, overloaded = 0
+  for _ in 0..300 {
+    corners = model.random_polygon(edit rng)
+    (fixed, offered) = (random_rated(edit rng, corners, 2), random_rated(edit rng, corners, 9))
+    all = fixed + offered
+    var pulls = List<Pull>()
+    for _ in 0..rng.below(4) {
+      pulls.push(model.random_pull(edit rng, corners, all.map(rated => rated.touch)))
+    }
+
+    shape = Shape(corners.map(point_of))
+    (contacts, candidates) = (fixed.map(rated_of), offered.map(rated_of))
+    match pins.choose_for_loads(shape, contacts, candidates, general, pulls.map(load_of), margin) {
+      :borne(chosen, balances) => {
+        picked = fixed + chosen.map(at => offered[at])
+        expect chosen.is_sorted() and Set.of(chosen).size == chosen.size
+        expect will_do(corners, picked, pulls, margin) and balances.size == pulls.size
+        for at, pull in pulls { expect_least_balance(corners, picked, pull, balances[at]) }
+        for at in fixed.size..picked.size {
+          expect not will_do(corners, picked[..at] + picked[at + 1..], pulls, margin)
+        }
+
+        if not chosen.is_empty() { helped += 1 }
+      }
+      :escapes(motion) => {
+        expect pins.choose(
+          shape,
+          contacts.map(rated => rated.contact),
+          candidates.map(rated => rated.contact),
+        ) is :escapes(plain)
+          and "{motion}" == "{plain}"
+          and margin is not none
+      }
+      :loose(_) => expect holds_by(corners, all, Fraction(0)) and not holds_by(corners, all, margin)
+      :gives_way(position, motion) => {
+        expect will_do(corners, all, pulls[..position], margin)
+        expect_driven_escape(corners, all, pulls[position], motion)
+        gave_way += 1
+      }
+      :overloaded(position, usage) => {
+        expect will_do(corners, all, pulls[..position], margin)
+        expect statics.least(corners, all, pulls[position])?.usage == usage
+        expect usage.compare(Fraction(1)) > 0
+        overloaded += 1
+      }
+    }
+  }
+
+  expect helped > 30 and overloaded > 20
+  expect if margin is none { gave_way > 30 } else { gave_way == 0 }
+}
