@@ -48,7 +48,7 @@
   the spare picks, earliest first.
 - `choose_for_loads` starts from the picks of `choose_with_margin`, if there's a margin. For each load
   in turn, it adds the candidate that could resist hardest, strength included, or the earliest of
-  those that tie. Past 17 picks it adds several at once. Then it drops the spare ones, earliest first.
+  those that tie. From 16 picks on, it adds several at once. Then it drops the spare ones, earliest first.
 - A refusal names the first bad contact, and contacts come before candidates. A bad candidate is
   refused even if it wouldn't have been needed.
 - A general strength of 0 or less is refused even if every contact has its own.

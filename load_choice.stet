@@ -87,21 +87,18 @@ fn add_picks(
 // Takes the candidate that could make the most profit, or the earliest of those that tie.
 //
 // A load that's too much for them all would then be shared a thousand times over, once for each
-// candidate. So it takes several when there are many picks already, and all of them if none helps.
+// candidate. So it takes one for every eight picks so far, or all of them if none helps. Larger
+// batches are slower, since they're mostly neighbors that have to be dropped again.
 fn take_best(candidates: [Support], prices: Prices, edit unpicked: List<Size>) {
   offers = candidates.map(support => prices.best_offer(support))
   unpicked.sort()
   unpicked.sort_with((a, b) => offers[a].beats(offers[b]))
-  count = if offers[unpicked[0]].profit.is_zero() {
-    unpicked.size
+  if offers[unpicked[0]].profit.is_zero() {
+    unpicked.clear()
   } else {
-    max(candidates.size - unpicked.size - picks_taken_singly, 1)
+    unpicked.remove_range(0, ((candidates.size - unpicked.size) / 8).clamp(1, unpicked.size))
   }
-
-  unpicked.remove_range(0, min(count, unpicked.size))
 }
-
-const picks_taken_singly = 16
 
 // The positions below `count` that aren't among these, in rising order.
 fn all_but(excluded: [Size], count: Size) -> List<Size> {

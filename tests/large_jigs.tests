@@ -2,7 +2,7 @@
 
 import big { Integer }
 import math { tau }
-import pins { BadContact, Contact, Fraction, Point, Shape }
+import pins { BadContact, Contact, Fraction, Load, Point, Push, RatedContact, Shape }
 import random
 
 fn exactly(number: F64) -> Fraction { Fraction.from_float(number) else panic("it's finite") }
@@ -135,4 +135,60 @@ test "many contacts on many edges are placed or refused quickly, however they're
   expect (pins.check(shape, contacts) is :held(_)) == (listing != :crowded)
   contacts.push(Contact { at: shape.corners[count - 1] })
   expect pins.check(shape, contacts) fails BadContact { position: 20_000, fault: :on_corner, .. }
+}
+
+// Every friction and strength is a different float, so their exact sums are very long.
+fn unlike_pins(shape: Shape) -> List<RatedContact> {
+  var rng = random.new(14), contacts = List<RatedContact>()
+  for touch in middles(shape) {
+    contact = Contact { ..touch, friction: exactly(0.3 * rng.float()) }
+    contacts.push(RatedContact { contact, strength: exactly(50.0 + 50.0 * rng.float()) })
+  }
+
+  contacts
+}
+
+// Ten pushes of this size, in directions all around.
+fn cuts(size: F64) -> List<Load> {
+  List.filled_by(10, at => {
+    angle = tau * F64(at) / 10.0 + 0.1
+    push = Push {
+      at: Point.whole(at - 5, 4),
+      x: exactly(size * angle.cos()),
+      y: exactly(size * angle.sin()),
+    }
+
+    Load { pushes: [push], torque: Fraction(at - 5) }
+  })
+}
+
+test "a hundred unlike contacts share a load exactly" {
+  shape = Shape(gear(100))
+  load = cuts(1_000.0)[1]
+  :borne(balance) =
+    pins.check_load(shape, unlike_pins(shape), Fraction(1), load) else panic("there are plenty")
+  var left_over = load.pushes[0].x
+  for force in balance.forces { left_over = left_over.add(force.x) }
+  expect left_over.sign() == 0
+}
+
+test "about a dozen of a thousand candidates are picked for ten loads" {
+  shape = disc(1_000)
+  margin = each(none, Fraction(1, 100))
+  expect pins.choose_for_loads(shape, [], unlike_pins(shape), Fraction(1), cuts(300.0), margin)
+      is :borne(chosen, balances)
+    and 10 <= chosen.size <= 16
+    and balances.size == 10
+}
+
+test "a load that a thousand candidates can't bear is found out quickly" {
+  shape = Shape([(0, 0), (100, 0), (100, 60), (0, 60)].map(((x, y)) => Point.whole(x, y)))
+  below = List.filled_by(1_000, at => RatedContact {
+    contact: Contact { at: Point(Fraction(2 * at + 1, 20), Fraction(0)) },
+  })
+
+  weight = Load { pushes: [Push { at: Point.whole(50, 30), x: Fraction(0), y: Fraction(-1_001) }] }
+  expect pins.choose_for_loads(shape, [], below, Fraction(1), [weight]) is :overloaded(0, usage)
+    and usage == Fraction(1_001, 1_000)
+  expect pins.choose_for_loads(shape, [], below, Fraction(1), cuts(1.0)) is :gives_way(0, _)
 }
