@@ -20,7 +20,20 @@ internal fn Resultant.new(load: Load) -> Resultant {
   claim result.load == load
 
   var total = Wrench(Triple(0, 0, 1).times(load.torque.numerator), load.torque.denominator)
-  for push in load.pushes { total = total.plus(push.wrench()) }
+  for at, push in load.pushes {
+    invariant total.value().equals(meaning.total_of(load.pushes[..at], load.torque))
+
+    more = push.wrench()
+    sum = total.plus(more)
+    proof wrench.equal_sums(
+      sum.value(),
+      total.value(),
+      meaning.total_of(load.pushes[..at], load.torque),
+      more.value(),
+      meaning.amount_of(push),
+    )
+    total = sum
+  }
 
   Resultant { load, total }
 }

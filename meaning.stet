@@ -9,6 +9,7 @@ import ./fraction { Fraction }
 import ./load { Load, Push }
 import ./point { Point }
 import ./shape { Shape }
+import ./support { RatedContact }
 import ./triple { Vector }
 
 // Why a contact has to be refused, if it does.
@@ -168,4 +169,23 @@ internal spec fn total_of(pushes: [Push], torque: Fraction) -> Amount {
   last = pushes.last()
     else return Amount { scaled: Vector { x: 0, y: 0, z: torque.top() }, unit: torque.bottom() }
   total_of(pushes[..pushes.size - 1], torque).plus(amount_of(last))
+}
+
+// A contact, with the direction into the shape from it, and the strength that applies to it.
+internal spec data Bearer { contact: Contact, normal: Vector, strength: Fraction }
+
+internal spec fn bearers(shape: Shape, contacts: [RatedContact], general: Fraction) -> [Bearer] {
+  contacts.map(rated => Bearer {
+    contact: rated.contact,
+    normal: normal_at(shape, rated.contact.at),
+    strength: rated.strength else general,
+  })
+}
+
+// Whether the force is zero or pushes into the shape within its friction, and its effort is at most
+// the usage times the strength.
+internal spec fn can_bear(bearer: Bearer, force: Vector, usage: Int) -> Bool {
+  opaque
+  (force.is_zero() or can_exert(bearer.contact, bearer.normal, force))
+    and force.effort() * bearer.strength.bottom() <= usage * bearer.strength.top()
 }

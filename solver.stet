@@ -52,27 +52,21 @@ internal fn solve_toward(limits: [Triple], goal: Triple) -> Triple? {
   if first_basis(limits) is :found(start) { return pivot_toward(limits, start, goal) }
 
   // Limits that lie in one plane have no basis, but the three walls of an octant make one.
-  var walled = copy limits
-  for (x, y, z) in octants {
-    walled.truncate(limits.size)
-    walled.extend([Triple(x, 0, 0), Triple(0, y, 0), Triple(0, 0, z)])
+  var walled = List.filled(3, goal) + limits
+  for octant in 0..8 {
+    invariant walled.size == limits.size + 3 and walled[3..] == limits
+    invariant none_favors_before(limits, goal.value(), octant)
+
+    walled[0] = Triple(if octant % 2 == 0 { 1 } else { -1 }, 0, 0)
+    walled[1] = Triple(0, if octant % 4 < 2 { 1 } else { -1 }, 0)
+    walled[2] = Triple(0, 0, if octant < 4 { 1 } else { -1 })
+    proof walls_keep_the_octant(limits, walled, octant)
     :found(start) = first_basis(walled) else panic("an octant's walls aren't in one plane")
     if pivot_toward(walled, start, goal) is some(motion) { return motion }
   }
 
   none
 }
-
-const octants = [
-  (1, 1, 1),
-  (-1, 1, 1),
-  (1, -1, 1),
-  (-1, -1, 1),
-  (1, 1, -1),
-  (-1, 1, -1),
-  (1, -1, -1),
-  (-1, -1, -1),
-]
 
 fn pivot_toward(limits: [Triple], start: Basis, goal: Triple) -> Triple? {
   proved require start.is_valid(limits)
@@ -288,11 +282,6 @@ internal spec fn is_free(limits: [Triple], motion: Vector) -> Bool {
 
 internal spec fn is_square_to_all(limits: [Triple], motion: Vector) -> Bool {
   not motion.is_zero() and every limit in limits { limit.value().dot(motion) == 0 }
-}
-
-// Whether the limits all lie in one plane.
-internal spec fn is_flat(limits: [Triple]) -> Bool {
-  any normal: Vector { is_square_to_all(limits, normal) }
 }
 
 internal spec fn none_favors(limits: [Triple], goal: Vector) -> Bool {

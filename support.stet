@@ -3,10 +3,13 @@
 // Within a quadrant, effort is linear. So the forces that a pin can exert within its strength fill
 // a polygon, whose corners are zero, the two sides of its friction cone, and any axis between them.
 
+part proofs/support
+
 import big { Integer }
 import ./contact { Contact, Pin, Role }
 import ./fraction { Fraction }
-import ./triple { Triple }
+import ./meaning { Amount, Bearer }
+import ./triple { Triple, Vector }
 import ./wrench { Wrench }
 
 // A contact that bears loads. If it has no strength of its own, it has the general one.
@@ -36,6 +39,7 @@ internal type Support {
   pub readonly extremes: List<Wrench>,
 }
   claim @strength.top() > 0
+  claim are_extremes(@pin, @strength, @extremes)
 
 // Gives each of the contacts' pins its strength, or fails with the first one that's refused.
 internal fn rate(
@@ -68,10 +72,17 @@ fn Support.new(pin: Pin, strength: Fraction) -> Support {
   claim result.pin == pin and result.strength == strength
 
   (left, right) = (pin.limit(1), pin.limit(-1))
+  proof sides_are_exerted(pin)
   var extremes: List<Wrench> = [at_full_strength(left, strength), at_full_strength(right, strength)]
-  for (x, y) in [(1, 0), (0, 1), (-1, 0), (0, -1)] {
+  for at, (x, y) in axes {
+    invariant every force in extremes { is_full(pin, strength, force.value()) }
+    invariant has_along(extremes, left.value()) and has_along(extremes, right.value())
+    invariant every earlier in 0..at { has_if_inside(pin, extremes, axis_at(pin, earlier)) }
+
     axis = pin.contact.at.exerting(Integer.from_int(x), Integer.from_int(y))
+    prove axis.value() == axis_at(pin, at)
     if right.cross(axis).z.sign() > 0 and axis.cross(left).z.sign() > 0 {
+      proof inside_is_exerted(pin, axis.value())
       extremes.push(at_full_strength(axis, strength))
     }
   }
@@ -79,6 +90,20 @@ fn Support.new(pin: Pin, strength: Fraction) -> Support {
   Support { pin, strength, extremes }
 }
 
+const axes = [(1, 0), (0, 1), (-1, 0), (0, -1)]
+
 fn at_full_strength(direction: Triple, strength: Fraction) -> Wrench {
-  Wrench(direction.times(strength.numerator), direction.effort().mul(strength.denominator))
+  proved require strength.top() > 0 and direction.value().effort() > 0
+  claim is_along(result.value().scaled, direction.value())
+  claim every pin: Pin {
+    if exerts(pin, direction.value()) { is_full(pin, strength, result.value()) }
+  }
+
+  force = Wrench(direction.times(strength.numerator), direction.effort().mul(strength.denominator))
+  proof scaled_to_full(strength, direction.value(), force.value())
+  force
+}
+
+internal spec fn Support.value(self) -> Bearer {
+  Bearer { contact: @pin.contact, normal: @pin.normal.value(), strength: @strength }
 }

@@ -1,5 +1,7 @@
 // Forces with their torques, as exact amounts and not just directions.
 
+part proofs/wrench
+
 import big { Integer }
 import ./fraction
 import ./meaning { Amount }

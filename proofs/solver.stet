@@ -140,3 +140,32 @@ proof fn no_share_no_work(a: Vector, b: Vector, c: Vector, goal: Vector, motion:
 
   work_by_cramers_rule(a, b, c, goal, motion)
 }
+
+spec fn octant_of(motion: Vector) -> Int {
+  claim 0 <= result < 8
+
+  (if motion.x < 0 { 1 } else { 0 })
+    + (if motion.y < 0 { 2 } else { 0 })
+    + (if motion.z < 0 { 4 } else { 0 })
+}
+
+spec fn none_favors_before(limits: [Triple], goal: Vector, octant: Int) -> Bool {
+  every motion: Vector {
+    octant_of(motion) >= octant or not is_free(limits, motion) or goal.dot(motion) <= 0
+  }
+}
+
+proof fn walls_keep_the_octant(limits: [Triple], walled: [Triple], octant: Int) {
+  require 0 <= octant < 8, walled.size == limits.size + 3, walled[3..] == limits
+  require walled[0].value() == Vector { x: if octant % 2 == 0 { 1 } else { -1 }, y: 0, z: 0 }
+  require walled[1].value() == Vector { x: 0, y: if octant % 4 < 2 { 1 } else { -1 }, z: 0 }
+  require walled[2].value() == Vector { x: 0, y: 0, z: if octant < 4 { 1 } else { -1 } }
+  claim every motion: Vector { not is_square_to_all(walled, motion) }
+  claim every motion: Vector {
+    if is_free(walled, motion) { is_free(limits, motion) }
+  }
+
+  claim every motion: Vector {
+    if is_free(limits, motion) and octant_of(motion) == octant { is_free(walled, motion) }
+  }
+}
