@@ -189,3 +189,23 @@ internal spec fn can_bear(bearer: Bearer, force: Vector, usage: Int) -> Bool {
   (force.is_zero() or can_exert(bearer.contact, bearer.normal, force))
     and force.effort() * bearer.strength.bottom() <= usage * bearer.strength.top()
 }
+
+// Some forces and a usage, all divided by `unit`. Any fractions can be written this way.
+internal spec data Trial { forces: [Vector], usage: Int, unit: Int }
+
+internal spec fn sum_of(forces: [Vector]) -> Vector {
+  Vector {
+    x: forces.sum(force => force.x),
+    y: forces.sum(force => force.y),
+    z: forces.sum(force => force.z),
+  }
+}
+
+internal spec fn total_effort(forces: [Vector]) -> Int { forces.sum(force => force.effort()) }
+
+// Whether there's a force for each contact, and it can bear that force at this usage.
+internal spec fn are_within(contacts: [Bearer], forces: [Vector], usage: Int) -> Bool {
+  usage >= 0
+    and forces.size == contacts.size
+    and every at, bearer in contacts { can_bear(bearer, forces[at], usage) }
+}

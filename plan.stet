@@ -1,8 +1,11 @@
 // Plans, which give each pin a force, and the search for the plan that's worth most at some prices.
 
+part proofs/plan
+
 import big { Integer }
-import ./support { Support }
-import ./triple { Triple }
+import ./meaning { Amount, Trial }
+import ./support as supporting { Span, Support }
+import ./triple { Triple, Vector }
 import ./wrench { Wrench }
 
 // A force for each pin, and their total. Only the proportions of a plan's numbers matter.
@@ -16,17 +19,27 @@ internal type Plan {
 }
 
 internal fn Plan.idle(supports: [Support]) -> Plan {
+  claim result.is_sound(supports)
+    and result.total.value().is_zero()
+    and result.cost.value().is_zero()
+
   nothing = Triple(0, 0, 0)
-  Plan { forces: List.filled(supports.size, nothing), total: nothing, cost: nothing }
+  forces = List.filled(supports.size, nothing)
+  proof zeros_add_nothing(triple.values_of(forces))
+  Plan { forces, total: nothing, cost: nothing }
 }
 
 // A plan whose pins do nothing, so that all of its total is made up.
 internal fn Plan.made_up(supports: [Support], total: Triple) -> Plan {
+  claim result.is_sound(supports) and result.total == total
+  claim result.cost.value() == Vector { x: 1, y: 0, z: 0 }
+
   Plan { ..Plan.idle(supports), total, cost: Triple(1, 0, 0) }
 }
 
 internal fn Plan.mixed(self, weight: Integer, other: Plan, other_weight: Integer) -> Plan {
   proved require @forces.size == other.forces.size
+  claim result.is_mix(self, weight.value(), other, other_weight.value())
 
   Plan {
     forces: List.filled_by(
@@ -50,6 +63,8 @@ internal fn Prices.against(motion: Triple) -> Prices {
 
 // What a force with this cost would save beyond its cost, times the prices' unit.
 internal fn Prices.profit(self, force: Triple, cost: Triple) -> Triple {
+  claim result.value() == @profit_on(force.value(), cost.value())
+
   saving = Triple { x: @shortfall.dot(force), y: @usage.dot(force), z: @effort.dot(force) }
   saving.plus(cost.times(@unit).neg())
 }
@@ -63,10 +78,16 @@ internal fn Offer.beats(self, other: Offer) -> Bool {
 
 // Finds the pin's most profitable force. The usage isn't charged, since all of the pins share it.
 internal fn Prices.best_offer(self, support: Support) -> Offer {
+  claim @is_best(support, support.extremes, result)
+
+  proof supporting.extremes_are_full(support)
   var best = Offer { force: Wrench(Triple(0, 0, 0), Integer.from_int(1)), profit: Triple(0, 0, 0) }
-  for force in support.extremes {
+  for at, force in support.extremes {
+    invariant @is_best(support, support.extremes[..at], best)
+
     cost = Triple(0, 0, 1).times(force.scaled.effort())
     offer = Offer { force, profit: @profit(force.scaled, cost) }
+    proof one_more_offer(self, support, at, best, offer)
     if offer.beats(best) { best = offer }
   }
 
@@ -75,15 +96,80 @@ internal fn Prices.best_offer(self, support: Support) -> Offer {
 
 // Finds the plan that has the most profit for its usage. Each pin can make its choice alone.
 internal fn Prices.best_plan(self, supports: [Support]) -> Plan {
-  offers = supports.map(support => @best_offer(support).force)
-  usage = wrench.common_unit(offers)
+  claim result.is_sound(supports)
+  claim @profit_on(result.total.value(), result.cost.value()).is_after_zero()
+    or @leave_no_profit(supports)
+
+  offers = supports.map(support => @best_offer(support))
+  usage = wrench.common_unit(offers.map(offer => offer.force))
   var forces = List<Triple>(), total = Triple(0, 0, 0), effort = Integer.from_int(0)
-  for offer in offers {
-    force = offer.scaled_by(usage)
+  for at, offer in offers {
+    invariant forces.size == at and total.value() == meaning.sum_of(triple.values_of(forces))
+    invariant effort.value() == meaning.total_effort(triple.values_of(forces))
+    invariant every done in 0..at {
+      @is_unbeaten(supports[done], forces[done].value(), usage.value())
+    }
+
+    force = offer.force.scaled_by(usage)
+    proof best_is_unbeaten(self, supports[at], offer, force.value(), usage.value())
     total = total.plus(force)
     effort = effort.add(force.effort())
     forces.push(force)
   }
 
+  proof unbeaten_forces_decide(self, supports, triple.values_of(forces), usage.value())
   Plan { forces, total, cost: Triple { x: Integer.from_int(0), y: usage, z: effort } }
+}
+
+// Whether the pins can bear the forces, and the plan understates none of its costs.
+internal spec fn Plan.is_sound(self, supports: [Support]) -> Bool {
+  opaque
+
+  claim not result
+    or (@forces.size == supports.size
+      and @cost.value().x >= 0
+      and @cost.value().y >= 0
+      and @cost.value().z >= 0)
+
+  (forces, cost) = (triple.values_of(@forces), @cost.value())
+  meaning.are_within(supporting.bearers_of(supports), forces, cost.y)
+    and 0 <= meaning.total_effort(forces) <= cost.z
+    and (cost.x > 0 or (cost.x == 0 and @total.value() == meaning.sum_of(forces)))
+}
+
+internal spec fn Plan.is_mix(self, a: Plan, a_weight: Int, b: Plan, b_weight: Int) -> Bool {
+  @total.value() == a.total.value().times(a_weight).plus(b.total.value().times(b_weight))
+    and @cost.value() == a.cost.value().times(a_weight).plus(b.cost.value().times(b_weight))
+    and are_mixed(
+      triple.values_of(@forces),
+      triple.values_of(a.forces),
+      a_weight,
+      triple.values_of(b.forces),
+      b_weight,
+    )
+}
+
+internal spec fn Prices.saving(self, force: Vector) -> Vector {
+  Vector {
+    x: @shortfall.value().dot(force),
+    y: @usage.value().dot(force),
+    z: @effort.value().dot(force),
+  }
+}
+
+internal spec fn Prices.profit_on(self, force: Vector, cost: Vector) -> Vector {
+  opaque
+  @saving(force).plus(cost.times(-@unit.value()))
+}
+
+// Whether no forces that the pins can bear save more than they cost.
+internal spec fn Prices.leave_no_profit(self, supports: [Support]) -> Bool {
+  every trial: Trial {
+    not meaning.are_within(supporting.bearers_of(supports), trial.forces, trial.usage)
+      or not @profit_on(meaning.sum_of(trial.forces), cost_of(trial)).is_after_zero()
+  }
+}
+
+internal spec fn cost_of(trial: Trial) -> Vector {
+  Vector { x: 0, y: trial.usage, z: meaning.total_effort(trial.forces) }
 }

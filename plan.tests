@@ -13,7 +13,7 @@ fn two_pins() -> List<Support> {
   ]
 
   pins = contact.place(square, rated.map(one => one.contact), :contact)
-  support.rate(pins, rated, Fraction(1, 2), :contact)
+  supporting.rate(pins, rated, Fraction(1, 2), :contact)
 }
 
 fn best_at(shortfall: Triple, usage: Triple, effort: Triple) -> Plan {

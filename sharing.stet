@@ -104,6 +104,8 @@ fn Stock.runs_out_by(self, other: Stock) -> Bool {
 
 // The mix of the three plans whose total is this one, times the volume of the basis.
 fn Basis.mix_for(self, total: Triple) -> Plan {
+  proved require @a.forces.size == @b.forces.size and @a.forces.size == @c.forces.size
+
   [a, b, c] = arrays.map(@normals(), normal => total.dot(normal))
   @a.mixed(a, @b, b).mixed(Integer.from_int(1), @c, c)
 }

@@ -107,3 +107,7 @@ fn at_full_strength(direction: Triple, strength: Fraction) -> Wrench {
 internal spec fn Support.value(self) -> Bearer {
   Bearer { contact: @pin.contact, normal: @pin.normal.value(), strength: @strength }
 }
+
+internal spec fn bearers_of(supports: [Support]) -> [Bearer] {
+  supports.map(support => support.value())
+}

@@ -107,3 +107,7 @@ internal spec fn Vector.effort(self) -> Int { @x.abs() + @y.abs() }
 internal spec fn Vector.is_after(self, other: Vector) -> Bool {
   if @x != other.x { @x > other.x } else if @y != other.y { @y > other.y } else { @z > other.z }
 }
+
+internal spec fn Vector.is_after_zero(self) -> Bool { @is_after(Vector { x: 0, y: 0, z: 0 }) }
+
+internal spec fn values_of(triples: [Triple]) -> [Vector] { triples.map(triple => triple.value()) }
