@@ -39,7 +39,7 @@ internal fn attempt(supports: [Support], load: Resultant) -> Attempt {
   limits = contact.limits_of(pins_of(supports))
   if solver.solve_toward(limits, load.total.scaled) is some(motion) { return :gives_way(motion) }
 
-  best = sharing.share(supports, load.total)
+  best = sharing.share(supports, load)
   if best.plan.cost.y.compare(best.unit) <= 0 { :borne(best) } else { :overloaded(best) }
 }
 

@@ -209,3 +209,33 @@ internal spec fn are_within(contacts: [Bearer], forces: [Vector], usage: Int) ->
     and forces.size == contacts.size
     and every at, bearer in contacts { can_bear(bearer, forces[at], usage) }
 }
+
+// Whether the contacts can bear the forces at the trial's usage, and with the load, the forces and
+// their torques add up to exactly zero.
+internal spec fn is_balance(contacts: [Bearer], load: Load, trial: Trial) -> Bool {
+  opaque
+
+  claim not result or trial.unit > 0
+
+  trial.unit > 0
+    and are_within(contacts, trial.forces, trial.usage)
+    and Amount { scaled: sum_of(trial.forces).times(-1), unit: trial.unit }.equals(
+      total_of(load.pushes, load.torque)
+    )
+}
+
+// Whether one trial has less usage than the other, or the same usage and less total effort.
+internal spec fn is_cheaper(trial: Trial, other: Trial) -> Bool {
+  (usage, other_usage) = (trial.usage * other.unit, other.usage * trial.unit)
+  usage < other_usage
+    or (usage == other_usage
+      and total_effort(trial.forces) * other.unit < total_effort(other.forces) * trial.unit)
+}
+
+// Whether this is a balance, and none is cheaper. Its own forces with a lower usage would be, so
+// its usage is exactly their greatest effort ÷ strength.
+internal spec fn is_least(contacts: [Bearer], load: Load, best: Trial) -> Bool {
+  is_balance(contacts, load, best) and every other: Trial {
+    not is_balance(contacts, load, other) or not is_cheaper(other, best)
+  }
+}

@@ -1,39 +1,41 @@
 import ./contact { Contact }
+import ./load { Load, Push }
 import ./point { Point }
 import ./shape { Shape }
 import ./support { RatedContact }
 
 // Shares a force and its torque among smooth pins of strength 1 around a 4 by 4 square.
-fn shared_by(points: [(Int, Int)], load: Triple) -> Text {
+fn shared_by(points: [(Int, Int)], load: (Int, Int, Int)) -> Text {
   square = Shape([(0, 0), (4, 0), (4, 4), (0, 4)].map(((x, y)) => Point.whole(x, y)))
   contacts = points.map(((x, y)) => Contact { at: Point.whole(x, y) })
   rated = contacts.map(touch => RatedContact { contact: touch })
-  supports = support.rate(contact.place(square, contacts, :contact), rated, Fraction(1), :contact)
-  Sharing { plan, unit, .. } = share(supports, Wrench(load, Integer.from_int(1)))
+  supports =
+    supporting.rate(contact.place(square, contacts, :contact), rated, Fraction(1), :contact)
+  push = Push { at: Point.whole(0, 0), x: Fraction(load.0), y: Fraction(load.1) }
+  Sharing { plan, unit, .. } =
+    share(supports, Resultant(Load { pushes: [push], torque: Fraction(load.2) }))
   if not plan.cost.x.is_zero() { return "falls short" }
   efforts = plan.forces.map(force => Fraction.ratio(force.effort(), unit))
   "usage {Fraction.ratio(plan.cost.y, unit)} by {efforts}"
 }
 
-expect shared_by([], Triple(0, 0, 0)) == "usage 0 by []"
-expect shared_by([(2, 0), (2, 4)], Triple(0, 0, 0)) == "usage 0 by [0, 0]"
-expect shared_by([(2, 0)], Triple(0, -3, -6)) == "usage 3 by [3]"
+expect shared_by([], (0, 0, 0)) == "usage 0 by []"
+expect shared_by([(2, 0), (2, 4)], (0, 0, 0)) == "usage 0 by [0, 0]"
+expect shared_by([(2, 0)], (0, -3, -6)) == "usage 3 by [3]"
 
 test "a load that the pins can't cancel falls short" {
-  expect shared_by([], Triple(0, -3, -6)) == "falls short"
-  expect shared_by([(2, 0)], each(Triple(0, 3, 6), Triple(0, -3, -7))) == "falls short"
+  expect shared_by([], (0, -3, -6)) == "falls short"
+  expect shared_by([(2, 0)], each((0, 3, 6), (0, -3, -7))) == "falls short"
 }
 
 test "pins share a load as evenly as they can" {
-  expect shared_by([(1, 0), (2, 0), (3, 0)], Triple(0, -6, -12)) == "usage 2 by [2, 2, 2]"
-  expect shared_by([(1, 0), (2, 0), (3, 0)], Triple(0, -6, -15)) == "usage 3 by [0, 3, 3]"
+  expect shared_by([(1, 0), (2, 0), (3, 0)], (0, -6, -12)) == "usage 2 by [2, 2, 2]"
+  expect shared_by([(1, 0), (2, 0), (3, 0)], (0, -6, -15)) == "usage 3 by [0, 3, 3]"
 }
 
 test "pins squeeze if that lowers the usage, and not otherwise" {
-  expect shared_by([(2, 0), (0, 2), (4, 2), (2, 4)], Triple(0, -6, -12))
-    == "usage 6 by [6, 0, 0, 0]"
+  expect shared_by([(2, 0), (0, 2), (4, 2), (2, 4)], (0, -6, -12)) == "usage 6 by [6, 0, 0, 0]"
 
   // The two side pins take over some of the torque, so the two below can share the weight.
-  expect shared_by([(1, 0), (3, 0), (0, 1), (4, 3)], Triple(0, -6, -18))
-    == "usage 3 by [3, 3, 3, 3]"
+  expect shared_by([(1, 0), (3, 0), (0, 1), (4, 3)], (0, -6, -18)) == "usage 3 by [3, 3, 3, 3]"
 }

@@ -30,7 +30,7 @@ spec fn sum_of(limits: [Triple], count: Int) -> Vector {
 }
 
 // Rotating three vectors keeps their volume, and swapping two negates it.
-proof fn volume_is_symmetric(a: Vector, b: Vector, c: Vector) {
+internal proof fn volume_is_symmetric(a: Vector, b: Vector, c: Vector) {
   spec volume = a.dot(b.cross(c))
   claim b.dot(c.cross(a)) == volume and c.dot(a.cross(b)) == volume
   claim a.dot(c.cross(b)) == -volume and b.dot(a.cross(c)) == -volume
@@ -41,7 +41,7 @@ proof fn parallels_share_normals(a: Vector, b: Vector, normal: Vector) {
   claim b.dot(normal) == 0
 }
 
-proof fn cramers_rule(a: Vector, b: Vector, c: Vector, vector: Vector) {
+internal proof fn cramers_rule(a: Vector, b: Vector, c: Vector, vector: Vector) {
   claim vector.times(a.dot(b.cross(c)))
     == a.times(vector.dot(b.cross(c)))
       .plus(b.times(vector.dot(c.cross(a))))
@@ -111,7 +111,7 @@ proof fn no_term_is_negative(limits: [Triple], weights: [Integer], motion: Vecto
   }
 }
 
-proof fn only_zero_is_square_to_all(a: Vector, b: Vector, c: Vector, motion: Vector) {
+internal proof fn only_zero_is_square_to_all(a: Vector, b: Vector, c: Vector, motion: Vector) {
   require a.dot(b.cross(c)) > 0, a.dot(motion) == 0, b.dot(motion) == 0, c.dot(motion) == 0
   claim motion.is_zero()
 

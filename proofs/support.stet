@@ -423,3 +423,16 @@ internal proof fn extremes_are_full(support: Support) {
         == force.value().unit * support.strength.top()
   }
 }
+
+// A side of the cone, with a usage at which the pin can bear it.
+internal proof fn side_is_borne(support: Support, side: Int) {
+  require side == 1 or side == -1
+
+  spec limit = support.pin.limit_value(side)
+  claim meaning.can_bear(support.value(), limit, limit.effort() * support.strength.bottom())
+
+  sides_are_exerted(support.pin)
+  usage = limit.effort() * support.strength.bottom()
+  prove usage >= 0
+  prove usage <= usage * support.strength.top()
+}
