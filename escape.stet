@@ -103,7 +103,7 @@ fn rate_of(motion: Triple) -> Integer {
   if motion.z.is_zero() { motion.x.abs().add(motion.y.abs()) } else { motion.z.abs() }
 }
 
-spec fn is_clear(pins: [Pin], motion: Vector) -> Bool {
+internal spec fn is_clear(pins: [Pin], motion: Vector) -> Bool {
   every pin in pins { pin.parting(motion) > 0 }
 }
 

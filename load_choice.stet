@@ -7,7 +7,7 @@ import ./load { Resultant }
 import ./margin as margins { Allowance }
 import ./plan { Prices }
 import ./slip
-import ./support { Support }
+import ./support as supporting { Support }
 import ./verdict { Motion }
 
 // `borne` has the positions of the chosen candidates, in rising order, and a balance for each load.
@@ -33,7 +33,11 @@ internal fn pick(
 ) -> LoadChoice {
   var chosen = List<Size>()
   if not allowances.is_empty() {
-    chosen = match slip.pick(bearing.pins_of(fixed), bearing.pins_of(candidates), allowances) {
+    chosen = match slip.pick(
+      supporting.pins_of(fixed),
+      supporting.pins_of(candidates),
+      allowances,
+    ) {
       :escapes(motion) => return :escapes(motion)
       :loose(motion) => return :loose(motion)
       :held(positions, _) => positions
@@ -134,6 +138,6 @@ fn drop_spares(
 }
 
 fn will_do(supports: [Support], loads: [Resultant], allowances: [Allowance]) -> Bool {
-  slip.slip_from(bearing.pins_of(supports), allowances) is none
+  slip.slip_from(supporting.pins_of(supports), allowances) is none
     and loads.all(load => bearing.attempt(supports, load) is :borne(_))
 }

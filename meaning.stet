@@ -9,7 +9,7 @@ import ./fraction { Fraction }
 import ./load { Load, Push }
 import ./point { Point }
 import ./shape { Shape }
-import ./support { RatedContact }
+import ./support { BadStrength, RatedContact }
 import ./triple { Vector }
 
 // Why a contact has to be refused, if it does.
@@ -237,5 +237,70 @@ internal spec fn is_cheaper(trial: Trial, other: Trial) -> Bool {
 internal spec fn is_least(contacts: [Bearer], load: Load, best: Trial) -> Bool {
   is_balance(contacts, load, best) and every other: Trial {
     not is_balance(contacts, load, other) or not is_cheaper(other, best)
+  }
+}
+
+internal spec fn has_balance(contacts: [Bearer], load: Load) -> Bool {
+  any trial: Trial { is_balance(contacts, load, trial) }
+}
+
+// Whether some balance has a usage of at most 1.
+internal spec fn bears(contacts: [Bearer], load: Load) -> Bool {
+  any trial: Trial {
+    is_balance(contacts, load, trial) and trial.usage <= trial.unit
+  }
+}
+
+// Whether the load does work in the motion. That's each push times the velocity at its point, plus
+// the torque times the turn, which comes to the same as the work of their total.
+internal spec fn drives(load: Load, motion: Vector) -> Bool {
+  opaque
+  total_of(load.pushes, load.torque).scaled.dot(motion) > 0
+}
+
+// The same as `is_best_escape`, among the escapes that the load drives.
+internal spec fn is_best_driven(
+  shape: Shape,
+  contacts: [Contact],
+  load: Load,
+  motion: Vector,
+) -> Bool {
+  is_escape(shape, contacts, motion) and drives(load, motion) and every other: Vector {
+    if motion.z != 0 and is_escape(shape, contacts, other) and drives(load, other) {
+      other.z != 0 and (is_clear(shape, contacts, motion) or not is_clear(shape, contacts, other))
+    }
+  }
+}
+
+internal spec fn unrated(contacts: [RatedContact]) -> [Contact] {
+  contacts.map(rated => rated.contact)
+}
+
+internal spec fn is_weak(rated: RatedContact) -> Bool {
+  rated.strength is some(own) and own.top() <= 0
+}
+
+internal spec fn are_strong(general: Fraction, contacts: [RatedContact]) -> Bool {
+  general.top() > 0 and every rated in contacts { not is_weak(rated) }
+}
+
+internal spec fn is_first_weak(general: Fraction, contacts: [RatedContact], position: Int) -> Bool {
+  0 <= position < contacts.size
+    and is_weak(contacts[position])
+    and are_strong(general, contacts[..position])
+}
+
+// Whether the refusal names the first strength that's 0 or less.
+internal spec fn names_first_weak(
+  refusal: BadStrength,
+  general: Fraction,
+  contacts: [RatedContact],
+  candidates: [RatedContact],
+) -> Bool {
+  match refusal {
+    :general => general.top() <= 0
+    :contact(position) => is_first_weak(general, contacts, position)
+    :candidate(position) =>
+      are_strong(general, contacts) and is_first_weak(general, candidates, position)
   }
 }

@@ -209,8 +209,37 @@ pub fn check_load(
   strength: Fraction,
   load: Load,
 ) -> LoadVerdict fails BadContact | BadStrength {
+  spec touches = meaning.unrated(contacts)
+  spec bearers = meaning.bearers(shape, contacts, strength)
+  claim succeeds
+    == (meaning.are_accepted(shape, touches) and meaning.are_strong(strength, contacts))
+  claim if fails BadContact(refusal) { meaning.names_first_bad(refusal, :contact, shape, touches) }
+  claim if fails BadStrength(refusal) {
+    meaning.are_accepted(shape, touches)
+      and meaning.names_first_weak(refusal, strength, contacts, [])
+  }
+
+  claim if succeeds and result is :borne(balance) {
+    meaning.is_least(bearers, load, balance.value())
+      and balance.usage.top() <= balance.usage.bottom()
+  }
+
+  claim if succeeds and result is :overloaded(balance) {
+    meaning.is_least(bearers, load, balance.value())
+      and balance.usage.top() > balance.usage.bottom()
+  }
+
+  claim if succeeds and result is :gives_way(motion) {
+    meaning.is_best_driven(shape, touches, load, motion.value())
+      and not meaning.has_balance(bearers, load)
+  }
+
   pins = contact.place(shape, support.contacts_of(contacts), :contact)
-  bearing.judge(support.rate(pins, contacts, strength, :contact), Resultant(load))
+  supports = support.rate(pins, contacts, strength, :contact)
+  resultant = Resultant(load)
+  proof support.supports_stand_for_contacts(supports, shape, contacts, strength)
+  proof bearing.driven_stands_for_contacts(supports, shape, touches, resultant)
+  bearing.judge(supports, resultant)
 }
 
 // Picks candidates that, with the contacts, bear each of the loads, which act one at a time. With a

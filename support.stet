@@ -9,6 +9,7 @@ import big { Integer }
 import ./contact { Contact, Pin, Role }
 import ./fraction { Fraction }
 import ./meaning { Amount, Bearer }
+import ./shape { Shape }
 import ./triple { Triple, Vector }
 import ./wrench { Wrench }
 
@@ -16,6 +17,8 @@ import ./wrench { Wrench }
 pub data RatedContact { contact: Contact, strength: Fraction? = none }
 
 internal fn contacts_of(contacts: [RatedContact]) -> List<Contact> {
+  claim result == meaning.unrated(contacts)
+
   contacts.map(rated => rated.contact)
 }
 
@@ -49,6 +52,16 @@ internal fn rate(
   role: Role,
 ) -> List<Support> fails BadStrength {
   proved require pins.size == contacts.size
+  claim succeeds == meaning.are_strong(general, contacts)
+  claim if succeeds { are_rated(pins, contacts, general, result) }
+  claim if fails BadStrength(refusal) {
+    match refusal {
+      :general => general.top() <= 0
+      :contact(position) => role == :contact and meaning.is_first_weak(general, contacts, position)
+      :candidate(position) =>
+        role == :candidate and meaning.is_first_weak(general, contacts, position)
+    }
+  }
 
   if general.sign() <= 0 { fail :general }
   var supports = List<Support>()
@@ -65,6 +78,12 @@ internal fn rate(
   }
 
   supports
+}
+
+internal fn pins_of(supports: [Support]) -> List<Pin> {
+  claim result == pins_in(supports)
+
+  supports.map(support => support.pin)
 }
 
 fn Support.new(pin: Pin, strength: Fraction) -> Support {
@@ -110,4 +129,31 @@ internal spec fn Support.value(self) -> Bearer {
 
 internal spec fn bearers_of(supports: [Support]) -> [Bearer] {
   supports.map(support => support.value())
+}
+
+internal spec fn pins_in(supports: [Support]) -> [Pin] { supports.map(support => support.pin) }
+
+internal spec fn are_rated(
+  pins: [Pin],
+  contacts: [RatedContact],
+  general: Fraction,
+  supports: [Support],
+) -> Bool {
+  supports.size == pins.size and supports.size == contacts.size and every at, support in supports {
+    support.pin == pins[at] and support.strength == (contacts[at].strength else general)
+  }
+}
+
+// Whether these are the supports of the caller's contacts.
+internal spec fn stand_for(
+  supports: [Support],
+  shape: Shape,
+  contacts: [RatedContact],
+  general: Fraction,
+) -> Bool {
+  supports.size == contacts.size and every at, support in supports {
+    support.pin.contact == contacts[at].contact
+      and support.pin.is_on(shape)
+      and support.strength == (contacts[at].strength else general)
+  }
 }

@@ -1,5 +1,4 @@
 import ./point { Point }
-import ./shape { Shape }
 
 // Rates contacts at the middle of the sloping edge of a right triangle.
 fn on_slope(friction: Fraction, general: Int, own: [Int?], role: Role = :contact) -> List<Support> {

@@ -227,6 +227,8 @@ internal spec fn Motion.value(self) -> Vector { @scaled.value() }
 
 internal spec fn Force.value(self) -> Vector { @scaled.value() }
 
+internal spec fn Force.unit_value(self) -> Int { @unit.value() }
+
 // Whether each contact can exert its force, and the forces balance.
 internal spec fn is_support(shape: Shape, contacts: [Contact], forces: [Force]) -> Bool {
   forces.size == contacts.size and are_balanced(forces) and every at, touch in contacts {

@@ -108,7 +108,12 @@ internal proof fn best_stands_for_contacts(shape: Shape, contacts: [Contact], pi
   }
 
   contact.pins_stand_for_contacts(shape, contacts, pins)
-  prove every other: Vector {
+  clear_stands_for_contacts(shape, contacts, pins)
+}
+
+internal proof fn clear_stands_for_contacts(shape: Shape, contacts: [Contact], pins: [Pin]) {
+  require contact.are_placed(shape, contacts, pins)
+  claim every other: Vector {
     is_clear(pins, other) == meaning.is_clear(shape, contacts, other)
   } by {
     prove every at in 0..pins.size {

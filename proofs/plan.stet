@@ -13,7 +13,7 @@ spec fn are_mixed(mix: [Vector], a: [Vector], a_weight: Int, b: [Vector], b_weig
     and every at in 0..mix.size { mix[at] == a[at].times(a_weight).plus(b[at].times(b_weight)) }
 }
 
-proof fn one_more_force(forces: [Vector], count: Int) {
+internal proof fn one_more_force(forces: [Vector], count: Int) {
   require 0 < count <= forces.size
   claim meaning.sum_of(forces[..count])
     == meaning.sum_of(forces[..count - 1]).plus(forces[count - 1])

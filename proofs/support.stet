@@ -436,3 +436,53 @@ internal proof fn side_is_borne(support: Support, side: Int) {
   prove usage >= 0
   prove usage <= usage * support.strength.top()
 }
+
+internal proof fn supports_stand_for_contacts(
+  supports: [Support],
+  shape: Shape,
+  contacts: [RatedContact],
+  general: Fraction,
+) {
+  require stand_for(supports, shape, contacts, general)
+  claim bearers_of(supports) == meaning.bearers(shape, contacts, general)
+  claim contact.are_placed(shape, meaning.unrated(contacts), pins_in(supports))
+}
+
+// A force that the pin can bear is a mix of its cone's two sides, and neither resists the motion.
+internal proof fn borne_force_allows(support: Support, force: Vector, usage: Int, motion: Vector) {
+  require meaning.can_bear(support.value(), force, usage), support.pin.allows(motion)
+  claim force.dot(motion) >= 0
+
+  pin = support.pin
+  (left, right) = (pin.limit_value(1), pin.limit_value(-1))
+  if not force.is_zero() {
+    prove exerts(pin, force)
+    sides_are_exerted(pin)
+    cone_by_sweeps(pin, force)
+    cone_by_sweeps(pin, left)
+    cone_by_sweeps(pin, right)
+    contact.limits_decide_motion(pin, motion)
+    if sweep(right, force) == 0 {
+      side_spans(pin, right, force)
+      mix_allows(force, span_along(right, push_of(pin, force), push_of(pin, right)), motion)
+    } else if sweep(force, left) == 0 {
+      side_spans(pin, left, force)
+      mix_allows(force, span_along(left, push_of(pin, force), push_of(pin, left)), motion)
+    } else {
+      span = span_between(right, left, force)
+      torque_follows(pin, force, span.unit, right, span.first_share, left, span.second_share)
+      mix_allows(force, span, motion)
+    }
+  }
+}
+
+proof fn mix_allows(force: Vector, span: Span, motion: Vector) {
+  require span.unit > 0, span.first_share >= 0, span.second_share >= 0
+  require force.times(span.unit)
+    == span.first.times(span.first_share).plus(span.second.times(span.second_share))
+  require span.first.dot(motion) >= 0, span.second.dot(motion) >= 0
+  claim force.dot(motion) >= 0
+
+  prove force.dot(motion) * span.unit
+    == span.first.dot(motion) * span.first_share + span.second.dot(motion) * span.second_share
+}
