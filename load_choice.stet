@@ -1,13 +1,19 @@
 // Picks extra pins to bear some loads.
 
+part proofs/load_choice
+
 import ./bearing { Attempt, Balance }
 import ./choice
+import ./contact
+import ./escape
 import ./fraction { Fraction }
-import ./load { Resultant }
+import ./load { Load, Resultant }
 import ./margin as margins { Allowance }
+import ./meaning
 import ./plan { Prices }
+import ./shape { Shape }
 import ./slip
-import ./support as supporting { Support }
+import ./support as supporting { RatedContact, Support }
 import ./verdict { Motion }
 
 // `borne` has the positions of the chosen candidates, in rising order, and a balance for each load.
@@ -31,6 +37,38 @@ internal fn pick(
   loads: [Resultant],
   allowances: [Allowance],
 ) -> LoadChoice {
+  proved require allowances.is_empty() or margins.let_escapes_slip(allowances)
+
+  spec all = fixed + candidates
+  claim if result is :escapes(motion) {
+    not allowances.is_empty() and escape.is_best(supporting.pins_in(all), motion.value())
+  }
+
+  claim if result is :loose(motion) {
+    contact.are_tight(supporting.pins_in(all))
+      and margins.slips(supporting.pins_in(all), allowances, motion.value())
+  }
+
+  claim if result is :gives_way(position, motion) {
+    position < loads.size
+      and suffice(all, loads[..position], allowances)
+      and bearing.is_best_driven(all, loads[position], motion.value())
+      and not meaning.has_balance(supporting.bearers_of(all), loads[position].load)
+  }
+
+  claim if result is :overloaded(position, usage) {
+    position < loads.size
+      and suffice(all, loads[..position], allowances)
+      and meaning.is_least_usage(supporting.bearers_of(all), loads[position].load, usage)
+      and usage.top() > usage.bottom()
+  }
+
+  claim if result is :borne(positions, balances) {
+    are_just_enough(fixed, candidates, positions, loads, allowances)
+      and are_borne(choice.joined(fixed, candidates, positions), loads, balances)
+  }
+
+  proof pins_of_all(fixed, candidates)
   var chosen = List<Size>()
   if not allowances.is_empty() {
     chosen = match slip.pick(
@@ -44,8 +82,14 @@ internal fn pick(
     }
   }
 
+  proof pins_of_picks(fixed, candidates, chosen)
   for position, load in loads {
-    match add_picks(fixed, candidates, load, edit chosen) {
+    invariant are_enough(fixed, candidates, chosen, loads[..position], allowances)
+
+    spec before = chosen
+    attempt = add_picks(fixed, candidates, load, edit chosen)
+    proof more_are_enough(fixed, candidates, before, chosen, loads[..position], allowances)
+    match attempt {
       :borne(_) => {}
       :overloaded(sharing) => return :overloaded(position, sharing.usage())
       :gives_way(motion) =>
@@ -56,7 +100,9 @@ internal fn pick(
   drop_spares(fixed, candidates, loads, allowances, edit chosen)
   supports = choice.with_chosen(fixed, candidates, chosen)
   var balances = List<Balance>()
-  for load in loads {
+  for at, load in loads {
+    invariant are_borne(supports, loads[..at], balances)
+
     :borne(balance) = bearing.judge(supports, load) else panic("the chosen pins bear every load")
     balances.push(balance)
   }
@@ -71,9 +117,17 @@ fn add_picks(
   load: Resultant,
   edit chosen: List<Size>,
 ) -> Attempt {
+  proved require are_picks(chosen, candidates.size)
+  claim are_picks(chosen, candidates.size) and every at in old chosen { chosen.has(at) }
+  claim result.is_true_of(choice.joined(fixed, candidates, chosen), load)
+  claim result is :borne(_) or choice.joined(fixed, candidates, chosen) == fixed + candidates
+
   var unpicked = all_but(chosen, candidates.size)
   loop {
     decreases unpicked.size
+    invariant are_picks(chosen, candidates.size) and choice.are_positions(unpicked, candidates.size)
+    invariant every at in 0..candidates.size { chosen.has(at) != unpicked.has(at) }
+    invariant every at in old chosen { chosen.has(at) }
 
     attempt = bearing.attempt(choice.with_chosen(fixed, candidates, chosen), load)
     prices = match attempt {
@@ -82,7 +136,11 @@ fn add_picks(
       :gives_way(motion) => Prices.against(motion)
     }
 
-    if unpicked.is_empty() { return attempt }
+    if unpicked.is_empty() {
+      proof all_are_picked(fixed, candidates, chosen)
+      return attempt
+    }
+
     take_best(candidates, prices, edit unpicked)
     chosen = all_but(unpicked, candidates.size)
   }
@@ -94,6 +152,9 @@ fn add_picks(
 // candidate. So it takes one for every eight picks so far, or all of them if none helps. Larger
 // batches are slower, since they're mostly neighbors that have to be dropped again.
 fn take_best(candidates: [Support], prices: Prices, edit unpicked: List<Size>) {
+  proved require not unpicked.is_empty() and choice.are_positions(unpicked, candidates.size)
+  claim unpicked.size < (old unpicked).size and every at in unpicked { (old unpicked).has(at) }
+
   offers = candidates.map(support => prices.best_offer(support))
   unpicked.sort()
   unpicked.sort_with((a, b) => offers[a].beats(offers[b]))
@@ -106,9 +167,13 @@ fn take_best(candidates: [Support], prices: Prices, edit unpicked: List<Size>) {
 
 // The positions below `count` that aren't among these, in rising order.
 fn all_but(excluded: [Size], count: Size) -> List<Size> {
+  claim are_picks(result, count) and every at in 0..count { result.has(at) != excluded.has(at) }
+
   skipped = Set.of(excluded)
   var rest = List<Size>()
   for at in 0..count {
+    invariant are_picks(rest, at) and every done in 0..at { rest.has(done) != excluded.has(done) }
+
     if not skipped.has(at) { rest.push(at) }
   }
 
@@ -123,13 +188,19 @@ fn drop_spares(
   allowances: [Allowance],
   edit chosen: List<Size>,
 ) {
+  proved require are_enough(fixed, candidates, chosen, loads, allowances)
+  claim are_just_enough(fixed, candidates, chosen, loads, allowances)
+
   var kept = 0
   while kept < chosen.size {
     decreases chosen.size - kept
+    invariant are_enough(fixed, candidates, chosen, loads, allowances)
+    invariant are_needed(fixed, candidates, chosen, loads, allowances, kept)
 
     var others = copy chosen
     _ = others.remove(kept)
     if will_do(choice.with_chosen(fixed, candidates, others), loads, allowances) {
+      proof still_needed(fixed, candidates, chosen, loads, allowances, kept)
       chosen = others
     } else {
       kept += 1
@@ -138,6 +209,31 @@ fn drop_spares(
 }
 
 fn will_do(supports: [Support], loads: [Resultant], allowances: [Allowance]) -> Bool {
+  claim result == suffice(supports, loads, allowances)
+
   slip.slip_from(supporting.pins_of(supports), allowances) is none
     and loads.all(load => bearing.attempt(supports, load) is :borne(_))
+}
+
+// Whether the chosen candidates will do, and wouldn't if any one of them were left out.
+internal spec fn just_do(
+  shape: Shape,
+  contacts: [RatedContact],
+  candidates: [RatedContact],
+  chosen: [Size],
+  general: Fraction,
+  loads: [Load],
+  margin: Fraction?,
+) -> Bool {
+  choice.are_positions(chosen, candidates.size)
+    and meaning.will_do(shape, choice.joined(contacts, candidates, chosen), general, loads, margin)
+    and every position in 0..chosen.size {
+      not meaning.will_do(
+        shape,
+        choice.joined(contacts, candidates, chosen.without(position)),
+        general,
+        loads,
+        margin,
+      )
+    }
 }

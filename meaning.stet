@@ -240,6 +240,12 @@ internal spec fn is_least(contacts: [Bearer], load: Load, best: Trial) -> Bool {
   }
 }
 
+internal spec fn is_least_usage(contacts: [Bearer], load: Load, usage: Fraction) -> Bool {
+  any best: Trial {
+    is_least(contacts, load, best) and usage.is_ratio(best.usage, best.unit)
+  }
+}
+
 internal spec fn has_balance(contacts: [Bearer], load: Load) -> Bool {
   any trial: Trial { is_balance(contacts, load, trial) }
 }
@@ -270,6 +276,18 @@ internal spec fn is_best_driven(
       other.z != 0 and (is_clear(shape, contacts, motion) or not is_clear(shape, contacts, other))
     }
   }
+}
+
+// Whether the contacts bear each load, and hold the shape by the margin if there's one.
+internal spec fn will_do(
+  shape: Shape,
+  contacts: [RatedContact],
+  general: Fraction,
+  loads: [Load],
+  margin: Fraction?,
+) -> Bool {
+  (if margin is some(given) { holds_by(shape, unrated(contacts), given) })
+    and every load in loads { bears(bearers(shape, contacts, general), load) }
 }
 
 internal spec fn unrated(contacts: [RatedContact]) -> [Contact] {

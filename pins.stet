@@ -253,15 +253,114 @@ pub fn choose_for_loads(
   loads: [Load],
   margin: Fraction? = none,
 ) -> LoadChoice fails BadMargin | BadContact | BadStrength {
+  spec all = contacts + candidates
+  spec are_placed = meaning.are_accepted(shape, meaning.unrated(contacts))
+    and meaning.are_accepted(shape, meaning.unrated(candidates))
+  claim (fails BadMargin(_)) == (margin is some(given) and given.top() < 0)
+  claim succeeds
+    == (not (margin is some(given) and given.top() < 0)
+      and are_placed
+      and meaning.are_strong(strength, contacts)
+      and meaning.are_strong(strength, candidates))
+  claim if fails BadContact(refusal) {
+    if meaning.are_accepted(shape, meaning.unrated(contacts)) {
+      meaning.names_first_bad(refusal, :candidate, shape, meaning.unrated(candidates))
+    } else {
+      meaning.names_first_bad(refusal, :contact, shape, meaning.unrated(contacts))
+    }
+  }
+
+  claim if fails BadStrength(refusal) {
+    are_placed and meaning.names_first_weak(refusal, strength, contacts, candidates)
+  }
+
+  claim if succeeds and result is :escapes(motion) {
+    margin is not none and meaning.is_best_escape(shape, meaning.unrated(all), motion.value())
+  }
+
+  claim if succeeds and result is :loose(motion) {
+    margin is some(given)
+      and meaning.holds(shape, meaning.unrated(all))
+      and meaning.slips(shape, meaning.unrated(all), given, motion.value())
+  }
+
+  claim if succeeds and result is :gives_way(position, motion) {
+    position < loads.size
+      and meaning.will_do(shape, all, strength, loads[..position], margin)
+      and meaning.is_best_driven(shape, meaning.unrated(all), loads[position], motion.value())
+      and not meaning.has_balance(meaning.bearers(shape, all, strength), loads[position])
+  }
+
+  claim if succeeds and result is :overloaded(position, usage) {
+    position < loads.size
+      and meaning.will_do(shape, all, strength, loads[..position], margin)
+      and meaning.is_least_usage(meaning.bearers(shape, all, strength), loads[position], usage)
+      and usage.top() > usage.bottom()
+  }
+
+  claim if succeeds and result is :borne(chosen, balances) {
+    load_choice.just_do(shape, contacts, candidates, chosen, strength, loads, margin)
+      and choice.are_rising(chosen)
+      and balances.size == loads.size
+      and every at, balance in balances {
+        meaning.is_least(
+          meaning.bearers(shape, choice.joined(contacts, candidates, chosen), strength),
+          loads[at],
+          balance.value(),
+        ) and balance.usage.top() <= balance.usage.bottom()
+      }
+  }
+
   var allowances = List<Allowance>()
   if margin is some(given) {
     if given.sign() < 0 { fail BadMargin.negative }
     allowances = margins.allowances(shape, given)
+    proof margins.escapes_slip(shape, given, allowances)
   }
 
   fixed_pins = contact.place(shape, support.contacts_of(contacts), :contact)
   offered_pins = contact.place(shape, support.contacts_of(candidates), :candidate)
   fixed = support.rate(fixed_pins, contacts, strength, :contact)
   offered = support.rate(offered_pins, candidates, strength, :candidate)
-  load_choice.pick(fixed, offered, loads.map(load => Resultant(load)), allowances)
+  resultants = loads.map(load => Resultant(load))
+  answer = load_choice.pick(fixed, offered, resultants, allowances)
+  proof {
+    (supports, touches) = (fixed + offered, meaning.unrated(all))
+    prove support.stand_for(supports, shape, all, strength)
+    support.supports_stand_for_contacts(supports, shape, all, strength)
+    contact.pins_stand_for_contacts(shape, touches, support.pins_in(supports))
+    escape.best_stands_for_contacts(shape, touches, support.pins_in(supports))
+    if margin is some(given) {
+      margins.allowances_stand_for_margin(
+        shape,
+        touches,
+        support.pins_in(supports),
+        given,
+        allowances,
+      )
+    }
+
+    match answer {
+      :gives_way(position, _) | :overloaded(position, _) => {
+        bearing.driven_stands_for_contacts(supports, shape, touches, resultants[position])
+        load_choice.sufficing_will_do(
+          supports,
+          resultants[..position],
+          allowances,
+          shape,
+          all,
+          strength,
+          loads[..position],
+          margin,
+        )
+      }
+      :borne(chosen, _) => load_choice.picks_stand_for_candidates(
+        fixed, offered, chosen, resultants, allowances, shape, contacts, candidates, strength,
+        loads, margin,
+      )
+      else => {}
+    }
+  }
+
+  answer
 }

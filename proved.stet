@@ -1,9 +1,10 @@
 // Laws that aren't about a single call. This file is only here for its proofs.
 
+import ./bearing
 import ./margin as margins
 import ./meaning
 import ./outline
-import ./pins { Contact, Fraction, Point, Shape }
+import ./pins { Contact, Fraction, Load, Point, RatedContact, Shape }
 import ./plane
 import ./triple { Vector }
 
@@ -56,6 +57,45 @@ pub proof fn a_margin_only_adds_loose(shape: Shape, contacts: [Contact], margin:
 
   if margin.top() == 0 and pins.check_with_margin(shape, contacts, margin) returns :loose(motion) {
     margins.slip_at_zero_escapes(shape, contacts, margin, motion.value())
+  }
+}
+
+// Adding a contact never raises a load's usage or makes it give way, wherever it goes in the list.
+pub proof fn another_contact_never_raises_usage(
+  shape: Shape,
+  more: [RatedContact],
+  added: Int,
+  strength: Fraction,
+  load: Load,
+) {
+  require 0 <= added < more.size
+  claim if pins.check_load(shape, more.without(added), strength, load) returns :borne(before)
+        | :overloaded(before)
+      and pins.check_load(shape, more, strength, load) returns verdict {
+    verdict is :borne(after) | :overloaded(after)
+      and after.usage.top() * before.usage.bottom() <= before.usage.top() * after.usage.bottom()
+  }
+
+  if pins.check_load(shape, more.without(added), strength, load) returns :borne(before)
+        | :overloaded(before)
+      and pins.check_load(shape, more, strength, load) returns verdict {
+    bearers = meaning.bearers(shape, more, strength)
+    prove meaning.bearers(shape, more.without(added), strength) == bearers.without(added)
+    bearing.balance_takes_one_more(bearers, added, load, before.value())
+    if verdict is :borne(after) | :overloaded(after) { bearing.usages_are_ordered(after, before) }
+  }
+}
+
+// No load gives way on a held shape.
+pub proof fn held_shapes_never_give_way(
+  shape: Shape,
+  contacts: [RatedContact],
+  strength: Fraction,
+  load: Load,
+) {
+  claim if pins.check(shape, meaning.unrated(contacts)) returns :held(_)
+      and pins.check_load(shape, contacts, strength, load) returns verdict {
+    verdict is not :gives_way(_)
   }
 }
 

@@ -83,3 +83,109 @@ internal proof fn driven_stands_for_contacts(
     work_in_proportion(total.scaled, exact.unit, exact.scaled, total.unit, motion)
   }
 }
+
+// Whether each of the fewer contacts is at its own place among the others.
+internal spec fn are_among(fewer: [Bearer], more: [Bearer], places: [Int]) -> Bool {
+  places.size == fewer.size
+    and (every bearer in more { bearer.strength.top() > 0 })
+    and every at, place in places {
+      0 <= place < more.size
+        and more[place] == fewer[at]
+        and every earlier in 0..at { places[earlier] != place }
+    }
+}
+
+// The first `count` forces at their places, with zeros everywhere else.
+spec fn spread(forces: [Vector], places: [Int], size: Int, count: Int) -> [Vector] {
+  claim result.size == max(size, 0)
+
+  if not 0 < count <= min(forces.size, places.size) { return sharing.zeros(size) }
+  rest = spread(forces, places, size, count - 1)
+  if 0 <= places[count - 1] < size {
+    rest.with_item_at(places[count - 1], forces[count - 1])
+  } else {
+    rest
+  }
+}
+
+proof fn spread_keeps_sum(
+  fewer: [Bearer],
+  more: [Bearer],
+  places: [Int],
+  trial: Trial,
+  count: Int,
+) {
+  require are_among(fewer, more, places),
+    meaning.are_within(fewer, trial.forces, trial.usage),
+    0 <= count <= fewer.size
+
+  spec forces = spread(trial.forces, places, more.size, count)
+  claim meaning.are_within(more, forces, trial.usage)
+  claim meaning.sum_of(forces) == meaning.sum_of(trial.forces[..count])
+  claim every later in count..places.size { forces[places[later]].is_zero() }
+
+  if count == 0 {
+    plan.zeros_add_nothing(forces)
+    prove every at, bearer in more { meaning.can_bear(bearer, forces[at], trial.usage) }
+  } else {
+    spread_keeps_sum(fewer, more, places, trial, count - 1)
+    plan.one_more_force(trial.forces, count)
+    rest = spread(trial.forces, places, more.size, count - 1)
+    prove rest[places[count - 1]].is_zero()
+    prove forces == rest.with_item_at(places[count - 1], trial.forces[count - 1])
+  }
+}
+
+// The contacts that are added can do nothing.
+proof fn balance_spreads(fewer: [Bearer], more: [Bearer], places: [Int], load: Load, trial: Trial) {
+  require are_among(fewer, more, places), meaning.is_balance(fewer, load, trial)
+  claim any other: Trial {
+    meaning.is_balance(more, load, other)
+      and other.usage == trial.usage
+      and other.unit == trial.unit
+  }
+
+  spread_keeps_sum(fewer, more, places, trial, fewer.size)
+  prove trial.forces[..fewer.size] == trial.forces
+  prove meaning.is_balance(more, load, Trial {
+    ..trial,
+    forces: spread(trial.forces, places, more.size, fewer.size),
+  })
+}
+
+internal proof fn more_still_bear(fewer: [Bearer], more: [Bearer], places: [Int], load: Load) {
+  require are_among(fewer, more, places), meaning.bears(fewer, load)
+  claim meaning.bears(more, load)
+
+  prove every trial: Trial {
+    if meaning.is_balance(fewer, load, trial) and trial.usage <= trial.unit {
+      meaning.bears(more, load)
+    }
+  } by {
+    balance_spreads(fewer, more, places, load, trial)
+  }
+}
+
+internal proof fn balance_takes_one_more(more: [Bearer], added: Int, load: Load, trial: Trial) {
+  require 0 <= added < more.size, every bearer in more { bearer.strength.top() > 0 }
+  require meaning.is_balance(more.without(added), load, trial)
+  claim any other: Trial {
+    meaning.is_balance(more, load, other)
+      and other.usage == trial.usage
+      and other.unit == trial.unit
+  }
+
+  places = range_list(0, more.size - 1).map(at => if at < added { at } else { at + 1 })
+  balance_spreads(more.without(added), more, places, load, trial)
+}
+
+internal proof fn usages_are_ordered(lower: Balance, higher: Balance) {
+  require lower.value().usage * higher.value().unit <= higher.value().usage * lower.value().unit
+  claim lower.usage.top() * higher.usage.bottom() <= higher.usage.top() * lower.usage.bottom()
+
+  (a, b) = (lower.value(), higher.value())
+  prove a.usage * b.unit * lower.usage.bottom() * higher.usage.bottom()
+    <= b.usage * a.unit * lower.usage.bottom() * higher.usage.bottom()
+  prove lower.usage.top() * higher.usage.bottom() * (a.unit * b.unit)
+    <= higher.usage.top() * lower.usage.bottom() * (a.unit * b.unit)
+}

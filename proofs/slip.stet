@@ -39,7 +39,7 @@ spec fn are_just_enough(
     and are_needed(fixed, candidates, chosen, allowances, chosen.size)
 }
 
-proof fn more_are_enough(
+internal proof fn more_are_enough(
   fixed: [Pin],
   candidates: [Pin],
   fewer: [Size],
