@@ -211,6 +211,8 @@ pub fn check_load(
 ) -> LoadVerdict fails BadContact | BadStrength {
   spec touches = meaning.unrated(contacts)
   spec bearers = meaning.bearers(shape, contacts, strength)
+  claim terminates
+  claim never panics except [fraction.divide_exactly, "deep recursion"]
   claim succeeds
     == (meaning.are_accepted(shape, touches) and meaning.are_strong(strength, contacts))
   claim if fails BadContact(refusal) { meaning.names_first_bad(refusal, :contact, shape, touches) }
@@ -256,6 +258,8 @@ pub fn choose_for_loads(
   spec all = contacts + candidates
   spec are_placed = meaning.are_accepted(shape, meaning.unrated(contacts))
     and meaning.are_accepted(shape, meaning.unrated(candidates))
+  claim terminates
+  claim never panics except [fraction.divide_exactly, "deep recursion"]
   claim (fails BadMargin(_)) == (margin is some(given) and given.top() < 0)
   claim succeeds
     == (not (margin is some(given) and given.top() < 0)

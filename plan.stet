@@ -1,6 +1,6 @@
 // Plans, which give each pin a force, and the search for the plan that's worth most at some prices.
 
-part proofs/plan
+part proofs/plan, proofs/plan_size
 
 import big { Integer }
 import ./meaning { Amount, Trial }
@@ -78,12 +78,12 @@ internal fn Offer.beats(self, other: Offer) -> Bool {
 
 // Finds the pin's most profitable force. The usage isn't charged, since all of the pins share it.
 internal fn Prices.best_offer(self, support: Support) -> Offer {
-  claim @is_best(support, support.extremes, result)
+  claim @is_best(support, support.extremes, result) and is_offered(support, result.force)
 
   proof supporting.extremes_are_full(support)
   var best = Offer { force: Wrench(Triple(0, 0, 0), Integer.from_int(1)), profit: Triple(0, 0, 0) }
   for at, force in support.extremes {
-    invariant @is_best(support, support.extremes[..at], best)
+    invariant @is_best(support, support.extremes[..at], best) and is_offered(support, best.force)
 
     cost = Triple(0, 0, 1).times(force.scaled.effort())
     offer = Offer { force, profit: @profit(force.scaled, cost) }
@@ -97,20 +97,25 @@ internal fn Prices.best_offer(self, support: Support) -> Offer {
 // Finds the plan that has the most profit for its usage. Each pin can make its choice alone.
 internal fn Prices.best_plan(self, supports: [Support]) -> Plan {
   claim result.is_sound(supports)
+  claim result.total.value().norm() <= size_limit(supports)
+    and result.cost.value().norm() <= size_limit(supports)
   claim @profit_on(result.total.value(), result.cost.value()).is_after_zero()
     or @leave_no_profit(supports)
 
   offers = supports.map(support => @best_offer(support))
   usage = wrench.common_unit(offers.map(offer => offer.force))
+  proof units_are_small(supports, offers.map(offer => offer.force), supports.size)
   var forces = List<Triple>(), total = Triple(0, 0, 0), effort = Integer.from_int(0)
   for at, offer in offers {
     invariant forces.size == at and total.value() == meaning.sum_of(triple.values_of(forces))
     invariant effort.value() == meaning.total_effort(triple.values_of(forces))
+    invariant max(total.value().norm(), effort.value()) <= at * force_limit(supports)
     invariant every done in 0..at {
       @is_unbeaten(supports[done], forces[done].value(), usage.value())
     }
 
     force = offer.force.scaled_by(usage)
+    proof scaled_offer_is_small(supports, at, offer.force, force.value(), usage.value())
     proof best_is_unbeaten(self, supports[at], offer, force.value(), usage.value())
     total = total.plus(force)
     effort = effort.add(force.effort())

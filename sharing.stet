@@ -4,7 +4,7 @@
 // mix of three plans, since it only has to match the load's x, y and torque. Those three set some
 // prices, and while any other plan makes a profit at them, it takes the place of one of the three.
 
-part proofs/sharing
+part proofs/progress, proofs/sharing
 
 import arrays
 import big { Integer }
@@ -66,7 +66,10 @@ internal fn share(supports: [Support], load: Resultant) -> Sharing {
   }
 
   proof start_is_feasible(basis.value(), target)
+  spec limit = max(plan.size_limit(supports), target.norm())
   loop {
+    decreases basis.value().potential(target, limit)
+    invariant basis.value().is_within(limit)
     invariant basis.is_sound(supports) and basis.value().is_feasible(target)
 
     prices = basis.prices()
@@ -78,7 +81,9 @@ internal fn share(supports: [Support], load: Resultant) -> Sharing {
     }
 
     proof profit_drains_a_stock(basis.value(), prices, entering)
+    spec (before, admitted) = (basis.value(), entering)
     basis.admit(entering, target)
+    proof potential_falls(before, basis.value(), admitted, prices, target, limit)
   }
 }
 

@@ -104,6 +104,8 @@ internal spec fn Vector.cross(self, other: Vector) -> Vector {
 
 internal spec fn Vector.effort(self) -> Int { @x.abs() + @y.abs() }
 
+internal spec fn Vector.norm(self) -> Int { @x.abs() + @y.abs() + @z.abs() }
+
 internal spec fn Vector.is_after(self, other: Vector) -> Bool {
   if @x != other.x { @x > other.x } else if @y != other.y { @y > other.y } else { @z > other.z }
 }

@@ -15,6 +15,7 @@ internal type Wrench { pub readonly scaled: Triple, pub readonly unit: Integer }
 internal fn Wrench.new(scaled: Triple, unit: Integer) -> Wrench {
   proved require unit.value() > 0
   claim result.value().equals(Amount { scaled: scaled.value(), unit: unit.value() })
+  claim result.unit.value() <= unit.value()
 
   common = greatest_divisor(greatest_divisor(unit, scaled.x), greatest_divisor(scaled.y, scaled.z))
   Wrench {
@@ -35,11 +36,15 @@ internal fn Wrench.plus(self, other: Wrench) -> Wrench {
 
 // The least number that each wrench's unit divides.
 internal fn common_unit(wrenches: [Wrench]) -> Integer {
-  claim result.value() > 0
+  claim 0 < result.value() <= product_of_units(wrenches, wrenches.size)
 
   var common = Integer.from_int(1)
-  for wrench in wrenches {
-    common = common.mul(fraction.divide_exactly(wrench.unit, greatest_divisor(common, wrench.unit)))
+  for at, wrench in wrenches {
+    invariant 0 < common.value() <= product_of_units(wrenches, at)
+
+    factor = fraction.divide_exactly(wrench.unit, greatest_divisor(common, wrench.unit))
+    prove 0 < factor.value() <= wrench.unit.value()
+    common = common.mul(factor)
   }
 
   common
@@ -56,4 +61,11 @@ fn greatest_divisor(a: Integer, b: Integer) -> Integer { a.magnitude.gcd(b.magni
 
 internal spec fn Wrench.value(self) -> Amount {
   Amount { scaled: @scaled.value(), unit: @unit.value() }
+}
+
+internal spec fn product_of_units(wrenches: [Wrench], count: Int) -> Int {
+  claim result > 0
+
+  if not 0 < count <= wrenches.size { return 1 }
+  product_of_units(wrenches, count - 1) * wrenches[count - 1].value().unit
 }
