@@ -2,6 +2,7 @@
 
 part proofs/load_choice
 
+import big { Integer }
 import ./bearing { Attempt, Balance }
 import ./choice
 import ./contact
@@ -10,10 +11,11 @@ import ./fraction { Fraction }
 import ./load { Load, Resultant }
 import ./margin as margins { Allowance }
 import ./meaning
-import ./plan { Prices }
+import ./plan { Offer, Prices }
 import ./shape { Shape }
 import ./slip
 import ./support as supporting { RatedContact, Support }
+import ./triple { Triple }
 import ./verdict { Motion }
 
 // `borne` has the positions of the chosen candidates, in rising order, and a balance for each load.
@@ -141,28 +143,51 @@ fn add_picks(
       return attempt
     }
 
-    take_best(candidates, prices, edit unpicked)
+    offers = candidates.map(support => prices.best_offer(support))
+    if fall_short(fixed.map(support => prices.best_offer(support)) + offers, prices, load) {
+      unpicked.clear()
+    } else {
+      take_best(offers, edit unpicked)
+    }
+
     chosen = all_but(unpicked, candidates.size)
   }
 }
 
+// Whether all of the pins at full strength would save less than the load calls for. It's then
+// quicker to go straight to them all. Each saving is rounded up, since their exact sum can be very
+// long.
+fn fall_short(offers: [Offer], prices: Prices, load: Resultant) -> Bool {
+  var shortfall = Integer.from_int(0), usage = Integer.from_int(0)
+  for offer in offers {
+    shortfall = shortfall.add(rounded_up(offer.profit.x, offer.force.unit))
+    usage = usage.add(rounded_up(offer.profit.y, offer.force.unit))
+  }
+
+  called_for = prices.profit(load.total.scaled.neg(), Triple(0, 0, 0))
+  (
+    shortfall.mul(load.total.unit).compare(called_for.x),
+    usage.mul(load.total.unit).compare(called_for.y),
+  ) < (0, 0)
+}
+
+fn rounded_up(amount: Integer, unit: Integer) -> Integer {
+  proved require unit.value() > 0
+
+  amount.div_rounded(unit, :ceiling) else panic("a unit isn't zero")
+}
+
 // Takes the candidate that could make the most profit, or the earliest of those that tie.
 //
-// A load that's too much for them all would then be shared a thousand times over, once for each
-// candidate. So it takes one for every eight picks so far, or all of them if none helps. Larger
-// batches are slower, since they're mostly neighbors that have to be dropped again.
-fn take_best(candidates: [Support], prices: Prices, edit unpicked: List<Size>) {
-  proved require not unpicked.is_empty() and choice.are_positions(unpicked, candidates.size)
+// A load that needs hundreds would then be shared hundreds of times over, so it takes one for every
+// eight picks so far. Larger batches are slower, since they're mostly neighbors that get dropped.
+fn take_best(offers: [Offer], edit unpicked: List<Size>) {
+  proved require not unpicked.is_empty() and choice.are_positions(unpicked, offers.size)
   claim unpicked.size < (old unpicked).size and every at in unpicked { (old unpicked).has(at) }
 
-  offers = candidates.map(support => prices.best_offer(support))
   unpicked.sort()
   unpicked.sort_with((a, b) => offers[a].beats(offers[b]))
-  if offers[unpicked[0]].profit.is_zero() {
-    unpicked.clear()
-  } else {
-    unpicked.remove_range(0, ((candidates.size - unpicked.size) / 8).clamp(1, unpicked.size))
-  }
+  unpicked.remove_range(0, ((offers.size - unpicked.size) / 8).clamp(1, unpicked.size))
 }
 
 // The positions below `count` that aren't among these, in rising order.

@@ -8,8 +8,8 @@ part proofs/progress, proofs/sharing
 
 import arrays
 import big { Integer }
-import ./fraction { Fraction }
 import ./contact
+import ./fraction { Fraction }
 import ./load { Resultant }
 import ./meaning { Amount, Trial }
 import ./plan { Plan, Prices }
