@@ -1,10 +1,10 @@
 # pins
-Decides whether contacts around a flat shape stop every small slide and turn. You get a motion that escapes, or positive contact forces that balance, or a warning that the grip is too slight for the margin that you gave. It can also pick extra pins from a list of candidates. It's for designing jigs and grippers, and all of its arithmetic is exact.
+Decides whether contacts around a flat shape stop every small slide and turn. You get a motion that escapes, or positive contact forces that balance, or a warning that the grip is too slight for the margin that you gave. Given a load, it says whether the pins bear it, and what each one bears. It can also pick extra pins from a list of candidates. It's for designing jigs and grippers, and all of its arithmetic is exact.
 
 Add it to a Stet program with `stet add DIR jigs/pins`, where DIR is this folder.
 
 ```stet
-import jigs/pins { Contact, Fraction, Point, Shape }
+import jigs/pins { Contact, Fraction, Load, Point, Push, RatedContact, Shape }
 
 fn pin(x: Int, y: Int) -> Contact { Contact { at: Point.whole(x, y) } }
 
@@ -30,9 +30,18 @@ fn main() {
   if pins.check_with_margin(square, fingers, margin) is :held(forces) {
     Console.print("held by {forces}")  // held by [(1/4, 1), (-1/4, -1)]
   }
+
+  // Pins with a strength of 10 bear a cut. One could have its own, as in `strength: Fraction(5)`.
+  jig = (contacts[..] + [pin(4, 3)]).map(contact => RatedContact { contact })
+  cut = Load { pushes: [Push { at: Point.whole(1, 4), x: Fraction(2), y: Fraction(-6) }] }
+  match pins.check_load(square, jig, Fraction(10), cut) {
+    :borne(balance) => Console.print("usage {balance.usage}, by {balance.forces}")  // usage 3/5
+    :overloaded(balance) => Console.print("it needs {balance.usage} times the strength")
+    :gives_way(motion) => Console.print("it gives way, and will {motion}")
+  }
 }
 ```
-demo/main.stet is a longer example, which designs a jig for a bracket.
+demo/main.stet is a longer example, which designs a jig for a bracket and makes it bear a cut.
 
 | Call | What it does |
 |-|-|
@@ -44,8 +53,12 @@ demo/main.stet is a longer example, which designs a jig for a bracket.
 | `check_with_margin(shape, contacts, margin)` | Returns `:held(forces)`, with a force for each contact, or `:loose(motion)`, or `:escapes(motion)`. |
 | `choose_with_margin(shape, contacts, candidates, margin)` | Returns `:held(chosen, forces)`, with the picks' positions and forces for the contacts and then the picks. If no picks would do, it returns `:loose(motion)` or `:escapes(motion)`, for the contacts and all the candidates together. |
 | `check(shape, contacts)`, `choose(shape, contacts, candidates)` | The same with a margin of 0, so they have no `:loose`. |
+| `Push { at, x, y }`, `Load { pushes, torque }` | A force at any point, on the shape or off it, and any number of those that act together with a torque. The torque is 0 if you leave it out. |
+| `RatedContact { contact, strength }` | A contact that bears loads. Leave out its strength to use the general one. The calls above take just its `contact`. |
+| `check_load(shape, contacts, strength, load)` | Returns `:borne(balance)`, `:overloaded(balance)` or `:gives_way(motion)`. A `Balance` has the `usage`, and `forces` in the load's units and the contacts' order. |
+| `choose_for_loads(shape, contacts, candidates, strength, loads, margin)` | Returns `:borne(chosen, balances)`, with the picks' positions and a balance for each load, whose forces are for the contacts and then the picks. The margin can be left out. If no picks would do, it answers for the contacts and all the candidates together: `:escapes(motion)` or `:loose(motion)` if there's a margin that they don't hold by, or else `:gives_way(position, motion)` or `:overloaded(position, usage)` for the first load that isn't borne. |
 
-A negative margin fails with `BadMargin`, before any contact is looked at. All four calls fail with `BadContact` for a contact or candidate that's off the boundary, is exactly on a corner or has negative friction. A `Force` has `x`, `y` and `torque`. A `Motion` has `x`, `y` and `turn`, and `center()` and `velocity_at(point)`. Torques and turns are counterclockwise, with y pointing up.
+A negative margin fails with `BadMargin`, before any contact is looked at. All six calls fail with `BadContact` for a contact or candidate that's off the boundary, is exactly on a corner or has negative friction. After those, a strength of 0 or less fails with `BadStrength`, which is `:general`, `:contact(position)` or `:candidate(position)`, in that order. A `Force` has `x`, `y` and `torque`. A `Motion` has `x`, `y` and `turn`, and `center()` and `velocity_at(point)`. Torques and turns are counterclockwise, with y pointing up.
 
 ## The margin
 If a tilted rectangle's corners are rounded, to floats or to decimals, its sides are no longer quite parallel. Taken exactly, that slight wedge holds it, so a jig with an open end passes, though a real part would slide out. A margin says how slight is too slight. **Try 1/100.** The shape is then only held if every motion presses into some contact by more than a hundredth of the speed of its fastest corner.
@@ -60,21 +73,37 @@ The shape **escapes** if some motion has no press above 0, whatever the margin. 
 
 **Rounding that's coarser than the margin can still mislead.** If it tilts an edge by about the margin or more, the wedge can count as held. Short edges tilt most, so give more digits or a larger margin.
 
+## Loads
+- A force's *effort* is |x| + |y|.
+- A *balance* has a force at each contact, which is zero or pushes into the shape within its friction. With the load, the forces and torques add up to exactly zero.
+- A balance's *usage* is its greatest effort ÷ strength, or 0 with no contacts.
+- A load *drives* a motion if the sum of each push · the velocity at its point, plus torque × turn, is above 0.
+
+A load is **borne** if the least usage of any balance is at most 1, and **overloaded** if it's more. Either way you get a balance with that usage, and of those, one with the least total effort, so pins don't squeeze needlessly. If there's no balance, the load **gives way**, by an escape that it drives. Of those, you get a slide if there's one, or else a turn that's clear of every contact if there's one.
+
+**Effort follows the axes,** which keeps it exact. It never understates a force's true length, and overstates it by up to 41% on a diagonal. So the same jig and load, drawn at another angle, can have a different usage.
+
+**Usage is a best case.** Real pins may share a load less well, or not squeeze, so leave some strength to spare.
+
+**Borne doesn't mean held.** A plate can bear its weight on pins that it could be lifted off. When choosing, the loads act one at a time, and the picks only have to hold the shape if you give a margin, which may be 0.
+
+Checking a load on a hundred contacts takes up to about 0.1 s, and so does choosing a dozen picks from a thousand candidates for ten loads. Fifty picks, or a dozen beside a hundred contacts, take up to about 3 s. Exact answers get longer with each unlike pin that shares a load. So thirty thousand contacts on a rectangle take about 2 s, but a thousand on an outline that's drawn in floats take 4 to 16 s.
+
 ## What the answers mean
 - **Only a motion's first instant counts.** Pins at the middles of a square's edges don't hold it, since it can start to turn about its center, though a real square would jam at once. So a shape needs at least four pins without friction, or two with it.
 - **An escape is a plain slide if there's one.** If not, it's a turn that moves away from every contact, if there's one, though it may not clear them by much. Only when there's neither do you get a turn that grazes a pin. When choosing, the candidates count as contacts here.
 - **Without a margin, held may mean only just held.** `check` can pass a rounded part in a jig with an open end, and `choose` often picks one.
 - **With friction, held assumes that the pins can squeeze** as hard as they need to. A motion only escapes if no contact can resist it, by pushing or by dragging.
-- **The forces are one balance out of many,** with no outside load. Only their proportions matter, and they can be very uneven even in a firm grip, so don't size pins by them.
-- **None of the chosen pins is spare,** but a different set of candidates may be smaller, or much firmer. There are at most six without a margin, and there may be more with one.
+- **A held verdict's forces are one balance out of many,** with no outside load. Only their proportions matter, and they can be very uneven even in a firm grip, so size pins by `check_load` instead.
+- **None of the chosen pins is spare,** but a different set of candidates may be smaller, or much firmer. There are at most six without a margin or loads, and there may be more with those.
 - **Every point that you list is a corner,** even if the outline runs straight through it, so a contact there is refused.
 
 Thirty thousand contacts on ten thousand corners take about 0.3 s, or 0.5 s with a margin, and making the shape takes less. Choosing among that many is about as quick. It has taken up to 8 s where half of them were already contacts, and the margin was within a millionth of the most that they could all hold by. The other slow case is a comb of thousands of long edges stacked above each other: with ten thousand, making the shape takes about 13 s, and placing those contacts about 4 s.
 
 ## What's proved
-These hold for every call that returns. The claims on checking and choosing, with and without a margin, are in pins.stet and proved.stet, and each of the others is beside its code. Most of their terms are defined in meaning.stet, outline.stet and plane.stet.
+These hold for every call that returns. The claims on checking and choosing, with and without margins and loads, are in pins.stet and proved.stet, and each of the others is beside its code. Most of their terms are defined in meaning.stet, outline.stet and plane.stet.
 
-**Verdicts**
+**Verdicts without a load**
 - An escape motion isn't zero, and presses into no contact at its first instant. Nor can any contact's friction resist it.
 - It's a plain slide if any slide escapes. Otherwise it moves away from every contact, if any escape does.
 - If the verdict is held, no motion escapes. Every contact has a force that pushes into the shape and stays within its friction, and the forces and their torques add up to exactly zero.
@@ -88,6 +117,15 @@ These hold for every call that returns. The claims on checking and choosing, wit
 - Adding contacts or lowering the margin never loses a hold.
 - `check_with_margin` finds an escape just when `check` does, and at a margin of 0 it never says loose.
 
+**Loads**
+- A balance that's returned cancels the load exactly. No pin pulls or drags beyond its friction, and no effort is above the usage times that pin's strength. The usage is at most 1 if the load is borne, and more if it's overloaded.
+- No balance has a lower usage, and none with the same usage has less total effort.
+- Adding a contact never raises the usage, or makes a load give way.
+- A load only gives way if it has no balance, and by an escape that it drives, so never on a held shape. That's a slide if it drives one that escapes, or else moves away from every contact if any driven escape does.
+- The chosen pins bear every load, with balances as above, and hold by the margin if there's one. They wouldn't do all of that without any one pick, and their positions are in rising order.
+- Any other answer is true of the contacts and all the candidates together. If it names a load, they hold by any margin that was given, and bear each earlier load.
+- Margins and contacts are refused as without loads. Otherwise a call is refused exactly when a strength is 0 or less, and the refusal names the first.
+
 **Shapes**
 - An outline is accepted exactly when it has three corners or more, no two are in one place, and its edges share no point but the corners between neighbors. A corner or a pair of edges that a refusal names really is at fault.
 - The side of each edge that contacts push toward is the inside, as judged by whether a ray from there crosses the outline an odd number of times. `is_clockwise` is true just when that side is on the right.
@@ -98,19 +136,20 @@ These hold for every call that returns. The claims on checking and choosing, wit
 - A turn's text has that center and the right direction, and a slide's has its x and y.
 - The `add`, `sub`, `mul`, `div`, `neg`, `sign` and `compare` of fractions are exact, and a fraction prints as its numerator and denominator.
 
-The four calls that check and choose are also proved to finish, though not how soon, and to finish without a panic, with two exceptions. One is the check on reducing a fraction, below. The other is running out of memory or stack on huge numbers. All of the proofs take the claims of Stet's own `big`, `random` and standard library as given.
+The six calls that check and choose are also proved to finish, though not how soon, and to finish without a panic, with two exceptions. One is the check on dividing by a common divisor, below. The other is running out of memory or stack on huge numbers. All of the proofs take the claims of Stet's own `big`, `random` and standard library as given.
 
 ## What's checked on every call
 Each of these panics if it fails, and no test has made one fail.
-- Reducing a fraction leaves no remainder. The greatest common divisor comes from `big`, which only tests it.
+- Reducing a fraction or a force, or putting forces over a common denominator, leaves no remainder. The greatest common divisor comes from `big`, which only tests it.
 - Sorting an outline's corners leaves them in order.
 
 ## What's only tested
-- That without a margin, the picks number at most six.
+- That without a margin or loads, the picks number at most six.
 - That a margin of 0 gives the same picks as `choose`, and that `check_with_margin` gives the same forces as `check`.
 - That large jigs are answered quickly.
 - That `choose` blocks each escape with the candidate that the shape would move into fastest, and `choose_with_margin` each slip with the one that has the greatest press. The searches for those candidates are proved, but not that they're the ones used.
+- Which candidate `choose_for_loads` tries first.
 - That fractions are in their lowest terms, which `==` on fractions and points relies on. Without it, an outline that ends on its first corner could be refused, and a contact on a corner would still be refused, but could be called off the boundary.
 - The text of points (so also of a turn's center), forces and refusals, and the parsing and float conversions of fractions.
-- That calls other than those four finish without a panic.
-- That the claims' terms mean what they should. Outlines, verdicts and kinds of escape are compared with a plain model that shares no code with them, on thousands of random shapes, some with up to sixty corners. On hundreds more, so is the exact margin at which a hold is lost.
+- That calls other than those six finish without a panic.
+- That the claims' terms mean what they should. Outlines, verdicts and kinds of escape are compared with a plain model that shares no code with them, on thousands of random shapes, some with up to sixty corners. On hundreds more, so is the exact margin at which a hold is lost. Usages, total efforts and picks for loads are compared with a textbook simplex method on over a thousand more, which shares only the package's fractions.
