@@ -77,7 +77,6 @@ internal fn attempt(supports: [Support], load: Resultant) -> Attempt {
 
   prove sharing.drives_no_escape(supports, load)
   best = sharing.share(supports, load)
-  proof least_decides(supporting.bearers_of(supports), load.load, best.value())
   if best.plan.cost.y.compare(best.unit) <= 0 { :borne(best) } else { :overloaded(best) }
 }
 

@@ -53,9 +53,7 @@ fn without_turns(limits: [Triple]) -> List<Triple> {
     solver.is_free(result, motion) == (solver.is_free(limits, motion) and motion.z == 0)
   }
 
-  more = limits + [Triple(0, 0, 1), Triple(0, 0, -1)]
-  proof turns_are_ruled_out(limits, more)
-  more
+  limits + [Triple(0, 0, 1), Triple(0, 0, -1)]
 }
 
 // For each pin that the turn grazes, mixes in an escape that leaves that pin. Each mix opens up one

@@ -70,7 +70,6 @@ internal fn pick(
       and are_borne(choice.joined(fixed, candidates, positions), loads, balances)
   }
 
-  proof pins_of_all(fixed, candidates)
   var chosen = List<Size>()
   if not allowances.is_empty() {
     chosen = match slip.pick(
@@ -102,9 +101,7 @@ internal fn pick(
   drop_spares(fixed, candidates, loads, allowances, edit chosen)
   supports = choice.with_chosen(fixed, candidates, chosen)
   var balances = List<Balance>()
-  for at, load in loads {
-    invariant are_borne(supports, loads[..at], balances)
-
+  for load in loads {
     :borne(balance) = bearing.judge(supports, load) else panic("the chosen pins bear every load")
     balances.push(balance)
   }
@@ -128,8 +125,9 @@ fn add_picks(
   loop {
     decreases unpicked.size
     invariant are_picks(chosen, candidates.size) and choice.are_positions(unpicked, candidates.size)
+
+    // Each candidate is in just one of the two lists.
     invariant every at in 0..candidates.size { chosen.has(at) != unpicked.has(at) }
-    invariant every at in old chosen { chosen.has(at) }
 
     attempt = bearing.attempt(choice.with_chosen(fixed, candidates, chosen), load)
     prices = match attempt {
@@ -220,6 +218,8 @@ fn drop_spares(
   while kept < chosen.size {
     decreases chosen.size - kept
     invariant are_enough(fixed, candidates, chosen, loads, allowances)
+
+    // The picks aren't enough without any one of those that have been kept so far.
     invariant are_needed(fixed, candidates, chosen, loads, allowances, kept)
 
     var others = copy chosen

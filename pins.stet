@@ -319,7 +319,6 @@ pub fn choose_for_loads(
   if margin is some(given) {
     if given.sign() < 0 { fail BadMargin.negative }
     allowances = margins.allowances(shape, given)
-    proof margins.escapes_slip(shape, given, allowances)
   }
 
   fixed_pins = contact.place(shape, support.contacts_of(contacts), :contact)
@@ -330,7 +329,6 @@ pub fn choose_for_loads(
   answer = load_choice.pick(fixed, offered, resultants, allowances)
   proof {
     (supports, touches) = (fixed + offered, meaning.unrated(all))
-    prove support.stand_for(supports, shape, all, strength)
     support.supports_stand_for_contacts(supports, shape, all, strength)
     contact.pins_stand_for_contacts(shape, touches, support.pins_in(supports))
     escape.best_stands_for_contacts(shape, touches, support.pins_in(supports))
@@ -347,16 +345,6 @@ pub fn choose_for_loads(
     match answer {
       :gives_way(position, _) | :overloaded(position, _) => {
         bearing.driven_stands_for_contacts(supports, shape, touches, resultants[position])
-        load_choice.sufficing_will_do(
-          supports,
-          resultants[..position],
-          allowances,
-          shape,
-          all,
-          strength,
-          loads[..position],
-          margin,
-        )
       }
       :borne(chosen, _) => load_choice.picks_stand_for_candidates(
         fixed, offered, chosen, resultants, allowances, shape, contacts, candidates, strength,

@@ -80,7 +80,6 @@ internal fn Offer.beats(self, other: Offer) -> Bool {
 internal fn Prices.best_offer(self, support: Support) -> Offer {
   claim @is_best(support, support.extremes, result) and is_offered(support, result.force)
 
-  proof supporting.extremes_are_full(support)
   var best = Offer { force: Wrench(Triple(0, 0, 0), Integer.from_int(1)), profit: Triple(0, 0, 0) }
   for at, force in support.extremes {
     invariant @is_best(support, support.extremes[..at], best) and is_offered(support, best.force)

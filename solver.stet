@@ -54,7 +54,6 @@ internal fn solve_toward(limits: [Triple], goal: Triple) -> Triple? {
   // Limits that lie in one plane have no basis, but the three walls of an octant make one.
   var walled = List.filled(3, goal) + limits
   for octant in 0..8 {
-    invariant walled.size == limits.size + 3 and walled[3..] == limits
     invariant none_favors_before(limits, goal.value(), octant)
 
     walled[0] = Triple(if octant % 2 == 0 { 1 } else { -1 }, 0, 0)

@@ -94,8 +94,6 @@ fn Support.new(pin: Pin, strength: Fraction) -> Support {
   proof sides_are_exerted(pin)
   var extremes: List<Wrench> = [at_full_strength(left, strength), at_full_strength(right, strength)]
   for at, (x, y) in axes {
-    invariant every force in extremes { is_full(pin, strength, force.value()) }
-    invariant has_along(extremes, left.value()) and has_along(extremes, right.value())
     invariant every earlier in 0..at { has_if_inside(pin, extremes, axis_at(pin, earlier)) }
 
     axis = pin.contact.at.exerting(Integer.from_int(x), Integer.from_int(y))

@@ -43,7 +43,6 @@ internal fn common_unit(wrenches: [Wrench]) -> Integer {
     invariant 0 < common.value() <= product_of_units(wrenches, at)
 
     factor = fraction.divide_exactly(wrench.unit, greatest_divisor(common, wrench.unit))
-    prove 0 < factor.value() <= wrench.unit.value()
     common = common.mul(factor)
   }
 

@@ -8,7 +8,6 @@ proof fn sum_allows(forces: [Vector], motion: Vector, count: Int) {
 
   if count > 0 {
     sum_allows(forces, motion, count - 1)
-    plan.one_more_force(forces, count)
     prove forces[count - 1].dot(motion) >= 0
   }
 }
@@ -22,12 +21,10 @@ proof fn escape_leaves_no_balance(supports: [Support], load: Resultant, motion: 
     if meaning.is_balance(supporting.bearers_of(supports), load.load, trial) {
       sharing.balance_by_total(supports, load, trial)
       prove every at, force in trial.forces { force.dot(motion) >= 0 } by {
-        prove supporting.pins_in(supports)[at].allows(motion)
         supporting.borne_force_allows(supports[at], force, trial.usage, motion)
       }
 
       sum_allows(trial.forces, motion, trial.forces.size)
-      prove trial.forces[..trial.forces.size] == trial.forces
       total = load.total.value()
       work_in_proportion(
         meaning.sum_of(trial.forces),
@@ -45,20 +42,6 @@ proof fn work_in_proportion(a: Vector, a_factor: Int, b: Vector, b_factor: Int, 
   claim a.dot(motion).sign() == b.dot(motion).sign()
 
   prove a.dot(motion) * a_factor == b.dot(motion) * b_factor
-}
-
-proof fn least_decides(bearers: [Bearer], load: Load, best: Trial) {
-  require meaning.is_least(bearers, load, best)
-  claim meaning.bears(bearers, load) == (best.usage <= best.unit)
-
-  prove every other: Trial {
-    if meaning.is_balance(bearers, load, other) and other.usage <= other.unit {
-      best.usage <= best.unit
-    }
-  } by {
-    prove best.usage * other.unit <= other.usage * best.unit
-    prove other.usage * best.unit <= other.unit * best.unit
-  }
 }
 
 internal proof fn driven_stands_for_contacts(
@@ -124,15 +107,10 @@ proof fn spread_keeps_sum(
   claim meaning.sum_of(forces) == meaning.sum_of(trial.forces[..count])
   claim every later in count..places.size { forces[places[later]].is_zero() }
 
-  if count == 0 {
-    plan.zeros_add_nothing(forces)
-    prove every at, bearer in more { meaning.can_bear(bearer, forces[at], trial.usage) }
-  } else {
+  if count > 0 {
     spread_keeps_sum(fewer, more, places, trial, count - 1)
-    plan.one_more_force(trial.forces, count)
     rest = spread(trial.forces, places, more.size, count - 1)
     prove rest[places[count - 1]].is_zero()
-    prove forces == rest.with_item_at(places[count - 1], trial.forces[count - 1])
   }
 }
 
@@ -146,7 +124,6 @@ proof fn balance_spreads(fewer: [Bearer], more: [Bearer], places: [Int], load: L
   }
 
   spread_keeps_sum(fewer, more, places, trial, fewer.size)
-  prove trial.forces[..fewer.size] == trial.forces
   prove meaning.is_balance(more, load, Trial {
     ..trial,
     forces: spread(trial.forces, places, more.size, fewer.size),

@@ -26,21 +26,8 @@ spec fn stays_clear(limits: [Triple], known: Vector, motion: Vector) -> Bool {
   }
 }
 
-proof fn turns_are_ruled_out(limits: [Triple], without_turns: [Triple]) {
-  require without_turns.size == limits.size + 2, without_turns[..limits.size] == limits
-  require without_turns[limits.size].value() == Vector { x: 0, y: 0, z: 1 }
-  require without_turns[limits.size + 1].value() == Vector { x: 0, y: 0, z: -1 }
-  claim every motion: Vector {
-    solver.is_free(without_turns, motion) == (solver.is_free(limits, motion) and motion.z == 0)
-  }
-}
-
 spec fn mix_of(a: Vector, a_share: Int, b: Vector, b_share: Int) -> Vector {
   a.times(a_share).plus(b.times(b_share))
-}
-
-proof fn work_of_a_mix(limit: Vector, a: Vector, a_share: Int, b: Vector, b_share: Int) {
-  claim limit.dot(mix_of(a, a_share, b, b_share)) == limit.dot(a) * a_share + limit.dot(b) * b_share
 }
 
 // A pin's push is halfway between its two limits.
@@ -73,17 +60,13 @@ proof fn mix_leaves_one_more(
 
   prove every limit in limits {
     limit.value().dot(mix) >= 0 and (limit.value().dot(motion) == 0 or limit.value().dot(mix) > 0)
-  } by {
-    work_of_a_mix(limit.value(), motion, keep, leaving, add)
   }
 
   prove every earlier in 0..at + 1 { pins[earlier].parting(mix) > 0 } by {
-    prove pins[earlier].parting(motion) >= 0 and pins[earlier].parting(leaving) >= 0
     parting_of_a_mix(pins[earlier], motion, keep, leaving, add)
   }
 
   prove pins[at].parting(mix) > 0
-  prove not mix.is_zero()
 }
 
 proof fn own_limits_guard(pins: [Pin], limits: [Triple]) {
@@ -115,10 +98,5 @@ internal proof fn clear_stands_for_contacts(shape: Shape, contacts: [Contact], p
   require contact.are_placed(shape, contacts, pins)
   claim every other: Vector {
     is_clear(pins, other) == meaning.is_clear(shape, contacts, other)
-  } by {
-    prove every at in 0..pins.size {
-      pins[at].parting(other)
-        == meaning.normal_at(shape, contacts[at].at).dot(meaning.velocity(other, contacts[at].at))
-    }
   }
 }

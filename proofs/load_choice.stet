@@ -54,11 +54,6 @@ internal spec fn are_borne(supports: [Support], loads: [Resultant], balances: [B
   }
 }
 
-proof fn pins_of_all(fixed: [Support], candidates: [Support]) {
-  claim supporting.pins_in(fixed + candidates)
-    == supporting.pins_in(fixed) + supporting.pins_in(candidates)
-}
-
 proof fn pins_of_picks(fixed: [Support], candidates: [Support], chosen: [Size]) {
   require choice.are_positions(chosen, candidates.size)
   claim supporting.pins_in(choice.joined(fixed, candidates, chosen))
@@ -70,25 +65,13 @@ proof fn all_are_picked(fixed: [Support], candidates: [Support], chosen: [Size])
   claim choice.joined(fixed, candidates, chosen) == fixed + candidates
 
   picks_count_up(chosen, candidates.size, candidates.size)
-  prove chosen.size == candidates.size by {
-    if chosen.size > candidates.size {
-      prove chosen[chosen[candidates.size]] == chosen[candidates.size]
-    }
-  }
 }
 
 proof fn picks_count_up(chosen: [Size], count: Int, done: Int) {
   require are_picks(chosen, count), (every at in 0..count { chosen.has(at) }), 0 <= done <= count
   claim done <= chosen.size and every at in 0..done { chosen[at] == at }
 
-  if done > 0 {
-    picks_count_up(chosen, count, done - 1)
-    if chosen.find_where(at => at == done - 1) is some(place) {
-      prove place >= done - 1
-      prove chosen[done - 1] <= done - 1
-      if chosen[done - 1] < done - 1 { prove chosen[chosen[done - 1]] == chosen[done - 1] }
-    }
-  }
+  if done > 0 { picks_count_up(chosen, count, done - 1) }
 }
 
 proof fn more_are_enough(
@@ -112,7 +95,6 @@ proof fn more_are_enough(
     more,
     allowances,
   )
-  picks_are_among(fixed, candidates, fewer, more)
   before = supporting.bearers_of(choice.joined(fixed, candidates, fewer))
   after = supporting.bearers_of(choice.joined(fixed, candidates, more))
   prove every load in loads { meaning.bears(after, load.load) } by {
@@ -123,28 +105,6 @@ proof fn more_are_enough(
 // Where the fixed pins and the fewer picks are, among the fixed pins and more picks.
 spec fn places_of(fixed: Int, fewer: [Size], more: [Size]) -> [Int] {
   range_list(0, fixed) + fewer.map(pick => fixed + (more.find(pick) else 0))
-}
-
-proof fn picks_are_among(fixed: [Support], candidates: [Support], fewer: [Size], more: [Size]) {
-  require are_picks(fewer, candidates.size),
-    are_picks(more, candidates.size),
-    every at in fewer { more.has(at) }
-  claim bearing.are_among(
-    supporting.bearers_of(choice.joined(fixed, candidates, fewer)),
-    supporting.bearers_of(choice.joined(fixed, candidates, more)),
-    places_of(fixed.size, fewer, more),
-  )
-
-  places = places_of(fixed.size, fewer, more)
-  prove places.size == fixed.size + fewer.size
-  prove every at, place in places {
-    if at < fixed.size {
-      place == at
-    } else {
-      fixed.size <= place < fixed.size + more.size
-        and more[place - fixed.size] == fewer[at - fixed.size]
-    }
-  }
 }
 
 proof fn still_needed(
@@ -202,7 +162,6 @@ internal proof fn sufficing_will_do(
   claim suffice(supports, resultants, allowances)
     == meaning.will_do(shape, contacts, general, loads, margin)
 
-  supporting.supports_stand_for_contacts(supports, shape, contacts, general)
   if margin is some(given) {
     margins.allowances_stand_for_margin(
       shape,
@@ -255,7 +214,6 @@ internal proof fn picks_stand_for_candidates(
     )
   } by {
     others = chosen.without(position)
-    prove are_picks(others, offered.size)
     sufficing_will_do(
       choice.joined(fixed, offered, others),
       resultants,

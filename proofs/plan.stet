@@ -25,9 +25,6 @@ proof fn effort_of_a_mix(a: Vector, a_weight: Int, b: Vector, b_weight: Int) {
   require a_weight >= 0, b_weight >= 0
   claim a.times(a_weight).plus(b.times(b_weight)).effort()
     <= a.effort() * a_weight + b.effort() * b_weight
-
-  prove a.times(a_weight).effort() == a.effort() * a_weight
-  prove b.times(b_weight).effort() == b.effort() * b_weight
 }
 
 proof fn sums_of_a_mix(
@@ -50,7 +47,6 @@ proof fn sums_of_a_mix(
 
   if count > 0 {
     sums_of_a_mix(mix, a, a_weight, b, b_weight, count - 1)
-    one_more_force(mix, count)
     one_more_force(a, count)
     one_more_force(b, count)
     effort_of_a_mix(a[count - 1], a_weight, b[count - 1], b_weight)
@@ -122,7 +118,6 @@ internal proof fn mix_is_sound(
     )
   }
 
-  prove meaning.are_within(supporting.bearers_of(supports), forces, mix.cost.value().y)
   sums_of_a_mix(forces, first, a_weight, second, b_weight, forces.size)
   prove forces[..forces.size] == forces
     and first[..forces.size] == first
@@ -139,17 +134,11 @@ internal proof fn mix_is_sound(
 internal proof fn order_is_kept(a: Vector, b: Vector, factor: Int) {
   require factor > 0
   claim a.times(factor).is_after(b.times(factor)) == a.is_after(b)
-
-  prove (a.x * factor - b.x * factor).sign() == (a.x - b.x).sign()
-  prove (a.y * factor - b.y * factor).sign() == (a.y - b.y).sign()
-  prove (a.z * factor - b.z * factor).sign() == (a.z - b.z).sign()
 }
 
 internal proof fn sign_is_kept(vector: Vector, factor: Int) {
   require factor >= 0
   claim vector.times(factor).is_after_zero() == (factor > 0 and vector.is_after_zero())
-
-  if factor > 0 { order_is_kept(vector, Vector { x: 0, y: 0, z: 0 }, factor) }
 }
 
 // Whether a / a_unit is no more than b / b_unit.
@@ -228,9 +217,6 @@ proof fn one_more_offer(prices: Prices, support: Support, at: Int, best: Offer, 
 
     order_is_kept(Vector { x: 0, y: 0, z: 0 }, best.profit.value(), offer_unit)
     order_is_kept(Vector { x: 0, y: 0, z: 0 }, offer.profit.value(), best_unit)
-    prove is_no_more(offer.profit.value(), offer_unit, offer.profit.value(), offer_unit)
-  } else {
-    prove is_no_more(offer.profit.value(), offer_unit, best.profit.value(), best_unit)
   }
 }
 
@@ -254,8 +240,6 @@ proof fn gain_of_a_span(prices: Prices, span: Span, force: Vector) {
 
   mix = span.first.times(span.first_share).plus(span.second.times(span.second_share))
   prove force.times(span.unit) == mix
-  prove force.effort() * span.unit
-    == span.first.effort() * span.first_share + span.second.effort() * span.second_share
   gain_by_saving(prices, force)
   gain_by_saving(prices, span.first)
   gain_by_saving(prices, span.second)
@@ -282,8 +266,6 @@ proof fn span_has_no_excess(prices: Prices, span: Span, force: Vector, rate: Vec
   prove prices.excess(force, rate, unit).times(span.unit)
     == first.times(span.first_share).plus(second.times(span.second_share))
   sign_is_kept(first, span.first_share)
-  sign_is_kept(second, span.second_share)
-  sign_is_kept(prices.excess(force, rate, unit), span.unit)
 }
 
 // The excess over the best offer's profit for each unit of the pin's strength.
@@ -355,8 +337,6 @@ proof fn best_beats_every_force(prices: Prices, support: Support, best: Offer, o
   gap = prices.gain(other.scaled).times(unit).plus(profit.times(-other.unit))
   sign_is_kept(profit.times(-1), unused)
   prove gap.times(strength.top()) == excess.plus(profit.times(-1).times(unused))
-  sign_is_kept(gap, strength.top())
-  prove not gap.is_after_zero()
 }
 
 // Whether the pin can bear the force at this usage, and none gains more for its usage.
@@ -386,7 +366,6 @@ proof fn best_is_unbeaten(
   supporting.borne_in_proportion(support, offered, unit, force, usage, usage, unit)
   span = Span { first: offered, first_share: usage, second: offered, second_share: 0, unit }
   gain_of_a_span(prices, span, force)
-  prove prices.gain(force).times(unit) == best.profit.value().times(usage)
   prove every other: Amount {
     if meaning.can_bear(support.value(), other.scaled, other.unit) {
       is_no_more(prices.gain(other.scaled), other.unit, prices.gain(force), usage)
@@ -451,12 +430,9 @@ proof fn gains_add_up(
 
   claim is_no_more(prices.total_gain(a[..count]), a_usage, prices.total_gain(b[..count]), b_usage)
 
-  if count == 0 {
-    prove prices.total_gain(a[..count]).is_zero() and prices.total_gain(b[..count]).is_zero()
-  } else {
+  if count > 0 {
     gains_add_up(prices, a, a_usage, b, b_usage, count - 1)
     one_more_gain(prices, a, count)
-    one_more_gain(prices, b, count)
     no_more_adds(
       prices.total_gain(a[..count - 1]),
       prices.gain(a[count - 1]),
@@ -494,16 +470,8 @@ proof fn unbeaten_forces_decide(prices: Prices, supports: [Support], forces: [Ve
       not prices.profit_on(meaning.sum_of(trial.forces), cost_of(trial)).is_after_zero()
     }
   } by {
-    prove every at in 0..forces.size {
-      is_no_more(prices.gain(trial.forces[at]), trial.usage, prices.gain(forces[at]), usage)
-    } by {
-      other = Amount { scaled: trial.forces[at], unit: trial.usage }
-      prove prices.is_unbeaten(supports[at], forces[at], usage)
-      prove meaning.can_bear(supports[at].value(), other.scaled, other.unit)
-    }
-
+    // Each pin gains no more for its usage than in the best plan, so nor do they all.
     gains_add_up(prices, trial.forces, trial.usage, forces, usage, forces.size)
-    prove trial.forces[..forces.size] == trial.forces and forces[..forces.size] == forces
     no_gain_no_profit(prices, trial, Trial { forces, usage, unit: 1 })
   }
 }
@@ -528,6 +496,4 @@ proof fn no_gain_no_profit(prices: Prices, trial: Trial, best: Trial) {
   prove best_profit == prices.total_gain(best.forces)
     .plus(Vector { x: 0, y: -prices.unit.value() * best.usage, z: 0 })
   prove not profit.times(best.usage).is_after(best_profit.times(trial.usage))
-  sign_is_kept(best_profit, trial.usage)
-  sign_is_kept(profit, best.usage)
 }

@@ -52,20 +52,12 @@ proof fn units_are_small(supports: [Support], forces: [Wrench], count: Int) {
   if count > 0 {
     units_are_small(supports, forces, count - 1)
     prove size_of(forces[count - 1]) <= offer_limit(supports)
-    product_is_within(
-      wrench.product_of_units(forces, count - 1),
-      unit_limit(supports, count - 1),
-      forces[count - 1].value().unit,
-      offer_limit(supports),
-    )
   }
 }
 
 internal proof fn product_is_within(a: Int, a_limit: Int, b: Int, b_limit: Int) {
   require a.abs() <= a_limit, b.abs() <= b_limit
   claim (a * b).abs() <= a_limit * b_limit
-
-  prove (a * b).abs() == a.abs() * b.abs()
 }
 
 proof fn scaled_offer_is_small(

@@ -90,24 +90,6 @@ proof fn numbers_keep_order(a: Vector, b: Vector, base: Int) {
   claim 0 <= number_of(a, base) < base * base * base
     and 0 <= number_of(b, base) < base * base * base
   claim if a.is_after(b) { number_of(a, base) > number_of(b, base) }
-
-  one_more_digit(a.x, a.y, b.x, b.y, base, base)
-  one_more_digit(a.x * base + a.y, a.z, b.x * base + b.y, b.z, base * base, base)
-}
-
-proof fn one_more_digit(a: Int, a_digit: Int, b: Int, b_digit: Int, limit: Int, base: Int) {
-  require 0 <= a < limit, 0 <= b < limit, 0 <= a_digit < base, 0 <= b_digit < base
-  claim 0 <= a * base + a_digit < limit * base and 0 <= b * base + b_digit < limit * base
-  claim if a > b { a * base + a_digit > b * base + b_digit }
-}
-
-proof fn digit_is_in_range(grid: Grid, top: Int, bottom: Int) {
-  require 0 < bottom <= grid.bottom, top.abs() <= grid.top
-  claim 0 <= grid.digit(top, bottom) < grid.base()
-
-  scaled = top * grid.bottom * grid.bottom
-  plan.product_is_within(top, grid.top, grid.bottom * grid.bottom, grid.bottom * grid.bottom)
-  prove scaled.floor_div(bottom).abs() <= scaled.abs()
 }
 
 proof fn digit_keeps_order(grid: Grid, a: Int, a_bottom: Int, b: Int, b_bottom: Int) {
@@ -115,10 +97,7 @@ proof fn digit_keeps_order(grid: Grid, a: Int, a_bottom: Int, b: Int, b_bottom: 
   claim if a * b_bottom >= b * a_bottom { grid.digit(a, a_bottom) >= grid.digit(b, b_bottom) }
   claim if a * b_bottom > b * a_bottom { grid.digit(a, a_bottom) > grid.digit(b, b_bottom) }
 
-  scale = grid.bottom * grid.bottom
-  plan.product_is_within(a_bottom, grid.bottom, b_bottom, grid.bottom)
   if a * b_bottom > b * a_bottom {
-    prove (a * b_bottom - b * a_bottom) * scale >= scale
     floors_keep_gap(
       a * grid.bottom * grid.bottom,
       a_bottom,
@@ -142,10 +121,7 @@ proof fn floors_keep_gap(a: Int, a_bottom: Int, b: Int, b_bottom: Int, gap: Int)
   claim a.floor_div(a_bottom) >= b.floor_div(b_bottom) + gap
 
   floor = b.floor_div(b_bottom)
-  prove floor * b_bottom <= b
   prove floor * b_bottom * a_bottom <= b * a_bottom
-  prove (floor + gap) * a_bottom * b_bottom <= a * b_bottom
-  prove (floor + gap) * a_bottom <= a
 }
 
 proof fn digits_keep_order(grid: Grid, a: Vector, a_bottom: Int, b: Vector, b_bottom: Int) {
@@ -171,8 +147,6 @@ proof fn digits_compare(grid: Grid, a: Int, a_bottom: Int, b: Int, b_bottom: Int
   claim (grid.digit(a, a_bottom) - grid.digit(b, b_bottom)).sign()
     == (a * b_bottom - b * a_bottom).sign()
 
-  digit_is_in_range(grid, a, a_bottom)
-  digit_is_in_range(grid, b, b_bottom)
   digit_keeps_order(grid, a, a_bottom, b, b_bottom)
   digit_keeps_order(grid, b, b_bottom, a, a_bottom)
 }
@@ -184,7 +158,6 @@ proof fn dot_is_within(a: Vector, a_limit: Int, b: Vector, b_limit: Int) {
   plan.product_is_within(a.x, a.x.abs(), b.x, b_limit)
   plan.product_is_within(a.y, a.y.abs(), b.y, b_limit)
   plan.product_is_within(a.z, a.z.abs(), b.z, b_limit)
-  prove a.norm() * b_limit <= a_limit * b_limit
 }
 
 proof fn share_is_within(frame: Frame, total: Vector, limit: Int) {
@@ -206,8 +179,6 @@ proof fn term_is_within(frame: Frame, target: Target, part: Int, limit: Int) {
 
   (amount, cost) = (frame.amount(target), part_of(frame.a_cost, part))
   share_is_within(frame, target.needed.value(), limit)
-  share_is_within(frame, target.nudge.value(), limit)
-  share_is_within(frame, target.lesser_nudge.value(), limit)
   plan.product_is_within(amount.x, limit * limit * limit, cost, limit)
   plan.product_is_within(amount.y, limit * limit * limit, cost, limit)
   plan.product_is_within(amount.z, limit * limit * limit, cost, limit)
@@ -287,7 +258,6 @@ proof fn rank_follows_profit(frame: Frame, next: Frame, target: Target, limit: I
   (grid, spent, next_spent) =
     (grid_for(limit), frame.spending(target, part), next.spending(target, part))
   spending_is_on_grid(frame, target, part, limit)
-  spending_is_on_grid(next, target, part, limit)
   spending_after_a_pivot(frame, next, target, part)
   if profit > 0 { plan.sign_is_kept(frame.amount(target), profit) }
   digits_keep_order(grid, spent, frame.volume(), next_spent, next.volume())
@@ -320,8 +290,6 @@ proof fn rotation_keeps_potential(frame: Frame, target: Target, limit: Int) {
   prove every part in 0..3 {
     frame.rotated().spending(target, part) == frame.spending(target, part)
   }
-
-  prove frame.rotated().ranks(target, grid_for(limit)) == frame.ranks(target, grid_for(limit))
 }
 
 proof fn potential_falls(
@@ -346,9 +314,6 @@ proof fn potential_falls(
   volume_of_rotations(frame)
   volume_of_rotations(next)
   rotation_keeps_potential(frame, target, limit)
-  rotation_keeps_potential(next, target, limit)
-  rotation_keeps_potential(frame.rotated(), target, limit)
-  rotation_keeps_potential(next.rotated(), target, limit)
   if frame.is_pivot(next, entering, target) {
     step_lowers_potential(frame, next, target, limit)
   } else if frame.rotated().is_pivot(next.rotated(), entering, target) {

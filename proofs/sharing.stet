@@ -191,8 +191,6 @@ proof fn profit_drains_a_stock(frame: Frame, prices: Prices, entering: Plan) {
 
   if not frame.is_drained_by(entering) {
     prove is_a_cost(frame.cost_of(entering.total.value()).times(-1))
-    prove is_a_cost(entering.cost.value().times(frame.volume()))
-    prove prices.saving(entering.total.value()) == frame.cost_of(entering.total.value())
   }
 }
 
@@ -216,8 +214,6 @@ proof fn one_is_first(a: Level, b: Level, c: Level) {
     or (c.runs_out_by(a) and c.runs_out_by(b))
 
   running_out_is_ordered(a, b, c)
-  running_out_is_ordered(b, c, a)
-  running_out_is_ordered(c, a, b)
   running_out_is_ordered(c, b, a)
 }
 
@@ -265,15 +261,6 @@ proof fn some_is_left(first: Level, other: Level, left: Vector, volume: Int) {
   require left.times(volume)
     == other.amount.times(first.drain).plus(first.amount.times(-other.drain))
   claim left.is_zero() or left.is_after_zero()
-
-  plan.sign_is_kept(left.times(-1), volume)
-  if other.drain <= 0 {
-    plan.sign_is_kept(other.amount, first.drain)
-    plan.sign_is_kept(first.amount, -other.drain)
-    prove left.times(volume).is_after_zero()
-  } else {
-    prove not first.amount.times(other.drain).is_after(other.amount.times(first.drain))
-  }
 }
 
 proof fn pivot_is_feasible(frame: Frame, next: Frame, entering: Plan, target: Target) {
@@ -286,7 +273,6 @@ proof fn pivot_is_feasible(frame: Frame, next: Frame, entering: Plan, target: Ta
   shares_after_a_pivot(frame, next, target.lesser_nudge.value())
   volume_of_rotations(next)
   amount_is_not_zero(next.rotated(), target)
-  amount_is_not_zero(next.rotated().rotated(), target)
   first = frame.stock(entering, target)
   some_is_left(
     first,
@@ -308,6 +294,8 @@ proof fn still_feasible(frame: Frame, next: Frame, entering: Plan, target: Targe
 
   volume_of_rotations(frame)
   volume_of_rotations(next)
+
+  // Whichever plan leaves, it's the first of some rotation.
   if frame.is_pivot(next, entering, target) {
     pivot_is_feasible(frame, next, entering, target)
   } else if frame.rotated().is_pivot(next.rotated(), entering, target) {
@@ -331,10 +319,6 @@ internal proof fn balance_by_total(supports: [Support], load: Resultant, trial: 
   if cancelled.equals(exact) {
     wrench.equals_is_transitive(cancelled, exact, load.total.value())
   }
-
-  if cancelled.equals(load.total.value()) {
-    wrench.equals_is_transitive(cancelled, load.total.value(), exact)
-  }
 }
 
 proof fn idle_is_least(supports: [Support], load: Resultant, idle: Sharing) {
@@ -344,16 +328,11 @@ proof fn idle_is_least(supports: [Support], load: Resultant, idle: Sharing) {
     idle.plan.cost.value().is_zero()
   claim meaning.is_least(supporting.bearers_of(supports), load.load, idle.value())
 
-  prove meaning.sum_of(idle.value().forces).is_zero()
-    and meaning.total_effort(idle.value().forces) == 0
-
-  balance_by_total(supports, load, idle.value())
   prove every other: Trial {
     if meaning.is_balance(supporting.bearers_of(supports), load.load, other) {
       not meaning.is_cheaper(other, idle.value())
     }
   } by {
-    balance_by_total(supports, load, other)
     prove meaning.total_effort(other.forces) >= 0
   }
 }
@@ -379,7 +358,6 @@ proof fn side_saves_nothing(supports: [Support], prices: Prices, at: Int, side: 
     meaning.can_bear(support.value(), trial.forces[other], usage)
   }
 
-  prove meaning.are_within(supporting.bearers_of(supports), trial.forces, trial.usage)
   prove meaning.sum_of(trial.forces) == limit
   prove not prices.profit_on(limit, plan.cost_of(trial)).is_after_zero()
 }
@@ -395,8 +373,6 @@ proof fn nothing_is_made_up(supports: [Support], load: Resultant, prices: Prices
     side_saves_nothing(supports, prices, at, -1)
     contact.limits_decide_motion(support.pin, motion)
   }
-
-  prove load.total.value().scaled.dot(motion) <= 0
 }
 
 // Every balance saves the same, and this one costs just that much.
@@ -417,7 +393,6 @@ proof fn no_profit_is_least(supports: [Support], load: Resultant, frame: Frame, 
     nothing_is_made_up(supports, load, best.prices)
     cost = best.plan.cost.value()
     prove best.prices.saving(needed) == cost and cost.x == 0
-    prove meaning.sum_of(best.value().forces) == needed.times(frame.volume())
     balance_by_total(supports, load, best.value())
     prove meaning.is_balance(supporting.bearers_of(supports), load.load, best.value())
     prove every other: Trial {
@@ -441,6 +416,5 @@ proof fn costs_no_less(prices: Prices, needed: Vector, unit: Int, trial: Trial) 
 
   sum = meaning.sum_of(trial.forces)
   prove prices.saving(sum).times(unit) == prices.saving(needed).times(trial.unit)
-  prove not prices.saving(sum).is_after(plan.cost_of(trial).times(prices.unit.value()))
   plan.order_is_kept(prices.saving(sum), plan.cost_of(trial).times(prices.unit.value()), unit)
 }

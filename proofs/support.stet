@@ -111,9 +111,6 @@ proof fn sides_are_exerted(pin: Pin) {
 proof fn in_proportion(force: Vector, other: Vector, above: Int, below: Int) {
   require above >= 0, below > 0, other.times(below) == force.times(above)
   claim other.effort() * below == force.effort() * above
-
-  prove other.x.abs() * below == force.x.abs() * above
-  prove other.y.abs() * below == force.y.abs() * above
 }
 
 proof fn exerted_in_proportion(pin: Pin, force: Vector, other: Vector, above: Int, below: Int) {
@@ -141,10 +138,8 @@ proof fn scaled_to_full(strength: Fraction, direction: Vector, force: Amount) {
   }
 
   above = force.unit * strength.top()
-  prove force.scaled.times(below) == direction.times(above)
   in_proportion(direction, force.scaled, above, below)
   prove force.scaled.effort() * strength.bottom() == above
-  prove force.scaled.effort() > 0
   wrench.equals_is_transitive(
     Amount { scaled: force.scaled, unit: force.scaled.effort() },
     Amount { scaled: force.scaled.times(strength.bottom()), unit: above },
@@ -193,7 +188,6 @@ internal proof fn sum_is_borne(support: Support, a: Vector, a_usage: Int, b: Vec
     cone_by_sweeps(support.pin, a)
     cone_by_sweeps(support.pin, b)
     cone_by_sweeps(support.pin, a.plus(b))
-    prove exerts(support.pin, a.plus(b))
   }
 
   prove a.plus(b).effort() * support.strength.bottom()
@@ -290,6 +284,8 @@ internal proof fn extremes_span(support: Support, force: Vector) {
   cone_by_sweeps(pin, left)
   cone_by_sweeps(pin, right)
   prove has_along(support.extremes, left) and has_along(support.extremes, right)
+
+  // A force along a side of the cone needs no second direction.
   if sweep(right, force) == 0 {
     side_spans(pin, right, force)
   } else if sweep(force, left) == 0 {
@@ -313,9 +309,7 @@ proof fn side_spans(pin: Pin, side: Vector, force: Vector) {
   claim span_along(side, push_of(pin, force), push_of(pin, side)).gives(force)
 
   (above, below) = (push_of(pin, force), push_of(pin, side))
-  prove force.x * below == side.x * above and force.y * below == side.y * above
   torque_follows(pin, force, below, side, above, side, 0)
-  in_proportion(side, force, above, below)
 }
 
 proof fn torque_follows(
@@ -346,8 +340,6 @@ proof fn axes_bound_quadrant(pin: Pin, turns: Int) {
   claim is_in_quadrant(start, turns) and is_in_quadrant(end, turns)
   claim every force: Vector {
     is_in_quadrant(force, turns) == (sweep(start, force) >= 0 and sweep(force, end) >= 0)
-  } by {
-    cases turns
   }
 }
 
@@ -395,8 +387,6 @@ proof fn pair_spans(pin: Pin, first: Vector, second: Vector, force: Vector, turn
 
   (a, b, unit) = (sweep(force, second), sweep(first, force), sweep(first, second))
   torque_follows(pin, force, unit, first, a, second, b)
-  prove force.x.abs() * unit == first.x.abs() * a + second.x.abs() * b
-  prove force.y.abs() * unit == first.y.abs() * a + second.y.abs() * b
 }
 
 // An extreme that points this way, scaled to be the direction itself.
@@ -404,11 +394,6 @@ internal proof fn direction_is_spanned(support: Support, direction: Vector) {
   require support.has_direction(direction)
   claim any extreme in support.extremes {
     span_to(extreme.value().scaled, direction).gives(direction)
-  }
-
-  if support.extremes.first_where(force => is_along(force.value().scaled, direction))
-      is some(extreme) {
-    prove span_to(extreme.value().scaled, direction).gives(direction)
   }
 }
 
@@ -432,9 +417,6 @@ internal proof fn side_is_borne(support: Support, side: Int) {
   claim meaning.can_bear(support.value(), limit, limit.effort() * support.strength.bottom())
 
   sides_are_exerted(support.pin)
-  usage = limit.effort() * support.strength.bottom()
-  prove usage >= 0
-  prove usage <= usage * support.strength.top()
 }
 
 internal proof fn supports_stand_for_contacts(
@@ -459,7 +441,6 @@ internal proof fn borne_force_allows(support: Support, force: Vector, usage: Int
     prove exerts(pin, force)
     sides_are_exerted(pin)
     cone_by_sweeps(pin, force)
-    cone_by_sweeps(pin, left)
     cone_by_sweeps(pin, right)
     contact.limits_decide_motion(pin, motion)
     if sweep(right, force) == 0 {

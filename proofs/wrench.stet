@@ -6,8 +6,6 @@ internal proof fn equal_sums(sum: Amount, a: Amount, like_a: Amount, b: Amount, 
   require sum.equals(a.plus(b)), a.equals(like_a), b.equals(like_b), a.unit > 0, b.unit > 0
   claim sum.equals(like_a.plus(like_b))
 
-  prove a.plus(b).equals(like_a.plus(like_b))
-
   equals_is_transitive(sum, a.plus(b), like_a.plus(like_b))
 }
 
