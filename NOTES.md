@@ -46,15 +46,17 @@
 - `choose_with_margin` starts from the picks of `choose`. It blocks each slip with the candidate
   that has the greatest press, friction included, or the earliest of those that tie. Then it drops
   the spare picks, earliest first.
-- `choose_for_loads` starts from the picks of `choose_with_margin`, if there's a margin. For each load
-  in turn, it adds the candidate that could resist hardest, strength included, or the earliest of
-  those that tie. From 16 picks on, it adds several at once. Then it drops the spare ones, earliest first.
+- `choose_for_loads` starts from the picks of `choose_with_margin`, if there's a margin. For each
+  load in turn, it adds the candidate that could resist hardest, strength included, or the earliest
+  of those that tie. From 16 picks on, it adds several at once. Then it drops the spare ones,
+  earliest first.
 - A refusal names the first bad contact, and contacts come before candidates. A bad candidate is
   refused even if it wouldn't have been needed.
 - A general strength of 0 or less is refused even if every contact has its own.
 - When choosing for loads, a margin of 0 asks for the shape to be held, and no margin doesn't.
 - Without a load, forces are scaled so that the largest x or y among them is 1 or -1. A motion is
-  scaled so that its turn is 1 or -1, or if it's a plain slide, so that the larger of its x and y is.
+  scaled so that its turn is 1 or -1, or if it's a plain slide, so that the larger of its x and y
+  is.
 - Of the balances that rule 14 allows, any one may be returned, so like pins may bear unlike shares.
 - Of the escapes that rule 10 allows, any one may be returned. So a slide may run along some pins
   while another gets clear. A loose motion may be any that slips, even a turn where a slide would.

@@ -6,7 +6,6 @@
 
 part proofs/progress, proofs/sharing
 
-import arrays
 import big { Integer }
 import ./contact
 import ./fraction { Fraction }
@@ -129,15 +128,10 @@ fn Basis.admit(edit self, take entering: Plan, target: Target) {
     and (@c == old @c or @c == old entering)
 
   proof a_stock_runs_out(@value(), entering, target)
-  [a, b, c] = arrays.map(@normals(), normal => Stock {
-    amount: Triple {
-      x: target.needed.dot(normal),
-      y: target.nudge.dot(normal),
-      z: target.lesser_nudge.dot(normal),
-    },
-    drain: entering.total.dot(normal),
-  })
-
+  normals = @normals()
+  a = Stock(normals[0], entering, target)
+  b = Stock(normals[1], entering, target)
+  c = Stock(normals[2], entering, target)
   prove a.value() == @value().stock(entering, target)
   prove b.value() == @value().rotated().stock(entering, target)
   prove c.value() == @value().rotated().rotated().stock(entering, target)
@@ -155,6 +149,16 @@ fn Basis.admit(edit self, take entering: Plan, target: Target) {
 
 // A plan's share of each part of the target, and how fast a new plan uses that up.
 data Stock { amount: Triple, drain: Integer }
+
+fn Stock.new(normal: Triple, entering: Plan, target: Target) -> Stock {
+  amount = Triple {
+    x: target.needed.dot(normal),
+    y: target.nudge.dot(normal),
+    z: target.lesser_nudge.dot(normal),
+  }
+
+  Stock { amount, drain: entering.total.dot(normal) }
+}
 
 // Whether this stock runs out, and no later than the other does.
 fn Stock.runs_out_by(self, other: Stock) -> Bool {
@@ -174,7 +178,8 @@ fn Basis.mix_for(self, total: Triple) -> Plan {
     if @is_sound(supports) and @value().spans(total.value()) { result.is_sound(supports) }
   }
 
-  [a, b, c] = arrays.map(@normals(), normal => total.dot(normal))
+  normals = @normals()
+  (a, b, c) = (total.dot(normals[0]), total.dot(normals[1]), total.dot(normals[2]))
   prove a.value() == @value().share_of(total.value())
   prove b.value() == @value().rotated().share_of(total.value())
   prove c.value() == @value().rotated().rotated().share_of(total.value())
