@@ -1,10 +1,10 @@
 # Notes
 
 ## Open questions about the spec
-- The ticket on loads lets any contact have its own strength, and also says that old programs still
-  compile. A new field in `Contact` would break each program that takes one apart, as in
-  `Contact { at, friction } = pin`. So the strength is in a `RatedContact`, which holds a contact,
-  and the calls without loads are given that contact. Would you rather have the field?
+- The ticket on measured pins doesn't say what happens when a contact's nearest point is a corner.
+  Checking would refuse it there, and any other point wouldn't be the nearest, so snapping refuses
+  it. That's so even if a point inside a later edge is just as near, since the lowest-numbered edge
+  wins a tie. Would you rather have that other point?
 
 ## Rules that must always hold
 1. An escape motion really moves the shape, and presses into no contact at its first instant.
@@ -36,6 +36,13 @@
     one. None of them is spare. I'm only told that no picks would do if all of them together won't.
 17. A strength of 0 or less is refused, after every other refusal. The general one comes first, then
     the contacts' and then the candidates'.
+18. A snapped contact is exactly on the outline and within the tolerance of where I measured it, and
+    no point of the outline is nearer. Of equally near points, it's on the lowest-numbered edge.
+19. Snapped contacts keep their order, friction and strength, and checking and choosing never refuse
+    them for where they are.
+20. A contact that checking accepts is snapped unchanged, at any tolerance of 0 or more.
+21. A negative tolerance is refused first. Otherwise snapping only refuses the first contact that's
+    farther from the outline than the tolerance, or whose nearest point is a corner.
 
 ## Other rules that a user would notice
 - An outline may end by repeating its first corner. Any other repeated corner is refused.
@@ -52,6 +59,8 @@
   earliest first.
 - A refusal names the first bad contact, and contacts come before candidates. A bad candidate is
   refused even if it wouldn't have been needed.
+- A contact that's beyond the tolerance is refused as too far, even if it's nearest to a corner.
+- In a tie for the nearest point, a corner counts as being on both of its edges.
 - A general strength of 0 or less is refused even if every contact has its own.
 - When choosing for loads, a margin of 0 asks for the shape to be held, and no margin doesn't.
 - Without a load, forces are scaled so that the largest x or y among them is 1 or -1. A motion is
