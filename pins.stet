@@ -15,6 +15,7 @@ import ./meaning
 import ./point
 import ./shape
 import ./slip
+import ./snapping
 import ./support
 import ./verdict
 
@@ -40,6 +41,9 @@ pub type BadStrength = support.BadStrength
 pub type Balance = bearing.Balance
 pub type LoadVerdict = bearing.LoadVerdict
 pub type LoadChoice = load_choice.LoadChoice
+pub type BadTolerance = snapping.BadTolerance
+pub type BadSnap = snapping.BadSnap
+pub type SnapFault = snapping.SnapFault
 
 // Decides whether the contacts stop every small slide and turn. It returns a motion that escapes
 // them, or else a force for each contact, such that all of the forces balance. The motion is a
@@ -355,4 +359,12 @@ pub fn choose_for_loads(
   }
 
   answer
+}
+
+// Moves each measured contact to the nearest point of the outline, by at most the tolerance, so
+// that it can be checked or chosen. Of equally near points, it takes the one on the lowest-numbered
+// edge. It refuses a contact that would land on a corner. Friction is left for checking to judge.
+pub fn snap(shape: Shape, contacts: [Contact], tolerance: Fraction) -> List<Contact>
+    fails BadTolerance | BadSnap {
+  snapping.snap_all(shape, contacts, tolerance)
 }

@@ -1,0 +1,125 @@
+// Snaps measured contacts whose nearest points were worked out by hand.
+
+import pins { BadContact, BadSnap, BadTolerance, Contact, Fraction, Point, Shape }
+
+fn number(text: Str) -> Fraction { Fraction.parse(text.trim()) else panic("that's a number") }
+
+// Reads points that are written as "0 0, 1.5 2".
+fn points(text: Str) -> List<Point> {
+  text.split(',').map(pair => {
+    (x, some(y)) = pair.trim().cut(' ') else panic("a point has two numbers")
+    Point(number(x), number(y))
+  })
+}
+
+fn pins_at(text: Str, friction: Fraction = Fraction(0)) -> List<Contact> {
+  points(text).map(at => Contact { at, friction })
+}
+
+fn plate() -> Shape { Shape(points("0 0, 100 0, 100 60, 0 60")) }
+
+fn bracket() -> Shape { Shape(points("0 0, 60 0, 60 20, 20 20, 20 40, 0 40")) }
+
+const hundredth = Fraction(1, 100)
+
+test "contacts inside and outside a sloping edge move exactly onto it, and keep their friction" {
+  triangle = Shape(points("0 0, 30 0, 0 10"))
+  friction = each(Fraction(0), Fraction(3, 10))
+  measured = pins_at("10 6.667", friction) + pins_at("10 6.666")
+  moved = pins.snap(triangle, measured, hundredth)
+  expect moved == pins_at("9.9999 6.6667", friction) + pins_at("10.0002 6.6666")
+  expect pins.check(triangle, moved) is :escapes(_)
+  expect pins.check(triangle, [measured[each(0, 1)]]) fails BadContact { fault: :off_boundary, .. }
+}
+
+test "a contact may move by exactly the tolerance, in a straight line, but no more" {
+  triangle = Shape(points("0 0, 40 0, 0 30"))
+  measured = pins_at("20.03 15.04")
+  expect pins.snap(triangle, measured, number("0.05")) == pins_at("20 15")
+  expect pins.snap(triangle, measured, number("0.049")) fails BadSnap {
+    position: 0,
+    fault: :too_far,
+  }
+}
+
+test "a contact in the middle of a strip moves to the lower-numbered face" {
+  measured = pins_at("50 1, 50 1.5")
+  expect pins.snap(Shape(points("0 0, 100 0, 100 2, 0 2")), measured, Fraction(5))
+    == pins_at("50 0, 50 2")
+  expect pins.snap(Shape(points("100 2, 0 2, 0 0, 100 0")), measured, Fraction(5))
+    == pins_at("50 2, 50 2")
+}
+
+test "a contact that's in line with an edge, but far beyond its end, is too far" {
+  expect pins.snap(bracket(), pins_at("30 20.001, 8 20.001, 30 -5"), hundredth) fails BadSnap {
+    position: 1,
+    fault: :too_far,
+  }
+}
+
+test "contacts that were measured on a tilted plate can be checked, and a candidate chosen" {
+  tilted = Shape(points("0 0, 59.088 10.419, 55.616 30.115, -3.473 19.696"))
+  measured = pins_at("44.316 7.814, 40.844 27.510, 11.299 22.301, -2.605 14.772")
+  contacts = pins.snap(tilted, measured, number("0.001"))
+  candidates = pins.snap(tilted, pins_at("57.352 20.267"), number("0.001"))
+  expect contacts.size == 4 and candidates == pins_at("57.352 20.267")
+  expect pins.check_with_margin(tilted, contacts, hundredth) is :loose(_)
+  expect pins.choose_with_margin(tilted, contacts, candidates, hundredth) is :held(chosen, _)
+    and chosen == [0]
+}
+
+test "at a tolerance of 0, only a contact that's already on the outline comes back" {
+  exact = pins_at("20 0", Fraction(each(0, -1)))
+  expect pins.snap(plate(), exact, Fraction(0)) == exact
+  expect pins.snap(plate(), [], Fraction(0)).is_empty()
+  expect pins.snap(plate(), pins_at("20 0.001"), Fraction(0)) fails BadSnap {
+    position: 0,
+    fault: :too_far,
+  }
+}
+
+test "a negative tolerance is refused before any contact" {
+  contacts = pins_at("50 30")[..each(0, 1)]
+  expect pins.snap(plate(), contacts, Fraction(-1)) fails BadTolerance.negative
+}
+
+test "a contact that would land on a corner is refused, unless it's too far anyway" {
+  near = pins_at(each("0 0", "-0.003 -0.004", "60 20.005", "19.999 19.999"))
+  far = pins_at("-3 -4")
+  expect pins.snap(bracket(), pins_at("30 0") + near + far, hundredth) fails BadSnap {
+    position: 1,
+    fault: :nearest_to_corner,
+  }
+
+  expect pins.snap(bracket(), far + near, hundredth) fails BadSnap { position: 0, fault: :too_far }
+}
+
+test "a contact is refused at a corner that the outline runs straight through, but not beside it" {
+  wedge = Shape(points("0 0, 5 0, 10 0, 0 10"))
+  expect pins.snap(wedge, pins_at("4.999 0.002, 0.001 0.002"), hundredth)
+    == pins_at("4.999 0, 0 0.002")
+  expect pins.snap(wedge, pins_at("5 0.002"), hundredth) fails BadSnap {
+    position: 0,
+    fault: :nearest_to_corner,
+  }
+}
+
+test "when a corner ties with a point inside an edge, the lowest-numbered edge decides" {
+  // The notch's tip at (5, 2) and the base at (5, 0) are both 1 away.
+  measured = pins_at("5 1")
+  expect pins.snap(Shape(points("0 0, 10 0, 10 9, 5 2, 0 9")), measured, Fraction(1))
+    == pins_at("5 0")
+  tip_first = Shape(points(each("5 2, 0 9, 0 0, 10 0, 10 9", "10 9, 5 2, 0 9, 0 0, 10 0")))
+  expect pins.snap(tip_first, measured, Fraction(1)) fails BadSnap {
+    position: 0,
+    fault: :nearest_to_corner,
+  }
+}
+
+test "a refusal says which contact it was, and why" {
+  expect "{BadTolerance.negative}" == "the tolerance is negative"
+  expect "{BadSnap { position: 1, fault: :too_far }}"
+    == "contact 1 is farther from the outline than the tolerance"
+  expect "{BadSnap { position: 0, fault: :nearest_to_corner }}"
+    == "contact 0 would land exactly on a corner"
+}
