@@ -368,3 +368,10 @@ pub fn snap(shape: Shape, contacts: [Contact], tolerance: Fraction) -> List<Cont
     fails BadTolerance | BadSnap {
   snapping.snap_all(shape, contacts, tolerance)
 }
+
+// The same as `snap`, for contacts that bear loads. Strengths are left for checking to judge too.
+pub fn snap_rated(shape: Shape, contacts: [RatedContact], tolerance: Fraction) -> List<RatedContact>
+    fails BadTolerance | BadSnap {
+  moved = snap(shape, support.contacts_of(contacts), tolerance)
+  List.filled_by(contacts.size, at => RatedContact { ..contacts[at], contact: moved[at] })
+}

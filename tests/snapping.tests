@@ -1,6 +1,9 @@
 // Snaps measured contacts whose nearest points were worked out by hand.
 
-import pins { BadContact, BadSnap, BadTolerance, Contact, Fraction, Point, Shape }
+import pins {
+  BadContact, BadSnap, BadStrength, BadTolerance, Contact, Fraction, Load, Point, Push,
+  RatedContact, Shape,
+}
 
 fn number(text: Str) -> Fraction { Fraction.parse(text.trim()) else panic("that's a number") }
 
@@ -114,6 +117,36 @@ test "when a corner ties with a point inside an edge, the lowest-numbered edge d
     position: 0,
     fault: :nearest_to_corner,
   }
+}
+
+fn rated_at(text: Str, strength: Fraction? = none) -> List<RatedContact> {
+  pins_at(text).map(contact => RatedContact { contact, strength })
+}
+
+test "contacts keep their own strengths, and bear a load once they're moved" {
+  measured = rated_at("20 -0.004", Fraction(50)) + rated_at("80 0.003, 0 30")
+  moved = pins.snap_rated(plate(), measured, hundredth)
+  expect moved == rated_at("20 0", Fraction(50)) + rated_at("80 0, 0 30")
+  weight = Load { pushes: [Push { at: Point.whole(50, 30), x: Fraction(0), y: Fraction(-100) }] }
+  expect pins.check_load(plate(), moved, Fraction(100), weight) is :borne(balance)
+    and balance.usage == Fraction(1)
+}
+
+test "a bad strength is kept, for checking to refuse" {
+  strength = Fraction(each(0, -1))
+  moved = pins.snap_rated(plate(), rated_at("20 0.001", strength), hundredth)
+  expect moved == rated_at("20 0", strength)
+  expect pins.check_load(plate(), moved, Fraction(1), Load {}) fails BadStrength.contact(0)
+}
+
+test "contacts with strengths are refused just as plain ones are" {
+  measured = rated_at("20 0.001, 50 30")
+  expect pins.snap_rated(plate(), measured, hundredth) fails BadSnap {
+    position: 1,
+    fault: :too_far,
+  }
+
+  expect pins.snap_rated(plate(), measured[..each(0, 2)], Fraction(-1)) fails BadTolerance.negative
 }
 
 test "a refusal says which contact it was, and why" {
