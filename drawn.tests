@@ -5,8 +5,12 @@ import ./pins { Contact, Fraction, Load, Motion, Point, Push }
 
 // The package gets the model's points shrunk and moved, which changes no verdict, so that their
 // coordinates have a mix of denominators.
-pub fn point_of(pair: Pair) -> Point {
-  Point(Fraction(pair.0, 12).add(Fraction(1, 7)), Fraction(pair.1, 12).sub(Fraction(5, 2)))
+pub fn point_of(pair: Pair) -> Point { point_over(pair, 1) }
+
+// The same, for the model's point at `pair / unit`.
+pub fn point_over(pair: Pair, unit: Int) -> Point {
+  (x, y) = (Fraction(pair.0, 12 * unit), Fraction(pair.1, 12 * unit))
+  Point(x.add(Fraction(1, 7)), y.sub(Fraction(5, 2)))
 }
 
 pub fn contact_of(touch: Touch) -> Contact {

@@ -258,3 +258,26 @@ pub fn least_loose_margin(corners: [Pair], touches: [Touch]) -> Pair {
 
   least
 }
+
+// A point of the outline at `scaled / unit`, whose distance from some other is the square root of
+// `square / unit²`.
+pub data Landing { scaled: Pair, square: Int, unit: Int }
+
+pub fn Landing.is_nearer(self, other: Landing) -> Bool {
+  i128(@square) * other.unit * other.unit < i128(other.square) * @unit * @unit
+}
+
+// Returns each edge's nearest point, in the edges' order, and keeps those that no other beats.
+pub fn nearest_points(corners: [Pair], measured: Pair) -> List<Landing> {
+  landings = List.filled_by(corners.size, edge => {
+    (from, to) = edge_ends(corners, edge)
+    along = minus(to, from)
+    unit = dot(along, along)
+    share = dot(minus(measured, from), along).clamp(0, unit)
+    scaled = (from.0 * unit + along.0 * share, from.1 * unit + along.1 * share)
+    gap = minus(scaled, (measured.0 * unit, measured.1 * unit))
+    Landing { scaled, square: dot(gap, gap), unit }
+  })
+
+  landings.filter(landing => not landings.any(other => other.is_nearer(landing)))
+}
