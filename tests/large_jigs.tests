@@ -2,7 +2,7 @@
 
 import big { Integer }
 import math { tau }
-import pins { BadContact, Contact, Fraction, Load, Point, Push, RatedContact, Shape }
+import pins { BadContact, BadSnap, Contact, Fraction, Load, Point, Push, RatedContact, Shape }
 import random
 
 fn exactly(number: F64) -> Fraction { Fraction.from_float(number) else panic("it's finite") }
@@ -191,4 +191,29 @@ test "a load that a thousand candidates can't bear is found out quickly" {
   expect pins.choose_for_loads(shape, [], below, Fraction(1), [weight]) is :overloaded(0, usage)
     and usage == Fraction(1_001, 1_000)
   expect pins.choose_for_loads(shape, [], below, Fraction(1), cuts(1.0)) is :gives_way(0, _)
+}
+
+fn to_three_decimals(number: Fraction) -> Fraction {
+  text = (number.to_float() else panic("it's small")).to_fixed(3)
+  Fraction.parse(text) else panic("that's a decimal")
+}
+
+test "a thousand measured contacts are snapped onto a gear of a thousand corners" {
+  shape = Shape(gear(1_000))
+  measured = middles(shape).map(touch => Contact {
+    at: Point(to_three_decimals(touch.at.x()), to_three_decimals(touch.at.y())),
+  })
+
+  moved = pins.snap(shape, measured, Fraction(1, 1_000))
+  expect pins.check_with_margin(shape, moved, Fraction(1, 100)) is :held(forces)
+    and forces.size == 1_000
+}
+
+test "a shift of one part in 10^400 decides a contact's edge, and whether it's too far" {
+  square = Shape([(0, 0), (2, 0), (2, 2), (0, 2)].map(((x, y)) => Point.whole(x, y)))
+  shift = Fraction.ratio(Integer.from_int(1), Integer.from_int(10).pow(400))
+  measured = [Contact { at: Point(Fraction(1), Fraction(1).add(shift)) }]
+  gap = Fraction(1).sub(shift)
+  expect pins.snap(square, measured, gap) == [Contact { at: Point.whole(1, 2) }]
+  expect pins.snap(square, measured, gap.sub(shift)) fails BadSnap { position: 0, fault: :too_far }
 }
