@@ -2,6 +2,7 @@
 
 import big { Integer }
 import ./fraction { Fraction }
+import ./plane { Length }
 import ./point { Edge, Point }
 import ./shape { Shape }
 import ./triple { Triple }
@@ -17,6 +18,8 @@ internal fn Distance.new(length: Fraction) -> Distance {
 }
 
 internal fn Distance.is_less(self, other: Distance) -> Bool {
+  claim result == (plane.compare(@value(), other.value()) < 0)
+
   @above.mul(other.below).compare(other.above.mul(@below)) < 0
 }
 
@@ -40,6 +43,10 @@ internal fn on_outline(shape: Shape, point: Point) -> Spot {
 }
 
 fn on_edge(edge: Edge, point: Point) -> Spot {
+  claim result.is_nearest_on(edge, point)
+
+  proof plane.nearest_by_signs(edge.from.value(), edge.to.value(), point.value())
+
   // These say how far the point is past the edge's start, and short of its end.
   along = edge.from.direction_to(edge.to)
   past = edge.from.direction_to(point).dot(along)
@@ -51,7 +58,21 @@ fn on_edge(edge: Edge, point: Point) -> Spot {
 }
 
 fn spot_at(scaled: Triple, is_corner: Bool, point: Point) -> Spot {
+  claim result.scaled == scaled and result.is_corner == is_corner
+  claim result.distance.value() == plane.distance(point.value(), scaled.value())
+
   step = scaled.times(point.scaled.z).plus(point.scaled.times(scaled.z).neg())
   unit = scaled.z.mul(point.scaled.z)
   Spot { scaled, is_corner, distance: Distance { above: step.dot(step), below: unit.mul(unit) } }
+}
+
+internal spec fn Distance.value(self) -> Length {
+  Length { above: @above.value(), below: @below.value() }
+}
+
+internal spec fn Spot.is_nearest_on(self, edge: Edge, point: Point) -> Bool {
+  (at, from, to) = (@scaled.value(), edge.from.value(), edge.to.value())
+  plane.is_nearest_on(at, from, to, point.value())
+    and @distance.value() == plane.distance(point.value(), at)
+    and if @is_corner { at == from or at == to } else { plane.is_between(at, from, to) }
 }

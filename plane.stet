@@ -3,7 +3,7 @@
 // A Vector whose z is positive stands for the point (x / z, y / z). Its numbers have no limit, so
 // "any point: Vector" covers every point that fractions can express.
 
-part proofs/plane
+part proofs/distance, proofs/plane
 
 import ./triple { Vector }
 
@@ -53,4 +53,44 @@ internal spec fn segments_meet(a: Vector, b: Vector, c: Vector, d: Vector) -> Bo
     or any point: Vector {
       point.z > 0 and is_between(point, a, b) and is_between(point, c, d)
     }
+}
+
+// Whether the point is on the segment, counting its ends.
+internal spec fn is_on(point: Vector, from: Vector, to: Vector) -> Bool {
+  point.z > 0 and (is_between(point, from, to) or order(point, from) == 0 or order(point, to) == 0)
+}
+
+// A length, whose square is `above / below`.
+internal spec data Length { above: Int, below: Int }
+
+// The straight-line distance between two points.
+internal spec fn distance(from: Vector, to: Vector) -> Length {
+  opaque
+
+  claim if from.z > 0 and to.z > 0 { result.below > 0 }
+
+  unit = from.z * to.z
+  Length { above: step(from, to).dot(step(from, to)), below: unit * unit }
+}
+
+// -1, 0 or 1, as the first length is less than, equal to or greater than the second.
+internal spec fn compare(a: Length, b: Length) -> Int {
+  opaque
+
+  claim -1 <= result <= 1
+
+  (a.above * b.below - b.above * a.below).sign()
+}
+
+// Whether the spot is on the segment, and every other place on it is farther from the point.
+internal spec fn is_nearest_on(spot: Vector, from: Vector, to: Vector, point: Vector) -> Bool {
+  opaque
+
+  claim not result or is_on(spot, from, to)
+
+  is_on(spot, from, to) and every other: Vector {
+    if is_on(other, from, to) {
+      order(spot, other) == 0 or compare(distance(point, spot), distance(point, other)) < 0
+    }
+  }
 }
