@@ -7,6 +7,7 @@
 import ./contact { BadContact, Contact, Fault, Role }
 import ./fraction { Fraction }
 import ./load { Load, Push }
+import ./plane
 import ./point { Point }
 import ./shape { Shape }
 import ./support { BadStrength, RatedContact }
@@ -320,5 +321,35 @@ internal spec fn names_first_weak(
     :contact(position) => is_first_weak(general, contacts, position)
     :candidate(position) =>
       are_strong(general, contacts) and is_first_weak(general, candidates, position)
+  }
+}
+
+internal spec fn is_on_edge(shape: Shape, edge: Int, spot: Vector) -> Bool {
+  0 <= edge < shape.edges.size
+    and plane.is_on(spot, shape.edges[edge].from.value(), shape.edges[edge].to.value())
+}
+
+// Whether a spot on one edge is to be taken over another. It's nearer to the point, or else it's as
+// near, and is on a lower-numbered edge or in the same place.
+internal spec fn is_preferred(
+  point: Point,
+  edge: Int,
+  spot: Vector,
+  rival: Int,
+  other: Vector,
+) -> Bool {
+  sign = plane.compare(plane.distance(point.value(), spot), plane.distance(point.value(), other))
+  sign < 0 or (sign == 0 and (edge < rival or plane.order(spot, other) == 0))
+}
+
+// Whether the spot is on the outline, and is to be taken over every point of every edge.
+internal spec fn is_nearest(shape: Shape, point: Point, spot: Vector) -> Bool {
+  opaque
+  any edge in 0..shape.edges.size {
+    is_on_edge(shape, edge, spot) and every rival in 0..shape.edges.size {
+      every other: Vector {
+        if is_on_edge(shape, rival, other) { is_preferred(point, edge, spot, rival, other) }
+      }
+    }
   }
 }

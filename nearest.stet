@@ -1,11 +1,15 @@
 // Finds the point of an outline that's nearest to a given one, by straight-line distance.
 
+part proofs/nearest
+
 import big { Integer }
 import ./fraction { Fraction }
+import ./meaning
+import ./outline
 import ./plane { Length }
 import ./point { Edge, Point }
 import ./shape { Shape }
-import ./triple { Triple }
+import ./triple { Triple, Vector }
 
 // A distance, whose square is `above / below`. The distance itself is seldom a fraction.
 internal data Distance { above: Integer, below: Integer }
@@ -28,17 +32,48 @@ internal fn Distance.is_less(self, other: Distance) -> Bool {
 internal data Spot { scaled: Triple, is_corner: Bool, distance: Distance }
 
 internal fn Spot.point(self) -> Point {
-  Point(Fraction.ratio(@scaled.x, @scaled.z), Fraction.ratio(@scaled.y, @scaled.z))
+  proved require @scaled.z.value() > 0
+  claim plane.order(@scaled.value(), result.value()) == 0
+
+  (x, y) = (Fraction.ratio(@scaled.x, @scaled.z), Fraction.ratio(@scaled.y, @scaled.z))
+  point = Point(x, y)
+  proof {
+    (spot, at) = (@scaled.value(), point.value())
+    fraction.equal_ratios(x, spot.x, spot.z, at.x, at.z)
+    fraction.equal_ratios(y, spot.y, spot.z, at.y, at.z)
+  }
+
+  point
 }
 
 // Of equally near points, this returns the one on the lowest-numbered edge.
 internal fn on_outline(shape: Shape, point: Point) -> Spot {
-  var best = on_edge(shape.edges[0], point)
-  for position in 1..shape.edges.size {
-    spot = on_edge(shape.edges[position], point)
-    if spot.distance.is_less(best.distance) { best = spot }
+  spec at = result.scaled.value()
+  claim at.z > 0 and meaning.is_nearest(shape, point, at)
+  claim result.distance.value() == plane.distance(point.value(), at)
+  claim if result.is_corner {
+    any corner in shape.corners { corner.value() == at }
+  } else {
+    any edge in shape.edges { plane.is_between(at, edge.from.value(), edge.to.value()) }
   }
 
+  proof outline.are_apart(shape.corners, 0, 0)
+  var best = on_edge(shape.edges[0], point)
+  spec var edge = 0
+  proof first_edge_leads(shape, point, best.scaled.value())
+  for position in 1..shape.edges.size {
+    invariant 0 <= edge < position and best.is_nearest_on(shape.edges[edge], point)
+    invariant leads(shape, point, edge, best.scaled.value(), position)
+
+    spot = on_edge(shape.edges[position], point)
+    proof nearer_leads(shape, point, edge, best.scaled.value(), position, spot.scaled.value())
+    if spot.distance.is_less(best.distance) {
+      best = spot
+      spec edge = position
+    }
+  }
+
+  proof leader_is_nearest(shape, point, edge, best.scaled.value())
   best
 }
 
