@@ -10,6 +10,7 @@ import ./load { Load, Push }
 import ./plane
 import ./point { Point }
 import ./shape { Shape }
+import ./snapping { BadSnap, SnapFault }
 import ./support { BadStrength, RatedContact }
 import ./triple { Vector }
 
@@ -352,4 +353,69 @@ internal spec fn is_nearest(shape: Shape, point: Point, spot: Vector) -> Bool {
       }
     }
   }
+}
+
+internal spec fn is_within(point: Point, spot: Vector, tolerance: Fraction) -> Bool {
+  plane.compare(
+    plane.length(tolerance.top(), tolerance.bottom()),
+    plane.distance(point.value(), spot),
+  ) >= 0
+}
+
+// Whether any point of the outline is within the tolerance.
+internal spec fn is_in_reach(shape: Shape, point: Point, tolerance: Fraction) -> Bool {
+  opaque
+  any edge in 0..shape.edges.size {
+    any spot: Vector {
+      is_on_edge(shape, edge, spot) and is_within(point, spot, tolerance)
+    }
+  }
+}
+
+// Why a measured contact can't be snapped, if it can't.
+internal spec fn snap_fault_of(shape: Shape, contact: Contact, tolerance: Fraction) -> SnapFault? {
+  opaque
+  if not is_in_reach(shape, contact.at, tolerance) { return :too_far }
+  if any corner in shape.corners { is_nearest(shape, contact.at, corner.value()) } {
+    :nearest_to_corner
+  } else {
+    none
+  }
+}
+
+internal spec fn can_snap(shape: Shape, contacts: [Contact], tolerance: Fraction) -> Bool {
+  every contact in contacts { snap_fault_of(shape, contact, tolerance) is none }
+}
+
+// Whether the refusal names the first contact that can't be snapped, and says why.
+internal spec fn names_first_stray(
+  refusal: BadSnap,
+  shape: Shape,
+  contacts: [Contact],
+  tolerance: Fraction,
+) -> Bool {
+  refusal.position < contacts.size
+    and snap_fault_of(shape, contacts[refusal.position], tolerance) == refusal.fault
+    and can_snap(shape, contacts[..refusal.position], tolerance)
+}
+
+// Whether checking would find no fault with where the contact is.
+internal spec fn is_well_placed(shape: Shape, contact: Contact) -> Bool {
+  not (fault_of(shape, contact) is some(:on_corner | :off_boundary))
+}
+
+// Whether the measured contact has been moved to the outline's nearest point, within the tolerance,
+// and is otherwise the same. One that was already well placed is just as it was.
+internal spec fn is_snapped(
+  shape: Shape,
+  measured: Contact,
+  moved: Contact,
+  tolerance: Fraction,
+) -> Bool {
+  opaque
+  is_nearest(shape, measured.at, moved.at.value())
+    and is_within(measured.at, moved.at.value(), tolerance)
+    and is_well_placed(shape, moved)
+    and moved.friction == measured.friction
+    and (moved == measured or not is_well_placed(shape, measured))
 }

@@ -15,6 +15,8 @@ import ./triple { Triple, Vector }
 internal data Distance { above: Integer, below: Integer }
 
 internal fn Distance.new(length: Fraction) -> Distance {
+  claim result.value() == plane.length(length.top(), length.bottom())
+
   Distance {
     above: length.numerator.mul(length.numerator),
     below: length.denominator.mul(length.denominator),
@@ -54,7 +56,7 @@ internal fn on_outline(shape: Shape, point: Point) -> Spot {
   claim if result.is_corner {
     any corner in shape.corners { corner.value() == at }
   } else {
-    any edge in shape.edges { plane.is_between(at, edge.from.value(), edge.to.value()) }
+    is_inside_an_edge(shape, at)
   }
 
   proof outline.are_apart(shape.corners, 0, 0)
@@ -110,4 +112,8 @@ internal spec fn Spot.is_nearest_on(self, edge: Edge, point: Point) -> Bool {
   plane.is_nearest_on(at, from, to, point.value())
     and @distance.value() == plane.distance(point.value(), at)
     and if @is_corner { at == from or at == to } else { plane.is_between(at, from, to) }
+}
+
+internal spec fn is_inside_an_edge(shape: Shape, spot: Vector) -> Bool {
+  any edge in shape.edges { plane.is_between(spot, edge.from.value(), edge.to.value()) }
 }

@@ -366,12 +366,41 @@ pub fn choose_for_loads(
 // edge. It refuses a contact that would land on a corner. Friction is left for checking to judge.
 pub fn snap(shape: Shape, contacts: [Contact], tolerance: Fraction) -> List<Contact>
     fails BadTolerance | BadSnap {
+  claim terminates
+  claim never panics except [fraction.divide_exactly, "deep recursion"]
+  claim (fails BadTolerance(_)) == (tolerance.top() < 0)
+  claim succeeds == (tolerance.top() >= 0 and meaning.can_snap(shape, contacts, tolerance))
+  claim if fails BadSnap(refusal) {
+    meaning.names_first_stray(refusal, shape, contacts, tolerance)
+  }
+
+  claim if succeeds {
+    result.size == contacts.size
+      and every at, moved in result { meaning.is_snapped(shape, contacts[at], moved, tolerance) }
+  }
+
   snapping.snap_all(shape, contacts, tolerance)
 }
 
 // The same as `snap`, for contacts that bear loads. Strengths are left for checking to judge too.
 pub fn snap_rated(shape: Shape, contacts: [RatedContact], tolerance: Fraction) -> List<RatedContact>
     fails BadTolerance | BadSnap {
+  spec touches = meaning.unrated(contacts)
+  claim terminates
+  claim never panics except [fraction.divide_exactly, "deep recursion"]
+  claim (fails BadTolerance(_)) == (tolerance.top() < 0)
+  claim succeeds == (tolerance.top() >= 0 and meaning.can_snap(shape, touches, tolerance))
+  claim if fails BadSnap(refusal) {
+    meaning.names_first_stray(refusal, shape, touches, tolerance)
+  }
+
+  claim if succeeds {
+    result.size == contacts.size and every at, rated in result {
+      meaning.is_snapped(shape, touches[at], rated.contact, tolerance)
+        and rated.strength == contacts[at].strength
+    }
+  }
+
   moved = snap(shape, support.contacts_of(contacts), tolerance)
   List.filled_by(contacts.size, at => RatedContact { ..contacts[at], contact: moved[at] })
 }

@@ -63,6 +63,10 @@ internal spec fn is_on(point: Vector, from: Vector, to: Vector) -> Bool {
 // A length, whose square is `above / below`.
 internal spec data Length { above: Int, below: Int }
 
+internal spec fn length(above: Int, below: Int) -> Length {
+  Length { above: above * above, below: below * below }
+}
+
 // The straight-line distance between two points.
 internal spec fn distance(from: Vector, to: Vector) -> Length {
   opaque

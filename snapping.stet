@@ -1,9 +1,16 @@
 // Moves contacts that were measured, and so are a little off, onto the outline.
 
+part proofs/snapping
+
 import ./contact { Contact }
 import ./fraction { Fraction }
+import ./meaning
 import ./nearest { Distance }
+import ./outline
+import ./plane
+import ./point { Point }
 import ./shape { Shape }
+import ./triple { Vector }
 
 pub type BadTolerance = negative
 
@@ -26,6 +33,18 @@ pub BadSnap is Shown {
 
 internal fn snap_all(shape: Shape, contacts: [Contact], tolerance: Fraction) -> List<Contact>
     fails BadTolerance | BadSnap {
+  claim (fails BadTolerance(_)) == (tolerance.top() < 0)
+  claim succeeds == (tolerance.top() >= 0 and meaning.can_snap(shape, contacts, tolerance))
+  claim if fails BadSnap(refusal) {
+    meaning.names_first_stray(refusal, shape, contacts, tolerance)
+  }
+
+  claim if succeeds {
+    result.size == contacts.size and every at, contact in result {
+      meaning.is_snapped(shape, contacts[at], contact, tolerance)
+    }
+  }
+
   if tolerance.sign() < 0 { fail BadTolerance.negative }
   var moved = List<Contact>()
   for position, contact in contacts {
@@ -37,10 +56,26 @@ internal fn snap_all(shape: Shape, contacts: [Contact], tolerance: Fraction) -> 
 }
 
 fn snap_one(shape: Shape, contact: Contact, tolerance: Fraction) -> Contact fails SnapFault {
+  claim if meaning.snap_fault_of(shape, contact, tolerance) is some(fault) {
+    fails SnapFault(actual) and actual == fault
+  } else {
+    succeeds
+  }
+
+  claim if succeeds { meaning.is_snapped(shape, contact, result, tolerance) }
+
   spot = nearest.on_outline(shape, contact.at)
+  proof nearest_decides(shape, contact, tolerance, spot.scaled.value(), spot.is_corner)
   if Distance(tolerance).is_less(spot.distance) { fail :too_far }
 
   // Checking refuses a contact on a corner, and any other point wouldn't be the one to take.
   if spot.is_corner { fail :nearest_to_corner }
-  if spot.distance.above.is_zero() { contact } else { Contact { ..contact, at: spot.point() } }
+  at = if spot.distance.above.is_zero() { contact.at } else { spot.point() }
+  moved = Contact { ..contact, at }
+  proof {
+    plane.no_distance(contact.at.value(), spot.scaled.value())
+    twin_is_snapped(shape, contact, moved, tolerance, spot.scaled.value())
+  }
+
+  moved
 }

@@ -87,6 +87,23 @@ internal proof fn same_place_is_as_far(point: Vector, spot: Vector, twin: Vector
   onward_is_farther(point, spot, twin)
 }
 
+// Only a point in the same place is no distance away.
+internal proof fn no_distance(point: Vector, spot: Vector) {
+  require point.z > 0, spot.z > 0
+  claim (distance(point, spot).above == 0) == (order(spot, point) == 0)
+
+  square_is_positive(step(point, spot))
+  pair(point, spot)
+}
+
+internal proof fn itself_is_nearest(point: Vector, other: Vector) {
+  require point.z > 0, other.z > 0
+  claim compare(distance(point, point), distance(point, other))
+    == if order(point, other) == 0 { 0 } else { -1 }
+
+  onward_is_farther(point, point, other)
+}
+
 // If neither end of a segment is behind the spot, as seen along a direction, none of it is.
 proof fn all_is_ahead(direction: Vector, spot: Vector, from: Vector, to: Vector, other: Vector) {
   require from.z > 0, to.z > 0, is_on(other, from, to)
