@@ -3,9 +3,11 @@
 import ./bearing
 import ./margin as margins
 import ./meaning
+import ./nearest
 import ./outline
-import ./pins { Contact, Fraction, Load, Point, RatedContact, Shape }
+import ./pins { BadContact, Contact, Fraction, Load, Point, RatedContact, Shape }
 import ./plane
+import ./snapping
 import ./triple { Vector }
 
 // Adding contacts never frees a held shape, wherever they go in the list.
@@ -128,5 +130,61 @@ pub proof fn corners_are_refused(shape: Shape, contact: Contact, corner: Int) {
 
   if shape.edges.find_where(edge => contact.at.is_between(edge.from, edge.to)) is some(edge) {
     outline.no_corner_inside(shape.corners, edge, contact.at.value(), corner)
+  }
+}
+
+// Snapped contacts can go straight to choosing, as contacts or as candidates. Only their friction
+// can be refused. The other calls claim to refuse contacts by the same rule.
+pub proof fn snapped_contacts_are_never_misplaced(
+  shape: Shape,
+  contacts: [Contact],
+  candidates: [Contact],
+  tolerance: Fraction,
+) {
+  claim if pins.snap(shape, contacts, tolerance) returns fixed
+      and pins.snap(shape, candidates, tolerance) returns offered
+      and pins.choose(shape, fixed, offered) fails BadContact(refusal) {
+    refusal.fault == :negative_friction
+  }
+}
+
+// A contact that checking accepts is never refused by snapping, and comes back unchanged, whatever
+// else is in the list.
+pub proof fn accepted_contacts_stay(
+  shape: Shape,
+  contacts: [Contact],
+  at: Int,
+  tolerance: Fraction,
+) {
+  require 0 <= at < contacts.size, meaning.fault_of(shape, contacts[at]) is none
+  claim meaning.snap_fault_of(shape, contacts[at], tolerance) is none
+  claim if pins.snap(shape, contacts, tolerance) returns moved { moved[at] == contacts[at] }
+
+  snapping.well_placed_can_snap(shape, contacts[at], tolerance)
+}
+
+// A snapped contact is inside an edge, and no point of any edge is nearer to where it was measured.
+pub proof fn nothing_is_nearer_than_a_snapped_contact(
+  shape: Shape,
+  contacts: [Contact],
+  at: Int,
+  tolerance: Fraction,
+  edge: Int,
+  other: Vector,
+) {
+  require 0 <= at < contacts.size, meaning.is_on_edge(shape, edge, other)
+
+  spec measured = contacts[at].at.value()
+  claim if pins.snap(shape, contacts, tolerance) returns moved {
+    shape.edges.any(side => moved[at].at.is_between(side.from, side.to))
+      and plane.compare(
+        plane.distance(measured, moved[at].at.value()),
+        plane.distance(measured, other),
+      ) <= 0
+  }
+
+  if pins.snap(shape, contacts, tolerance) returns moved {
+    prove meaning.is_snapped(shape, contacts[at], moved[at], tolerance)
+    nearest.none_is_nearer(shape, contacts[at].at, moved[at].at.value(), edge, other)
   }
 }

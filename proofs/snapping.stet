@@ -84,7 +84,7 @@ proof fn nearer_is_within(point: Point, near: Vector, far: Vector, tolerance: Fr
 }
 
 // A contact that checking finds no fault with is its own nearest point.
-internal proof fn well_placed_stays(shape: Shape, contact: Contact, spot: Vector) {
+proof fn well_placed_stays(shape: Shape, contact: Contact, spot: Vector) {
   require meaning.is_well_placed(shape, contact),
     spot.z > 0,
     meaning.is_nearest(shape, contact.at, spot)
@@ -120,4 +120,27 @@ proof fn twin_is_snapped(
   nearer_is_within(measured.at, moved.at.value(), spot, tolerance)
   inside_is_well_placed(shape, spot, moved)
   if meaning.is_well_placed(shape, measured) { well_placed_stays(shape, measured, spot) }
+}
+
+// A contact that checking finds no fault with is in reach at any tolerance, and isn't nearest to a
+// corner.
+internal proof fn well_placed_can_snap(shape: Shape, contact: Contact, tolerance: Fraction) {
+  require meaning.is_well_placed(shape, contact)
+  claim meaning.snap_fault_of(shape, contact, tolerance) is none
+
+  at = contact.at.value()
+  if shape.edges.find_where(edge => contact.at.is_between(edge.from, edge.to)) is some(edge) {
+    prove plane.distance(at, at).above == 0
+    prove meaning.is_on_edge(shape, edge, at) and meaning.is_within(contact.at, at, tolerance)
+    prove meaning.is_in_reach(shape, contact.at, tolerance)
+    prove every position, corner in shape.corners {
+      not meaning.is_nearest(shape, contact.at, corner.value())
+    } by {
+      outline.no_corner_inside(shape.corners, edge, at, position)
+      plane.pair(at, corner.value())
+      if meaning.is_nearest(shape, contact.at, corner.value()) {
+        well_placed_stays(shape, contact, corner.value())
+      }
+    }
+  }
 }
