@@ -1,5 +1,5 @@
 # pins
-Decides whether contacts around a flat shape stop every small slide and turn. You get a motion that escapes, or positive contact forces that balance, or a warning that the grip is too slight for the margin that you gave. Given a load, it says whether the pins bear it, and what each one bears. It can also pick extra pins from a list of candidates. It's for designing jigs and grippers, and all of its arithmetic is exact.
+Decides whether contacts around a flat shape stop every small slide and turn. You get a motion that escapes, or positive contact forces that balance, or a warning that the grip is too slight for the margin that you gave. Given a load, it says whether the pins bear it, and what each one bears. It can also pick extra pins from a list of candidates, and put measured pins exactly on the outline. It's for designing jigs and grippers, and all of its arithmetic is exact.
 
 Add it to a Stet program with `stet add DIR jigs/pins`, where DIR is this folder.
 
@@ -48,7 +48,7 @@ demo/main.stet is a longer example, which designs a jig for a bracket and makes 
 | `Fraction(3)`, `Fraction(1, 3)`, `Fraction.parse("0.25")`, `Fraction.from_float(x)` | Make an exact number of any size. It has `add`, `sub`, `mul`, `div`, `compare` and `to_float`. |
 | `Point(x, y)`, `Point.whole(3, 4)` | Make a point from Fractions or from Ints. |
 | `Shape(corners)` | Makes a polygon, convex or not, listed in either direction. It fails with `BadShape` if the outline has fewer than three corners, or crosses or touches itself. |
-| `shape.point_on_edge(edge, share)` | Returns a point exactly on an edge. Use it for sloping edges, since a rounded point is off the boundary. |
+| `shape.point_on_edge(edge, share)` | Returns a point exactly on an edge. Use it or `snap` for sloping edges, since a rounded point is off the boundary. |
 | `Contact { at, friction }` | A pin that can push but not pull. The coefficient of friction is 0 if you leave it out. |
 | `check_with_margin(shape, contacts, margin)` | Returns `:held(forces)`, with a force for each contact, or `:loose(motion)`, or `:escapes(motion)`. |
 | `choose_with_margin(shape, contacts, candidates, margin)` | Returns `:held(chosen, forces)`, with the picks' positions and forces for the contacts and then the picks. If no picks would do, it returns `:loose(motion)` or `:escapes(motion)`, for the contacts and all the candidates together. |
@@ -57,8 +57,46 @@ demo/main.stet is a longer example, which designs a jig for a bracket and makes 
 | `RatedContact { contact, strength }` | A contact that bears loads. Leave out its strength to use the general one. The calls above take just its `contact`. |
 | `check_load(shape, contacts, strength, load)` | Returns `:borne(balance)`, `:overloaded(balance)` or `:gives_way(motion)`. A `Balance` has the `usage`, and `forces` in the load's units and the contacts' order. |
 | `choose_for_loads(shape, contacts, candidates, strength, loads, margin)` | Returns `:borne(chosen, balances)`, with the picks' positions and a balance for each load, whose forces are for the contacts and then the picks. The margin can be left out. If no picks would do, it answers for the contacts and all the candidates together: `:escapes(motion)` or `:loose(motion)` if there's a margin that they don't hold by, or else `:gives_way(position, motion)` or `:overloaded(position, usage)` for the first load that isn't borne. |
+| `snap(shape, contacts, tolerance)`, `snap_rated(shape, contacts, tolerance)` | Return the same contacts in the same order, each moved to the nearest point of the outline. The second is for `RatedContact`s. See "Measured pins" below. |
 
-A negative margin fails with `BadMargin`, before any contact is looked at. All six calls fail with `BadContact` for a contact or candidate that's off the boundary, is exactly on a corner or has negative friction. After those, a strength of 0 or less fails with `BadStrength`, which is `:general`, `:contact(position)` or `:candidate(position)`, in that order. A `Force` has `x`, `y` and `torque`. A `Motion` has `x`, `y` and `turn`, and `center()` and `velocity_at(point)`. Torques and turns are counterclockwise, with y pointing up.
+A negative margin fails with `BadMargin`, before any contact is looked at. All six calls that check or choose fail with `BadContact` for a contact or candidate that's off the boundary, is exactly on a corner or has negative friction. After those, a strength of 0 or less fails with `BadStrength`, which is `:general`, `:contact(position)` or `:candidate(position)`, in that order. A `Force` has `x`, `y` and `torque`. A `Motion` has `x`, `y` and `turn`, and `center()` and `velocity_at(point)`. Torques and turns are counterclockwise, with y pointing up.
+
+## Measured pins
+A pin that's measured on a sloping edge is almost never exactly on it, so checking refuses it. Snap it first, with a tolerance for how far it may move.
+
+```stet
+import jigs/pins { Contact, Fraction, Point, RatedContact, Shape }
+
+fn decimal(text: Str) -> Fraction { Fraction.parse(text) else panic("that's a number") }
+
+fn main() {
+  triangle = Shape([(0, 0), (30, 0), (0, 10)].map(((x, y)) => Point.whole(x, y)))
+  measured = [("10", "6.667"), ("20", "-0.004")].map(((x, y)) => Contact {
+    at: Point(decimal(x), decimal(y)),
+  })
+
+  contacts = pins.snap(triangle, measured, decimal("0.01"))
+  Console.print("{contacts.map(contact => contact.at)}")  // [(99999/10000, 66667/10000), (20, 0)]
+  if pins.check_with_margin(triangle, contacts, Fraction(1, 100)) is :escapes(motion) {
+    Console.print("it can {motion}")  // it can slide along (-1, 1/3)
+  }
+
+  // Contacts with strengths snap the same way. The second of these is 0.004 from the outline.
+  rated = measured.map(contact => RatedContact { contact, strength: Fraction(50) })
+  _ = pins.snap_rated(triangle, rated, decimal("0.001")) catch refusal {
+    Console.print("{refusal}")  // contact 1 is farther from the outline than the tolerance
+  }
+}
+```
+Nearest is by true straight-line distance, from inside the shape or outside it, and the new points are exact. Of equally near points, you get the one on the lowest-numbered edge. A contact may move by exactly the tolerance, which may be 0, and one that's already inside an edge comes back unchanged. Friction and strength are kept as given, for checking to judge.
+
+A negative tolerance fails with `BadTolerance`. Otherwise the first contact that can't be placed fails with `BadSnap`, which has its `position` and a `fault`. That's `:too_far` if it's farther from the outline than the tolerance, or else `:nearest_to_corner` if it would land exactly on a corner, where checking would refuse it.
+
+**Answers are then about the moved contacts,** and not about where you measured them. A move is slight, but it can decide a grip that only just holds, so check with a margin.
+
+**On a thin part, a badly measured pin can land on the wrong face,** and then pushes the opposite way. Close to a corner, it can land on the neighboring edge too. Keep the tolerance well under half of the part's thickness, so that such a pin is more likely to be refused.
+
+Every contact is tried on every edge. A thousand contacts on a thousand corners take about 1 to 2 s, whatever the tolerance.
 
 ## The margin
 If a tilted rectangle's corners are rounded, to floats or to decimals, its sides are no longer quite parallel. Taken exactly, that slight wedge holds it, so a jig with an open end passes, though a real part would slide out. A margin says how slight is too slight. **Try 1/100.** The shape is then only held if every motion presses into some contact by more than a hundredth of the speed of its fastest corner.
@@ -101,7 +139,7 @@ Checking a load on a hundred contacts takes up to about 0.1 s, and so does choos
 Thirty thousand contacts on ten thousand corners take about 0.3 s, or 0.5 s with a margin, and making the shape takes less. Choosing among that many is about as quick. It has taken up to 8 s where half of them were already contacts, and the margin was within a millionth of the most that they could all hold by. The other slow case is a comb of thousands of long edges stacked above each other: with ten thousand, making the shape takes about 13 s, and placing those contacts about 4 s.
 
 ## What's proved
-These hold for every call that returns. The claims on checking and choosing, with and without margins and loads, are in pins.stet and proved.stet, and each of the others is beside its code. Most of their terms are defined in meaning.stet, outline.stet and plane.stet.
+These hold for every call that returns. The claims on snapping, checking and choosing, with and without margins and loads, are in pins.stet and proved.stet, and each of the others is beside its code. Most of their terms are defined in meaning.stet, outline.stet and plane.stet.
 
 **Verdicts without a load**
 - An escape motion isn't zero, and presses into no contact at its first instant. Nor can any contact's friction resist it.
@@ -126,6 +164,12 @@ These hold for every call that returns. The claims on checking and choosing, wit
 - Any other answer is true of the contacts and all the candidates together. If it names a load, they hold by any margin that was given, and bear each earlier load.
 - Margins and contacts are refused as without loads. Otherwise a call is refused exactly when a strength is 0 or less, and the refusal names the first.
 
+**Measured pins**
+- The contacts come back in order, with the same friction and strength. Each is exactly on the outline and within the tolerance of where it was measured, and no point of the outline is nearer. Of equally near points, it's the one on the lowest-numbered edge.
+- Checking and choosing never refuse a snapped contact as off the boundary or on a corner.
+- A contact that checking accepts is never the one that's refused, and comes back unchanged.
+- A call is refused exactly when its tolerance is negative, or a contact has no point of the outline within the tolerance, or would land on a corner. A negative tolerance comes first. Otherwise the refusal names the first such contact, and says which it is, with too far coming first.
+
 **Shapes**
 - An outline is accepted exactly when it has three corners or more, no two are in one place, and its edges share no point but the corners between neighbors. A corner or a pair of edges that a refusal names really is at fault.
 - The side of each edge that contacts push toward is the inside, as judged by whether a ray from there crosses the outline an odd number of times. `is_clockwise` is true just when that side is on the right.
@@ -136,7 +180,7 @@ These hold for every call that returns. The claims on checking and choosing, wit
 - A turn's text has that center and the right direction, and a slide's has its x and y.
 - The `add`, `sub`, `mul`, `div`, `neg`, `sign` and `compare` of fractions are exact, and a fraction prints as its numerator and denominator.
 
-The six calls that check and choose are also proved to finish, though not how soon, and to finish without a panic, with two exceptions. One is the check on dividing by a common divisor, below. The other is running out of memory or stack on huge numbers. All of the proofs take the claims of Stet's own `big`, `random` and standard library as given.
+The eight calls that snap, check and choose are also proved to finish, though not how soon, and to finish without a panic, with two exceptions. One is the check on dividing by a common divisor, below. The other is running out of memory or stack on huge numbers. All of the proofs take the claims of Stet's own `big`, `random` and standard library as given.
 
 ## What's checked on every call
 Each of these panics if it fails, and no test has made one fail.
@@ -151,5 +195,5 @@ Each of these panics if it fails, and no test has made one fail.
 - Which candidate `choose_for_loads` tries first.
 - That fractions are in their lowest terms, which `==` on fractions and points relies on. Without it, an outline that ends on its first corner could be refused, and a contact on a corner would still be refused, but could be called off the boundary.
 - The text of points (so also of a turn's center), forces and refusals, and the parsing and float conversions of fractions.
-- That calls other than those six finish without a panic.
-- That the claims' terms mean what they should. Outlines, verdicts and kinds of escape are compared with a plain model that shares no code with them, on thousands of random shapes, some with up to sixty corners. On hundreds more, so is the exact margin at which a hold is lost. Usages, total efforts and picks for loads are compared with a textbook simplex method on over a thousand more, which shares only the package's fractions.
+- That calls other than those eight finish without a panic.
+- That the claims' terms mean what they should. Outlines, verdicts and kinds of escape are compared with a plain model that shares no code with them, on thousands of random shapes, some with up to sixty corners. On hundreds more, so is the exact margin at which a hold is lost. Usages, total efforts and picks for loads are compared with a textbook simplex method on over a thousand more, which shares only the package's fractions. Snapping is compared with the plain model on ten thousand random points.
