@@ -37,15 +37,7 @@ internal fn Spot.point(self) -> Point {
   proved require @scaled.z.value() > 0
   claim plane.order(@scaled.value(), result.value()) == 0
 
-  (x, y) = (Fraction.ratio(@scaled.x, @scaled.z), Fraction.ratio(@scaled.y, @scaled.z))
-  point = Point(x, y)
-  proof {
-    (spot, at) = (@scaled.value(), point.value())
-    fraction.equal_ratios(x, spot.x, spot.z, at.x, at.z)
-    fraction.equal_ratios(y, spot.y, spot.z, at.y, at.z)
-  }
-
-  point
+  Point(Fraction.ratio(@scaled.x, @scaled.z), Fraction.ratio(@scaled.y, @scaled.z))
 }
 
 // Of equally near points, this returns the one on the lowest-numbered edge.
@@ -62,7 +54,6 @@ internal fn on_outline(shape: Shape, point: Point) -> Spot {
   proof outline.are_apart(shape.corners, 0, 0)
   var best = on_edge(shape.edges[0], point)
   spec var edge = 0
-  proof first_edge_leads(shape, point, best.scaled.value())
   for position in 1..shape.edges.size {
     invariant 0 <= edge < position and best.is_nearest_on(shape.edges[edge], point)
     invariant leads(shape, point, edge, best.scaled.value(), position)
@@ -75,7 +66,6 @@ internal fn on_outline(shape: Shape, point: Point) -> Spot {
     }
   }
 
-  proof leader_is_nearest(shape, point, edge, best.scaled.value())
   best
 }
 

@@ -9,15 +9,6 @@ internal proof fn three_lengths(a: Length, b: Length, c: Length) {
     and compare(c, b) == -compare(b, c)
     and compare(a, c) == -compare(c, a)
   claim can_cancel(compare(a, b), compare(b, c), compare(c, a))
-
-  signs_cancel(
-    a.above * b.below - b.above * a.below,
-    c.below,
-    b.above * c.below - c.above * b.below,
-    a.below,
-    c.above * a.below - a.above * c.below,
-    b.below,
-  )
 }
 
 proof fn signs_cancel(u: Int, a: Int, v: Int, b: Int, w: Int, c: Int) {
@@ -38,13 +29,7 @@ proof fn onward_is_farther(point: Vector, spot: Vector, other: Vector) {
     == if order(spot, other) == 0 { 0 } else { -1 }
 
   (out, onward, direct) = (step(point, spot), step(spot, other), step(point, other))
-  prove direct.times(spot.z) == out.times(other.z).plus(onward.times(point.z))
   sum_is_longer(out, onward, direct, point.z, spot.z, other.z)
-  prove (order(spot, other) == 0) == onward.is_zero()
-  prove distance(point, spot) == length_of(out, point.z, spot.z) by { unfold distance(point, spot) }
-  prove distance(point, other) == length_of(direct, point.z, other.z) by {
-    unfold distance(point, other)
-  }
 }
 
 spec fn length_of(step: Vector, a: Int, b: Int) -> Length {
@@ -57,10 +42,7 @@ proof fn sum_is_longer(out: Vector, onward: Vector, direct: Vector, a: Int, b: I
   claim compare(length_of(out, a, b), length_of(direct, a, c))
     == if onward.is_zero() { 0 } else { -1 }
 
-  sum = out.times(c).plus(onward.times(a))
-  prove direct.dot(direct) * b * b == sum.dot(sum)
   square_is_positive(onward)
-  prove if onward.is_zero() { out.dot(onward) == 0 }
   squares_compare(out.dot(out), out.dot(onward), onward.dot(onward), direct.dot(direct), a, b, c)
 }
 
@@ -71,18 +53,11 @@ proof fn squares_compare(out: Int, mixed: Int, onward: Int, direct: Int, a: Int,
     Length { above: out, below: (a * b) * (a * b) },
     Length { above: direct, below: (a * c) * (a * c) },
   ) == -onward.sign()
-
-  excess = 2 * mixed * a * c + onward * a * a
-  prove excess.sign() == onward.sign()
-  prove direct * ((a * b) * (a * b)) - out * ((a * c) * (a * c)) == excess * (a * a)
-  prove (excess * (a * a)).sign() == excess.sign()
 }
 
 internal proof fn same_place_is_as_far(point: Vector, spot: Vector, twin: Vector) {
   require point.z > 0, spot.z > 0, twin.z > 0, order(spot, twin) == 0
   claim compare(distance(point, spot), distance(point, twin)) == 0
-
-  prove step(spot, twin).is_zero()
 
   onward_is_farther(point, spot, twin)
 }
@@ -91,17 +66,12 @@ internal proof fn same_place_is_as_far(point: Vector, spot: Vector, twin: Vector
 internal proof fn no_distance(point: Vector, spot: Vector) {
   require point.z > 0, spot.z > 0
   claim (distance(point, spot).above == 0) == (order(spot, point) == 0)
-
-  square_is_positive(step(point, spot))
-  pair(point, spot)
 }
 
 internal proof fn itself_is_nearest(point: Vector, other: Vector) {
   require point.z > 0, other.z > 0
   claim compare(distance(point, point), distance(point, other))
     == if order(point, other) == 0 { 0 } else { -1 }
-
-  onward_is_farther(point, point, other)
 }
 
 // If neither end of a segment is behind the spot, as seen along a direction, none of it is.
@@ -120,25 +90,12 @@ proof fn all_is_ahead(direction: Vector, spot: Vector, from: Vector, to: Vector,
   } else {
     prove back.is_zero() or ahead.is_zero()
   }
-
-  prove can_cancel(direction.dot(back), direction.dot(ahead), 0)
-    or direction.dot(back) == 0
-    or direction.dot(ahead) == 0
-  if direction.dot(back) * spot.z <= 0 {
-    prove here * from.z >= 0
-  } else {
-    prove direction.dot(ahead) * spot.z <= 0
-    prove here * to.z >= 0
-  }
 }
 
 proof fn opposites_differ(direction: Vector, back: Vector, ahead: Vector) {
   require back.z == 0, ahead.z == 0, back.cross(ahead).z == 0, back.dot(ahead) < 0
   claim can_cancel(direction.dot(back), direction.dot(ahead), 0)
 
-  square_is_positive(ahead)
-  prove direction.dot(back) * ahead.dot(ahead) - direction.dot(ahead) * back.dot(ahead)
-    == back.cross(ahead).z * direction.cross(ahead).z
   signs_cancel(direction.dot(back), ahead.dot(ahead), direction.dot(ahead), -back.dot(ahead), 0, 1)
 }
 
@@ -173,17 +130,19 @@ internal proof fn nearest_by_signs(from: Vector, to: Vector, point: Vector) {
   }
 
   claim if short <= 0 { is_nearest_on(to, from, to, point) } by {
-    pair(from, to)
     prove step(point, to).dot(step(to, from)) == -short
+
+    // The rest of the segment leads away from the point.
     facing_is_nearest(to, from, to, point)
   }
 
   claim if past > 0 and short > 0 {
     is_between(mix, from, to) and is_nearest_on(mix, from, to, point)
   } by {
-    prove not step(from, to).is_zero()
     mix_is_between(from, to, short, past)
     mix_is_across(from, to, point, short, past)
+
+    // Both ends are at right angles to the step from the point, so neither is behind the mix.
     facing_is_nearest(mix, from, to, point)
   }
 }
@@ -198,7 +157,6 @@ proof fn mix_is_across(from: Vector, to: Vector, point: Vector, short: Int, past
   along = step(from, to)
   prove step(point, mix) == step(from, point).times(-short).plus(step(point, to).times(past))
   weights_cancel(step(from, point), step(point, to), along, short, past)
-  prove step(mix, from) == along.times(-past) and step(mix, to) == along.times(short)
   stays_across(step(point, mix), along, step(mix, from), -past)
   stays_across(step(point, mix), along, step(mix, to), short)
 }

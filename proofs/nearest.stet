@@ -31,17 +31,6 @@ proof fn leads_its_edge(shape: Shape, point: Point, edge: Int, spot: Vector, oth
   if plane.order(spot, other) == 0 { plane.same_place_is_as_far(point.value(), spot, other) }
 }
 
-proof fn first_edge_leads(shape: Shape, point: Point, spot: Vector) {
-  require is_best_on(shape, point, 0, spot)
-  claim leads(shape, point, 0, spot, 1)
-
-  prove every other: Vector {
-    if meaning.is_on_edge(shape, 0, other) { meaning.is_preferred(point, 0, spot, 0, other) }
-  } by {
-    leads_its_edge(shape, point, 0, spot, other)
-  }
-}
-
 proof fn three_spots(point: Point, a: Vector, b: Vector, c: Vector) {
   require a.z > 0, b.z > 0, c.z > 0
 
@@ -83,17 +72,8 @@ proof fn nearer_leads(
     }
   } by {
     three_spots(point, spot, best, other)
-    if rival == next {
-      leads_its_edge(shape, point, next, spot, other)
-    } else {
-      prove meaning.is_preferred(point, edge, best, rival, other)
-    }
+    if rival == next { leads_its_edge(shape, point, next, spot, other) }
   }
-}
-
-proof fn leader_is_nearest(shape: Shape, point: Point, edge: Int, spot: Vector) {
-  require meaning.is_on_edge(shape, edge, spot), leads(shape, point, edge, spot, shape.edges.size)
-  claim meaning.is_nearest(shape, point, spot)
 }
 
 // No point of the outline is nearer than the nearest.
@@ -129,10 +109,6 @@ internal proof fn nearest_is_one_place(shape: Shape, point: Point, spot: Vector,
     } else if meaning.is_nearest(shape, point, other) {
       plane.pair(spot, other)
       three_spots(point, spot, other, other)
-      prove any rival in 0..count {
-        meaning.is_on_edge(shape, rival, other)
-          and meaning.is_preferred(point, rival, other, edge, spot)
-      }
     }
   }
 }
@@ -154,10 +130,7 @@ proof fn twin_is_nearest(shape: Shape, point: Point, edge: Int, spot: Vector, tw
       }
     }
   } by {
-    prove meaning.is_preferred(point, edge, spot, rival, other)
     three_spots(point, spot, twin, other)
     plane.triangle(spot, twin, other)
   }
-
-  leader_is_nearest(shape, point, edge, twin)
 }

@@ -58,7 +58,6 @@ proof fn nearest_decides_reach(shape: Shape, point: Point, tolerance: Fraction, 
   require spot.z > 0, meaning.is_nearest(shape, point, spot)
   claim meaning.is_in_reach(shape, point, tolerance) == meaning.is_within(point, spot, tolerance)
 
-  prove any edge in 0..shape.edges.size { meaning.is_on_edge(shape, edge, spot) }
   prove every edge in 0..shape.edges.size {
     every other: Vector {
       if meaning.is_on_edge(shape, edge, other) and meaning.is_within(point, other, tolerance) {
@@ -66,7 +65,6 @@ proof fn nearest_decides_reach(shape: Shape, point: Point, tolerance: Fraction, 
       }
     }
   } by {
-    nearest.none_is_nearer(shape, point, spot, edge, other)
     nearer_is_within(point, spot, other, tolerance)
   }
 }
@@ -79,8 +77,6 @@ proof fn nearer_is_within(point: Point, near: Vector, far: Vector, tolerance: Fr
   require plane.compare(to_near, to_far) <= 0 or plane.compare(to_far, to_near) >= 0
 
   claim meaning.is_within(point, near, tolerance)
-
-  plane.three_lengths(plane.length(tolerance.top(), tolerance.bottom()), to_near, to_far)
 }
 
 // A contact that checking finds no fault with is its own nearest point.
@@ -94,7 +90,6 @@ proof fn well_placed_stays(shape: Shape, contact: Contact, spot: Vector) {
   if shape.edges.find_where(edge => contact.at.is_between(edge.from, edge.to)) is some(edge) {
     nearest.none_is_nearer(shape, contact.at, spot, edge, at)
     plane.itself_is_nearest(at, spot)
-    plane.three_lengths(plane.distance(at, at), plane.distance(at, spot), plane.distance(at, spot))
     plane.pair(at, spot)
   }
 }
@@ -116,7 +111,6 @@ proof fn twin_is_snapped(
   claim meaning.is_snapped(shape, measured, moved, tolerance)
 
   nearest.nearest_is_one_place(shape, measured.at, spot, moved.at.value())
-  plane.same_place_is_as_far(measured.at.value(), spot, moved.at.value())
   nearer_is_within(measured.at, moved.at.value(), spot, tolerance)
   inside_is_well_placed(shape, spot, moved)
   if meaning.is_well_placed(shape, measured) { well_placed_stays(shape, measured, spot) }
@@ -132,7 +126,6 @@ internal proof fn well_placed_can_snap(shape: Shape, contact: Contact, tolerance
   if shape.edges.find_where(edge => contact.at.is_between(edge.from, edge.to)) is some(edge) {
     prove plane.distance(at, at).above == 0
     prove meaning.is_on_edge(shape, edge, at) and meaning.is_within(contact.at, at, tolerance)
-    prove meaning.is_in_reach(shape, contact.at, tolerance)
     prove every position, corner in shape.corners {
       not meaning.is_nearest(shape, contact.at, corner.value())
     } by {
