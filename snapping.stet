@@ -70,6 +70,8 @@ fn snap_one(shape: Shape, contact: Contact, tolerance: Fraction) -> Contact fail
 
   // Checking refuses a contact on a corner, and any other point wouldn't be the one to take.
   if spot.is_corner { fail :nearest_to_corner }
+
+  // A point that needn't move is kept, since a rebuilt one isn't proved to be `==` to it.
   at = if spot.distance.above.is_zero() { contact.at } else { spot.point() }
   moved = Contact { ..contact, at }
   proof {
