@@ -139,7 +139,7 @@ Checking a load on a hundred contacts takes up to about 0.1 s, and so does choos
 Thirty thousand contacts on ten thousand corners take about 0.3 s, or 0.5 s with a margin, and making the shape takes less. Choosing among that many is about as quick. It has taken up to 8 s where half of them were already contacts, and the margin was within a millionth of the most that they could all hold by. The other slow case is a comb of thousands of long edges stacked above each other: with ten thousand, making the shape takes about 13 s, and placing those contacts about 4 s.
 
 ## What's proved
-These hold for every call that returns. The claims on snapping, checking and choosing, with and without margins and loads, are in pins.stet and proved.stet, and each of the others is beside its code. Most of their terms are defined in meaning.stet, outline.stet and plane.stet.
+These hold for every call that returns or is refused. They're about the exact numbers that you gave, so the warnings above on rounding, squeezing and snapping still apply. The claims on snapping, checking and choosing, with and without margins and loads, are in pins.stet and proved.stet, and each of the others is beside its code. Most of their terms are defined in meaning.stet, outline.stet and plane.stet.
 
 **Verdicts without a load**
 - An escape motion isn't zero, and presses into no contact at its first instant. Nor can any contact's friction resist it.
@@ -147,7 +147,8 @@ These hold for every call that returns. The claims on snapping, checking and cho
 - If the verdict is held, no motion escapes. Every contact has a force that pushes into the shape and stays within its friction, and the forces and their torques add up to exactly zero.
 - Adding contacts never frees a held shape.
 - A call is refused exactly when its margin is negative, or one of its contacts or candidates is a corner, is inside no edge or has negative friction. A negative margin comes first. Otherwise the refusal names the first bad contact, or if there's none, the first bad candidate, and says what's wrong with it.
-- The chosen pins hold the shape, by the margin if there's one, with forces as above, and wouldn't without any one of them. Their positions are in rising order. An escape or a loose motion that's returned instead is one for all the contacts and candidates together.
+- Your contacts and the chosen pins together hold the shape, by the margin if there's one, with forces as above. They wouldn't without any one pick, and the picks' positions are in rising order.
+- If choosing returns an escape or a loose motion instead, it gets past the contacts and all the candidates together.
 - The largest x or y among the forces is 1 or -1. So is a motion's turn, or for a plain slide, the larger of its x and y.
 
 **Margins**
@@ -159,19 +160,19 @@ These hold for every call that returns. The claims on snapping, checking and cho
 - A balance that's returned cancels the load exactly. No pin pulls or drags beyond its friction, and no effort is above the usage times that pin's strength. The usage is at most 1 if the load is borne, and more if it's overloaded.
 - No balance has a lower usage, and none with the same usage has less total effort.
 - Adding a contact never raises the usage, or makes a load give way.
-- A load only gives way if it has no balance, and by an escape that it drives, so never on a held shape. That's a slide if it drives one that escapes, or else moves away from every contact if any driven escape does.
-- The chosen pins bear every load, with balances as above, and hold by the margin if there's one. They wouldn't do all of that without any one pick, and their positions are in rising order.
-- Any other answer is true of the contacts and all the candidates together. If it names a load, they hold by any margin that was given, and bear each earlier load.
+- A load only gives way if it has no balance, and by an escape that it drives, so never on a held shape. Of those escapes, you get a slide if there's one, or else a turn that moves away from every contact if there's one.
+- Your contacts and the chosen pins together bear each load, with balances as above, and hold the shape by the margin if there's one. They wouldn't do all of that without any one pick, and the picks' positions are in rising order.
+- If choosing says that no picks would do, the motion or usage that it shows is for the contacts and all the candidates together. If it names a load, that's the first one that they don't bear, and they do hold by any margin that you gave.
 - Margins and contacts are refused as without loads. Otherwise a call is refused exactly when a strength is 0 or less, and the refusal names the first.
 
 **Measured pins**
 - The contacts come back in order, with the same friction and strength. Each is exactly on the outline and within the tolerance of where it was measured, and no point of the outline is nearer. Of equally near points, it's the one on the lowest-numbered edge.
 - Checking and choosing never refuse a snapped contact as off the boundary or on a corner.
-- A contact that checking accepts is never the one that's refused, and comes back unchanged.
+- Snapping never moves or refuses a contact that checking accepts.
 - A call is refused exactly when its tolerance is negative, or a contact has no point of the outline within the tolerance, or would land on a corner. A negative tolerance comes first. Otherwise the refusal names the first such contact, and says which it is, with too far coming first.
 
 **Shapes**
-- An outline is accepted exactly when it has three corners or more, no two are in one place, and its edges share no point but the corners between neighbors. A corner or a pair of edges that a refusal names really is at fault.
+- An outline is accepted exactly when it has three corners or more, no two are in one place, and its edges share no point but the corners between neighbors. A repeat of the first corner at the end doesn't count. A corner or a pair of edges that a refusal names really is at fault.
 - The side of each edge that contacts push toward is the inside, as judged by whether a ray from there crosses the outline an odd number of times. `is_clockwise` is true just when that side is on the right.
 - `point_on_edge` returns a point for every edge and every share that's strictly between 0 and 1. The point is exactly that share of the way along, and is inside the edge and on no corner.
 
@@ -180,7 +181,7 @@ These hold for every call that returns. The claims on snapping, checking and cho
 - A turn's text has that center and the right direction, and a slide's has its x and y.
 - The `add`, `sub`, `mul`, `div`, `neg`, `sign` and `compare` of fractions are exact, and a fraction prints as its numerator and denominator.
 
-The eight calls that snap, check and choose are also proved to finish, though not how soon, and to finish without a panic, with two exceptions. One is the check on dividing by a common divisor, below. The other is running out of memory or stack on huge numbers. All of the proofs take the claims of Stet's own `big`, `random` and standard library as given.
+The eight calls that snap, check and choose are also proved to finish, though not how soon. They can only panic in two ways: by failing the first check below, or by running out of memory or stack on huge numbers. All of the proofs take the claims of Stet's own `big`, `random` and standard library as given.
 
 ## What's checked on every call
 Each of these panics if it fails, and no test has made one fail.
@@ -190,10 +191,10 @@ Each of these panics if it fails, and no test has made one fail.
 ## What's only tested
 - That without a margin or loads, the picks number at most six.
 - That a margin of 0 gives the same picks as `choose`, and that `check_with_margin` gives the same forces as `check`.
-- That large jigs are answered quickly.
+- That large jigs are answered quickly. Some with loads aren't: hundreds of picks, or thousands of contacts on a finely drawn curve, can take minutes (see REVIEWS.md).
 - That `choose` blocks each escape with the candidate that the shape would move into fastest, and `choose_with_margin` each slip with the one that has the greatest press. The searches for those candidates are proved, but not that they're the ones used.
 - Which candidate `choose_for_loads` tries first.
-- That fractions are in their lowest terms, which `==` on fractions and points relies on. Without it, an outline that ends on its first corner could be refused, and a contact on a corner would still be refused, but could be called off the boundary.
+- That fractions are in their lowest terms, so that `==` finds equal fractions and points equal. Two things above rely on that: accepting an outline that ends on its first corner, and refusing a contact on a corner as `:on_corner` and not as `:off_boundary`.
 - The text of points (so also of a turn's center), forces and refusals, and the parsing and float conversions of fractions.
 - That calls other than those eight finish without a panic.
 - That the claims' terms mean what they should. Outlines, verdicts and kinds of escape are compared with a plain model that shares no code with them, on thousands of random shapes, some with up to sixty corners. On hundreds more, so is the exact margin at which a hold is lost. Usages, total efforts and picks for loads are compared with a textbook simplex method on over a thousand more, which shares only the package's fractions. Snapping is compared with the plain model on ten thousand random points.
