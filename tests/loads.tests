@@ -211,6 +211,68 @@ test "a load that takes many weak pins gets just enough of them" {
     and usage == Fraction(100, 99)
 }
 
+fn picks_for_push(contacts: [RatedContact], candidates: [RatedContact], downward: Int) -> Text {
+  loads = [pushing((0, -downward), (50, 30))]
+  match pins.choose_for_loads(plate(), contacts, candidates, Fraction(100), loads) {
+    :borne(chosen, balances) => "{chosen} at {text_of(balances[0])}"
+    :overloaded(load, usage) => "load {load} is overloaded at {usage}"
+    :escapes(motion) | :loose(motion) | :gives_way(_, motion) => "it can {motion}"
+  }
+}
+
+test "a hole that has a contact in it is passed over" {
+  contacts = pins_at([(20, 0), (50, 0), (80, 0)])
+  holes = pins_at([(20, 0), (35, 0), (50, 0), (65, 0), (80, 0)])
+  expect picks_for_push(contacts, holes, 400)
+    == "[1, 3] at 4/5 by [(0, 80), (0, 80), (0, 80), (0, 80), (0, 80)]"
+  expect picks_for_push(contacts, holes, 600) == "load 0 is overloaded at 6/5"
+  expect picks_for_push(contacts, contacts, 400) == "load 0 is overloaded at 4/3"
+}
+
+test "a bad candidate is refused, though it would be passed over" {
+  contacts = pins_at([(20, 0), (50, 0), (80, 0)])
+  weak = RatedContact { ..contacts[0], strength: Fraction(0) }
+  expect picks_for_push(contacts, [weak], 400) fails BadStrength.candidate(0)
+  expect picks_for_push(contacts, contacts + [weak], 400) fails BadStrength.candidate(3)
+  expect picks_for_push(
+    contacts,
+    contacts + pins_at([(20, 0)], Fraction(-1)),
+    400,
+  ) fails BadContact { role: :candidate, position: 3, fault: :negative_friction }
+}
+
+test "of two candidates at one point, only the earlier counts, but two contacts both do" {
+  plain = pins_at([(50, 0)])[0]
+  strong = RatedContact { ..plain, strength: Fraction(200) }
+  expect picks_for_push([], [plain, strong], 150) == "load 0 is overloaded at 3/2"
+  expect picks_for_push([], [strong, plain], 150) == "[0] at 3/4 by [(0, 150)]"
+  expect picks_for_push([plain, plain], [], 150) == "[] at 3/4 by [(0, 75), (0, 75)]"
+  expect outcome(plate(), [plain, plain], 100, pushing((0, -150), (50, 30)))
+    == "borne at 3/4 by [(0, 75), (0, 75)]"
+}
+
+test "a point is the same however its numbers were come by" {
+  along = plate().point_on_edge(0, Fraction(101, 200)) else panic("that's inside an edge")
+  measured = Contact { at: Point(Fraction(505, 10), Fraction(1, 300)) }
+  again = each(along, pins.snap(plate(), [measured], percent)[0].at)
+  contact = RatedContact { contact: Contact { at: Point(Fraction(-202, -4), Fraction(0, 7)) } }
+  candidate = RatedContact { contact: Contact { at: again } }
+  load = Load { pushes: [Push { at: along, x: Fraction(0), y: Fraction(-150) }] }
+  expect pins.choose_for_loads(plate(), [contact], [candidate], Fraction(100), [load])
+    is :overloaded(0, _)
+}
+
+test "a taken hole is passed over for a margin too, but not when choosing without loads" {
+  smooth = pins_at([(0, 30), (100, 30)])
+  rough = pins_at([(0, 30), (100, 30)], Fraction(3, 10))
+  expect pins.choose_for_loads(plate(), smooth, rough, Fraction(100), [], percent)
+      is :escapes(motion)
+    and motion.turn == Fraction(0)
+    and motion.x == Fraction(0)
+  (fixed, offered) = (smooth.map(rated => rated.contact), rough.map(rated => rated.contact))
+  expect pins.choose_with_margin(plate(), fixed, offered, percent) is :held([0, 1], _)
+}
+
 test "strengths are refused last: the general one, then contacts, then candidates" {
   var contacts = locators(), candidates = clamps()
   candidates[2].strength = Fraction(0)
