@@ -319,6 +319,16 @@ pub fn choose_for_loads(
       }
   }
 
+  // The jig can be built, since each pick has a hole to itself.
+  claim if succeeds and result is :borne(chosen, _) {
+    every pick in chosen {
+      (every rated in contacts { rated.contact.at != candidates[pick].contact.at })
+        and every other in chosen {
+          other == pick or candidates[other].contact.at != candidates[pick].contact.at
+        }
+    }
+  }
+
   var allowances = List<Allowance>()
   if margin is some(given) {
     if given.sign() < 0 { fail BadMargin.negative }

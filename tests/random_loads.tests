@@ -181,6 +181,10 @@ test "chosen pins bear every load with none to spare, or else nothing would" {
       :borne(chosen, balances) => {
         picked = fixed + chosen.map(at => offered[at])
         expect chosen.is_sorted() and Set.of(chosen).size == chosen.size
+        for pick in picked[fixed.size..] {
+          expect picked.count(other => other.touch.at == pick.touch.at) == 1
+        }
+
         expect will_do(corners, picked, pulls, margin) and balances.size == pulls.size
         for at, pull in pulls { expect_least_balance(corners, picked, pull, balances[at]) }
         for at in fixed.size..picked.size {
