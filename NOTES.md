@@ -23,7 +23,8 @@
 9. Checking and choosing always come to an answer or a refusal, with or without a margin or loads.
 10. I'm never shown a turn that grazes a pin when a slide or a clear escape exists. A clear escape
     moves away from every contact, and a slide comes before a clear turn. When choosing, the
-    candidates count as contacts here. Under a load, only the escapes that it drives count.
+    candidates that aren't passed over count as contacts here. Under a load, only the escapes that
+    it drives count.
 11. If I'm told that my shape is held by a margin, nothing slips. A motion that's shown as loose
     really slips, and is never called an escape. README.md defines slipping.
 12. Adding a contact or lowering the margin never loses a hold.
@@ -33,7 +34,8 @@
     with that usage, none has less total effort than the one that I'm shown.
 15. A load only gives way by an escape that it drives, so never on a held shape.
 16. The pins that are picked for my loads bear every one, and hold the shape by the margin if I gave
-    one. None of them is spare. I'm only told that no picks would do if all of them together won't.
+    one. None of them is spare. I'm only told that no picks would do if my contacts and all the
+    candidates that aren't passed over won't do together.
 17. A strength of 0 or less is refused, after every other refusal. The general one comes first, then
     the contacts' and then the candidates'.
 18. A snapped contact is exactly on the outline and within the tolerance of where I measured it, and
@@ -43,10 +45,12 @@
 20. A contact that checking accepts is snapped unchanged, at any tolerance of 0 or more.
 21. A negative tolerance is refused first. Otherwise snapping only refuses the first contact that's
     farther from the outline than the tolerance, or whose nearest point is a corner.
+22. A pick for my loads is never at the same point as a contact or another pick. A candidate that's
+    at the same point as a contact or an earlier candidate is passed over, whatever its friction or
+    strength. Choosing without loads passes over none.
 
 ## Other rules that a user would notice
 - An outline may end by repeating its first corner. Any other repeated corner is refused.
-- Two contacts may be at the same point.
 - `choose` blocks each escape with the candidate that the shape would move into fastest, or the
   earliest of those that tie, and then drops any picks that later ones made spare. Friction only
   decides which candidates can block it. These escapes needn't be the ones that `check` would show.
@@ -58,7 +62,7 @@
   of those that tie. From 16 picks on, it adds several at once. Then it drops the spare ones,
   earliest first.
 - A refusal names the first bad contact, and contacts come before candidates. A bad candidate is
-  refused even if it wouldn't have been needed.
+  refused even if it wouldn't have been needed, or would have been passed over.
 - A contact that's beyond the tolerance is refused as too far, even if it's nearest to a corner.
 - In a tie for the nearest point, a corner counts as being on both of its edges.
 - A general strength of 0 or less is refused even if every contact has its own.

@@ -56,7 +56,7 @@ demo/main.stet is a longer example, which designs a jig for a bracket and makes 
 | `Push { at, x, y }`, `Load { pushes, torque }` | A force at any point, on the shape or off it, and any number of those that act together with a torque. The torque is 0 if you leave it out. |
 | `RatedContact { contact, strength }` | A contact that bears loads. Leave out its strength to use the general one. The calls above take just its `contact`. |
 | `check_load(shape, contacts, strength, load)` | Returns `:borne(balance)`, `:overloaded(balance)` or `:gives_way(motion)`. A `Balance` has the `usage`, and `forces` in the load's units and the contacts' order. |
-| `choose_for_loads(shape, contacts, candidates, strength, loads, margin)` | Returns `:borne(chosen, balances)`, with the picks' positions and a balance for each load, whose forces are for the contacts and then the picks. The margin can be left out. If no picks would do, it answers for the contacts and all the candidates together: `:escapes(motion)` or `:loose(motion)` if there's a margin that they don't hold by, or else `:gives_way(position, motion)` or `:overloaded(position, usage)` for the first load that isn't borne. |
+| `choose_for_loads(shape, contacts, candidates, strength, loads, margin)` | Returns `:borne(chosen, balances)`, with the picks' positions and a balance for each load, whose forces are for the contacts and then the picks. The margin can be left out. It passes over a candidate whose hole is taken (see "Loads"). If no picks would do, it answers for the contacts and all the other candidates together: `:escapes(motion)` or `:loose(motion)` if there's a margin that they don't hold by, or else `:gives_way(position, motion)` or `:overloaded(position, usage)` for the first load that isn't borne. |
 | `snap(shape, contacts, tolerance)`, `snap_rated(shape, contacts, tolerance)` | Return the same contacts in the same order, each moved to the nearest point of the outline. The second is for `RatedContact`s. See "Measured pins" below. |
 
 A negative margin fails with `BadMargin`, before any contact is looked at. All six calls that check or choose fail with `BadContact` for a contact or candidate that's off the boundary, is exactly on a corner or has negative friction. After those, a strength of 0 or less fails with `BadStrength`, which is `:general`, `:contact(position)` or `:candidate(position)`, in that order. A `Force` has `x`, `y` and `torque`. A `Motion` has `x`, `y` and `turn`, and `center()` and `velocity_at(point)`. Torques and turns are counterclockwise, with y pointing up.
@@ -125,11 +125,17 @@ A load is **borne** if the least usage of any balance is at most 1, and **overlo
 
 **Borne doesn't mean held.** A plate can bear its weight on pins that it could be lifted off. When choosing, the loads act one at a time, and the picks only have to hold the shape if you give a margin, which may be 0.
 
+**A pick for loads never goes in a hole that's taken.** `choose_for_loads` passes over any candidate that's at exactly the same point as a contact or an earlier candidate, whatever its friction or strength, so list the pin that you prefer first. Such a candidate is never picked, and doesn't count when you're told that no picks would do. It keeps its position in your list, and is still refused if it's bad. `choose` and `choose_with_margin` pass over nothing.
+
+**Your own contacts at one point each still count,** so two of them there bear twice as much as one. List each real pin once.
+
+**Pins have no width,** so picks may sit closer to each other, or to a contact, than real pins would fit. Only offer candidates that are far enough apart.
+
 Checking a load on a hundred contacts takes up to about 0.1 s, and so does choosing a dozen picks from a thousand candidates for ten loads. Fifty picks, or a dozen beside a hundred contacts, take up to about 3 s. Exact answers get longer with each unlike pin that shares a load. So thirty thousand contacts on a rectangle take about 2 s, but a thousand on an outline that's drawn in floats take 4 to 16 s.
 
 ## What the answers mean
 - **Only a motion's first instant counts.** Pins at the middles of a square's edges don't hold it, since it can start to turn about its center, though a real square would jam at once. So a shape needs at least four pins without friction, or two with it.
-- **An escape is a plain slide if there's one.** If not, it's a turn that moves away from every contact, if there's one, though it may not clear them by much. Only when there's neither do you get a turn that grazes a pin. When choosing, the candidates count as contacts here.
+- **An escape is a plain slide if there's one.** If not, it's a turn that moves away from every contact, if there's one, though it may not clear them by much. Only when there's neither do you get a turn that grazes a pin. When choosing, the candidates count as contacts here, unless they're passed over.
 - **Without a margin, held may mean only just held.** `check` can pass a rounded part in a jig with an open end, and `choose` often picks one.
 - **With friction, held assumes that the pins can squeeze** as hard as they need to. A motion only escapes if no contact can resist it, by pushing or by dragging.
 - **A held verdict's forces are one balance out of many,** with no outside load. Only their proportions matter, and they can be very uneven even in a firm grip, so size pins by `check_load` instead.
@@ -162,7 +168,8 @@ These hold for every call that returns or is refused. They're about the exact nu
 - Adding a contact never raises the usage, or makes a load give way.
 - A load only gives way if it has no balance, and by an escape that it drives, so never on a held shape. Of those escapes, you get a slide if there's one, or else a turn that moves away from every contact if there's one.
 - Your contacts and the chosen pins together bear each load, with balances as above, and hold the shape by the margin if there's one. They wouldn't do all of that without any one pick, and the picks' positions are in rising order.
-- If choosing says that no picks would do, the motion or usage that it shows is for the contacts and all the candidates together. If it names a load, that's the first one that they don't bear, and they do hold by any margin that you gave.
+- No pick is at the same point as a contact, another pick or an earlier candidate.
+- If choosing says that no picks would do, the motion or usage that it shows is for the contacts together with all the candidates that aren't passed over. If it names a load, that's the first one that they don't bear, and they do hold by any margin that you gave.
 - Margins and contacts are refused as without loads. Otherwise a call is refused exactly when a strength is 0 or less, and the refusal names the first.
 
 **Measured pins**
@@ -194,7 +201,7 @@ Each of these panics if it fails, and no test has made one fail.
 - That large jigs are answered quickly. Some with loads aren't: hundreds of picks, or thousands of contacts on a finely drawn curve, can take minutes (see REVIEWS.md).
 - That `choose` blocks each escape with the candidate that the shape would move into fastest, and `choose_with_margin` each slip with the one that has the greatest press. The searches for those candidates are proved, but not that they're the ones used.
 - Which candidate `choose_for_loads` tries first.
-- That fractions are in their lowest terms, so that `==` finds equal fractions and points equal. Two things above rely on that: accepting an outline that ends on its first corner, and refusing a contact on a corner as `:on_corner` and not as `:off_boundary`.
+- That fractions are in their lowest terms, so that `==` finds equal fractions and points equal. Three things above rely on that: seeing that a candidate's hole is taken, accepting an outline that ends on its first corner, and refusing a contact on a corner as `:on_corner` and not as `:off_boundary`.
 - The text of points (so also of a turn's center), forces and refusals, and the parsing and float conversions of fractions.
 - That calls other than those eight finish without a panic.
 - That the claims' terms mean what they should. Outlines, verdicts and kinds of escape are compared with a plain model that shares no code with them, on thousands of random shapes, some with up to sixty corners. On hundreds more, so is the exact margin at which a hold is lost. Usages, total efforts and picks for loads are compared with a textbook simplex method on over a thousand more, which shares only the package's fractions. Snapping is compared with the plain model on ten thousand random points.

@@ -21,9 +21,9 @@ import ./verdict { Motion }
 // `borne` has the positions of the chosen candidates, in rising order, and a balance for each load.
 // Its forces are for the contacts, followed by the chosen candidates.
 //
-// The other cases are for the contacts and all of the candidates together. `escapes` and `loose`
-// are as in a MarginChoice, and only come with a margin. `gives_way` and `overloaded` have the
-// position of the first load that isn't borne, and then its motion or its usage.
+// The other cases are for the contacts together with all of the candidates that aren't passed over.
+// `escapes` and `loose` are as in a MarginChoice, and only come with a margin. `gives_way` and
+// `overloaded` have the position of the first load that isn't borne, and then its motion or usage.
 pub type LoadChoice =
   | borne(List<Size>, List<Balance>)
   | escapes(Motion)

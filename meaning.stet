@@ -292,6 +292,29 @@ internal spec fn will_do(
     and every load in loads { bears(bearers(shape, contacts, general), load) }
 }
 
+// Whether the candidate at this position is at the same point as a contact or an earlier candidate.
+internal spec fn is_passed_over(
+  contacts: [RatedContact],
+  candidates: [RatedContact],
+  position: Int,
+) -> Bool {
+  require 0 <= position < candidates.size
+
+  point = candidates[position].contact.at
+  (any rated in contacts { rated.contact.at == point })
+    or any earlier in 0..position { candidates[earlier].contact.at == point }
+}
+
+internal spec fn not_passed_over(
+  contacts: [RatedContact],
+  candidates: [RatedContact],
+) -> [RatedContact] {
+  if candidates.size == 0 { return [] }
+  last = candidates.size - 1
+  rest = not_passed_over(contacts, candidates[..last])
+  if is_passed_over(contacts, candidates, last) { rest } else { rest + [candidates[last]] }
+}
+
 internal spec fn unrated(contacts: [RatedContact]) -> [Contact] {
   contacts.map(rated => rated.contact)
 }

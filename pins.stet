@@ -8,6 +8,7 @@ import ./choice
 import ./contact
 import ./escape
 import ./fraction
+import ./holes
 import ./load as loading { Resultant }
 import ./load_choice
 import ./margin as margins { Allowance }
@@ -250,7 +251,8 @@ pub fn check_load(
 
 // Picks candidates that, with the contacts, bear each of the loads, which act one at a time. With a
 // margin, even one of 0, they also hold the shape by it. None of the picks is spare, though a
-// different set of candidates may be smaller.
+// different set of candidates may be smaller. A candidate that's at the same point as a contact or
+// an earlier candidate is passed over.
 pub fn choose_for_loads(
   shape: Shape,
   contacts: [RatedContact],
@@ -259,7 +261,7 @@ pub fn choose_for_loads(
   loads: [Load],
   margin: Fraction? = none,
 ) -> LoadChoice fails BadMargin | BadContact | BadStrength {
-  spec all = contacts + candidates
+  spec all = contacts + meaning.not_passed_over(contacts, candidates)
   spec are_placed = meaning.are_accepted(shape, meaning.unrated(contacts))
     and meaning.are_accepted(shape, meaning.unrated(candidates))
   claim terminates
@@ -319,6 +321,10 @@ pub fn choose_for_loads(
       }
   }
 
+  claim if succeeds and result is :borne(chosen, _) {
+    every pick in chosen { not meaning.is_passed_over(contacts, candidates, pick) }
+  }
+
   // The jig can be built, since each pick has a hole to itself.
   claim if succeeds and result is :borne(chosen, _) {
     every pick in chosen {
@@ -338,7 +344,9 @@ pub fn choose_for_loads(
   fixed_pins = contact.place(shape, support.contacts_of(contacts), :contact)
   offered_pins = contact.place(shape, support.contacts_of(candidates), :candidate)
   fixed = support.rate(fixed_pins, contacts, strength, :contact)
-  offered = support.rate(offered_pins, candidates, strength, :candidate)
+  listed = support.rate(offered_pins, candidates, strength, :candidate)
+  open = holes.open_positions(contacts, candidates)
+  offered = open.map(at => listed[at])
   resultants = loads.map(load => Resultant(load))
   answer = load_choice.pick(fixed, offered, resultants, allowances)
   proof {
@@ -361,14 +369,26 @@ pub fn choose_for_loads(
         bearing.driven_stands_for_contacts(supports, shape, touches, resultants[position])
       }
       :borne(chosen, _) => load_choice.picks_stand_for_candidates(
-        fixed, offered, chosen, resultants, allowances, shape, contacts, candidates, strength,
-        loads, margin,
+        fixed,
+        offered,
+        chosen,
+        resultants,
+        allowances,
+        shape,
+        contacts,
+        meaning.not_passed_over(contacts, candidates),
+        strength,
+        loads,
+        margin,
       )
       else => {}
     }
   }
 
-  answer
+  match take answer {
+    :borne(chosen, balances) => :borne(chosen.map(at => open[at]), balances)
+    other => other
+  }
 }
 
 // Moves each measured contact to the nearest point of the outline, by at most the tolerance, so

@@ -195,14 +195,19 @@ test "with no loads, the only picks are those for a margin" {
 }
 
 test "the pick is the candidate that could resist hardest, or the earliest of those that tie" {
-  var candidates = pins_at([(50, 60), (100, 30), (100, 30), (100, 30)])
+  var candidates = pins_at([(50, 60), (100, 30), (100, 31), (100, 29)])
   expect picks(locators(), candidates, 50) == "[1] at [1, 3/5]"
   candidates[3].strength = Fraction(51)
-  expect picks(locators(), candidates, 50) == "[3] at [1, 3/5]"
+  expect picks(locators(), candidates, 50) == "[3] at [1, 61/100]"
 }
 
 test "a load that takes many weak pins gets just enough of them" {
-  candidates = pins_at(List.filled(120, (50, 0)))
+  // They fan out from the middle, to each side in turn, so that the first 99 balance.
+  candidates = List.filled_by(120, at => {
+    offset = Fraction(if at % 2 == 0 { -at } else { at + 1 }, 4)
+    RatedContact { contact: Contact { at: Point(Fraction(50).add(offset), Fraction(0)) } }
+  })
+
   expect pins.choose_for_loads(plate(), [], candidates, Fraction(1), [weight()])
       is :borne(chosen, _)
     and chosen.size == 100

@@ -163,13 +163,22 @@ fn will_do(corners: [Pair], contacts: [Rated], pulls: [Pull], margin: Fraction?)
   holds_by(corners, contacts, margin) and pulls.all(pull => is_borne(corners, contacts, pull))
 }
 
+fn with_open_holes_filled(contacts: [Rated], candidates: [Rated]) -> List<Rated> {
+  var filled = copy contacts
+  for candidate in candidates {
+    if filled.all(rated => rated.touch.at != candidate.touch.at) { filled.push(candidate) }
+  }
+
+  filled
+}
+
 test "chosen pins bear every load with none to spare, or else nothing would" {
   margin = each(none, Fraction(0), Fraction(1, 10))
   var rng = random.new(26), helped = 0, gave_way = 0, overloaded = 0
   for _ in 0..300 {
     corners = model.random_polygon(edit rng)
     (fixed, offered) = (random_rated(edit rng, corners, 2), random_rated(edit rng, corners, 9))
-    all = fixed + offered
+    all = with_open_holes_filled(fixed, offered)
     var pulls = List<Pull>()
     for _ in 0..rng.below(4) {
       pulls.push(model.random_pull(edit rng, corners, all.map(rated => rated.touch)))
@@ -182,6 +191,7 @@ test "chosen pins bear every load with none to spare, or else nothing would" {
         picked = fixed + chosen.map(at => offered[at])
         expect chosen.is_sorted() and Set.of(chosen).size == chosen.size
         for pick in picked[fixed.size..] {
+          expect all[fixed.size..].has(pick)
           expect picked.count(other => other.touch.at == pick.touch.at) == 1
         }
 
@@ -197,7 +207,7 @@ test "chosen pins bear every load with none to spare, or else nothing would" {
         expect pins.choose(
           shape,
           contacts.map(rated => rated.contact),
-          candidates.map(rated => rated.contact),
+          all[fixed.size..].map(rated => contact_of(rated.touch)),
         ) is :escapes(plain)
           and "{motion}" == "{plain}"
           and margin is not none
