@@ -1,10 +1,7 @@
 # Notes
 
 ## Open questions about the spec
-- The ticket on measured pins doesn't say what happens when a contact's nearest point is a corner.
-  Checking would refuse it there, and any other point wouldn't be the nearest, so snapping refuses
-  it. That's so even if a point inside a later edge is just as near, since the lowest-numbered edge
-  wins a tie. Would you rather have that other point?
+There are none.
 
 ## Rules that must always hold
 1. An escape motion really moves the shape, and presses into no contact at its first instant.
@@ -64,7 +61,8 @@
 - A refusal names the first bad contact, and contacts come before candidates. A bad candidate is
   refused even if it wouldn't have been needed, or would have been passed over.
 - A contact that's beyond the tolerance is refused as too far, even if it's nearest to a corner.
-- In a tie for the nearest point, a corner counts as being on both of its edges.
+- In a tie for the nearest point, a corner counts as being on both of its edges. If it wins, the
+  contact is refused, even though a point inside a later edge is just as near.
 - A general strength of 0 or less is refused even if every contact has its own.
 - When choosing for loads, a margin of 0 asks for the shape to be held, and no margin doesn't.
 - Without a load, forces are scaled so that the largest x or y among them is 1 or -1. A motion is

@@ -96,6 +96,8 @@ A negative tolerance fails with `BadTolerance`. Otherwise the first contact that
 
 **On a thin part, a badly measured pin can land on the wrong face,** and then pushes the opposite way. Close to a corner, it can land on the neighboring edge too. Keep the tolerance well under half of the part's thickness, so that such a pin is more likely to be refused.
 
+**In a narrow slot or gap, it can land on the opposite wall,** however thick the part is. In a slot from x = 50 to 50.01, a pin on the left wall that's measured at 50.006 is nearer to the right one. A tolerance of 0.01 puts it there, and 0.003 refuses it. So also keep the tolerance well under half of the width of the narrowest slot or gap. A pin that's measured within the tolerance of the wrong wall still lands there, so the measurements have to be that good too.
+
 Every contact is tried on every edge. A thousand contacts on a thousand corners take about 1 to 2 s, whatever the tolerance.
 
 ## The margin

@@ -53,6 +53,16 @@ test "a contact in the middle of a strip moves to the lower-numbered face" {
     == pins_at("50 2, 50 2")
 }
 
+test "a contact in a narrow slot moves to the nearer wall, unless the tolerance is too tight" {
+  slotted = Shape(points("0 0, 100 0, 100 60, 50.01 60, 50.01 30, 50 30, 50 60, 0 60"))
+  expect pins.snap(slotted, pins_at("50.006 45"), hundredth) == pins_at("50.01 45")
+  expect pins.snap(slotted, pins_at("50.002 45"), number("0.003")) == pins_at("50 45")
+  expect pins.snap(slotted, pins_at("50.006 45"), number("0.003")) fails BadSnap {
+    position: 0,
+    fault: :too_far,
+  }
+}
+
 test "a contact that's in line with an edge, but far beyond its end, is too far" {
   expect pins.snap(bracket(), pins_at("30 20.001, 8 20.001, 30 -5"), hundredth) fails BadSnap {
     position: 1,
