@@ -63,6 +63,9 @@ There are none.
 - A contact that's beyond the tolerance is refused as too far, even if it's nearest to a corner.
 - In a tie for the nearest point, a corner counts as being on both of its edges. If it wins, the
   contact is refused, even though a point inside a later edge is just as near.
+- With an exponent, a number is written out as briefly as it can be, to count its digits, but with a
+  0 before the point if it's below 1. So "1e4999" and "1e-4999" are just within the usual limit, and
+  0 is read with any exponent. The part before the exponent has to be within the limit too.
 - A general strength of 0 or less is refused even if every contact has its own.
 - When choosing for loads, a margin of 0 asks for the shape to be held, and no margin doesn't.
 - Without a load, forces are scaled so that the largest x or y among them is 1 or -1. A motion is

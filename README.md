@@ -61,6 +61,14 @@ demo/main.stet is a longer example, which designs a jig for a bracket and makes 
 
 A negative margin fails with `BadMargin`, before any contact is looked at. All six calls that check or choose fail with `BadContact` for a contact or candidate that's off the boundary, is exactly on a corner or has negative friction. After those, a strength of 0 or less fails with `BadStrength`, which is `:general`, `:contact(position)` or `:candidate(position)`, in that order. A `Force` has `x`, `y` and `torque`. A `Motion` has `x`, `y` and `turn`, and `center()` and `velocity_at(point)`. Torques and turns are counterclockwise, with y pointing up.
 
+## Numbers in text
+`Fraction.parse` reads these exactly, each with an optional `+` or `-` in front:
+- A whole number, such as "12", or a decimal, such as "0.25", ".5" or "12.".
+- Either of those with an exponent, which is `e` or `E`, an optional sign and one or more digits, as in "1e-3" or "6.1E-17".
+- A ratio of two whole numbers, such as "1/3". The second can't be 0 or have a sign, and neither can have an exponent.
+
+It returns none for anything else, including spaces and commas, and for a number with more than 5,000 digits, unless you pass another `max_digits`. A number with an exponent also has to be within that limit when it's written out, so "1e999999999" is turned down at once.
+
 ## Measured pins
 A pin that's measured on a sloping edge is almost never exactly on it, so checking refuses it. Snap it first, with a tolerance for how far it may move.
 

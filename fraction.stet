@@ -50,8 +50,9 @@ internal fn divide_exactly(number: Integer, divisor: Integer) -> Integer {
   division.quotient
 }
 
-// Reads a whole number, a decimal or a ratio, such as "-3", "0.25" or "1/3", with no rounding.
-// Returns none for anything else, or if the numerator or the denominator has too many digits.
+// Reads a whole number, a decimal or a ratio, such as "-3", "0.25" or "1/3", with no rounding. The
+// first two may have an exponent, as in "6.1E-17". Returns none for anything else, or if a number
+// has too many digits, or would have when written out.
 pub fn Fraction.parse(text: Str, max_digits: Size = big.max_decimal_digits) -> Fraction? {
   if text.cut('/') is (above, some(below)) {
     denominator = (try big.Nat.parse_decimal(below, max_digits)).to_integer()
@@ -59,12 +60,31 @@ pub fn Fraction.parse(text: Str, max_digits: Size = big.max_decimal_digits) -> F
     return Fraction.ratio(try Integer.parse_decimal(above, max_digits), denominator)
   }
 
-  (whole, after_point) = text.cut('.')
+  (decimal, exponent) = text.cut(if text.has('E') { 'E' } else { 'e' })
+  (whole, after_point) = decimal.cut('.')
   places = after_point else ""
   if not places.bytes.all(byte => byte.is_digit()) { return none }
   digits = try Integer.parse_decimal("{whole}{places}", max_digits)
-  Fraction.ratio(digits, Integer.from_int(10).pow(places.size))
+  if exponent is some(power) { return with_exponent(digits, places.size, power, max_digits) }
+  Fraction.ratio(digits, ten_to_the(places.size))
 }
+
+// The digits, of which the last `places` come after the point, times ten to the exponent.
+fn with_exponent(digits: Integer, places: Size, exponent: Str, max_digits: Size) -> Fraction? {
+  unsigned = exponent.strip_prefix("-") else exponent.trim_prefix("+")
+  if unsigned.is_empty() or not unsigned.bytes.all(byte => byte.is_digit()) { return none }
+  if digits.is_zero() { return Fraction(0) }
+
+  // The digits are counted first, since a short text can stand for a billion of them.
+  shift = i128(try exponent.to_int()) - places
+  written = digits.magnitude.decimal()
+  last_zeros = written.size - written.trim_chars("0").size
+  (before_point, after_point) = (max(written.size + shift, 1), max(-shift - last_zeros, 0))
+  if before_point + after_point > max_digits { return none }
+  Fraction.ratio(digits.mul(ten_to_the(Size(max(shift, 0)))), ten_to_the(Size(max(-shift, 0))))
+}
+
+fn ten_to_the(power: Size) -> Integer { Integer.from_int(10).pow(power) }
 
 // Returns the float's exact value, or none for an infinity or NaN. The float 0.1 isn't quite a
 // tenth, so use `parse` for a number that a person wrote.

@@ -26,9 +26,73 @@ test "decimals are read exactly" {
 }
 
 test "text that isn't a fraction is refused" {
-  text =
-    each("", ".", "-", "1/0", "1/", "/2", "1/-2", "1/2/3", "1.5/2", ".-5", "1.2.3", " 1", "1e3")
+  text = each("", ".", "-", "1/0", "1/", "/2", "1/-2", "1/2/3", "1.5/2", ".-5", "1.2.3", " 1")
   expect Fraction.parse(text) is none
+}
+
+test "exponents are read exactly" {
+  expect Fraction.parse("1e-3") == Fraction(1, 1_000)
+  expect Fraction.parse("6.1E-17") == Fraction(61, 1_000_000_000_000_000_000)
+  expect Fraction.parse("-2.5e+2") == Fraction(-250)
+  expect Fraction.parse(".5e1") == Fraction(5)
+  expect Fraction.parse(each("1e3", "+1.E3", "1e000000000000000000000003")) == Fraction(1_000)
+  expect Fraction.parse(each("0e0", "-0.0e-7", "0e99999999999999999999")) == Fraction(0)
+}
+
+test "a bad exponent is refused, and so is any exponent in a ratio" {
+  text = each(
+    "1e",
+    "e3",
+    ".e3",
+    "-e3",
+    "1e+",
+    "1e1.5",
+    "1e2/3",
+    "1/2e3",
+    "1e+-3",
+    "1e-+3",
+    "1e2e3",
+    "1E2e3",
+    "1e2E3",
+    "1e 3",
+    "1e3 ",
+    "1e1_0",
+    "0e",
+    "0e-",
+    "0ex",
+  )
+  expect Fraction.parse(text) is none
+}
+
+test "a number that would be too long when written out is refused at once" {
+  expect Fraction.parse(each("1e4999", "1e-4999", "0.001e5002", "1000e-5002")) is not none
+  text = each(
+    "1e5000",
+    "1e-5000",
+    "1e999999999",
+    "1e-999999999",
+    "1e9223372036854775807",
+    "1.5e-9223372036854775808",
+    "1e99999999999999999999",
+  )
+  expect Fraction.parse(text) is none
+}
+
+test "an exponent only moves the point" (digits: u16, places: u8, exponent: i8) {
+  // The point is moved along a row of digits that has plenty of zeros at each end.
+  padding = "0".repeat(400)
+  row = "{padding}{digits}{padding}"
+  (end, point) = (row.size - 400, row.size - 400 - places % 8)
+  text = "{row[min(400, point)..point]}.{row[point..end]}e{exponent}"
+  moved = "{row[..point + exponent]}.{row[point + exponent..]}"
+  trimmed = moved.trim_chars("0")
+  plain = if trimmed.starts_with(".") { "0{trimmed}" } else { "{trimmed}" }
+  expect Fraction.parse(text) is some(number) and Fraction.parse(plain) == number
+
+  // It's within a limit just when it's within it both as given and as written out.
+  most = max(plain.size - 1, end - min(400, point))
+  expect Fraction.parse(text, max_digits: most) is not none
+  expect Fraction.parse(text, max_digits: most - 1) is none
 }
 
 test "the caller chooses how many digits are too many" {
