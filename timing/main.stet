@@ -3,6 +3,7 @@
 
 import math { tau }
 import pins { Contact, Fraction, Load, LoadChoice, Point, Push, RatedContact, Shape }
+import random { Rng }
 import unix { Process }
 
 // Every pin has a strength of 1.
@@ -14,6 +15,9 @@ data Jig {
 }
 
 fn main() {
+  var rng = random.new(1)
+  for _ in 0..12 { keep_pace_with_checking(random_jig(edit rng)) }
+
   toolpath = Jig { ..ellipse(360), loads: cuts(3_600, 10.0), margin: Fraction(1, 100) }
   :borne(_, balances) = choose_within("a toolpath", toolpath, 30s) else panic("it's borne")
   if balances.size != 3_600 { panic("each cut has a balance") }
@@ -25,6 +29,33 @@ fn main() {
   if choose_within("an overload", too_heavy, 2s) is not :overloaded(0, _) {
     panic("the first push is too great")
   }
+}
+
+// An answer has a balance for each load, so it can't come sooner than checking them would. However
+// many loads and picks there are, it mustn't take many times that.
+fn keep_pace_with_checking(jig: Jig) {
+  start = cpu_time()
+  :borne(chosen, _) = jig.choose() else panic("the candidates are strong enough")
+  choosing = cpu_time() - start
+  picks = chosen.map(at => jig.candidates[at])
+  for load in jig.loads { _ = pins.check_load(jig.shape, picks, Fraction(1), load) }
+  checking = cpu_time() - start - choosing
+  expect_within("{picks.size} picks for {jig.loads.size} loads", choosing, checking * 6 + 1s)
+}
+
+// The loads are either many and light, or few and heavy, and come in order or shuffled.
+fn random_jig(edit rng: Rng) -> Jig {
+  corners = 300 + rng.below(400)
+  (count, size) = if rng.below(2) == 0 {
+    (100 + rng.below(300), 5 + rng.below(10))
+  } else {
+    (1 + rng.below(10), corners / (8 + rng.below(8)))
+  }
+
+  var loads = if rng.below(2) == 0 { cuts(count, F64(size)) } else { pushes(count, F64(size)) }
+  if rng.below(2) == 0 { rng.shuffle(edit loads) }
+  margin = if rng.below(2) == 0 { some(Fraction(1, 100)) } else { none }
+  Jig { ..ellipse(corners), loads, margin }
 }
 
 fn choose_within(title: Str, jig: Jig, limit: Duration) -> LoadChoice {
