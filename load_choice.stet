@@ -158,8 +158,8 @@ fn add_picks(
 fn fall_short(offers: [Offer], prices: Prices, load: Resultant) -> Bool {
   var shortfall = Integer.from_int(0), usage = Integer.from_int(0)
   for offer in offers {
-    shortfall = shortfall.add(rounded_up(offer.profit.x, offer.force.unit))
-    usage = usage.add(rounded_up(offer.profit.y, offer.force.unit))
+    shortfall = shortfall.add(plan.rounded_up(offer.profit.x, offer.force.unit))
+    usage = usage.add(plan.rounded_up(offer.profit.y, offer.force.unit))
   }
 
   called_for = prices.profit(load.total.scaled.neg(), Triple(0, 0, 0))
@@ -167,12 +167,6 @@ fn fall_short(offers: [Offer], prices: Prices, load: Resultant) -> Bool {
     shortfall.mul(load.total.unit).compare(called_for.x),
     usage.mul(load.total.unit).compare(called_for.y),
   ) < (0, 0)
-}
-
-fn rounded_up(amount: Integer, unit: Integer) -> Integer {
-  proved require unit.value() > 0
-
-  amount.div_rounded(unit, :ceiling) else panic("a unit isn't zero")
 }
 
 // Takes the candidate that could make the most profit, or the earliest of those that tie.

@@ -93,6 +93,25 @@ internal fn Prices.best_offer(self, support: Support) -> Offer {
   best
 }
 
+// The most work that the pin can resist in a motion, within its strength. It's rounded up, since an
+// exact sum over many pins can be very long.
+internal fn most_resisted(support: Support, motion: Triple) -> Integer {
+  claim resists_at_most(support, motion.value(), result.value())
+
+  prices = Prices.against(motion)
+  offer = prices.best_offer(support)
+  limit = rounded_up(offer.profit.x, offer.force.unit)
+  proof best_offer_is_a_limit(prices, support, offer, motion.value(), limit.value())
+  limit
+}
+
+internal fn rounded_up(amount: Integer, unit: Integer) -> Integer {
+  proved require unit.value() > 0
+  claim result.value() * unit.value() >= amount.value()
+
+  amount.div_rounded(unit, :ceiling) else panic("a unit isn't zero")
+}
+
 // Finds the plan that has the most profit for its usage. Each pin can make its choice alone.
 internal fn Prices.best_plan(self, supports: [Support]) -> Plan {
   claim result.is_sound(supports)
@@ -171,6 +190,14 @@ internal spec fn Prices.leave_no_profit(self, supports: [Support]) -> Bool {
   every trial: Trial {
     not meaning.are_within(supporting.bearers_of(supports), trial.forces, trial.usage)
       or not @profit_on(meaning.sum_of(trial.forces), cost_of(trial)).is_after_zero()
+  }
+}
+
+// Whether the pin resists no more work than the limit times its usage, which is an Amount's unit.
+internal spec fn resists_at_most(support: Support, motion: Vector, limit: Int) -> Bool {
+  limit >= 0 and every force: Amount {
+    not meaning.can_bear(support.value(), force.scaled, force.unit)
+      or -force.scaled.dot(motion) <= limit * force.unit
   }
 }
 

@@ -339,6 +339,26 @@ proof fn best_beats_every_force(prices: Prices, support: Support, best: Offer, o
   prove gap.times(strength.top()) == excess.plus(profit.times(-1).times(unused))
 }
 
+proof fn best_offer_is_a_limit(prices: Prices, support: Support, best: Offer, motion: Vector, limit: Int) {
+  spec unit = best.force.value().unit
+
+  require prices.is_best(support, support.extremes, best), prices.shortfall.value() == motion.times(-1)
+  require limit * unit >= best.profit.value().x
+  claim resists_at_most(support, motion, limit)
+
+  prove every force: Amount {
+    if meaning.can_bear(support.value(), force.scaled, force.unit) {
+      -force.scaled.dot(motion) <= limit * force.unit
+    }
+  } by {
+    best_beats_every_force(prices, support, best, force)
+    gain_by_saving(prices, force.scaled)
+    prove force.unit >= 0
+    prove -force.scaled.dot(motion) * unit <= best.profit.value().x * force.unit
+    prove best.profit.value().x * force.unit <= limit * unit * force.unit
+  }
+}
+
 // Whether the pin can bear the force at this usage, and none gains more for its usage.
 spec fn Prices.is_unbeaten(self, support: Support, force: Vector, usage: Int) -> Bool {
   opaque
