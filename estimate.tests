@@ -1,0 +1,68 @@
+import random
+import ./bearing
+import ./contact { Contact }
+import ./drawn
+import ./fraction { Fraction }
+import ./load { Load, Push }
+import ./model
+import ./plan
+import ./point { Point }
+import ./shape { Shape }
+import ./support as supporting { RatedContact }
+
+fn rated(shape: Shape, contacts: [Contact], strength: Fraction) -> List<Support> {
+  pins = contact.place(shape, contacts, :contact)
+  supporting.rate(pins, contacts.map(touch => RatedContact { contact: touch }), strength, :contact)
+}
+
+fn is_overload(motion: Triple, supports: [Support], load: Resultant) -> Bool {
+  var resisted = Integer.from_int(0)
+  for support in supports { resisted = resisted.add(plan.most_resisted(support, motion)) }
+  resisted.mul(load.total.unit).compare(load.total.scaled.dot(motion)) < 0
+}
+
+// A wrong guess changes no answer, so no test of the answers would notice that guesses had got bad.
+test "guesses on random jigs are right, and their motions show the overload" {
+  var rng = random.new(30), borne = 0, shown = 0
+  for _ in 0..2_000 {
+    corners = model.random_polygon(edit rng)
+    touches = model.random_touches(edit rng, corners, 12)
+    supports =
+      rated(Shape(corners.map(drawn.point_of)), touches.map(drawn.contact_of), Fraction(5, 2))
+    load = Resultant(drawn.load_of(model.random_pull(edit rng, corners, touches)))
+    fixed = rng.below(supports.size + 1)
+    chosen = List<Size>.filled_by(supports.size - fixed, at => at)
+    attempt = bearing.attempt(supports, load)
+    if Estimate(supports[..fixed], supports[fixed..]).overload(chosen, load) is some(motion) {
+      // Rounding can take a usage of exactly 1 either way.
+      expect is_overload(motion, supports, load)
+        or (attempt is :borne(best) and best.usage() == Fraction(1))
+      shown += 1
+    } else {
+      expect attempt is :borne(_)
+      borne += 1
+    }
+  }
+
+  expect borne > 500 and shown > 500
+}
+
+// Guesses at a weight on the chosen ones of three pins in a row.
+fn guess(chosen: [Size], strength: Fraction, weight: Fraction) -> Triple? {
+  square = Shape([(0, 0), (4, 0), (4, 4), (0, 4)].map(((x, y)) => Point.whole(x, y)))
+  row = rated(square, [1, 2, 3].map(x => Contact { at: Point.whole(x, 0) }), strength)
+  push = Push { at: Point.whole(2, 2), x: Fraction(0), y: weight.neg() }
+  Estimate([], row).overload(chosen, Resultant(Load { pushes: [push] }))
+}
+
+test "only the chosen candidates count, and rounding alone doesn't overload them" {
+  expect guess([0, 2], Fraction(1, 3), Fraction(2, 3)) is none
+  expect guess([0, 2], Fraction(1, 3), Fraction(667, 1_000)) is not none
+  expect guess([0, 1], Fraction(1, 3), Fraction(2, 3)) is not none
+  expect guess([], Fraction(1), Fraction(0)) is none
+}
+
+test "numbers that no float can hold give a motion that shows nothing" {
+  size = Fraction.parse(each("1e400", "1e-400")) else panic("that's a number")
+  expect guess([0, 1, 2], size, size) == Triple(0, 0, 0)
+}
