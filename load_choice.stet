@@ -7,10 +7,12 @@ import ./bearing { Attempt, Balance }
 import ./choice
 import ./contact
 import ./escape
+import ./estimate { Estimate }
 import ./fraction { Fraction }
 import ./load { Load, Resultant }
 import ./margin as margins { Allowance }
 import ./meaning
+import ./need
 import ./plan { Offer, Prices }
 import ./shape { Shape }
 import ./slip
@@ -33,6 +35,10 @@ pub type LoadChoice =
 
 // Starts from the picks that hold by the margin, if there's one. Then it adds more for each load in
 // turn, since more picks never undo what's borne, and drops those that later ones made spare.
+//
+// Sharing each load exactly at each of those steps would take minutes on a large jig. So it first
+// goes through them trusting the estimate, and only goes through them again if the balances for the
+// answer show that it was misled.
 internal fn pick(
   fixed: [Support],
   candidates: [Support],
@@ -84,6 +90,16 @@ internal fn pick(
   }
 
   proof pins_of_picks(fixed, candidates, chosen)
+  estimate = Estimate(fixed, candidates)
+  everything = all_but([], candidates.size)
+  if loads.all(load => estimate.overload(everything, load) is none) {
+    add_likely_picks(fixed, candidates, loads, allowances, estimate, edit chosen)
+    drop_spares(fixed, candidates, loads, allowances, estimate, :trusted, edit chosen)
+    if balances_of(choice.with_chosen(fixed, candidates, chosen), loads) is some(balances) {
+      return :borne(chosen, balances)
+    }
+  }
+
   for position, load in loads {
     invariant are_enough(fixed, candidates, chosen, loads[..position], allowances)
 
@@ -98,15 +114,48 @@ internal fn pick(
     }
   }
 
-  drop_spares(fixed, candidates, loads, allowances, edit chosen)
-  supports = choice.with_chosen(fixed, candidates, chosen)
+  drop_spares(fixed, candidates, loads, allowances, estimate, :checked, edit chosen)
+  balances = balances_of(choice.with_chosen(fixed, candidates, chosen), loads)
+    else panic("the chosen pins bear every load")
+  :borne(chosen, balances)
+}
+
+// Returns none unless every load is borne.
+fn balances_of(supports: [Support], loads: [Resultant]) -> List<Balance>? {
+  claim (result is not none)
+    == every load in loads { meaning.bears(supporting.bearers_of(supports), load.load) }
+  claim if result is some(balances) { are_borne(supports, loads, balances) }
+
   var balances = List<Balance>()
   for load in loads {
-    :borne(balance) = bearing.judge(supports, load) else panic("the chosen pins bear every load")
+    :borne(balance) = bearing.judge(supports, load) else return none
     balances.push(balance)
   }
 
-  :borne(chosen, balances)
+  balances
+}
+
+// Adds picks for each load that doesn't seem to be borne yet.
+fn add_likely_picks(
+  fixed: [Support],
+  candidates: [Support],
+  loads: [Resultant],
+  allowances: [Allowance],
+  estimate: Estimate,
+  edit chosen: List<Size>,
+) {
+  proved require estimate.count() == candidates.size
+  proved require are_enough(fixed, candidates, chosen, [], allowances)
+  claim are_enough(fixed, candidates, chosen, [], allowances)
+
+  for load in loads {
+    invariant are_enough(fixed, candidates, chosen, [], allowances)
+
+    if estimate.overload(chosen, load) is none { continue }
+    spec before = chosen
+    _ = add_picks(fixed, candidates, load, edit chosen)
+    proof more_are_enough(fixed, candidates, before, chosen, [], allowances)
+  }
 }
 
 // Adds picks until they bear the load or there are no more, and returns the last attempt.
@@ -197,34 +246,103 @@ fn all_but(excluded: [Size], count: Size) -> List<Size> {
   rest
 }
 
+// Whether a load that seems to be borne is taken to be. A pick is never kept on a guess alone.
+type Guesses = trusted | checked
+
 // A pick that's needed is still needed once others have gone, so each is only tried once.
 fn drop_spares(
   fixed: [Support],
   candidates: [Support],
   loads: [Resultant],
   allowances: [Allowance],
+  estimate: Estimate,
+  guesses: Guesses,
   edit chosen: List<Size>,
 ) {
-  proved require are_enough(fixed, candidates, chosen, loads, allowances)
-  claim are_just_enough(fixed, candidates, chosen, loads, allowances)
+  spec assured = if guesses == :checked { loads } else { [] }
 
-  var kept = 0
+  proved require estimate.count() == candidates.size
+  proved require are_enough(fixed, candidates, chosen, assured, allowances)
+  claim are_enough(fixed, candidates, chosen, assured, allowances)
+  claim are_needed(fixed, candidates, chosen, loads, allowances, chosen.size)
+
+  // `needed` has positions in `chosen` that an earlier pick's trial showed to be needed too.
+  var kept = 0, needed = Set<Size>()
   while kept < chosen.size {
     decreases chosen.size - kept
-    invariant are_enough(fixed, candidates, chosen, loads, allowances)
+    invariant are_enough(fixed, candidates, chosen, assured, allowances)
+    invariant are_each_needed(fixed, candidates, chosen, loads, allowances, needed)
 
     // The picks aren't enough without any one of those that have been kept so far.
     invariant are_needed(fixed, candidates, chosen, loads, allowances, kept)
 
-    var others = copy chosen
-    _ = others.remove(kept)
-    if will_do(choice.with_chosen(fixed, candidates, others), loads, allowances) {
+    if not needed.has(kept)
+        and is_spare(
+          fixed,
+          candidates,
+          chosen,
+          kept,
+          loads,
+          allowances,
+          estimate,
+          guesses,
+          edit needed,
+        ) {
       proof still_needed(fixed, candidates, chosen, loads, allowances, kept)
-      chosen = others
+      _ = chosen.remove(kept)
+      needed.clear()
     } else {
       kept += 1
     }
   }
+}
+
+// Tries leaving out the pick at this position. If that seems to overload the others, the motion by
+// which it does may show that it's needed, along with later picks, whose positions are noted.
+fn is_spare(
+  fixed: [Support],
+  candidates: [Support],
+  chosen: [Size],
+  position: Size,
+  loads: [Resultant],
+  allowances: [Allowance],
+  estimate: Estimate,
+  guesses: Guesses,
+  edit needed: Set<Size>,
+) -> Bool {
+  spec assured = if guesses == :checked { loads } else { [] }
+
+  proved require estimate.count() == candidates.size
+  proved require are_picks(chosen, candidates.size) and position < chosen.size
+  proved require are_each_needed(fixed, candidates, chosen, loads, allowances, needed)
+  claim are_each_needed(fixed, candidates, chosen, loads, allowances, needed)
+  claim if result {
+    are_enough(fixed, candidates, chosen.without(position), assured, allowances)
+  } else {
+    not are_enough(fixed, candidates, chosen.without(position), loads, allowances)
+  }
+
+  var others = copy chosen, doubtful = List<Resultant>()
+  _ = others.remove(position)
+  for load in loads {
+    invariant are_each_needed(fixed, candidates, chosen, loads, allowances, needed)
+    invariant every other in doubtful { loads.has(other) }
+
+    motion = estimate.overload(others, load) else continue
+    shown = need.shown_by(motion, choice.with_chosen(fixed, candidates, chosen), load)
+    for at in position..chosen.size {
+      invariant are_each_needed(fixed, candidates, chosen, loads, allowances, needed)
+
+      proof one_pick_fewer(fixed, candidates, chosen, at)
+      if shown[fixed.size + at] { needed.add(at) }
+    }
+
+    if needed.has(position) { return false }
+    doubtful.push(load)
+  }
+
+  to_share = if guesses == :checked { loads } else { doubtful[..] }
+  will_do(choice.with_chosen(fixed, candidates, others), to_share, allowances)
 }
 
 fn will_do(supports: [Support], loads: [Resultant], allowances: [Allowance]) -> Bool {

@@ -36,6 +36,21 @@ spec fn are_needed(
   }
 }
 
+// The same, for the picks at these positions.
+spec fn are_each_needed(
+  fixed: [Support],
+  candidates: [Support],
+  chosen: [Size],
+  loads: [Resultant],
+  allowances: [Allowance],
+  positions: Set<Size>,
+) -> Bool {
+  every position in 0..chosen.size {
+    not (positions.has(position)
+      and are_enough(fixed, candidates, chosen.without(position), loads, allowances))
+  }
+}
+
 internal spec fn are_just_enough(
   fixed: [Support],
   candidates: [Support],
@@ -58,6 +73,12 @@ proof fn pins_of_picks(fixed: [Support], candidates: [Support], chosen: [Size]) 
   require choice.are_positions(chosen, candidates.size)
   claim supporting.pins_in(choice.joined(fixed, candidates, chosen))
     == choice.joined(supporting.pins_in(fixed), supporting.pins_in(candidates), chosen)
+}
+
+proof fn one_pick_fewer(fixed: [Support], candidates: [Support], chosen: [Size], position: Int) {
+  require choice.are_positions(chosen, candidates.size), 0 <= position < chosen.size
+  claim choice.joined(fixed, candidates, chosen).without(fixed.size + position)
+    == choice.joined(fixed, candidates, chosen.without(position))
 }
 
 proof fn all_are_picked(fixed: [Support], candidates: [Support], chosen: [Size]) {

@@ -339,11 +339,19 @@ proof fn best_beats_every_force(prices: Prices, support: Support, best: Offer, o
   prove gap.times(strength.top()) == excess.plus(profit.times(-1).times(unused))
 }
 
-proof fn best_offer_is_a_limit(prices: Prices, support: Support, best: Offer, motion: Vector, limit: Int) {
+proof fn best_offer_is_a_limit(
+  prices: Prices,
+  support: Support,
+  best: Offer,
+  motion: Vector,
+  limit: Int,
+) {
   spec unit = best.force.value().unit
 
-  require prices.is_best(support, support.extremes, best), prices.shortfall.value() == motion.times(-1)
+  require prices.is_best(support, support.extremes, best),
+    prices.shortfall.value() == motion.times(-1)
   require limit * unit >= best.profit.value().x
+
   claim resists_at_most(support, motion, limit)
 
   prove every force: Amount {

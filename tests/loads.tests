@@ -216,6 +216,23 @@ test "a load that takes many weak pins gets just enough of them" {
     and usage == Fraction(100, 99)
 }
 
+test "a load that's too great by less than a float can tell still gets another pick" {
+  excess = Fraction.parse(each("1e-12", "1e-30")) else panic("that's a number")
+  down = Push { at: Point.whole(50, 30), x: Fraction(0), y: Fraction(-100).sub(excess) }
+  loads = [weight(), Load { pushes: [down] }]
+  expect pins.choose_for_loads(plate(), locators(), clamps(), Fraction(50), loads) is :borne([0], _)
+  expect pins.choose_for_loads(plate(), locators(), clamps()[1..], Fraction(50), loads)
+    is :overloaded(1, _)
+}
+
+test "a push that leans by less than a float can tell still gets a pick at the side" {
+  lean = Fraction.parse("6.1E-17") else panic("that's a number")
+  loads = [weight(), Load { pushes: [Push { ..weight().pushes[0], x: lean }] }]
+  expect pins.choose_for_loads(plate(), locators(), clamps(), Fraction(50), loads) is :borne([1], _)
+  expect pins.choose_for_loads(plate(), locators(), clamps()[..1], Fraction(50), loads)
+    is :gives_way(1, _)
+}
+
 fn picks_for_push(contacts: [RatedContact], candidates: [RatedContact], downward: Int) -> Text {
   loads = [pushing((0, -downward), (50, 30))]
   match pins.choose_for_loads(plate(), contacts, candidates, Fraction(100), loads) {

@@ -1,7 +1,7 @@
 // Tries loads on random jigs, as a user would. Each answer is compared with the models', and its
 // evidence is worked through again in fractions.
 
-import pins { Balance, Fraction, Motion, RatedContact, Shape }
+import pins { Balance, Fraction, Load, Motion, Push, RatedContact, Shape }
 import random { Rng }
 import ../drawn { contact_of, is_in_cone, kind_of, load_of, point_of }
 import ../model { Pair, Pull }
@@ -170,6 +170,45 @@ fn with_open_holes_filled(contacts: [Rated], candidates: [Rated]) -> List<Rated>
   }
 
   filled
+}
+
+fn scaled(load: Load, factor: Fraction) -> Load {
+  Load {
+    pushes: load.pushes.map(push => Push { ..push, x: push.x.mul(factor), y: push.y.mul(factor) }),
+    torque: load.torque.mul(factor),
+  }
+}
+
+// Choosing is guided by guesses in floats. These units make them overflow, so it has to do without.
+test "picks are the same in units of force that no float can hold" {
+  factor = Fraction.parse(each("1e320", "1e-330")) else panic("that's a number")
+  var rng = random.new(27), helped = 0
+  for _ in 0..150 {
+    corners = model.random_polygon(edit rng)
+    touches = model.random_touches(edit rng, corners, 16)
+    shape = Shape(corners.map(point_of))
+    candidates = touches.map(touch => RatedContact { contact: contact_of(touch) })
+    var loads = List<Load>()
+    for _ in 0..3 {
+      loads.push(load_of(model.random_pull(edit rng, corners, touches)))
+    }
+
+    answer = pins.choose_for_loads(
+      shape,
+      [],
+      candidates,
+      general.mul(factor),
+      loads.map(load => scaled(load, factor)),
+    )
+    if pins.choose_for_loads(shape, [], candidates, general, loads) is :borne(chosen, _) {
+      expect answer is :borne(same, _) and same == chosen
+      if not chosen.is_empty() { helped += 1 }
+    } else {
+      expect answer is not :borne(_, _)
+    }
+  }
+
+  expect helped > 20
 }
 
 test "chosen pins bear every load with none to spare, or else nothing would" {
