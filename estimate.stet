@@ -11,19 +11,22 @@ import ./triple { Triple }
 import ./wrench { Wrench }
 
 // Each pin's extremes.
-internal type Estimate { fixed: List<List<Rough>>, candidates: List<List<Rough>> }
+internal type Estimate { frame: Frame, fixed: List<List<Rough>>, candidates: List<List<Rough>> }
 
 internal fn Estimate.new(fixed: [Support], candidates: [Support]) -> Estimate {
   claim result.count() == candidates.size
 
+  frame = Frame(fixed.map(place_of) + candidates.map(place_of))
   Estimate {
-    fixed: fixed.map(support => support.extremes.map(force => Rough(force))),
-    candidates: candidates.map(support => support.extremes.map(force => Rough(force))),
+    frame,
+    fixed: fixed.map(support => support.extremes.map(force => frame.measure(force))),
+    candidates: candidates.map(support => support.extremes.map(force => frame.measure(force))),
   }
 }
 
-// Differences that are less than this share of the load are put down to rounding.
-const noise = 1e-10
+// Differences that are less than this share of the load are put down to rounding. It's well above a
+// float's own error, which gets divided by this when the pins' forces all lie in one plane.
+const noise = 1e-7
 
 // A plan isn't replaced by one that drains it less than this, which would magnify the rounding.
 const least_drain = 1e-6
@@ -37,7 +40,7 @@ internal fn Estimate.overload(self, chosen: [Size], load: Resultant) -> Triple? 
   proved require choice.are_positions(chosen, @count())
 
   if load.total.scaled.is_zero() { return none }
-  needed = Rough(load.total).times(-1.0)
+  needed = @frame.measure(load.total).times(-1.0)
 
   // These are the totals of three plans, each with a usage of 1. The first three are made up, so
   // they're too slight to matter, and just give the search somewhere to start.
@@ -61,7 +64,7 @@ internal fn Estimate.overload(self, chosen: [Size], load: Resultant) -> Triple? 
     basis[leaving] = entering
   }
 
-  prices.times(-1.0).to_motion()
+  @frame.exact_motion(prices.times(-1.0))
 }
 
 // For each plan, a vector whose dot product with any total is that plan's share of it.
@@ -96,27 +99,47 @@ fn best_of(extremes: [Rough], prices: Rough) -> Rough {
   best
 }
 
-// A force with its torque, or a motion.
-data Rough { x: F64 = 0.0, y: F64 = 0.0, z: F64 = 0.0 }
+// Torques are taken about a pin, and divided by the distance to the farthest other one. They're
+// then of a size with the forces, wherever the shape is drawn and in whatever units.
+data Frame { center: Rough, reach: F64 }
 
-// What's too large for a float spoils the guess, and nothing else.
-fn Rough.new(wrench: Wrench) -> Rough {
-  Rough {
-    x: wrench.scaled.x.divide_to_float(wrench.unit) else F64.infinity(),
-    y: wrench.scaled.y.divide_to_float(wrench.unit) else F64.infinity(),
-    z: wrench.scaled.z.divide_to_float(wrench.unit) else F64.infinity(),
-  }
+fn Frame.new(places: [Rough]) -> Frame {
+  center = places.first() else Rough {}
+  reach = places.map(place => place.plus(center.times(-1.0)).size()).max() else 0.0
+  Frame { center, reach: if reach > 0.0 { reach } else { 1.0 } }
+}
+
+fn place_of(support: Support) -> Rough {
+  at = support.pin.contact.at.scaled
+  Rough { ..Rough(at, at.z), z: 0.0 }
+}
+
+fn Frame.measure(self, wrench: Wrench) -> Rough {
+  force = Rough(wrench.scaled, wrench.unit)
+  Rough { ..force, z: (force.z - @center.cross(force).z) / @reach }
 }
 
 // Only a motion's direction matters, so it's scaled up until rounding to whole numbers is harmless.
 // A guess that has overflowed becomes a motion of zero, which shows nothing.
-fn Rough.to_motion(self) -> Triple {
-  nothing = Triple(0, 0, 0)
-  large = @times(1e60)
+fn Frame.exact_motion(self, motion: Rough) -> Triple {
+  (large, nothing) = (motion.times(1e60), Triple(0, 0, 0))
+  turn = large.z / @reach
   Triple {
-    x: Integer.from_float(large.x) else return nothing,
-    y: Integer.from_float(large.y) else return nothing,
-    z: Integer.from_float(large.z) else return nothing,
+    x: Integer.from_float(large.x + turn * @center.y) else return nothing,
+    y: Integer.from_float(large.y - turn * @center.x) else return nothing,
+    z: Integer.from_float(turn) else return nothing,
+  }
+}
+
+// A force with its torque, a motion or a point.
+data Rough { x: F64 = 0.0, y: F64 = 0.0, z: F64 = 0.0 }
+
+// What's too large for a float spoils the guess, and nothing else.
+fn Rough.new(scaled: Triple, unit: Integer) -> Rough {
+  Rough {
+    x: scaled.x.divide_to_float(unit) else F64.infinity(),
+    y: scaled.y.divide_to_float(unit) else F64.infinity(),
+    z: scaled.z.divide_to_float(unit) else F64.infinity(),
   }
 }
 

@@ -66,3 +66,25 @@ test "numbers that no float can hold give a motion that shows nothing" {
   size = Fraction.parse(each("1e400", "1e-400")) else panic("that's a number")
   expect guess([0, 1, 2], size, size) == Triple(0, 0, 0)
 }
+
+test "a row of pins on a slope is judged to a thousandth, however it's moved and enlarged" {
+  (zoom, shift) =
+    (each(Fraction(1, 1_000_000), Fraction(1), Fraction(1_000_000)), Fraction(each(0, 10_000)))
+  wedge = Shape(
+    [(0, 0), (100, 30), (0, 60)].map(
+      ((x, y)) => Point(Fraction(x).add(shift).mul(zoom), Fraction(y).sub(shift).mul(zoom))
+    )
+  )
+  places = List.filled_by(
+    1_000,
+    at => wedge.point_on_edge(0, Fraction(2 * at + 1, 2_000)) else panic("that's inside an edge"),
+  )
+  row = rated(wedge, places.map(at => Contact { at }), Fraction(13))
+
+  // The 801 pins that are nearest can bear 801 of these pushes, which are square to the slope.
+  push = Push { at: places[400], x: Fraction(3), y: Fraction(-10) }
+  estimate = Estimate(row, [])
+  expect estimate.overload([], Resultant(Load { pushes: List.filled(800, push) })) is none
+  heavy = Resultant(Load { pushes: List.filled(802, push) })
+  expect estimate.overload([], heavy) is some(motion) and is_overload(motion, row, heavy)
+}
