@@ -57,7 +57,8 @@ There are none.
 - `choose_for_loads` starts from the picks of `choose_with_margin`, if there's a margin. For each
   load in turn, it adds the candidate that could resist hardest, strength included, or the earliest
   of those that tie. From 16 picks on, it adds several at once. Then it drops the spare ones,
-  earliest first.
+  earliest first. A load that fails by less than about one part in ten million may only get its
+  picks after that, and then the spare ones are dropped again.
 - A refusal names the first bad contact, and contacts come before candidates. A bad candidate is
   refused even if it wouldn't have been needed, or would have been passed over.
 - A contact that's beyond the tolerance is refused as too far, even if it's nearest to a corner.

@@ -1,5 +1,5 @@
 # pins
-Decides whether contacts around a flat shape stop every small slide and turn. You get a motion that escapes, or positive contact forces that balance, or a warning that the grip is too slight for the margin that you gave. Given a load, it says whether the pins bear it, and what each one bears. It can also pick extra pins from a list of candidates, and put measured pins exactly on the outline. It's for designing jigs and grippers, and all of its arithmetic is exact.
+Decides whether contacts around a flat shape stop every small slide and turn. You get a motion that escapes, or positive contact forces that balance, or a warning that the grip is too slight for the margin that you gave. Given a load, it says whether the pins bear it, and what each one bears. It can also pick extra pins from a list of candidates, and put measured pins exactly on the outline. It's for designing jigs and grippers, and all of its answers are exact.
 
 Add it to a Stet program with `stet add DIR jigs/pins`, where DIR is this folder.
 
@@ -143,6 +143,13 @@ A load is **borne** if the least usage of any balance is at most 1, and **overlo
 
 Checking a load on a hundred contacts takes up to about 0.1 s, and so does choosing a dozen picks from a thousand candidates for ten loads. Fifty picks, or a dozen beside a hundred contacts, take up to about 3 s. Exact answers get longer with each unlike pin that shares a load. So thirty thousand contacts on a rectangle take about 2 s, but a thousand on an outline that's drawn in floats take 4 to 16 s.
 
+Choosing for many loads, or many picks, takes one to five times as long as checking each load on the picks. With corners at three decimals, 37 picks of 360 candidates for a toolpath of 3,600 loads take about 8 to 12 s, and 701 picks of 1,000 for ten loads take about 3 to 4 s. A first load that's too great for all of those 1,000 is found in under half a second.
+
+**What's still slow** is mostly the exact balances, since there's one for every load:
+- With the corners in floats, that toolpath takes about half a minute, and those 700 picks about a minute. So round the corners if you can.
+- The time grows in step with the loads, and faster than that with the pins. Two thousand picks for ten loads take about 12 s. Hundreds of picks for thousands of loads take minutes, and so does checking one load on thousands of contacts around a finely drawn curve.
+- Floats guide the search for picks, and exact arithmetic then decides. If a load only just fails, by less than about one part in ten million, choosing can take several times as long. With numbers that are far too large or small to multiply in floats, such as forces of 10^100, large jigs take minutes.
+
 ## What the answers mean
 - **Only a motion's first instant counts.** Pins at the middles of a square's edges don't hold it, since it can start to turn about its center, though a real square would jam at once. So a shape needs at least four pins without friction, or two with it.
 - **An escape is a plain slide if there's one.** If not, it's a turn that moves away from every contact, if there's one, though it may not clear them by much. Only when there's neither do you get a turn that grazes a pin. When choosing, the candidates count as contacts here, unless they're passed over.
@@ -208,9 +215,9 @@ Each of these panics if it fails, and no test has made one fail.
 ## What's only tested
 - That without a margin or loads, the picks number at most six.
 - That a margin of 0 gives the same picks as `choose`, and that `check_with_margin` gives the same forces as `check`.
-- That large jigs are answered quickly. Some with loads aren't: hundreds of picks, or thousands of contacts on a finely drawn curve, can take minutes (see REVIEWS.md).
+- That large jigs are answered quickly. test/timing.sh times choosing for loads, and "Loads" above says what's still slow.
 - That `choose` blocks each escape with the candidate that the shape would move into fastest, and `choose_with_margin` each slip with the one that has the greatest press. The searches for those candidates are proved, but not that they're the ones used.
-- Which candidate `choose_for_loads` tries first.
+- Which candidate `choose_for_loads` tries first, and that its guesses in floats are good. What's proved above holds whatever they say.
 - That fractions are in their lowest terms, so that `==` finds equal fractions and points equal. Three things above rely on that: seeing that a candidate's hole is taken, accepting an outline that ends on its first corner, and refusing a contact on a corner as `:on_corner` and not as `:off_boundary`.
 - The text of points (so also of a turn's center), forces and refusals, and the parsing and float conversions of fractions.
 - That calls other than those eight finish without a panic.
