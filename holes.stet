@@ -1,8 +1,6 @@
 // Finds the candidates that have a hole to themselves. A second pin in one hole couldn't be fitted,
 // so its strength mustn't count toward a load.
 
-part proofs/holes
-
 import ./choice
 import ./meaning
 import ./support { RatedContact }
@@ -21,10 +19,8 @@ internal fn open_positions(contacts: [RatedContact], candidates: [RatedContact])
           or any earlier in 0..at { candidates[earlier].contact.at.scaled == point })
     }
 
-    spec before = open
     prove taken.has(rated.contact.at.scaled) == meaning.is_passed_over(contacts, candidates, at)
     if not taken.has(rated.contact.at.scaled) { open.push(at) }
-    proof one_more_candidate(contacts, candidates, at, before, open)
     taken.add(rated.contact.at.scaled)
   }
 

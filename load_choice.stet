@@ -90,6 +90,8 @@ internal fn pick(
   }
 
   proof pins_of_picks(fixed, candidates, chosen)
+
+  // A load that nothing bears is left to the exact steps, which end before any pick is dropped.
   estimate = Estimate(fixed, candidates)
   everything = all_but([], candidates.size)
   if loads.all(load => estimate.overload(everything, load) is none) {
@@ -101,6 +103,7 @@ internal fn pick(
   }
 
   for position, load in loads {
+    // The picks hold by the margin, and bear the loads so far.
     invariant are_enough(fixed, candidates, chosen, loads[..position], allowances)
 
     spec before = chosen
@@ -149,8 +152,6 @@ fn add_likely_picks(
   claim are_enough(fixed, candidates, chosen, [], allowances)
 
   for load in loads {
-    invariant are_enough(fixed, candidates, chosen, [], allowances)
-
     if estimate.overload(chosen, load) is none { continue }
     spec before = chosen
     _ = add_picks(fixed, candidates, load, edit chosen)
@@ -270,7 +271,6 @@ fn drop_spares(
   var kept = 0, needed = Set<Size>()
   while kept < chosen.size {
     decreases chosen.size - kept
-    invariant are_enough(fixed, candidates, chosen, assured, allowances)
     invariant are_each_needed(fixed, candidates, chosen, loads, allowances, needed)
 
     // The picks aren't enough without any one of those that have been kept so far.
@@ -325,14 +325,11 @@ fn is_spare(
   var others = copy chosen, doubtful = List<Resultant>()
   _ = others.remove(position)
   for load in loads {
-    invariant are_each_needed(fixed, candidates, chosen, loads, allowances, needed)
     invariant every other in doubtful { loads.has(other) }
 
     motion = estimate.overload(others, load) else continue
     shown = need.shown_by(motion, choice.with_chosen(fixed, candidates, chosen), load)
     for at in position..chosen.size {
-      invariant are_each_needed(fixed, candidates, chosen, loads, allowances, needed)
-
       proof one_pick_fewer(fixed, candidates, chosen, at)
       if shown[fixed.size + at] { needed.add(at) }
     }

@@ -27,11 +27,8 @@ proof fn limits_add_up(
 
   if count > 0 {
     limits_add_up(supports, limits, motion, trial, count - 1)
-    plan.one_more_force(trial.forces, count)
     last = Amount { scaled: trial.forces[count - 1], unit: trial.usage }
-    prove meaning.can_bear(supports[count - 1].value(), last.scaled, last.unit)
     prove -last.scaled.dot(motion) <= limits[count - 1] * last.unit
-    prove limits[..count].sum() == limits[..count - 1].sum() + limits[count - 1]
   }
 }
 
@@ -55,7 +52,6 @@ proof fn too_little_bears_nothing(
     prove resisted <= limits.sum() * trial.usage
     prove resisted * total.unit == total.scaled.dot(motion) * trial.unit
     prove resisted * total.unit > limits.sum() * total.unit * trial.unit
-    prove resisted > limits.sum() * trial.unit
   }
 }
 
@@ -66,7 +62,6 @@ proof fn others_fall_short(supports: [Support], limits: [Int], load: Resultant, 
       not meaning.bears(supporting.bearers_of(supports.without(at)), load.load)
     }
   } by {
-    prove limits.without(at).sum() == limits.sum() - limit
     too_little_bears_nothing(supports.without(at), limits.without(at), load, motion)
   }
 }

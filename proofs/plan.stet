@@ -363,7 +363,6 @@ proof fn best_offer_is_a_limit(
     gain_by_saving(prices, force.scaled)
     prove force.unit >= 0
     prove -force.scaled.dot(motion) * unit <= best.profit.value().x * force.unit
-    prove best.profit.value().x * force.unit <= limit * unit * force.unit
   }
 }
 
