@@ -143,7 +143,7 @@ A load is **borne** if the least usage of any balance is at most 1, and **overlo
 
 Checking a load on a hundred contacts takes up to about 0.1 s, and so does choosing a dozen picks from a thousand candidates for ten loads. Fifty picks, or a dozen beside a hundred contacts, take up to about 3 s. Exact answers get longer with each unlike pin that shares a load. So thirty thousand contacts on a rectangle take about 2 s, but a thousand on an outline that's drawn in floats take 4 to 16 s.
 
-Choosing for many loads, or many picks, takes one to five times as long as checking each load on the picks. With corners at three decimals, 37 picks of 360 candidates for a toolpath of 3,600 loads take about 8 to 12 s, and 701 picks of 1,000 for ten loads take about 3 to 4 s. A first load that's too great for all of those 1,000 is found in under half a second.
+Choosing for many loads takes little longer than checking each of them on the picks. With corners at three decimals, 37 picks of 360 candidates for a toolpath of 3,600 loads take about 8 to 12 s, and 701 picks of 1,000 for ten loads take about 3 to 4 s. A first load that's too great for all of those 1,000 is found in under half a second.
 
 **What's still slow** is mostly the exact balances, since there's one for every load:
 - With the corners in floats, that toolpath takes about half a minute, and those 700 picks about a minute. So round the corners if you can.
