@@ -1,7 +1,7 @@
 import random
-import ./drawn { contact_of, is_in_cone, point_of }
+import ./tests/helpers/drawn { contact_of, is_in_cone, point_of }
 import ./fraction { Fraction }
-import ./model
+import ./tests/helpers/model
 import ./pins as package
 
 test "the candidate that an escape presses into fastest is the only pick, if it's enough" {

@@ -1,10 +1,10 @@
 import random
 import ./bearing
 import ./contact { Contact }
-import ./drawn
+import ./tests/helpers/drawn
 import ./fraction { Fraction }
 import ./load { Load, Push }
-import ./model
+import ./tests/helpers/model
 import ./plan
 import ./point { Point }
 import ./shape { Shape }

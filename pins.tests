@@ -1,4 +1,4 @@
-import ./model { Pair }
+import ./tests/helpers/model { Pair }
 
 fn shape_of(outline: [Pair]) -> Shape { Shape(outline.map(((x, y)) => Point.whole(x, y))) }
 

@@ -1,5 +1,5 @@
 import random
-import ./model { Pair }
+import ./tests/helpers/model { Pair }
 
 fn shape_of(outline: [Pair]) -> Shape { Shape(outline.map(((x, y)) => Point.whole(x, y))) }
 

@@ -3,8 +3,8 @@
 
 import pins { Contact, Force, Fraction, Motion, Point, Shape }
 import random
-import ../drawn { contact_of, is_in_cone, kind_of, point_of }
-import ../model { Pair, Touch }
+import ./helpers/drawn { contact_of, is_in_cone, kind_of, point_of }
+import ./helpers/model { Pair, Touch }
 
 // Works out a point's velocity from a motion's text alone, as someone who reads it would.
 fn velocity_as_printed(text: Str, point: Point) -> (Fraction, Fraction) {

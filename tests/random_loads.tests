@@ -3,9 +3,9 @@
 
 import pins { Balance, Fraction, Load, Motion, Push, RatedContact, Shape }
 import random { Rng }
-import ../drawn { contact_of, is_in_cone, kind_of, load_of, point_of }
-import ../model { Pair, Pull }
-import ../statics { Least, Rated }
+import ./helpers/drawn { contact_of, is_in_cone, kind_of, load_of, point_of }
+import ./helpers/model { Pair, Pull }
+import ./helpers/statics { Least, Rated }
 
 const general = Fraction(5, 2)
 

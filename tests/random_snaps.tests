@@ -3,8 +3,8 @@
 
 import pins { BadSnap, Contact, Fraction, Shape }
 import random
-import ../drawn { contact_of, point_of, point_over }
-import ../model { Pair }
+import ./helpers/drawn { contact_of, point_of, point_over }
+import ./helpers/model { Pair }
 
 type Outcome = moved | moved_by_tolerance | tied | too_far | on_corner
 

@@ -1,7 +1,7 @@
 // A slow, plain way to balance a load, for tests to compare the package with. It writes out the
 // rules for a balance as one table for the textbook simplex method, and only shares Fraction.
 
-import ./fraction { Fraction }
+import ../../fraction { Fraction }
 import ./model { Pair, Pull, Touch }
 
 // A contact with its strength.

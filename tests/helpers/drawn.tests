@@ -1,7 +1,7 @@
 // Carries the model's jigs over to the package's types, and measures what comes back.
 
 import ./model { Pair, Pull, Touch }
-import ./pins { Contact, Fraction, Load, Motion, Point, Push }
+import ../../pins { Contact, Fraction, Load, Motion, Point, Push }
 
 // The package gets the model's points shrunk and moved, which changes no verdict, so that their
 // coordinates have a mix of denominators.
