@@ -1,8 +1,9 @@
+import ./tests/helpers/jigs { polygon }
+
 // An L, with a straight corner at (2, 0).
 fn bracket(is_reversed: Bool = false) -> Shape {
-  outline = [(0, 0), (2, 0), (4, 0), (4, 2), (2, 2), (2, 4), (0, 4)]
-  corners = outline.map(((x, y)) => Point.whole(x, y))
-  Shape(if is_reversed { corners.reversed() } else { corners })
+  corners: List<(Int, Int)> = [(0, 0), (2, 0), (4, 0), (4, 2), (2, 2), (2, 4), (0, 4)]
+  polygon(if is_reversed { corners.reversed() } else { corners })
 }
 
 fn at(x: Int, y: Int, friction: Fraction = Fraction(0)) -> Contact {

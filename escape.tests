@@ -1,10 +1,8 @@
-import ./point { Point }
+import ./tests/helpers/jigs { contacts_at, square }
 
 // The best escape of a 4 by 4 square that the load drives, given one that it does.
 fn driven(points: [(Int, Int)], load: Triple, known: Triple) -> Triple {
-  square = Shape([(0, 0), (4, 0), (4, 4), (0, 4)].map(((x, y)) => Point.whole(x, y)))
-  contacts = points.map(((x, y)) => Contact { at: Point.whole(x, y) })
-  best_driven(contact.place(square, contacts, :contact), load, known)
+  best_driven(contact.place(square(), contacts_at(points), :contact), load, known)
 }
 
 test "a load that drives a slide is shown one" {

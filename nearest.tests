@@ -1,4 +1,4 @@
-fn polygon(corners: [(Int, Int)]) -> Shape { Shape(corners.map(((x, y)) => Point.whole(x, y))) }
+import ./tests/helpers/jigs { polygon }
 
 fn slope() -> Edge { Edge(Point.whole(8, 0), Point.whole(0, 6)) }
 

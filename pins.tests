@@ -1,12 +1,5 @@
+import ./tests/helpers/jigs { contacts_at, polygon, square }
 import ./tests/helpers/model { Pair }
-
-fn shape_of(outline: [Pair]) -> Shape { Shape(outline.map(((x, y)) => Point.whole(x, y))) }
-
-fn square() -> Shape { shape_of([(0, 0), (4, 0), (4, 4), (0, 4)]) }
-
-fn contacts_at(points: [Pair], friction: Fraction = Fraction(0)) -> List<Contact> {
-  points.map(((x, y)) => Contact { at: Point.whole(x, y), friction })
-}
 
 fn outcome(shape: Shape, contacts: [Contact]) -> Text {
   match check(shape, contacts) {
@@ -52,12 +45,12 @@ test "a square with an open side is shown the slide out, and not a turn that wou
 }
 
 test "a plain slide is scaled so that the larger of its x and y is 1 or -1" {
-  steep = shape_of([(0, 0), (4, 0), (8, 12), (4, 12)])
+  steep = polygon([(0, 0), (4, 0), (8, 12), (4, 12)])
   walls = contacts_at([(1, 3), (3, 9), (5, 3), (7, 9)])
   expect outcome(steep, walls + contacts_at([(2, 0)])) == "slide along (1/3, 1)"
   expect outcome(steep, walls + contacts_at([(6, 12)])) == "slide along (-1/3, -1)"
 
-  shallow = shape_of([(0, 0), (12, 4), (12, 8), (0, 4)])
+  shallow = polygon([(0, 0), (12, 4), (12, 8), (0, 4)])
   expect outcome(shallow, contacts_at([(3, 1), (9, 3), (3, 5), (9, 7), (12, 6)]))
     == "slide along (-1, -1/3)"
 }
@@ -112,7 +105,7 @@ test "if the candidates can't hold the shape, the motion gets past them all" {
 
 test "of the candidates that block an escape, the one that meets it most squarely is chosen" {
   // The house can only slide to the right, where it has a steep wall, an upright one and a roof.
-  house = shape_of([(0, 0), (10, 0), (12, 4), (12, 8), (4, 12), (0, 12)])
+  house = polygon([(0, 0), (10, 0), (12, 4), (12, 8), (4, 12), (0, 12)])
   contacts = contacts_at([(1, 0), (9, 0), (1, 12), (3, 12), (0, 6)])
   walls: List<Pair> = [(11, 2), (12, 6), (8, 10)]
   first = each(0..3)
@@ -122,7 +115,7 @@ test "of the candidates that block an escape, the one that meets it most squarel
 }
 
 test "friction doesn't make a glancing candidate look firmer than one that's met head on" {
-  house = shape_of([(0, 0), (10, 0), (12, 4), (12, 8), (4, 12), (0, 12)])
+  house = polygon([(0, 0), (10, 0), (12, 4), (12, 8), (4, 12), (0, 12)])
   contacts = contacts_at([(1, 0), (9, 0), (1, 12), (3, 12), (0, 6)])
 
   // The steep wall, the roof and the floor, each with enough friction to block the slide.
@@ -142,7 +135,7 @@ test "a jig can need six pins" {
   // Three opposed pairs, whose lines of action don't meet in one point.
   outline: List<Pair> = [(0, 0), (6, 0), (8, 2), (8, 8), (2, 8), (0, 6)]
   candidates = contacts_at([(3, 0), (3, 8), (0, 3), (8, 3), (7, 1), (1, 7)])
-  expect choose(shape_of(outline), [], candidates) is :held(chosen, _) and chosen.size == 6
+  expect choose(polygon(outline), [], candidates) is :held(chosen, _) and chosen.size == 6
 }
 
 test "a bad candidate is refused even if it isn't needed" {

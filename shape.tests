@@ -1,28 +1,27 @@
 import random
+import ./tests/helpers/jigs { polygon }
 import ./tests/helpers/model { Pair }
 
-fn shape_of(outline: [Pair]) -> Shape { Shape(outline.map(((x, y)) => Point.whole(x, y))) }
-
-fn try_shape_of(outline: [Pair]) -> Shape? {
-  shape_of(outline) catch _ { return none }
+fn try_polygon(outline: [Pair]) -> Shape? {
+  polygon(outline) catch _ { return none }
 }
 
 test "the corners may go either way around" {
-  expect not shape_of([(0, 0), (4, 0), (0, 3)]).is_clockwise
-  expect shape_of([(0, 0), (0, 3), (4, 0)]).is_clockwise
+  expect not polygon([(0, 0), (4, 0), (0, 3)]).is_clockwise
+  expect polygon([(0, 0), (0, 3), (4, 0)]).is_clockwise
 }
 
 test "an outline may end on its first corner" {
-  expect shape_of([(0, 0), (4, 0), (0, 3), (0, 0)]).corners.size == 3
+  expect polygon([(0, 0), (4, 0), (0, 3), (0, 0)]).corners.size == 3
 }
 
 test "an outline with no clear inside is refused" {
-  expect shape_of([]) fails :too_few_corners
-  expect shape_of([(0, 0), (1, 0), (0, 0)]) fails :too_few_corners
-  expect shape_of([(0, 0), (4, 0), (4, 0), (0, 3)]) fails :repeated_corner(2)
-  expect shape_of([(0, 0), (2, 2), (2, 0), (0, 2)]) fails :edges_meet(0, 2)
-  expect shape_of([(0, 0), (1, 0), (2, 0)]) fails :edges_meet(0, 2)
-  expect shape_of([(0, 0), (4, 0), (4, 2), (2, 0), (0, 2)]) fails :edges_meet(0, 3)
+  expect polygon([]) fails :too_few_corners
+  expect polygon([(0, 0), (1, 0), (0, 0)]) fails :too_few_corners
+  expect polygon([(0, 0), (4, 0), (4, 0), (0, 3)]) fails :repeated_corner(2)
+  expect polygon([(0, 0), (2, 2), (2, 0), (0, 2)]) fails :edges_meet(0, 2)
+  expect polygon([(0, 0), (1, 0), (2, 0)]) fails :edges_meet(0, 2)
+  expect polygon([(0, 0), (4, 0), (4, 2), (2, 0), (0, 2)]) fails :edges_meet(0, 3)
 }
 
 test "outlines are accepted and oriented as the model says" {
@@ -30,7 +29,7 @@ test "outlines are accepted and oriented as the model says" {
   for _ in 0..10_000 {
     outline = model.random_outline(edit rng)
     corners = outline[..outline.size - if outline[0] == outline[outline.size - 1] { 1 } else { 0 }]
-    shape = try_shape_of(outline)
+    shape = try_polygon(outline)
     expect (shape is not none) == model.is_simple(corners)
     if shape is some(simple) {
       expect simple.is_clockwise == (model.double_area(corners) < 0)
@@ -52,7 +51,7 @@ test "winding outlines of up to sixty corners are accepted and oriented as the m
       if rng.below(2) == 0 { outline.reverse() }
       if outline[0] == outline[outline.size - 1] { continue }
 
-      shape = try_shape_of(outline)
+      shape = try_polygon(outline)
       expect (shape is not none) == model.is_simple(outline)
       if shape is some(simple) {
         expect simple.is_clockwise == (model.double_area(outline) < 0)
@@ -73,7 +72,7 @@ test "each refusal of an outline says what's wrong" {
 }
 
 test "a point can be placed exactly on an edge" {
-  triangle = shape_of([(0, 0), (4, 0), (0, 3)])
+  triangle = polygon([(0, 0), (4, 0), (0, 3)])
   expect triangle.point_on_edge(1, Fraction(1, 3)) == Point(Fraction(8, 3), Fraction(1))
   expect triangle.point_on_edge(2, Fraction(1, 3)) == Point.whole(0, 2)
   expect triangle.point_on_edge(each(-1, 3), Fraction(1, 2)) is none
@@ -87,6 +86,6 @@ test "the quick search finds the edge of every point that's inside one" {
     corners = model.random_polygon(edit rng)
     touches = model.random_touches(edit rng, corners, 16)
     points = (touches.map(touch => touch.at) + corners).map(((x, y)) => Point.whole(x, y))
-    for at, found in shape_of(corners).find_edges(points) { expect found == touches.get(at)?.edge }
+    for at, found in polygon(corners).find_edges(points) { expect found == touches.get(at)?.edge }
   }
 }

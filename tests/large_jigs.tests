@@ -4,6 +4,7 @@ import big { Integer }
 import math { tau }
 import pins { BadContact, BadSnap, Contact, Fraction, Load, Point, Push, RatedContact, Shape }
 import random
+import ./helpers/jigs { plate, pushing, square }
 
 fn exactly(number: F64) -> Fraction { Fraction.from_float(number) else panic("it's finite") }
 
@@ -44,17 +45,17 @@ test "pins at the middles of a circle's chords always let it turn about its cent
 }
 
 test "a shift of one part in 10^400 decides whether a square is held" {
-  square = Shape([(0, 0), (2, 0), (2, 2), (0, 2)].map(((x, y)) => Point.whole(x, y)))
+  shape = square(2)
   shift = Fraction.ratio(Integer.from_int(1), Integer.from_int(10).pow(400))
   before = Fraction(1, 2).sub(shift)
   after = Fraction(1, 2).add(shift)
   contacts = List.filled_by(4, edge => Contact {
-    at: square.point_on_edge(edge, if edge % 2 == 0 { before } else { after })
+    at: shape.point_on_edge(edge, if edge % 2 == 0 { before } else { after })
       else panic("that's inside an edge"),
   })
 
-  expect pins.check(square, middles(square)) is :escapes(_)
-  expect pins.check(square, contacts) is :held(_)
+  expect pins.check(shape, middles(shape)) is :escapes(_)
+  expect pins.check(shape, contacts) is :held(_)
 }
 
 // A gear with sixty teeth, as it might be traced from a scan.
@@ -182,12 +183,12 @@ test "about a dozen of a thousand candidates are picked for ten loads" {
 }
 
 test "a load that a thousand candidates can't bear is found out quickly" {
-  shape = Shape([(0, 0), (100, 0), (100, 60), (0, 60)].map(((x, y)) => Point.whole(x, y)))
+  shape = plate()
   below = List.filled_by(1_000, at => RatedContact {
     contact: Contact { at: Point(Fraction(2 * at + 1, 20), Fraction(0)) },
   })
 
-  weight = Load { pushes: [Push { at: Point.whole(50, 30), x: Fraction(0), y: Fraction(-1_001) }] }
+  weight = pushing((0, -1_001), (50, 30))
   expect pins.choose_for_loads(shape, [], below, Fraction(1), [weight]) is :overloaded(0, usage)
     and usage == Fraction(1_001, 1_000)
   expect pins.choose_for_loads(shape, [], below, Fraction(1), cuts(1.0)) is :gives_way(0, _)
@@ -210,10 +211,10 @@ test "a thousand measured contacts are snapped onto a gear of a thousand corners
 }
 
 test "a shift of one part in 10^400 decides a contact's edge, and whether it's too far" {
-  square = Shape([(0, 0), (2, 0), (2, 2), (0, 2)].map(((x, y)) => Point.whole(x, y)))
+  shape = square(2)
   shift = Fraction.ratio(Integer.from_int(1), Integer.from_int(10).pow(400))
   measured = [Contact { at: Point(Fraction(1), Fraction(1).add(shift)) }]
   gap = Fraction(1).sub(shift)
-  expect pins.snap(square, measured, gap) == [Contact { at: Point.whole(1, 2) }]
-  expect pins.snap(square, measured, gap.sub(shift)) fails BadSnap { position: 0, fault: :too_far }
+  expect pins.snap(shape, measured, gap) == [Contact { at: Point.whole(1, 2) }]
+  expect pins.snap(shape, measured, gap.sub(shift)) fails BadSnap { position: 0, fault: :too_far }
 }

@@ -4,28 +4,13 @@ import pins {
   BadContact, BadMargin, BadStrength, Balance, Contact, Fraction, Load, Point, Push, RatedContact,
   Shape,
 }
-
-type Pair = (Int, Int)
-
-fn polygon(corners: [Pair]) -> Shape { Shape(corners.map(((x, y)) => Point.whole(x, y))) }
-
-fn plate() -> Shape { polygon([(0, 0), (100, 0), (100, 60), (0, 60)]) }
-
-fn square() -> Shape { polygon([(0, 0), (4, 0), (4, 4), (0, 4)]) }
-
-fn pins_at(points: [Pair], friction: Fraction = Fraction(0)) -> List<RatedContact> {
-  points.map(((x, y)) => RatedContact { contact: Contact { at: Point.whole(x, y), friction } })
+import ./helpers/jigs {
+  number, percent, plate, polygon, push, pushing, rated_at, square, tilted_plate,
 }
 
-fn locators() -> List<RatedContact> { pins_at([(20, 0), (80, 0), (0, 30)]) }
+fn locators() -> List<RatedContact> { rated_at([(20, 0), (80, 0), (0, 30)]) }
 
-fn clamps() -> List<RatedContact> { pins_at([(50, 0), (100, 30), (50, 60)]) }
-
-fn push(force: Pair, at: Pair) -> Push {
-  Push { at: Point.whole(at.0, at.1), x: Fraction(force.0), y: Fraction(force.1) }
-}
-
-fn pushing(force: Pair, at: Pair) -> Load { Load { pushes: [push(force, at)] } }
+fn clamps() -> List<RatedContact> { rated_at([(50, 0), (100, 30), (50, 60)]) }
 
 fn weight() -> Load { pushing((0, -100), (50, 30)) }
 
@@ -85,19 +70,19 @@ test "pins share a weight by their strengths, and don't squeeze needlessly" {
 
 test "fingers have to squeeze to bear a weight by friction" {
   load = pushing((0, -10), (2, 2))
-  expect outcome(square(), pins_at([(0, 2), (4, 2)], Fraction(3, 10)), 20, load)
+  expect outcome(square(), rated_at([(0, 2), (4, 2)], Fraction(3, 10)), 20, load)
     == "overloaded at 13/12 by [(50/3, 5), (-50/3, 5)]"
-  expect outcome(square(), pins_at([(0, 2), (4, 2)]), 20, load) == "slide along (0, -1)"
+  expect outcome(square(), rated_at([(0, 2), (4, 2)]), 20, load) == "slide along (0, -1)"
 }
 
 test "effort follows the axes" {
   wedge = polygon([(0, 0), (40, 40), (-40, 40)])
-  expect outcome(wedge, pins_at([(20, 20), (-20, 20)]), 100, pushing((0, -100), (0, 30)))
+  expect outcome(wedge, rated_at([(20, 20), (-20, 20)]), 100, pushing((0, -100), (0, 30)))
     == "borne at 1 by [(-50, 50), (50, 50)]"
 }
 
 test "a torque gives way by a turn, though a slide escapes too" {
-  :gives_way(motion) = pins.check_load(square(), pins_at([(2, 0), (2, 4)]), Fraction(1), Load {
+  :gives_way(motion) = pins.check_load(square(), rated_at([(2, 0), (2, 4)]), Fraction(1), Load {
     torque: Fraction(5),
   }) else panic("the pins are in line")
 
@@ -107,12 +92,11 @@ test "a torque gives way by a turn, though a slide escapes too" {
 test "a load that comes to nothing is borne, even with no contacts" {
   expect outcome(square(), [], 1, Load {}) == "borne at 0 by []"
   couple = Load { pushes: [push((0, 1), (9, 0)), push((0, -1), (7, 5))], torque: Fraction(-2) }
-  expect outcome(square(), pins_at([(2, 0)]), 1, couple) == "borne at 0 by [(0, 0)]"
+  expect outcome(square(), rated_at([(2, 0)]), 1, couple) == "borne at 0 by [(0, 0)]"
 }
 
 test "a slight wedge is overloaded by a light push" {
-  corners = [(0, 0), (59_088, 10_419), (55_616, 30_115), (-3_473, 19_696)]
-  tilted = Shape(corners.map(((x, y)) => Point(Fraction(x, 1_000), Fraction(y, 1_000))))
+  tilted = tilted_plate()
   contacts = [(0, 3), (2, 1), (2, 3), (3, 1)].map(((edge, quarters)) => {
     at = tilted.point_on_edge(edge, Fraction(quarters, 4)) else panic("that's inside an edge")
     RatedContact { contact: Contact { at } }
@@ -128,7 +112,7 @@ test "a check refuses a bad contact, then the general strength, and then a conta
   contacts[1].strength = Fraction(0)
   expect outcome(plate(), contacts, 50, weight()) fails BadStrength.contact(1)
   expect outcome(plate(), contacts, 0, weight()) fails BadStrength.general
-  expect outcome(plate(), contacts + pins_at([(0, 0)]), 0, weight()) fails BadContact {
+  expect outcome(plate(), contacts + rated_at([(0, 0)]), 0, weight()) fails BadContact {
     role: :contact,
     position: 3,
     fault: :on_corner,
@@ -151,8 +135,6 @@ fn picks(
     :overloaded(load, usage) => "load {load} is overloaded at {usage}"
   }
 }
-
-const percent = Fraction(1, 100)
 
 test "one pick bears both loads, though it doesn't hold the plate" {
   loads = [weight(), pushing((30, -60), (50, 30))]
@@ -195,7 +177,7 @@ test "with no loads, the only picks are those for a margin" {
 }
 
 test "the pick is the candidate that could resist hardest, or the earliest of those that tie" {
-  var candidates = pins_at([(50, 60), (100, 30), (100, 31), (100, 29)])
+  var candidates = rated_at([(50, 60), (100, 30), (100, 31), (100, 29)])
   expect picks(locators(), candidates, 50) == "[1] at [1, 3/5]"
   candidates[3].strength = Fraction(51)
   expect picks(locators(), candidates, 50) == "[3] at [1, 61/100]"
@@ -217,7 +199,7 @@ test "a load that takes many weak pins gets just enough of them" {
 }
 
 test "a load that's too great by less than a float can tell still gets another pick" {
-  excess = Fraction.parse(each("1e-12", "1e-30")) else panic("that's a number")
+  excess = number(each("1e-12", "1e-30"))
   down = Push { at: Point.whole(50, 30), x: Fraction(0), y: Fraction(-100).sub(excess) }
   loads = [weight(), Load { pushes: [down] }]
   expect pins.choose_for_loads(plate(), locators(), clamps(), Fraction(50), loads) is :borne([0], _)
@@ -226,7 +208,7 @@ test "a load that's too great by less than a float can tell still gets another p
 }
 
 test "a push that leans by less than a float can tell still gets a pick at the side" {
-  lean = Fraction.parse("6.1E-17") else panic("that's a number")
+  lean = number("6.1E-17")
   loads = [weight(), Load { pushes: [Push { ..weight().pushes[0], x: lean }] }]
   expect pins.choose_for_loads(plate(), locators(), clamps(), Fraction(50), loads) is :borne([1], _)
   expect pins.choose_for_loads(plate(), locators(), clamps()[..1], Fraction(50), loads)
@@ -243,8 +225,8 @@ fn picks_for_push(contacts: [RatedContact], candidates: [RatedContact], downward
 }
 
 test "a hole that has a contact in it is passed over" {
-  contacts = pins_at([(20, 0), (50, 0), (80, 0)])
-  holes = pins_at([(20, 0), (35, 0), (50, 0), (65, 0), (80, 0)])
+  contacts = rated_at([(20, 0), (50, 0), (80, 0)])
+  holes = rated_at([(20, 0), (35, 0), (50, 0), (65, 0), (80, 0)])
   expect picks_for_push(contacts, holes, 400)
     == "[1, 3] at 4/5 by [(0, 80), (0, 80), (0, 80), (0, 80), (0, 80)]"
   expect picks_for_push(contacts, holes, 600) == "load 0 is overloaded at 6/5"
@@ -252,19 +234,19 @@ test "a hole that has a contact in it is passed over" {
 }
 
 test "a bad candidate is refused, though it would be passed over" {
-  contacts = pins_at([(20, 0), (50, 0), (80, 0)])
+  contacts = rated_at([(20, 0), (50, 0), (80, 0)])
   weak = RatedContact { ..contacts[0], strength: Fraction(0) }
   expect picks_for_push(contacts, [weak], 400) fails BadStrength.candidate(0)
   expect picks_for_push(contacts, contacts + [weak], 400) fails BadStrength.candidate(3)
   expect picks_for_push(
     contacts,
-    contacts + pins_at([(20, 0)], Fraction(-1)),
+    contacts + rated_at([(20, 0)], Fraction(-1)),
     400,
   ) fails BadContact { role: :candidate, position: 3, fault: :negative_friction }
 }
 
 test "of two candidates at one point, only the earlier counts, but two contacts both do" {
-  plain = pins_at([(50, 0)])[0]
+  plain = rated_at([(50, 0)])[0]
   strong = RatedContact { ..plain, strength: Fraction(200) }
   expect picks_for_push([], [plain, strong], 150) == "load 0 is overloaded at 3/2"
   expect picks_for_push([], [strong, plain], 150) == "[0] at 3/4 by [(0, 150)]"
@@ -285,8 +267,8 @@ test "a point is the same however its numbers were come by" {
 }
 
 test "a taken hole is passed over for a margin too, but not when choosing without loads" {
-  smooth = pins_at([(0, 30), (100, 30)])
-  rough = pins_at([(0, 30), (100, 30)], Fraction(3, 10))
+  smooth = rated_at([(0, 30), (100, 30)])
+  rough = rated_at([(0, 30), (100, 30)], Fraction(3, 10))
   expect pins.choose_for_loads(plate(), smooth, rough, Fraction(100), [], percent)
       is :escapes(motion)
     and motion.turn == Fraction(0)
@@ -300,14 +282,14 @@ test "strengths are refused last: the general one, then contacts, then candidate
   candidates[2].strength = Fraction(0)
   expect picks(contacts, candidates, 50) fails BadStrength.candidate(2)
   expect picks(contacts, candidates, -1) fails BadStrength.general
-  cornered = contacts + pins_at([(0, 0)])
+  cornered = contacts + rated_at([(0, 0)])
   expect picks(cornered, candidates, -1) fails BadContact {
     role: :contact,
     position: 3,
     fault: :on_corner,
   }
 
-  expect picks(contacts, candidates + pins_at([(1, 1)]), -1) fails BadContact {
+  expect picks(contacts, candidates + rated_at([(1, 1)]), -1) fails BadContact {
     role: :candidate,
     position: 3,
     fault: :off_boundary,

@@ -3,7 +3,7 @@
 
 import pins { Contact, Force, Fraction, Motion, Point, Shape }
 import random
-import ./helpers/drawn { contact_of, is_in_cone, kind_of, point_of }
+import ./helpers/drawn { contact_of, is_in_cone, kind_of, magnitude, point_of }
 import ./helpers/model { Pair, Touch }
 
 // Works out a point's velocity from a motion's text alone, as someone who reads it would.
@@ -175,8 +175,6 @@ test "chosen pins hold the shape with none to spare, or else nothing would" {
 fn larger(a: Fraction, b: Fraction) -> Fraction {
   if a.compare(b) < 0 { b } else { a }
 }
-
-fn magnitude(number: Fraction) -> Fraction { larger(number, number.neg()) }
 
 // Works out the motion's speed and presses, just as README.md defines them.
 fn expect_slip(corners: [Pair], touches: [Touch], margin: Fraction, motion: Motion) {

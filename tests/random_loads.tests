@@ -3,7 +3,8 @@
 
 import pins { Balance, Fraction, Load, Motion, Push, RatedContact, Shape }
 import random { Rng }
-import ./helpers/drawn { contact_of, is_in_cone, kind_of, load_of, point_of }
+import ./helpers/drawn { contact_of, is_in_cone, kind_of, load_of, magnitude, point_of }
+import ./helpers/jigs { as_rated, number }
 import ./helpers/model { Pair, Pull }
 import ./helpers/statics { Least, Rated }
 
@@ -26,8 +27,6 @@ fn rated_of(rated: Rated) -> RatedContact {
   strength = if rated.strength == general { none } else { some(rated.strength) }
   RatedContact { contact: contact_of(rated.touch), strength }
 }
-
-fn magnitude(number: Fraction) -> Fraction { number.mul(Fraction(number.sign())) }
 
 fn expect_least_balance(corners: [Pair], contacts: [Rated], pull: Pull, balance: Balance) {
   load = load_of(pull)
@@ -181,13 +180,13 @@ fn scaled(load: Load, factor: Fraction) -> Load {
 
 // Choosing is guided by guesses in floats. These units make them overflow, so it has to do without.
 test "picks are the same in units of force that no float can hold" {
-  factor = Fraction.parse(each("1e320", "1e-330")) else panic("that's a number")
+  factor = number(each("1e320", "1e-330"))
   var rng = random.new(27), helped = 0
   for _ in 0..150 {
     corners = model.random_polygon(edit rng)
     touches = model.random_touches(edit rng, corners, 16)
     shape = Shape(corners.map(point_of))
-    candidates = touches.map(touch => RatedContact { contact: contact_of(touch) })
+    candidates = as_rated(touches.map(contact_of))
     var loads = List<Load>()
     for _ in 0..3 {
       loads.push(load_of(model.random_pull(edit rng, corners, touches)))

@@ -51,3 +51,5 @@ pub fn kind_of(corners: [Pair], touches: [Touch], motion: Motion) -> model.Escap
   is_clear = touches.all(touch => pressing(corners, touch, motion).sign() < 0)
   if is_clear { :clear_turn } else { :grazing_turn }
 }
+
+pub fn magnitude(number: Fraction) -> Fraction { number.mul(Fraction(number.sign())) }
