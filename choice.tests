@@ -1,8 +1,8 @@
 import random
-import ./tests/helpers/drawn { contact_of, is_in_cone, point_of }
 import ./fraction { Fraction }
-import ./tests/helpers/model
 import ./pins as package
+import ./tests/helpers/drawn { contact_of, is_in_cone, point_of }
+import ./tests/helpers/model
 
 test "the candidate that an escape presses into fastest is the only pick, if it's enough" {
   var rng = random.new(9), contested = 0

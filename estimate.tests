@@ -1,19 +1,15 @@
 import random
 import ./bearing
 import ./contact { Contact }
-import ./tests/helpers/drawn
 import ./fraction { Fraction }
 import ./load { Load, Push }
-import ./tests/helpers/model
 import ./plan
 import ./point { Point }
 import ./shape { Shape }
-import ./support as supporting { RatedContact }
-
-fn rated(shape: Shape, contacts: [Contact], strength: Fraction) -> List<Support> {
-  pins = contact.place(shape, contacts, :contact)
-  supporting.rate(pins, contacts.map(touch => RatedContact { contact: touch }), strength, :contact)
-}
+import ./tests/helpers/drawn
+import ./tests/helpers/jigs { as_rated, number, rated_at, square }
+import ./tests/helpers/model
+import ./tests/helpers/supports { supports_on }
 
 fn is_overload(motion: Triple, supports: [Support], load: Resultant) -> Bool {
   var resisted = Integer.from_int(0)
@@ -27,8 +23,8 @@ test "guesses on random jigs are right, and their motions show the overload" {
   for _ in 0..2_000 {
     corners = model.random_polygon(edit rng)
     touches = model.random_touches(edit rng, corners, 12)
-    supports =
-      rated(Shape(corners.map(drawn.point_of)), touches.map(drawn.contact_of), Fraction(5, 2))
+    contacts = as_rated(touches.map(drawn.contact_of))
+    supports = supports_on(Shape(corners.map(drawn.point_of)), contacts, Fraction(5, 2))
     load = Resultant(drawn.load_of(model.random_pull(edit rng, corners, touches)))
     fixed = rng.below(supports.size + 1)
     chosen = List<Size>.filled_by(supports.size - fixed, at => at)
@@ -49,8 +45,7 @@ test "guesses on random jigs are right, and their motions show the overload" {
 
 // Guesses at a weight on the chosen ones of three pins in a row.
 fn guess(chosen: [Size], strength: Fraction, weight: Fraction) -> Triple? {
-  square = Shape([(0, 0), (4, 0), (4, 4), (0, 4)].map(((x, y)) => Point.whole(x, y)))
-  row = rated(square, [1, 2, 3].map(x => Contact { at: Point.whole(x, 0) }), strength)
+  row = supports_on(square(), rated_at([(1, 0), (2, 0), (3, 0)]), strength)
   push = Push { at: Point.whole(2, 2), x: Fraction(0), y: weight.neg() }
   Estimate([], row).overload(chosen, Resultant(Load { pushes: [push] }))
 }
@@ -63,7 +58,7 @@ test "only the chosen candidates count, and rounding alone doesn't overload them
 }
 
 test "numbers that no float can hold give a motion that shows nothing" {
-  size = Fraction.parse(each("1e400", "1e-400")) else panic("that's a number")
+  size = number(each("1e400", "1e-400"))
   expect guess([0, 1, 2], size, size) == Triple(0, 0, 0)
 }
 
@@ -79,7 +74,7 @@ test "a row of pins on a slope is judged to a thousandth, however it's moved and
     1_000,
     at => wedge.point_on_edge(0, Fraction(2 * at + 1, 2_000)) else panic("that's inside an edge"),
   )
-  row = rated(wedge, places.map(at => Contact { at }), Fraction(13))
+  row = supports_on(wedge, as_rated(places.map(at => Contact { at })), Fraction(13))
 
   // The 801 pins that are nearest can bear 801 of these pushes, which are square to the slope.
   push = Push { at: places[400], x: Fraction(3), y: Fraction(-10) }

@@ -1,25 +1,15 @@
-import ./contact { Contact }
 import ./fraction { Fraction }
 import ./load { Load, Push }
 import ./point { Point }
-import ./shape { Shape }
-import ./support { RatedContact }
+import ./tests/helpers/jigs { rated_at, square }
+import ./tests/helpers/supports { supports_on }
 
 // Smooth pins of strength 1, 3 and 1 are under a square, and another of strength 1 is on its left.
 fn needed_for(weight: Fraction, motion: Triple) -> List<Bool> {
-  square = Shape([(0, 0), (4, 0), (4, 4), (0, 4)].map(((x, y)) => Point.whole(x, y)))
-  rated = [(1, 0, 1), (2, 0, 3), (3, 0, 1), (0, 2, 1)].map(((x, y, strength)) => RatedContact {
-    contact: Contact { at: Point.whole(x, y) },
-    strength: Fraction(strength),
-  })
-
-  pins = contact.place(square, supporting.contacts_of(rated), :contact)
+  var rated = rated_at([(1, 0), (2, 0), (3, 0), (0, 2)])
+  rated[1].strength = Fraction(3)
   push = Push { at: Point.whole(2, 2), x: Fraction(0), y: weight.neg() }
-  shown_by(
-    motion,
-    supporting.rate(pins, rated, Fraction(1), :contact),
-    Resultant(Load { pushes: [push] }),
-  )
+  shown_by(motion, supports_on(square(), rated, Fraction(1)), Resultant(Load { pushes: [push] }))
 }
 
 const down = Triple(0, -1, 0)

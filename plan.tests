@@ -1,19 +1,11 @@
-import ./contact { Contact }
 import ./fraction { Fraction }
-import ./point { Point }
-import ./shape { Shape }
-import ./support { RatedContact }
+import ./tests/helpers/jigs { as_rated, contacts_at, rated_at, square }
+import ./tests/helpers/supports { supports_on }
 
 // A rough pin under a square with a strength of 1/2, and a smooth one on its left with 1/3.
 fn two_pins() -> List<Support> {
-  square = Shape([(0, 0), (4, 0), (4, 4), (0, 4)].map(((x, y)) => Point.whole(x, y)))
-  rated = [
-    RatedContact { contact: Contact { at: Point.whole(2, 0), friction: Fraction(1) } },
-    RatedContact { contact: Contact { at: Point.whole(0, 1) }, strength: Fraction(1, 3) },
-  ]
-
-  pins = contact.place(square, rated.map(one => one.contact), :contact)
-  supporting.rate(pins, rated, Fraction(1, 2), :contact)
+  rated = rated_at([(2, 0)], Fraction(1)) + as_rated(contacts_at([(0, 1)]), Fraction(1, 3))
+  supports_on(square(), rated, Fraction(1, 2))
 }
 
 fn best_at(shortfall: Triple, usage: Triple, effort: Triple) -> Plan {

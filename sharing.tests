@@ -1,19 +1,12 @@
-import ./contact { Contact }
-import ./load { Load, Push }
-import ./point { Point }
-import ./shape { Shape }
-import ./support { RatedContact }
+import ./load { Load }
+import ./tests/helpers/jigs { push, rated_at, square }
+import ./tests/helpers/supports { supports_on }
 
 // Shares a force and its torque among smooth pins of strength 1 around a 4 by 4 square.
 fn shared_by(points: [(Int, Int)], load: (Int, Int, Int)) -> Text {
-  square = Shape([(0, 0), (4, 0), (4, 4), (0, 4)].map(((x, y)) => Point.whole(x, y)))
-  contacts = points.map(((x, y)) => Contact { at: Point.whole(x, y) })
-  rated = contacts.map(touch => RatedContact { contact: touch })
-  supports =
-    supporting.rate(contact.place(square, contacts, :contact), rated, Fraction(1), :contact)
-  push = Push { at: Point.whole(0, 0), x: Fraction(load.0), y: Fraction(load.1) }
-  Sharing { plan, unit, .. } =
-    share(supports, Resultant(Load { pushes: [push], torque: Fraction(load.2) }))
+  supports = supports_on(square(), rated_at(points), Fraction(1))
+  total = Resultant(Load { pushes: [push((load.0, load.1), (0, 0))], torque: Fraction(load.2) })
+  Sharing { plan, unit, .. } = share(supports, total)
   if not plan.cost.x.is_zero() { return "falls short" }
   efforts = plan.forces.map(force => Fraction.ratio(force.effort(), unit))
   "usage {Fraction.ratio(plan.cost.y, unit)} by {efforts}"

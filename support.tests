@@ -1,12 +1,13 @@
 import ./point { Point }
+import ./tests/helpers/jigs { polygon }
+import ./tests/helpers/supports { supports_on }
 
 // Rates contacts at the middle of the sloping edge of a right triangle.
 fn on_slope(friction: Fraction, general: Int, own: [Int?], role: Role = :contact) -> List<Support> {
-  triangle = Shape([(0, 0), (8, 0), (0, 4)].map(((x, y)) => Point.whole(x, y)))
   touch = Contact { at: Point.whole(4, 2), friction }
   contacts =
     own.map(strength => RatedContact { contact: touch, strength: strength.map(n => Fraction(n)) })
-  rate(contact.place(triangle, contacts.map(_ => touch), role), contacts, Fraction(general), role)
+  supports_on(polygon([(0, 0), (8, 0), (0, 4)]), contacts, Fraction(general), role)
 }
 
 fn extremes_of(support: Support) -> List<Text> {
