@@ -5,7 +5,8 @@ import pins {
   Shape,
 }
 import ./helpers/jigs {
-  number, percent, plate, polygon, push, pushing, rated_at, square, tilted_plate,
+  as_rated, number, percent, plate, polygon, push, pushing, quarters, rated_at, square,
+  tilted_plate,
 }
 
 fn locators() -> List<RatedContact> { rated_at([(20, 0), (80, 0), (0, 30)]) }
@@ -119,6 +120,13 @@ test "a check refuses a bad contact, then the general strength, and then a conta
   }
 }
 
+test "the general strength is refused even if every contact has its own" {
+  var contacts = rated_at([(50, 0)])
+  contacts[0].strength = Fraction(200)
+  expect outcome(plate(), contacts, 0, weight()) fails BadStrength.general
+  expect outcome(plate(), contacts, 1, weight()) == "borne at 1/2 by [(0, 100)]"
+}
+
 fn picks(
   contacts: [RatedContact],
   candidates: [RatedContact],
@@ -215,13 +223,64 @@ test "a push that leans by less than a float can tell still gets a pick at the s
     is :gives_way(1, _)
 }
 
-fn picks_for_push(contacts: [RatedContact], candidates: [RatedContact], downward: Int) -> Text {
-  loads = [pushing((0, -downward), (50, 30))]
-  match pins.choose_for_loads(plate(), contacts, candidates, Fraction(100), loads) {
+// Chooses pins of strength 100 for the plate, and shows the first load's balance.
+fn picks_for(
+  contacts: [RatedContact],
+  candidates: [RatedContact],
+  loads: [Load],
+  margin: Fraction? = none,
+) -> Text {
+  match pins.choose_for_loads(plate(), contacts, candidates, Fraction(100), loads, margin) {
     :borne(chosen, balances) => "{chosen} at {text_of(balances[0])}"
     :overloaded(load, usage) => "load {load} is overloaded at {usage}"
-    :escapes(motion) | :loose(motion) | :gives_way(_, motion) => "it can {motion}"
+    :gives_way(load, motion) => "load {load} makes it {motion}"
+    :escapes(motion) => "it can {motion}"
+    :loose(motion) => "it's loose, and may {motion}"
   }
+}
+
+fn picks_for_push(contacts: [RatedContact], candidates: [RatedContact], downward: Int) -> Text {
+  picks_for(contacts, candidates, [pushing((0, -downward), (50, 30))])
+}
+
+test "a torque gets the pair of pins that opposes it" {
+  candidates = rated_at([(20, 0), (80, 0), (20, 60), (80, 60)])
+  expect picks_for([], candidates, [Load { torque: Fraction(3_000) }])
+    == "[0, 3] at 1/2 by [(0, 50), (0, -50)]"
+  expect picks_for([], candidates, [Load { torque: Fraction(-3_000) }])
+    == "[1, 2] at 1/2 by [(0, 50), (0, -50)]"
+}
+
+test "picks for loads that only just fail can make an earlier pick spare" {
+  var candidates = rated_at([(50, 0), (40, 0), (60, 0)])
+  candidates[0].strength = Fraction(300)
+  expect picks_for([], candidates, [weight()]) == "[0] at 1/3 by [(0, 100)]"
+  shifted = [number("1e-12"), number("-1e-12")].map(shift => Load {
+    pushes: [Push { ..weight().pushes[0], at: Point(Fraction(50).add(shift), Fraction(30)) }],
+  })
+
+  expect picks_for([], candidates, [weight()] + shifted) == "[1, 2] at 1/2 by [(0, 50), (0, 50)]"
+}
+
+test "with no pins at all, only a load of nothing is borne, and only without a margin" {
+  expect picks_for([], [], [Load {}]) == "[] at 0 by []"
+  expect picks_for([], [], [Load {}], Fraction(0)) == "it can slide along (1, 0)"
+  expect picks_for([], [], [Load {}, pushing((0, -1), (50, 30))])
+    == "load 1 makes it slide along (0, -1)"
+}
+
+test "a margin and two loads get seven of a plate's twelve candidates" {
+  loads = [pushing((0, -250), (50, 30)), pushing((150, 0), (50, 30))]
+  expect pins.choose_for_loads(
+    plate(),
+    [],
+    as_rated(quarters(plate())),
+    Fraction(100),
+    loads,
+    percent,
+  ) is :borne(chosen, balances)
+    and chosen == [0, 1, 2, 3, 5, 8, 9]
+    and balances.map(balance => balance.usage) == [Fraction(5, 6), Fraction(3, 4)]
 }
 
 test "a hole that has a contact in it is passed over" {
@@ -253,6 +312,13 @@ test "of two candidates at one point, only the earlier counts, but two contacts 
   expect picks_for_push([plain, plain], [], 150) == "[] at 3/4 by [(0, 75), (0, 75)]"
   expect outcome(plate(), [plain, plain], 100, pushing((0, -150), (50, 30)))
     == "borne at 3/4 by [(0, 75), (0, 75)]"
+}
+
+test "a rough candidate is passed over for a smooth one that's listed before it" {
+  (smooth, rough) = (rated_at([(50, 0)]), rated_at([(50, 0)], Fraction(1)))
+  loads = [pushing((10, -40), (50, 0))]
+  expect picks_for([], smooth + rough, loads) == "load 0 makes it slide along (1, 0)"
+  expect picks_for([], rough + smooth, loads) == "[0] at 1/2 by [(-10, 40)]"
 }
 
 test "a point is the same however its numbers were come by" {

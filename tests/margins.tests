@@ -27,6 +27,14 @@ test "without a margin, the tilted plate keeps its picks" {
   expect pins.choose(tilted, [], quarters(tilted)) is :held(chosen, _) and chosen == [2, 6, 8, 9]
 }
 
+test "a plate keeps its four picks at a small margin, and gets six at a large one" {
+  candidates = quarters(plate())
+  expect pins.choose(plate(), [], candidates) is :held([2, 3, 8, 9], _)
+  expect pins.choose_with_margin(plate(), [], candidates, percent) is :held([2, 3, 8, 9], _)
+  expect pins.choose_with_margin(plate(), [], candidates, Fraction(1, 5))
+    is :held([0, 2, 3, 6, 8, 9], _)
+}
+
 test "a motion whose greatest press ties with the margin slips" {
   contacts = contacts_at([(20, 0), (80, 0), (0, 30), (50, 60), (100, 30)])
   expect pins.check_with_margin(plate(), contacts, Fraction(23, 100)) is :held(_)

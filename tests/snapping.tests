@@ -92,6 +92,15 @@ test "a contact that would land on a corner is refused, unless it's too far anyw
   expect pins.snap(bracket(), far + near, hundredth) fails BadSnap { position: 0, fault: :too_far }
 }
 
+test "an outline that ends on its first corner snaps like any other, on its closing edge too" {
+  closed = Shape(parse_points("0 0, 100 0, 100 60, 0 60, 0 0"))
+  expect pins.snap(closed, parse_contacts("-0.004 30"), hundredth) == parse_contacts("0 30")
+  expect pins.snap(closed, parse_contacts("-0.004 30, -0.003 -0.004"), hundredth) fails BadSnap {
+    position: 1,
+    fault: :nearest_to_corner,
+  }
+}
+
 test "a contact is refused at a corner that the outline runs straight through, but not beside it" {
   wedge = Shape(parse_points("0 0, 5 0, 10 0, 0 10"))
   expect pins.snap(wedge, parse_contacts("4.999 0.002, 0.001 0.002"), hundredth)
