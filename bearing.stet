@@ -57,7 +57,7 @@ internal fn judge(supports: [Support], load: Resultant) -> LoadVerdict {
   match attempt(supports, load) {
     :borne(sharing) => :borne(Balance(sharing))
     :overloaded(sharing) => :overloaded(Balance(sharing))
-    :gives_way(motion) => :gives_way(best_escape(supports, load, motion))
+    :gives_way(motion) => :gives_way(best_driven_escape(supports, load, motion))
   }
 }
 
@@ -80,7 +80,7 @@ internal fn attempt(supports: [Support], load: Resultant) -> Attempt {
   if best.plan.cost.y.compare(best.unit) <= 0 { :borne(best) } else { :overloaded(best) }
 }
 
-internal fn best_escape(supports: [Support], load: Resultant, known: Triple) -> Motion {
+internal fn best_driven_escape(supports: [Support], load: Resultant, known: Triple) -> Motion {
   proved require is_driven(supports, load, known.value())
   claim is_best_driven(supports, load, result.value())
 

@@ -92,43 +92,43 @@ fn firmest_against(candidates: [Pin], limits: [Triple], motion: Triple) -> Size?
     every pin in candidates { pin.allows(motion.value()) }
   }
 
-  var firmest: (Size, Speed)? = none
+  var firmest: (Size, Firmness)? = none
   for at, pin in candidates {
-    invariant if firmest is some((best, speed)) {
+    invariant if firmest is some((best, greatest)) {
       is_firmest(candidates[..at], motion.value(), best)
-        and speed.is_of(candidates[best], motion.value())
+        and greatest.is_of(candidates[best], motion.value())
     } else {
       every earlier in candidates[..at] { earlier.allows(motion.value()) }
     }
 
     proof contact.limits_decide_motion(pin, motion.value())
     if limits[2 * at].side(motion) >= 0 and limits[2 * at + 1].side(motion) >= 0 { continue }
-    speed = Speed(pin, motion)
-    if firmest is some((_, best)) and not speed.exceeds(best) { continue }
+    firmness = Firmness(pin, motion)
+    if firmest is some((_, greatest)) and not firmness.exceeds(greatest) { continue }
     if firmest is some((best, _)) {
       proof firmer_than_firmest(candidates, motion.value(), best, at)
     }
 
-    firmest = (at, speed)
+    firmest = (at, firmness)
   }
 
   (try firmest).0
 }
 
-// How fast the shape moves into a pin. To keep it exact, it's `pressing / scale`, which is the
-// speed's square with the speed's sign.
-data Speed { pressing: Integer, scale: Integer }
+// The square of how fast the shape moves into a pin, or minus that if it's moving away. To keep it
+// exact, it's `pressing / scale`.
+data Firmness { pressing: Integer, scale: Integer }
 
-fn Speed.new(pin: Pin, motion: Triple) -> Speed {
+fn Firmness.new(pin: Pin, motion: Triple) -> Firmness {
   claim result.is_of(pin, motion.value())
 
   push = pin.push()
   leaving = push.dot(motion)
   prove leaving.value() == pin.normal.value().dot(meaning.velocity(motion.value(), pin.contact.at))
-  Speed { pressing: leaving.neg().mul(leaving.abs()), scale: push.x.pow(2).add(push.y.pow(2)) }
+  Firmness { pressing: leaving.neg().mul(leaving.abs()), scale: push.x.pow(2).add(push.y.pow(2)) }
 }
 
-fn Speed.exceeds(self, other: Speed) -> Bool {
+fn Firmness.exceeds(self, other: Firmness) -> Bool {
   @pressing.mul(other.scale).compare(other.pressing.mul(@scale)) > 0
 }
 

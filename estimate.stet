@@ -10,7 +10,8 @@ import ./support { Support }
 import ./triple { Triple }
 import ./wrench { Wrench }
 
-// Each pin's extremes.
+// A jig in floats, from which to guess whether any choice of its candidates bears a load. For each
+// fixed pin and each candidate, it has the Support's extremes, as measured in the frame.
 internal type Estimate { frame: Frame, fixed: List<List<Rough>>, candidates: List<List<Rough>> }
 
 internal fn Estimate.new(fixed: [Support], candidates: [Support]) -> Estimate {

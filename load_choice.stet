@@ -113,7 +113,7 @@ internal fn pick(
       :borne(_) => {}
       :overloaded(sharing) => return :overloaded(position, sharing.usage())
       :gives_way(motion) =>
-        return :gives_way(position, bearing.best_escape(fixed + candidates, load, motion))
+        return :gives_way(position, bearing.best_driven_escape(fixed + candidates, load, motion))
     }
   }
 

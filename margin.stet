@@ -1,4 +1,4 @@
-// How a margin eases each pin's limits.
+// The answers that come with a margin, and how it eases each pin's limits.
 //
 // A motion's speed is the greatest x or y, of either sign, among the velocities of the corners. So
 // it slips just when one of those, times the margin, covers all of its presses. Each of them is
@@ -14,6 +14,22 @@ import ./point { Point }
 import ./shape { Shape }
 import ./solver
 import ./triple { Triple, Vector }
+import ./verdict { Force, Motion }
+
+// `held` and `escapes` are as in a Verdict. `loose` has a motion that slips, where none escapes.
+// That motion presses into some contact, but only within the margin.
+pub type MarginVerdict = held(List<Force>) | loose(Motion) | escapes(Motion)
+
+// `held` and `escapes` are as in a Choice. `loose` has a motion that slips past the contacts and
+// all of the candidates together, where none escapes them.
+pub type MarginChoice = held(List<Size>, List<Force>) | loose(Motion) | escapes(Motion)
+
+// Why a margin is refused.
+pub type BadMargin = negative
+
+pub BadMargin is Shown {
+  fn text(self) -> Text { "the margin is negative" }
+}
 
 // The margin times one corner's velocity along (x, y), which is a step along an axis.
 internal type Allowance { margin: Fraction, corner: Point, x: Int, y: Int }

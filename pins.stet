@@ -32,9 +32,9 @@ pub type Verdict = verdict.Verdict
 pub type Motion = verdict.Motion
 pub type Force = verdict.Force
 pub type Choice = choice.Choice
-pub type BadMargin = slip.BadMargin
-pub type MarginVerdict = slip.MarginVerdict
-pub type MarginChoice = slip.MarginChoice
+pub type BadMargin = margins.BadMargin
+pub type MarginVerdict = margins.MarginVerdict
+pub type MarginChoice = margins.MarginChoice
 pub type Push = loading.Push
 pub type Load = loading.Load
 pub type RatedContact = support.RatedContact
@@ -60,7 +60,7 @@ pub fn check(shape: Shape, contacts: [Contact]) -> Verdict fails BadContact {
 
   claim if succeeds and result is :held(forces) {
     meaning.holds(shape, contacts)
-      and verdict.is_support(shape, contacts, forces)
+      and verdict.are_exerted_and_balanced(shape, contacts, forces)
       and verdict.are_scaled(forces)
   }
 
@@ -93,7 +93,11 @@ pub fn choose(shape: Shape, contacts: [Contact], candidates: [Contact]) -> Choic
   claim if succeeds and result is :held(chosen, forces) {
     choice.just_holds(shape, contacts, candidates, chosen)
       and choice.are_rising(chosen)
-      and verdict.is_support(shape, choice.joined(contacts, candidates, chosen), forces)
+      and verdict.are_exerted_and_balanced(
+        shape,
+        choice.joined(contacts, candidates, chosen),
+        forces,
+      )
       and verdict.are_scaled(forces)
   }
 
@@ -128,7 +132,7 @@ pub fn check_with_margin(shape: Shape, contacts: [Contact], margin: Fraction) ->
   claim if succeeds and result is :held(forces) {
     meaning.holds(shape, contacts)
       and meaning.holds_by(shape, contacts, margin)
-      and verdict.is_support(shape, contacts, forces)
+      and verdict.are_exerted_and_balanced(shape, contacts, forces)
       and verdict.are_scaled(forces)
   }
 
@@ -180,7 +184,11 @@ pub fn choose_with_margin(
     slip.just_holds_by(shape, contacts, candidates, chosen, margin)
       and choice.are_rising(chosen)
       and meaning.holds(shape, choice.joined(contacts, candidates, chosen))
-      and verdict.is_support(shape, choice.joined(contacts, candidates, chosen), forces)
+      and verdict.are_exerted_and_balanced(
+        shape,
+        choice.joined(contacts, candidates, chosen),
+        forces,
+      )
       and verdict.are_scaled(forces)
   }
 

@@ -7,27 +7,12 @@ import ./choice
 import ./contact { Contact, Pin }
 import ./escape
 import ./fraction { Fraction }
-import ./margin as margins { Allowance }
+import ./margin as margins { Allowance, MarginChoice, MarginVerdict }
 import ./meaning
 import ./shape { Shape }
 import ./solver
 import ./triple { Triple, Vector }
-import ./verdict { Force, Motion }
-
-// `held` and `escapes` are as in a Verdict. `loose` has a motion that slips, where none escapes.
-// That motion presses into some contact, but only within the margin.
-pub type MarginVerdict = held(List<Force>) | loose(Motion) | escapes(Motion)
-
-// `held` and `escapes` are as in a Choice. `loose` has a motion that slips past the contacts and
-// all of the candidates together, where none escapes them.
-pub type MarginChoice = held(List<Size>, List<Force>) | loose(Motion) | escapes(Motion)
-
-// Why a margin is refused.
-pub type BadMargin = negative
-
-pub BadMargin is Shown {
-  fn text(self) -> Text { "the margin is negative" }
-}
+import ./verdict { Motion }
 
 internal fn judge(pins: [Pin], allowances: [Allowance]) -> MarginVerdict {
   claim if result is :escapes(motion) { escape.is_best(pins, motion.value()) }

@@ -230,7 +230,11 @@ internal spec fn Force.value(self) -> Vector { @scaled.value() }
 internal spec fn Force.unit_value(self) -> Int { @unit.value() }
 
 // Whether each contact can exert its force, and the forces balance.
-internal spec fn is_support(shape: Shape, contacts: [Contact], forces: [Force]) -> Bool {
+internal spec fn are_exerted_and_balanced(
+  shape: Shape,
+  contacts: [Contact],
+  forces: [Force],
+) -> Bool {
   forces.size == contacts.size and are_balanced(forces) and every at, touch in contacts {
     meaning.can_exert(touch, meaning.normal_at(shape, touch.at), forces[at].value())
   }

@@ -51,7 +51,7 @@ internal proof fn joined_alike(
   contact.pins_stand_for_contacts(shape, all_contacts, all_pins)
 }
 
-spec fn Speed.is_of(self, pin: Pin, motion: Vector) -> Bool {
+spec fn Firmness.is_of(self, pin: Pin, motion: Vector) -> Bool {
   @pressing.value() == pressing(pin, motion) and @scale.value() == scale_of(pin)
 }
 
