@@ -39,7 +39,7 @@ fn Balance.new(sharing: Sharing) -> Balance {
 
   forces = sharing.plan.forces.map(force => Force.from_scaled(force, sharing.unit))
   prove forces.map(force => force.value()) == triple.values_of(sharing.plan.forces)
-  Balance { usage: sharing.usage(), forces, scaled: sharing.plan.cost.y, unit: sharing.unit }
+  Balance { usage: sharing.usage(), forces, scaled: sharing.plan.cost.usage, unit: sharing.unit }
 }
 
 internal fn judge(supports: [Support], load: Resultant) -> LoadVerdict {
@@ -77,7 +77,7 @@ internal fn attempt(supports: [Support], load: Resultant) -> Attempt {
 
   prove sharing.drives_no_escape(supports, load)
   best = sharing.share(supports, load)
-  if best.plan.cost.y.compare(best.unit) <= 0 { :borne(best) } else { :overloaded(best) }
+  if best.plan.cost.usage.compare(best.unit) <= 0 { :borne(best) } else { :overloaded(best) }
 }
 
 internal fn best_driven_escape(supports: [Support], load: Resultant, known: Triple) -> Motion {

@@ -6,6 +6,7 @@ import big { Integer }
 import ./bearing { Attempt, Balance }
 import ./choice
 import ./contact
+import ./cost { Cost }
 import ./escape
 import ./estimate { Estimate }
 import ./fraction { Fraction }
@@ -17,7 +18,6 @@ import ./plan { Offer, Prices }
 import ./shape { Shape }
 import ./slip
 import ./support as supporting { RatedContact, Support }
-import ./triple { Triple }
 import ./verdict { Motion }
 
 // `borne` has the positions of the chosen candidates, in rising order, and a balance for each load.
@@ -208,14 +208,14 @@ fn add_picks(
 fn fall_short(offers: [Offer], prices: Prices, load: Resultant) -> Bool {
   var shortfall = Integer.from_int(0), usage = Integer.from_int(0)
   for offer in offers {
-    shortfall = shortfall.add(plan.rounded_up(offer.profit.x, offer.force.unit))
-    usage = usage.add(plan.rounded_up(offer.profit.y, offer.force.unit))
+    shortfall = shortfall.add(plan.rounded_up(offer.profit.shortfall, offer.force.unit))
+    usage = usage.add(plan.rounded_up(offer.profit.usage, offer.force.unit))
   }
 
-  called_for = prices.profit(load.total.scaled.neg(), Triple(0, 0, 0))
+  called_for = prices.profit(load.total.scaled.neg(), Cost.zero())
   (
-    shortfall.mul(load.total.unit).compare(called_for.x),
-    usage.mul(load.total.unit).compare(called_for.y),
+    shortfall.mul(load.total.unit).compare(called_for.shortfall),
+    usage.mul(load.total.unit).compare(called_for.usage),
   ) < (0, 0)
 }
 

@@ -3,19 +3,17 @@
 part proofs/plan, proofs/plan_size
 
 import big { Integer }
+import ./cost as costs { Cost }
 import ./meaning { Amount, Trial }
 import ./support as supporting { Span, Support }
 import ./triple { Triple, Vector }
 import ./wrench { Wrench }
 
 // A force for each pin, and their total. Only the proportions of a plan's numbers matter.
-//
-// Its cost has three parts, of which each only breaks ties in the one before. x is how much of the
-// total is made up and comes from no pin, y is the usage, and z is the total effort.
 internal type Plan {
   pub readonly forces: List<Triple>,
   pub readonly total: Triple,
-  pub readonly cost: Triple,
+  pub readonly cost: Cost,
 }
 
 internal fn Plan.idle(supports: [Support]) -> Plan {
@@ -26,15 +24,19 @@ internal fn Plan.idle(supports: [Support]) -> Plan {
   nothing = Triple(0, 0, 0)
   forces = List.filled(supports.size, nothing)
   proof zeros_add_nothing(triple.values_of(forces))
-  Plan { forces, total: nothing, cost: nothing }
+  Plan { forces, total: nothing, cost: Cost.zero() }
 }
 
 // A plan whose pins do nothing, so that all of its total is made up.
 internal fn Plan.made_up(supports: [Support], total: Triple) -> Plan {
   claim result.is_sound(supports) and result.total == total
-  claim result.cost.value() == Vector { x: 1, y: 0, z: 0 }
+  claim result.cost.value() == costs.vector_of(shortfall: 1, usage: 0, effort: 0)
 
-  Plan { ..Plan.idle(supports), total, cost: Triple(1, 0, 0) }
+  Plan {
+    ..Plan.idle(supports),
+    total,
+    cost: Cost { ..Cost.zero(), shortfall: Integer.from_int(1) },
+  }
 }
 
 internal fn Plan.mixed(self, weight: Integer, other: Plan, other_weight: Integer) -> Plan {
@@ -62,29 +64,34 @@ internal fn Prices.against(motion: Triple) -> Prices {
 }
 
 // What a force with this cost would save beyond its cost, times the prices' unit.
-internal fn Prices.profit(self, force: Triple, cost: Triple) -> Triple {
+internal fn Prices.profit(self, force: Triple, cost: Cost) -> Cost {
   claim result.value() == @profit_on(force.value(), cost.value())
 
-  saving = Triple { x: @shortfall.dot(force), y: @usage.dot(force), z: @effort.dot(force) }
-  saving.plus(cost.times(@unit).neg())
+  saving = Cost {
+    shortfall: @shortfall.dot(force),
+    usage: @usage.dot(force),
+    effort: @effort.dot(force),
+  }
+
+  saving.minus(cost.times(@unit))
 }
 
 // A force that a pin could exert, with its profit, which is over the same unit as the force.
-internal data Offer { force: Wrench, profit: Triple }
+internal data Offer { force: Wrench, profit: Cost }
 
 internal fn Offer.beats(self, other: Offer) -> Bool {
-  @profit.times(other.force.unit).is_after(other.profit.times(@force.unit))
+  @profit.times(other.force.unit).exceeds(other.profit.times(@force.unit))
 }
 
 // Finds the pin's most profitable force. The usage isn't charged, since all of the pins share it.
 internal fn Prices.best_offer(self, support: Support) -> Offer {
   claim @is_best(support, support.extremes, result) and is_offered(support, result.force)
 
-  var best = Offer { force: Wrench(Triple(0, 0, 0), Integer.from_int(1)), profit: Triple(0, 0, 0) }
+  var best = Offer { force: Wrench(Triple(0, 0, 0), Integer.from_int(1)), profit: Cost.zero() }
   for at, force in support.extremes {
     invariant @is_best(support, support.extremes[..at], best) and is_offered(support, best.force)
 
-    cost = Triple(0, 0, 1).times(force.scaled.effort())
+    cost = Cost { ..Cost.zero(), effort: force.scaled.effort() }
     offer = Offer { force, profit: @profit(force.scaled, cost) }
     proof one_more_offer(self, support, at, best, offer)
     if offer.beats(best) { best = offer }
@@ -100,7 +107,7 @@ internal fn most_resisted(support: Support, motion: Triple) -> Integer {
 
   prices = Prices.against(motion)
   offer = prices.best_offer(support)
-  limit = rounded_up(offer.profit.x, offer.force.unit)
+  limit = rounded_up(offer.profit.shortfall, offer.force.unit)
   proof best_offer_is_a_limit(prices, support, offer, motion.value(), limit.value())
   limit
 }
@@ -141,7 +148,7 @@ internal fn Prices.best_plan(self, supports: [Support]) -> Plan {
   }
 
   proof unbeaten_forces_decide(self, supports, triple.values_of(forces), usage.value())
-  Plan { forces, total, cost: Triple { x: Integer.from_int(0), y: usage, z: effort } }
+  Plan { forces, total, cost: Cost { shortfall: Integer.from_int(0), usage, effort } }
 }
 
 // Whether the pins can bear the forces, and the plan understates none of its costs.
@@ -150,14 +157,14 @@ internal spec fn Plan.is_sound(self, supports: [Support]) -> Bool {
 
   claim not result
     or (@forces.size == supports.size
-      and @cost.value().x >= 0
-      and @cost.value().y >= 0
-      and @cost.value().z >= 0)
+      and @cost.shortfall.value() >= 0
+      and @cost.usage.value() >= 0
+      and @cost.effort.value() >= 0)
 
-  (forces, cost) = (triple.values_of(@forces), @cost.value())
-  meaning.are_within(supporting.bearers_of(supports), forces, cost.y)
-    and 0 <= meaning.total_effort(forces) <= cost.z
-    and (cost.x > 0 or (cost.x == 0 and @total.value() == meaning.sum_of(forces)))
+  (forces, shortfall) = (triple.values_of(@forces), @cost.shortfall.value())
+  meaning.are_within(supporting.bearers_of(supports), forces, @cost.usage.value())
+    and 0 <= meaning.total_effort(forces) <= @cost.effort.value()
+    and (shortfall > 0 or (shortfall == 0 and @total.value() == meaning.sum_of(forces)))
 }
 
 internal spec fn Plan.is_mix(self, a: Plan, a_weight: Int, b: Plan, b_weight: Int) -> Bool {
@@ -173,11 +180,11 @@ internal spec fn Plan.is_mix(self, a: Plan, a_weight: Int, b: Plan, b_weight: In
 }
 
 internal spec fn Prices.saving(self, force: Vector) -> Vector {
-  Vector {
-    x: @shortfall.value().dot(force),
-    y: @usage.value().dot(force),
-    z: @effort.value().dot(force),
-  }
+  costs.vector_of(
+    @shortfall.value().dot(force),
+    @usage.value().dot(force),
+    @effort.value().dot(force),
+  )
 }
 
 internal spec fn Prices.profit_on(self, force: Vector, cost: Vector) -> Vector {
@@ -202,5 +209,5 @@ internal spec fn resists_at_most(support: Support, motion: Vector, limit: Int) -
 }
 
 internal spec fn cost_of(trial: Trial) -> Vector {
-  Vector { x: 0, y: trial.usage, z: meaning.total_effort(trial.forces) }
+  costs.vector_of(shortfall: 0, usage: trial.usage, effort: meaning.total_effort(trial.forces))
 }

@@ -12,12 +12,16 @@ fn best_at(shortfall: Triple, usage: Triple, effort: Triple) -> Plan {
   Prices { shortfall, usage, effort, unit: Integer.from_int(1) }.best_plan(two_pins())
 }
 
+fn text_of(cost: Cost) -> Text {
+  "shortfall {cost.shortfall}, usage {cost.usage}, effort {cost.effort}"
+}
+
 const nothing = Triple(0, 0, 0)
 
 test "each pin exerts the force that does the most work" {
   plan = best_at(nothing, Triple(2, 1, 0), nothing)
   expect plan.forces == [Triple(3, 3, 6), Triple(4, 0, -4)]
-  expect plan.total == Triple(7, 3, 2) and plan.cost == Triple(0, 12, 10)
+  expect plan.total == Triple(7, 3, 2) and text_of(plan.cost) == "shortfall 0, usage 12, effort 10"
   expect best_at(nothing, Triple(0, 1, 0), nothing).forces == [Triple(0, 1, 2), nothing]
 }
 
@@ -34,5 +38,5 @@ test "plans mix in proportion to their weights" {
   made_up = Plan.made_up(two_pins(), Triple(1, 1, 1))
   mix = up.mixed(Integer.from_int(2), made_up, Integer.from_int(3))
   expect mix.forces == [Triple(0, 2, 4), nothing]
-  expect mix.total == Triple(3, 5, 7) and mix.cost == Triple(3, 4, 2)
+  expect mix.total == Triple(3, 5, 7) and text_of(mix.cost) == "shortfall 3, usage 4, effort 2"
 }

@@ -8,6 +8,7 @@ part proofs/progress, proofs/sharing
 
 import big { Integer }
 import ./contact
+import ./cost { Cost }
 import ./fraction { Fraction }
 import ./load { Resultant }
 import ./meaning { Amount, Trial }
@@ -28,7 +29,7 @@ internal type Sharing {
 internal fn Sharing.usage(self) -> Fraction {
   claim result.is_ratio(@value().usage, @value().unit)
 
-  Fraction.ratio(@plan.cost.y, @unit)
+  Fraction.ratio(@plan.cost.usage, @unit)
 }
 
 // Three plans whose totals don't lie in one plane, in right-handed order.
@@ -73,7 +74,7 @@ internal fn share(supports: [Support], load: Resultant) -> Sharing {
 
     prices = basis.prices()
     entering = prices.best_plan(supports)
-    if not prices.profit(entering.total, entering.cost).is_after(Triple(0, 0, 0)) {
+    if not prices.profit(entering.total, entering.cost).exceeds(Cost.zero()) {
       best = Sharing { plan: basis.mix_for(needed), unit: prices.unit.mul(load.total.unit), prices }
       proof no_profit_is_least(supports, load, basis.value(), best)
       return best
@@ -99,9 +100,9 @@ fn Basis.prices(self) -> Prices {
   normals = @normals()
   proof weighted_normals_set(@value())
   Prices {
-    shortfall: weighted(normals, @a.cost.x, @b.cost.x, @c.cost.x),
-    usage: weighted(normals, @a.cost.y, @b.cost.y, @c.cost.y),
-    effort: weighted(normals, @a.cost.z, @b.cost.z, @c.cost.z),
+    shortfall: weighted(normals, @a.cost.shortfall, @b.cost.shortfall, @c.cost.shortfall),
+    usage: weighted(normals, @a.cost.usage, @b.cost.usage, @c.cost.usage),
+    effort: weighted(normals, @a.cost.effort, @b.cost.effort, @c.cost.effort),
     unit: @a.total.dot(normals[0]),
   }
 }
@@ -199,7 +200,11 @@ fn Basis.mix_for(self, total: Triple) -> Plan {
 }
 
 internal spec fn Sharing.value(self) -> Trial {
-  Trial { forces: triple.values_of(@plan.forces), usage: @plan.cost.value().y, unit: @unit.value() }
+  Trial {
+    forces: triple.values_of(@plan.forces),
+    usage: @plan.cost.usage.value(),
+    unit: @unit.value(),
+  }
 }
 
 internal spec fn drives_no_escape(supports: [Support], load: Resultant) -> Bool {

@@ -7,9 +7,9 @@ fn shared_by(points: [(Int, Int)], load: (Int, Int, Int)) -> Text {
   supports = supports_on(square(), rated_at(points), Fraction(1))
   total = Resultant(Load { pushes: [push((load.0, load.1), (0, 0))], torque: Fraction(load.2) })
   Sharing { plan, unit, .. } = share(supports, total)
-  if not plan.cost.x.is_zero() { return "falls short" }
+  if not plan.cost.shortfall.is_zero() { return "falls short" }
   efforts = plan.forces.map(force => Fraction.ratio(force.effort(), unit))
-  "usage {Fraction.ratio(plan.cost.y, unit)} by {efforts}"
+  "usage {Fraction.ratio(plan.cost.usage, unit)} by {efforts}"
 }
 
 expect shared_by([], (0, 0, 0)) == "usage 0 by []"

@@ -103,17 +103,16 @@ internal proof fn mix_is_sound(
 
   (forces, first, second) =
     (triple.values_of(mix.forces), triple.values_of(a.forces), triple.values_of(b.forces))
-  (a_cost, b_cost) = (a.cost.value(), b.cost.value())
-  prove meaning.are_within(supporting.bearers_of(supports), first, a_cost.y)
-  prove meaning.are_within(supporting.bearers_of(supports), second, b_cost.y)
+  prove meaning.are_within(supporting.bearers_of(supports), first, a.cost.usage.value())
+  prove meaning.are_within(supporting.bearers_of(supports), second, b.cost.usage.value())
   prove every at, support in supports {
-    meaning.can_bear(support.value(), forces[at], mix.cost.value().y)
+    meaning.can_bear(support.value(), forces[at], mix.cost.usage.value())
   } by {
     mix_is_borne(
       support,
-      Amount { scaled: first[at], unit: a_cost.y },
+      Amount { scaled: first[at], unit: a.cost.usage.value() },
       a_weight,
-      Amount { scaled: second[at], unit: b_cost.y },
+      Amount { scaled: second[at], unit: b.cost.usage.value() },
       b_weight,
     )
   }
@@ -122,11 +121,11 @@ internal proof fn mix_is_sound(
   prove forces[..forces.size] == forces
     and first[..forces.size] == first
     and second[..forces.size] == second
-  prove meaning.total_effort(first) * a_weight <= a_cost.z * a_weight
-  prove meaning.total_effort(second) * b_weight <= b_cost.z * b_weight
-  prove a_cost.x * a_weight > 0
+  prove meaning.total_effort(first) * a_weight <= a.cost.effort.value() * a_weight
+  prove meaning.total_effort(second) * b_weight <= b.cost.effort.value() * b_weight
+  prove a.cost.shortfall.value() * a_weight > 0
     or a.total.value().times(a_weight) == meaning.sum_of(first).times(a_weight)
-  prove b_cost.x * b_weight > 0
+  prove b.cost.shortfall.value() * b_weight > 0
     or b.total.value().times(b_weight) == meaning.sum_of(second).times(b_weight)
 }
 
@@ -170,7 +169,7 @@ internal proof fn no_more_is_ordered(
 // One pin's profit, which is only charged for its effort.
 spec fn Prices.gain(self, force: Vector) -> Vector {
   opaque
-  @profit_on(force, Vector { x: 0, y: 0, z: force.effort() })
+  @profit_on(force, costs.vector_of(shortfall: 0, usage: 0, effort: force.effort()))
 }
 
 // Whether the pin can bear the offer, and it's as good as doing nothing, or any of these forces.
@@ -228,8 +227,8 @@ spec fn Prices.excess(self, force: Vector, rate: Vector, unit: Int) -> Vector {
 }
 
 proof fn gain_by_saving(prices: Prices, force: Vector) {
-  claim prices.gain(force)
-    == prices.saving(force).plus(Vector { x: 0, y: 0, z: -prices.unit.value() * force.effort() })
+  claim prices.gain(force) == prices.saving(force)
+    .plus(costs.vector_of(shortfall: 0, usage: 0, effort: -prices.unit.value() * force.effort()))
 }
 
 proof fn gain_of_a_span(prices: Prices, span: Span, force: Vector) {
@@ -350,7 +349,7 @@ proof fn best_offer_is_a_limit(
 
   require prices.is_best(support, support.extremes, best),
     prices.shortfall.value() == motion.times(-1)
-  require limit * unit >= best.profit.value().x
+  require limit * unit >= best.profit.shortfall.value()
 
   claim resists_at_most(support, motion, limit)
 
@@ -362,7 +361,7 @@ proof fn best_offer_is_a_limit(
     best_beats_every_force(prices, support, best, force)
     gain_by_saving(prices, force.scaled)
     prove force.unit >= 0
-    prove -force.scaled.dot(motion) * unit <= best.profit.value().x * force.unit
+    prove -force.scaled.dot(motion) * unit <= best.profit.shortfall.value() * force.unit
   }
 }
 
@@ -431,7 +430,10 @@ proof fn no_more_than_its_like(
 
 spec fn Prices.total_gain(self, forces: [Vector]) -> Vector {
   opaque
-  @profit_on(meaning.sum_of(forces), Vector { x: 0, y: 0, z: meaning.total_effort(forces) })
+  @profit_on(
+    meaning.sum_of(forces),
+    costs.vector_of(shortfall: 0, usage: 0, effort: meaning.total_effort(forces)),
+  )
 }
 
 proof fn one_more_gain(prices: Prices, forces: [Vector], count: Int) {
@@ -519,8 +521,8 @@ proof fn no_gain_no_profit(prices: Prices, trial: Trial, best: Trial) {
   claim not profit.is_after_zero()
 
   prove profit == prices.total_gain(trial.forces)
-    .plus(Vector { x: 0, y: -prices.unit.value() * trial.usage, z: 0 })
+    .plus(costs.vector_of(shortfall: 0, usage: -prices.unit.value() * trial.usage, effort: 0))
   prove best_profit == prices.total_gain(best.forces)
-    .plus(Vector { x: 0, y: -prices.unit.value() * best.usage, z: 0 })
+    .plus(costs.vector_of(shortfall: 0, usage: -prices.unit.value() * best.usage, effort: 0))
   prove not profit.times(best.usage).is_after(best_profit.times(trial.usage))
 }

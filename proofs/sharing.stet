@@ -365,7 +365,7 @@ proof fn side_saves_nothing(supports: [Support], prices: Prices, at: Int, side: 
 // Otherwise the price of a shortfall, reversed, would be an escape that the load drives.
 proof fn nothing_is_made_up(supports: [Support], load: Resultant, prices: Prices) {
   require prices.leave_no_profit(supports), drives_no_escape(supports, load)
-  claim prices.saving(load.total.value().scaled.times(-1)).x <= 0
+  claim prices.shortfall.value().dot(load.total.value().scaled.times(-1)) <= 0
 
   motion = prices.shortfall.value().times(-1)
   prove every at, support in supports { support.pin.allows(motion) } by {
@@ -391,8 +391,8 @@ proof fn no_profit_is_least(supports: [Support], load: Resultant, frame: Frame, 
 
   if drives_no_escape(supports, load) {
     nothing_is_made_up(supports, load, best.prices)
-    cost = best.plan.cost.value()
-    prove best.prices.saving(needed) == cost and cost.x == 0
+    cost = best.plan.cost
+    prove best.prices.saving(needed) == cost.value() and cost.shortfall.value() == 0
     balance_by_total(supports, load, best.value())
     prove meaning.is_balance(supporting.bearers_of(supports), load.load, best.value())
     prove every other: Trial {
@@ -402,7 +402,8 @@ proof fn no_profit_is_least(supports: [Support], load: Resultant, frame: Frame, 
     } by {
       balance_by_total(supports, load, other)
       costs_no_less(best.prices, needed, load.total.value().unit, other)
-      prove meaning.total_effort(best.value().forces) * other.unit <= cost.z * other.unit
+      prove meaning.total_effort(best.value().forces) * other.unit
+        <= cost.effort.value() * other.unit
     }
   }
 }
