@@ -6,6 +6,7 @@ import big { Integer }
 import ./contact { Contact, Pin }
 import ./escape
 import ./meaning
+import ./picks
 import ./shape { Shape }
 import ./solver
 import ./triple { Triple, Vector }
@@ -21,10 +22,10 @@ pub type Choice = held(List<Size>, List<Force>) | escapes(Motion)
 internal fn pick(fixed: [Pin], candidates: [Pin]) -> Choice {
   claim if result is :escapes(motion) { escape.is_best(fixed + candidates, motion.value()) }
   claim if result is :held(positions, forces) {
-    are_positions(positions, candidates.size)
-      and are_rising(positions)
-      and contact.are_tight(joined(fixed, candidates, positions))
-      and verdict.are_exerted(joined(fixed, candidates, positions), forces)
+    picks.are_positions(positions, candidates.size)
+      and picks.are_rising(positions)
+      and contact.are_tight(picks.joined(fixed, candidates, positions))
+      and verdict.are_exerted(picks.joined(fixed, candidates, positions), forces)
       and verdict.are_balanced(forces)
       and verdict.are_scaled(forces)
       and none_is_spare(fixed, candidates, positions)
@@ -32,9 +33,9 @@ internal fn pick(fixed: [Pin], candidates: [Pin]) -> Choice {
 
   limits = contact.limits_of(candidates)
   var chosen = List<Size>()
-  while escape_from(with_chosen(fixed, candidates, chosen)) is some(motion) {
+  while escape_from(picks.with_chosen(fixed, candidates, chosen)) is some(motion) {
     decreases candidates.size - chosen.size
-    invariant are_positions(chosen, candidates.size) and chosen.all_distinct(at => at)
+    invariant picks.are_distinct(chosen, candidates.size)
 
     firmest = firmest_against(candidates, limits, motion) else {
       all = fixed + candidates
@@ -49,25 +50,14 @@ internal fn pick(fixed: [Pin], candidates: [Pin]) -> Choice {
   chosen.sort()
   proof order_is_ignored(fixed, candidates, unsorted, chosen)
   while find_spare(fixed, candidates, chosen) is some(spare) {
-    invariant contact.are_tight(joined(fixed, candidates, chosen))
+    invariant contact.are_tight(picks.joined(fixed, candidates, chosen))
 
     _ = chosen.remove(spare)
   }
 
-  :held(forces) = verdict.judge(with_chosen(fixed, candidates, chosen))
+  :held(forces) = verdict.judge(picks.with_chosen(fixed, candidates, chosen))
     else panic("no motion escapes the chosen pins")
   :held(chosen, forces)
-}
-
-internal fn with_chosen<T: Copy + Owned + Equal>(
-  fixed: [T],
-  candidates: [T],
-  chosen: [Size],
-) -> List<T> {
-  proved require are_positions(chosen, candidates.size)
-  claim result == joined(fixed, candidates, chosen)
-
-  fixed + chosen.map(at => candidates[at])
 }
 
 fn escape_from(pins: [Pin]) -> Triple? {
@@ -134,10 +124,10 @@ fn Firmness.exceeds(self, other: Firmness) -> Bool {
 
 // Returns a position in `chosen` whose pin the shape is held without.
 fn find_spare(fixed: [Pin], candidates: [Pin], chosen: [Size]) -> Size? {
-  proved require are_positions(chosen, candidates.size)
+  proved require picks.are_positions(chosen, candidates.size)
   claim if result is some(position) {
     position < chosen.size
-      and contact.are_tight(joined(fixed, candidates, chosen.without(position)))
+      and contact.are_tight(picks.joined(fixed, candidates, chosen.without(position)))
   } else {
     none_is_spare(fixed, candidates, chosen)
   }
@@ -145,7 +135,7 @@ fn find_spare(fixed: [Pin], candidates: [Pin], chosen: [Size]) -> Size? {
   for position in 0..chosen.size {
     var others = copy chosen
     _ = others.remove(position)
-    if escape_from(with_chosen(fixed, candidates, others)) is none { return position }
+    if escape_from(picks.with_chosen(fixed, candidates, others)) is none { return position }
   }
 
   none
@@ -182,23 +172,6 @@ spec fn is_firmest(pins: [Pin], motion: Vector, best: Int) -> Bool {
   }
 }
 
-internal spec fn are_positions(chosen: [Size], count: Int) -> Bool {
-  every at in chosen { at < count }
-}
-
-internal spec fn are_rising(chosen: [Size]) -> Bool {
-  every later in 0..chosen.size {
-    every earlier in 0..later { chosen[earlier] < chosen[later] }
-  }
-}
-
-// The fixed items, followed by the chosen candidates.
-internal spec fn joined<T: Exact>(fixed: [T], candidates: [T], chosen: [Size]) -> [T] {
-  require are_positions(chosen, candidates.size)
-
-  fixed + chosen.map(at => candidates[at])
-}
-
 // Whether the shape is held with the chosen candidates, and isn't if any one of them is left out.
 internal spec fn just_holds(
   shape: Shape,
@@ -206,9 +179,9 @@ internal spec fn just_holds(
   candidates: [Contact],
   chosen: [Size],
 ) -> Bool {
-  are_positions(chosen, candidates.size)
-    and meaning.holds(shape, joined(contacts, candidates, chosen))
+  picks.are_positions(chosen, candidates.size)
+    and meaning.holds(shape, picks.joined(contacts, candidates, chosen))
     and every position in 0..chosen.size {
-      not meaning.holds(shape, joined(contacts, candidates, chosen.without(position)))
+      not meaning.holds(shape, picks.joined(contacts, candidates, chosen.without(position)))
     }
 }

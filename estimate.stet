@@ -4,8 +4,8 @@
 // It's the method of sharing.stet, but it only looks at the usage, and stops once that's down to 1.
 
 import big { Integer }
-import ./choice
 import ./load { Resultant }
+import ./picks
 import ./support { Support }
 import ./triple { Triple }
 import ./wrench { Wrench }
@@ -38,7 +38,7 @@ const most_steps = 100
 // Returns none if the fixed pins and the chosen ones seem to bear the load. Otherwise it returns a
 // motion in which the load seems to do more work than they can resist.
 internal fn Estimate.overload(self, chosen: [Size], load: Resultant) -> Triple? {
-  proved require choice.are_positions(chosen, @count())
+  proved require picks.are_positions(chosen, @count())
 
   if load.total.scaled.is_zero() { return none }
   needed = @frame.measure(load.total).times(-1.0)
@@ -83,7 +83,7 @@ fn first_to_run_out(shares: [F64], drains: [F64]) -> Size? {
 }
 
 fn Estimate.best_total(self, chosen: [Size], prices: Rough) -> Rough {
-  proved require choice.are_positions(chosen, @count())
+  proved require picks.are_positions(chosen, @count())
 
   var total = Rough {}
   for extremes in @fixed { total = total.plus(best_of(extremes, prices)) }

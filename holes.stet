@@ -1,8 +1,8 @@
 // Finds the candidates that have a hole to themselves. A second pin in one hole couldn't be fitted,
 // so its strength mustn't count toward a load.
 
-import ./choice
 import ./meaning
+import ./picks
 import ./support { RatedContact }
 import ./triple { Triple }
 
@@ -32,8 +32,8 @@ internal spec fn are_open(
   candidates: [RatedContact],
   open: [Size],
 ) -> Bool {
-  choice.are_positions(open, candidates.size)
-    and choice.are_rising(open)
+  picks.are_positions(open, candidates.size)
+    and picks.are_rising(open)
     and open.map(at => candidates[at]) == meaning.not_passed_over(contacts, candidates)
     and every at in open { not meaning.is_passed_over(contacts, candidates, at) }
 }

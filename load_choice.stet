@@ -4,7 +4,6 @@ part proofs/load_choice
 
 import big { Integer }
 import ./bearing { Attempt, Balance }
-import ./choice
 import ./contact
 import ./cost { Cost }
 import ./escape
@@ -14,6 +13,7 @@ import ./load { Load, Resultant }
 import ./margin as margins { Allowance }
 import ./meaning
 import ./need
+import ./picks
 import ./plan { Offer, Prices }
 import ./shape { Shape }
 import ./slip
@@ -73,7 +73,7 @@ internal fn pick(
 
   claim if result is :borne(positions, balances) {
     are_just_enough(fixed, candidates, positions, loads, allowances)
-      and are_borne(choice.joined(fixed, candidates, positions), loads, balances)
+      and are_borne(picks.joined(fixed, candidates, positions), loads, balances)
   }
 
   var chosen = List<Size>()
@@ -93,11 +93,11 @@ internal fn pick(
 
   // A load that nothing bears is left to the exact steps, which end before any pick is dropped.
   estimate = Estimate(fixed, candidates)
-  everything = all_but([], candidates.size)
+  everything = picks.all(candidates.size)
   if loads.all(load => estimate.overload(everything, load) is none) {
     add_likely_picks(fixed, candidates, loads, allowances, estimate, edit chosen)
     drop_spares(fixed, candidates, loads, allowances, estimate, :trusted, edit chosen)
-    if balances_of(choice.with_chosen(fixed, candidates, chosen), loads) is some(balances) {
+    if balances_of(picks.with_chosen(fixed, candidates, chosen), loads) is some(balances) {
       return :borne(chosen, balances)
     }
   }
@@ -118,7 +118,7 @@ internal fn pick(
   }
 
   drop_spares(fixed, candidates, loads, allowances, estimate, :checked, edit chosen)
-  balances = balances_of(choice.with_chosen(fixed, candidates, chosen), loads)
+  balances = balances_of(picks.with_chosen(fixed, candidates, chosen), loads)
     else panic("the chosen pins bear every load")
   :borne(chosen, balances)
 }
@@ -166,20 +166,21 @@ fn add_picks(
   load: Resultant,
   edit chosen: List<Size>,
 ) -> Attempt {
-  proved require are_picks(chosen, candidates.size)
-  claim are_picks(chosen, candidates.size) and every at in old chosen { chosen.has(at) }
-  claim result.is_true_of(choice.joined(fixed, candidates, chosen), load)
-  claim result is :borne(_) or choice.joined(fixed, candidates, chosen) == fixed + candidates
+  proved require picks.are_picks(chosen, candidates.size)
+  claim picks.are_picks(chosen, candidates.size) and every at in old chosen { chosen.has(at) }
+  claim result.is_true_of(picks.joined(fixed, candidates, chosen), load)
+  claim result is :borne(_) or picks.joined(fixed, candidates, chosen) == fixed + candidates
 
-  var unpicked = all_but(chosen, candidates.size)
+  var unpicked = picks.all_but(chosen, candidates.size)
   loop {
     decreases unpicked.size
-    invariant are_picks(chosen, candidates.size) and choice.are_positions(unpicked, candidates.size)
+    invariant picks.are_picks(chosen, candidates.size)
+      and picks.are_positions(unpicked, candidates.size)
 
     // Each candidate is in just one of the two lists.
     invariant every at in 0..candidates.size { chosen.has(at) != unpicked.has(at) }
 
-    attempt = bearing.attempt(choice.with_chosen(fixed, candidates, chosen), load)
+    attempt = bearing.attempt(picks.with_chosen(fixed, candidates, chosen), load)
     prices = match attempt {
       :borne(_) => return attempt
       :overloaded(sharing) => sharing.prices
@@ -198,7 +199,7 @@ fn add_picks(
       take_best(offers, edit unpicked)
     }
 
-    chosen = all_but(unpicked, candidates.size)
+    chosen = picks.all_but(unpicked, candidates.size)
   }
 }
 
@@ -224,27 +225,12 @@ fn fall_short(offers: [Offer], prices: Prices, load: Resultant) -> Bool {
 // A load that needs hundreds would then be shared hundreds of times over, so it takes one for every
 // eight picks so far. Larger batches are slower, since they're mostly neighbors that get dropped.
 fn take_best(offers: [Offer], edit unpicked: List<Size>) {
-  proved require not unpicked.is_empty() and choice.are_positions(unpicked, offers.size)
+  proved require not unpicked.is_empty() and picks.are_positions(unpicked, offers.size)
   claim unpicked.size < (old unpicked).size and every at in unpicked { (old unpicked).has(at) }
 
   unpicked.sort()
   unpicked.sort_with((a, b) => offers[a].beats(offers[b]))
   unpicked.remove_range(0, ((offers.size - unpicked.size) / 8).clamp(1, unpicked.size))
-}
-
-// The positions below `count` that aren't among these, in rising order.
-fn all_but(excluded: [Size], count: Size) -> List<Size> {
-  claim are_picks(result, count) and every at in 0..count { result.has(at) != excluded.has(at) }
-
-  skipped = Set.of(excluded)
-  var rest = List<Size>()
-  for at in 0..count {
-    invariant are_picks(rest, at) and every done in 0..at { rest.has(done) != excluded.has(done) }
-
-    if not skipped.has(at) { rest.push(at) }
-  }
-
-  rest
 }
 
 // Whether a load that seems to be borne is taken to be. A pick is never kept on a guess alone.
@@ -313,7 +299,7 @@ fn is_spare(
   spec assured = if guesses == :checked { loads } else { [] }
 
   proved require estimate.count() == candidates.size
-  proved require are_picks(chosen, candidates.size) and position < chosen.size
+  proved require picks.are_picks(chosen, candidates.size) and position < chosen.size
   proved require are_each_needed(fixed, candidates, chosen, loads, allowances, needed)
   claim are_each_needed(fixed, candidates, chosen, loads, allowances, needed)
   claim if result {
@@ -328,7 +314,7 @@ fn is_spare(
     invariant every other in doubtful { loads.has(other) }
 
     motion = estimate.overload(others, load) else continue
-    shown = need.shown_by(motion, choice.with_chosen(fixed, candidates, chosen), load)
+    shown = need.shown_by(motion, picks.with_chosen(fixed, candidates, chosen), load)
     for at in position..chosen.size {
       proof one_pick_fewer(fixed, candidates, chosen, at)
       if shown[fixed.size + at] { needed.add(at) }
@@ -339,7 +325,7 @@ fn is_spare(
   }
 
   to_share = if guesses == :checked { loads } else { doubtful[..] }
-  will_do(choice.with_chosen(fixed, candidates, others), to_share, allowances)
+  will_do(picks.with_chosen(fixed, candidates, others), to_share, allowances)
 }
 
 fn will_do(supports: [Support], loads: [Resultant], allowances: [Allowance]) -> Bool {
@@ -359,12 +345,12 @@ internal spec fn just_do(
   loads: [Load],
   margin: Fraction?,
 ) -> Bool {
-  choice.are_positions(chosen, candidates.size)
-    and meaning.will_do(shape, choice.joined(contacts, candidates, chosen), general, loads, margin)
+  picks.are_positions(chosen, candidates.size)
+    and meaning.will_do(shape, picks.joined(contacts, candidates, chosen), general, loads, margin)
     and every position in 0..chosen.size {
       not meaning.will_do(
         shape,
-        choice.joined(contacts, candidates, chosen.without(position)),
+        picks.joined(contacts, candidates, chosen.without(position)),
         general,
         loads,
         margin,

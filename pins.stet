@@ -13,6 +13,7 @@ import ./load as loading { Resultant }
 import ./load_choice
 import ./margin as margins { Allowance }
 import ./meaning
+import ./picks
 import ./point
 import ./shape
 import ./slip
@@ -92,10 +93,10 @@ pub fn choose(shape: Shape, contacts: [Contact], candidates: [Contact]) -> Choic
 
   claim if succeeds and result is :held(chosen, forces) {
     choice.just_holds(shape, contacts, candidates, chosen)
-      and choice.are_rising(chosen)
+      and picks.are_rising(chosen)
       and verdict.are_exerted_and_balanced(
         shape,
-        choice.joined(contacts, candidates, chosen),
+        picks.joined(contacts, candidates, chosen),
         forces,
       )
       and verdict.are_scaled(forces)
@@ -182,11 +183,11 @@ pub fn choose_with_margin(
 
   claim if succeeds and result is :held(chosen, forces) {
     slip.just_holds_by(shape, contacts, candidates, chosen, margin)
-      and choice.are_rising(chosen)
-      and meaning.holds(shape, choice.joined(contacts, candidates, chosen))
+      and picks.are_rising(chosen)
+      and meaning.holds(shape, picks.joined(contacts, candidates, chosen))
       and verdict.are_exerted_and_balanced(
         shape,
-        choice.joined(contacts, candidates, chosen),
+        picks.joined(contacts, candidates, chosen),
         forces,
       )
       and verdict.are_scaled(forces)
@@ -318,11 +319,11 @@ pub fn choose_for_loads(
 
   claim if succeeds and result is :borne(chosen, balances) {
     load_choice.just_do(shape, contacts, candidates, chosen, strength, loads, margin)
-      and choice.are_rising(chosen)
+      and picks.are_rising(chosen)
       and balances.size == loads.size
       and every at, balance in balances {
         meaning.is_least(
-          meaning.bearers(shape, choice.joined(contacts, candidates, chosen), strength),
+          meaning.bearers(shape, picks.joined(contacts, candidates, chosen), strength),
           loads[at],
           balance.value(),
         ) and balance.usage.top() <= balance.usage.bottom()

@@ -9,6 +9,7 @@ import ./escape
 import ./fraction { Fraction }
 import ./margin as margins { Allowance, MarginChoice, MarginVerdict }
 import ./meaning
+import ./picks
 import ./shape { Shape }
 import ./solver
 import ./triple { Triple, Vector }
@@ -49,9 +50,9 @@ internal fn pick(fixed: [Pin], candidates: [Pin], allowances: [Allowance]) -> Ma
 
   claim if result is :held(positions, forces) {
     are_just_enough(fixed, candidates, positions, allowances)
-      and choice.are_rising(positions)
-      and contact.are_tight(choice.joined(fixed, candidates, positions))
-      and verdict.are_exerted(choice.joined(fixed, candidates, positions), forces)
+      and picks.are_rising(positions)
+      and contact.are_tight(picks.joined(fixed, candidates, positions))
+      and verdict.are_exerted(picks.joined(fixed, candidates, positions), forces)
       and verdict.are_balanced(forces)
       and verdict.are_scaled(forces)
   }
@@ -72,7 +73,7 @@ internal fn pick(fixed: [Pin], candidates: [Pin], allowances: [Allowance]) -> Ma
   proof more_are_enough(fixed, candidates, unsorted, chosen, allowances)
   drop_spares(fixed, candidates, allowances, edit chosen)
 
-  pins = choice.with_chosen(fixed, candidates, chosen)
+  pins = picks.with_chosen(fixed, candidates, chosen)
   proof margins.firm_is_tight(pins, allowances)
   :held(forces) = verdict.judge(pins) else panic("no motion escapes the chosen pins")
   :held(chosen, forces)
@@ -82,17 +83,18 @@ internal fn pick(fixed: [Pin], candidates: [Pin], allowances: [Allowance]) -> Ma
 // slips past all the earlier ones, so none is picked twice.
 fn block_slips(fixed: [Pin], candidates: [Pin], allowances: [Allowance], edit chosen: List<Size>) {
   proved require margins.are_firm(fixed + candidates, allowances)
-  proved require are_picks(chosen, candidates.size)
-  claim are_picks(chosen, candidates.size) and are_enough(fixed, candidates, chosen, allowances)
+  proved require picks.are_distinct(chosen, candidates.size)
+  claim picks.are_distinct(chosen, candidates.size)
+    and are_enough(fixed, candidates, chosen, allowances)
 
   limits = contact.limits_of(candidates)
   for done in 0..allowances.size {
     // Nothing slips within the allowances that are done.
     invariant are_enough(fixed, candidates, chosen, allowances[..done])
-    invariant are_picks(chosen, candidates.size)
+    invariant picks.are_distinct(chosen, candidates.size)
 
     current = allowances[done..done + 1]
-    while slip_from(choice.with_chosen(fixed, candidates, chosen), current) is some(motion) {
+    while slip_from(picks.with_chosen(fixed, candidates, chosen), current) is some(motion) {
       decreases candidates.size - chosen.size
 
       spec before = chosen
@@ -106,8 +108,8 @@ fn block_slips(fixed: [Pin], candidates: [Pin], allowances: [Allowance], edit ch
 
 // A pick that's needed is still needed once others have gone, so each is only tried once.
 fn drop_spares(fixed: [Pin], candidates: [Pin], allowances: [Allowance], edit chosen: List<Size>) {
-  proved require choice.are_rising(chosen) and are_enough(fixed, candidates, chosen, allowances)
-  claim choice.are_rising(chosen) and are_just_enough(fixed, candidates, chosen, allowances)
+  proved require picks.are_rising(chosen) and are_enough(fixed, candidates, chosen, allowances)
+  claim picks.are_rising(chosen) and are_just_enough(fixed, candidates, chosen, allowances)
 
   var kept = 0
   while kept < chosen.size {
@@ -119,7 +121,7 @@ fn drop_spares(fixed: [Pin], candidates: [Pin], allowances: [Allowance], edit ch
 
     var others = copy chosen
     _ = others.remove(kept)
-    if slip_from(choice.with_chosen(fixed, candidates, others), allowances) is none {
+    if slip_from(picks.with_chosen(fixed, candidates, others), allowances) is none {
       proof still_needed(fixed, candidates, chosen, allowances, kept)
       chosen = others
     } else {
@@ -201,12 +203,12 @@ internal spec fn just_holds_by(
   chosen: [Size],
   margin: Fraction,
 ) -> Bool {
-  choice.are_positions(chosen, candidates.size)
-    and meaning.holds_by(shape, choice.joined(contacts, candidates, chosen), margin)
+  picks.are_positions(chosen, candidates.size)
+    and meaning.holds_by(shape, picks.joined(contacts, candidates, chosen), margin)
     and every position in 0..chosen.size {
       not meaning.holds_by(
         shape,
-        choice.joined(contacts, candidates, chosen.without(position)),
+        picks.joined(contacts, candidates, chosen.without(position)),
         margin,
       )
     }

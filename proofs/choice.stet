@@ -3,8 +3,8 @@
 part of choice
 
 spec fn none_is_spare(fixed: [Pin], candidates: [Pin], chosen: [Size]) -> Bool {
-  are_positions(chosen, candidates.size) and every position in 0..chosen.size {
-    not contact.are_tight(joined(fixed, candidates, chosen.without(position)))
+  picks.are_positions(chosen, candidates.size) and every position in 0..chosen.size {
+    not contact.are_tight(picks.joined(fixed, candidates, chosen.without(position)))
   }
 }
 
@@ -17,16 +17,17 @@ internal proof fn picks_stand_for_candidates(
   chosen: [Size],
 ) {
   require contact.are_placed(shape, contacts, fixed), contact.are_placed(shape, candidates, offered)
-  require none_is_spare(fixed, offered, chosen), contact.are_tight(joined(fixed, offered, chosen))
+  require none_is_spare(fixed, offered, chosen),
+    contact.are_tight(picks.joined(fixed, offered, chosen))
   claim contact.are_placed(
     shape,
-    joined(contacts, candidates, chosen),
-    joined(fixed, offered, chosen),
+    picks.joined(contacts, candidates, chosen),
+    picks.joined(fixed, offered, chosen),
   )
   claim just_holds(shape, contacts, candidates, chosen)
 
   prove every position in 0..chosen.size {
-    not meaning.holds(shape, joined(contacts, candidates, chosen.without(position)))
+    not meaning.holds(shape, picks.joined(contacts, candidates, chosen.without(position)))
   } by {
     joined_alike(shape, contacts, fixed, candidates, offered, chosen.without(position))
   }
@@ -41,10 +42,10 @@ internal proof fn joined_alike(
   chosen: [Size],
 ) {
   require contact.are_placed(shape, contacts, fixed), contact.are_placed(shape, candidates, offered)
-  require are_positions(chosen, candidates.size)
+  require picks.are_positions(chosen, candidates.size)
 
-  spec all_contacts = joined(contacts, candidates, chosen)
-  spec all_pins = joined(fixed, offered, chosen)
+  spec all_contacts = picks.joined(contacts, candidates, chosen)
+  spec all_pins = picks.joined(fixed, offered, chosen)
   claim contact.are_placed(shape, all_contacts, all_pins)
   claim contact.are_tight(all_pins) == meaning.holds(shape, all_contacts)
 
@@ -75,20 +76,21 @@ proof fn firmness_is_ordered(a: Pin, b: Pin, c: Pin, motion: Vector) {
 }
 
 proof fn each_pick_allows(fixed: [Pin], candidates: [Pin], chosen: [Size], motion: Vector) {
-  require are_positions(chosen, candidates.size)
+  require picks.are_positions(chosen, candidates.size)
 
-  spec pins = joined(fixed, candidates, chosen)
+  spec pins = picks.joined(fixed, candidates, chosen)
   claim (every pin in pins { pin.allows(motion) })
     == ((every pin in fixed { pin.allows(motion) })
       and every at in chosen { candidates[at].allows(motion) })
 }
 
 proof fn order_is_ignored(fixed: [Pin], candidates: [Pin], chosen: [Size], reordered: [Size]) {
-  require are_positions(chosen, candidates.size), are_positions(reordered, candidates.size)
+  require picks.are_positions(chosen, candidates.size),
+    picks.are_positions(reordered, candidates.size)
   require (every at in chosen { reordered.has(at) }),
-    contact.are_tight(joined(fixed, candidates, chosen))
+    contact.are_tight(picks.joined(fixed, candidates, chosen))
   claim every motion: Vector {
-    not contact.is_free(joined(fixed, candidates, reordered), motion)
+    not contact.is_free(picks.joined(fixed, candidates, reordered), motion)
   } by {
     each_pick_allows(fixed, candidates, chosen, motion)
   }

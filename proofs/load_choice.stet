@@ -2,10 +2,6 @@
 
 part of load_choice
 
-spec fn are_picks(chosen: [Size], count: Int) -> Bool {
-  choice.are_positions(chosen, count) and choice.are_rising(chosen)
-}
-
 internal spec fn suffice(supports: [Support], loads: [Resultant], allowances: [Allowance]) -> Bool {
   margins.are_firm(supporting.pins_in(supports), allowances)
     and every load in loads { meaning.bears(supporting.bearers_of(supports), load.load) }
@@ -18,8 +14,8 @@ spec fn are_enough(
   loads: [Resultant],
   allowances: [Allowance],
 ) -> Bool {
-  are_picks(chosen, candidates.size)
-    and suffice(choice.joined(fixed, candidates, chosen), loads, allowances)
+  picks.are_picks(chosen, candidates.size)
+    and suffice(picks.joined(fixed, candidates, chosen), loads, allowances)
 }
 
 // Whether the picks aren't enough without any one of the first `count`.
@@ -70,26 +66,29 @@ internal spec fn are_borne(supports: [Support], loads: [Resultant], balances: [B
 }
 
 proof fn pins_of_picks(fixed: [Support], candidates: [Support], chosen: [Size]) {
-  require choice.are_positions(chosen, candidates.size)
-  claim supporting.pins_in(choice.joined(fixed, candidates, chosen))
-    == choice.joined(supporting.pins_in(fixed), supporting.pins_in(candidates), chosen)
+  require picks.are_positions(chosen, candidates.size)
+  claim supporting.pins_in(picks.joined(fixed, candidates, chosen))
+    == picks.joined(supporting.pins_in(fixed), supporting.pins_in(candidates), chosen)
 }
 
 proof fn one_pick_fewer(fixed: [Support], candidates: [Support], chosen: [Size], position: Int) {
-  require choice.are_positions(chosen, candidates.size), 0 <= position < chosen.size
-  claim choice.joined(fixed, candidates, chosen).without(fixed.size + position)
-    == choice.joined(fixed, candidates, chosen.without(position))
+  require picks.are_positions(chosen, candidates.size), 0 <= position < chosen.size
+  claim picks.joined(fixed, candidates, chosen).without(fixed.size + position)
+    == picks.joined(fixed, candidates, chosen.without(position))
 }
 
 proof fn all_are_picked(fixed: [Support], candidates: [Support], chosen: [Size]) {
-  require are_picks(chosen, candidates.size), every at in 0..candidates.size { chosen.has(at) }
-  claim choice.joined(fixed, candidates, chosen) == fixed + candidates
+  require picks.are_picks(chosen, candidates.size),
+    every at in 0..candidates.size { chosen.has(at) }
+  claim picks.joined(fixed, candidates, chosen) == fixed + candidates
 
   picks_count_up(chosen, candidates.size, candidates.size)
 }
 
 proof fn picks_count_up(chosen: [Size], count: Int, done: Int) {
-  require are_picks(chosen, count), (every at in 0..count { chosen.has(at) }), 0 <= done <= count
+  require picks.are_picks(chosen, count),
+    (every at in 0..count { chosen.has(at) }),
+    0 <= done <= count
   claim done <= chosen.size and every at in 0..done { chosen[at] == at }
 
   if done > 0 { picks_count_up(chosen, count, done - 1) }
@@ -103,7 +102,7 @@ proof fn more_are_enough(
   loads: [Resultant],
   allowances: [Allowance],
 ) {
-  require are_picks(more, candidates.size), every at in fewer { more.has(at) }
+  require picks.are_picks(more, candidates.size), every at in fewer { more.has(at) }
   require are_enough(fixed, candidates, fewer, loads, allowances)
   claim are_enough(fixed, candidates, more, loads, allowances)
 
@@ -116,8 +115,8 @@ proof fn more_are_enough(
     more,
     allowances,
   )
-  before = supporting.bearers_of(choice.joined(fixed, candidates, fewer))
-  after = supporting.bearers_of(choice.joined(fixed, candidates, more))
+  before = supporting.bearers_of(picks.joined(fixed, candidates, fewer))
+  after = supporting.bearers_of(picks.joined(fixed, candidates, more))
   prove every load in loads { meaning.bears(after, load.load) } by {
     bearing.more_still_bear(before, after, places_of(fixed.size, fewer, more), load.load)
   }
@@ -136,7 +135,7 @@ proof fn still_needed(
   allowances: [Allowance],
   kept: Int,
 ) {
-  require are_picks(chosen, candidates.size), 0 <= kept < chosen.size
+  require picks.are_picks(chosen, candidates.size), 0 <= kept < chosen.size
   require are_needed(fixed, candidates, chosen, loads, allowances, kept)
   claim are_needed(fixed, candidates, chosen.without(kept), loads, allowances, kept)
 
@@ -211,16 +210,16 @@ internal proof fn picks_stand_for_candidates(
     supporting.stand_for(offered, shape, candidates, general)
   require stand_for(resultants, allowances, shape, loads, margin),
     are_just_enough(fixed, offered, chosen, resultants, allowances)
-  claim supporting.bearers_of(choice.joined(fixed, offered, chosen))
-    == meaning.bearers(shape, choice.joined(contacts, candidates, chosen), general)
+  claim supporting.bearers_of(picks.joined(fixed, offered, chosen))
+    == meaning.bearers(shape, picks.joined(contacts, candidates, chosen), general)
   claim just_do(shape, contacts, candidates, chosen, general, loads, margin)
 
   sufficing_will_do(
-    choice.joined(fixed, offered, chosen),
+    picks.joined(fixed, offered, chosen),
     resultants,
     allowances,
     shape,
-    choice.joined(contacts, candidates, chosen),
+    picks.joined(contacts, candidates, chosen),
     general,
     loads,
     margin,
@@ -228,7 +227,7 @@ internal proof fn picks_stand_for_candidates(
   prove every position in 0..chosen.size {
     not meaning.will_do(
       shape,
-      choice.joined(contacts, candidates, chosen.without(position)),
+      picks.joined(contacts, candidates, chosen.without(position)),
       general,
       loads,
       margin,
@@ -236,11 +235,11 @@ internal proof fn picks_stand_for_candidates(
   } by {
     others = chosen.without(position)
     sufficing_will_do(
-      choice.joined(fixed, offered, others),
+      picks.joined(fixed, offered, others),
       resultants,
       allowances,
       shape,
-      choice.joined(contacts, candidates, others),
+      picks.joined(contacts, candidates, others),
       general,
       loads,
       margin,

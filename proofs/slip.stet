@@ -2,18 +2,14 @@
 
 part of slip
 
-spec fn are_picks(chosen: [Size], count: Int) -> Bool {
-  choice.are_positions(chosen, count) and chosen.all_distinct(at => at)
-}
-
 spec fn are_enough(
   fixed: [Pin],
   candidates: [Pin],
   chosen: [Size],
   allowances: [Allowance],
 ) -> Bool {
-  choice.are_positions(chosen, candidates.size)
-    and margins.are_firm(choice.joined(fixed, candidates, chosen), allowances)
+  picks.are_positions(chosen, candidates.size)
+    and margins.are_firm(picks.joined(fixed, candidates, chosen), allowances)
 }
 
 // Whether something slips without any one of the first `count` picks.
@@ -46,16 +42,16 @@ internal proof fn more_are_enough(
   more: [Size],
   allowances: [Allowance],
 ) {
-  require choice.are_positions(more, candidates.size), every at in fewer { more.has(at) }
+  require picks.are_positions(more, candidates.size), every at in fewer { more.has(at) }
   require are_enough(fixed, candidates, fewer, allowances)
   claim are_enough(fixed, candidates, more, allowances)
 
   prove every motion: Vector {
     every allowance in allowances {
-      not allowance.lets_slip(choice.joined(fixed, candidates, more), motion)
+      not allowance.lets_slip(picks.joined(fixed, candidates, more), motion)
     }
   } by {
-    prove not allowance.lets_slip(choice.joined(fixed, candidates, fewer), motion)
+    prove not allowance.lets_slip(picks.joined(fixed, candidates, fewer), motion)
   }
 }
 
@@ -66,7 +62,7 @@ proof fn still_needed(
   allowances: [Allowance],
   kept: Int,
 ) {
-  require choice.are_positions(chosen, candidates.size), 0 <= kept < chosen.size
+  require picks.are_positions(chosen, candidates.size), 0 <= kept < chosen.size
   require are_needed(fixed, candidates, chosen, allowances, kept)
   claim are_needed(fixed, candidates, chosen.without(kept), allowances, kept)
 
@@ -117,8 +113,8 @@ proof fn a_new_pick_blocks(
   allowance: Allowance,
   motion: Vector,
 ) {
-  require choice.are_positions(chosen, candidates.size)
-  require allowance.lets_slip(choice.joined(fixed, candidates, chosen), motion)
+  require picks.are_positions(chosen, candidates.size)
+  require allowance.lets_slip(picks.joined(fixed, candidates, chosen), motion)
   require not allowance.lets_slip(fixed + candidates, motion)
   claim not candidates.is_empty()
   claim every best in chosen { not is_most_pressed(candidates, motion, best) } by {
@@ -144,8 +140,8 @@ internal proof fn picks_stand_for_candidates(
   require margins.are_of(shape, margin, allowances), margin.top() >= 0
   require are_just_enough(fixed, offered, chosen, allowances)
 
-  spec all_contacts = choice.joined(contacts, candidates, chosen)
-  spec all_pins = choice.joined(fixed, offered, chosen)
+  spec all_contacts = picks.joined(contacts, candidates, chosen)
+  spec all_pins = picks.joined(fixed, offered, chosen)
   claim contact.are_placed(shape, all_contacts, all_pins)
   claim contact.are_tight(all_pins) == meaning.holds(shape, all_contacts)
   claim just_holds_by(shape, contacts, candidates, chosen, margin)
@@ -155,15 +151,15 @@ internal proof fn picks_stand_for_candidates(
   prove every position in 0..chosen.size {
     not meaning.holds_by(
       shape,
-      choice.joined(contacts, candidates, chosen.without(position)),
+      picks.joined(contacts, candidates, chosen.without(position)),
       margin,
     )
   } by {
     others = chosen.without(position)
     margins.allowances_stand_for_margin(
       shape,
-      choice.joined(contacts, candidates, others),
-      choice.joined(fixed, offered, others),
+      picks.joined(contacts, candidates, others),
+      picks.joined(fixed, offered, others),
       margin,
       allowances,
     )
