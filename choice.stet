@@ -9,6 +9,7 @@ import ./meaning
 import ./picks
 import ./shape { Shape }
 import ./solver
+import ./spares { Goal }
 import ./triple { Triple, Vector }
 import ./verdict { Force, Motion }
 
@@ -22,13 +23,10 @@ pub type Choice = held(List<Size>, List<Force>) | escapes(Motion)
 internal fn pick(fixed: [Pin], candidates: [Pin]) -> Choice {
   claim if result is :escapes(motion) { escape.is_best(fixed + candidates, motion.value()) }
   claim if result is :held(positions, forces) {
-    picks.are_positions(positions, candidates.size)
-      and picks.are_rising(positions)
-      and contact.are_tight(picks.joined(fixed, candidates, positions))
+    spares.are_just_enough(NoEscape { fixed, candidates }, positions)
       and verdict.are_exerted(picks.joined(fixed, candidates, positions), forces)
       and verdict.are_balanced(forces)
       and verdict.are_scaled(forces)
-      and none_is_spare(fixed, candidates, positions)
   }
 
   limits = contact.limits_of(candidates)
@@ -49,15 +47,28 @@ internal fn pick(fixed: [Pin], candidates: [Pin]) -> Choice {
   spec unsorted = chosen
   chosen.sort()
   proof order_is_ignored(fixed, candidates, unsorted, chosen)
-  while find_spare(fixed, candidates, chosen) is some(spare) {
-    invariant contact.are_tight(picks.joined(fixed, candidates, chosen))
-
-    _ = chosen.remove(spare)
-  }
+  goal = NoEscape { fixed, candidates }
+  proof more_stay_tight(goal)
+  spares.drop(goal, edit chosen)
 
   :held(forces) = verdict.judge(picks.with_chosen(fixed, candidates, chosen))
     else panic("no motion escapes the chosen pins")
   :held(chosen, forces)
+}
+
+// The goal that no motion escapes the fixed pins and the picks.
+internal data NoEscape { fixed: [Pin], candidates: [Pin] }
+
+pub NoEscape is Goal {
+  spec fn candidate_count(self) -> Int { @candidates.size }
+
+  spec fn is_met(self, chosen: [Size]) -> Bool {
+    contact.are_tight(picks.joined(@fixed, @candidates, chosen))
+  }
+
+  fn is_spare(self, chosen: [Size], position: Size) -> Bool {
+    escape_from(picks.with_chosen(@fixed, @candidates, picks.without(chosen, position))) is none
+  }
 }
 
 fn escape_from(pins: [Pin]) -> Triple? {
@@ -120,25 +131,6 @@ fn Firmness.new(pin: Pin, motion: Triple) -> Firmness {
 
 fn Firmness.exceeds(self, other: Firmness) -> Bool {
   @pressing.mul(other.scale).compare(other.pressing.mul(@scale)) > 0
-}
-
-// Returns a position in `chosen` whose pin the shape is held without.
-fn find_spare(fixed: [Pin], candidates: [Pin], chosen: [Size]) -> Size? {
-  proved require picks.are_positions(chosen, candidates.size)
-  claim if result is some(position) {
-    position < chosen.size
-      and contact.are_tight(picks.joined(fixed, candidates, chosen.without(position)))
-  } else {
-    none_is_spare(fixed, candidates, chosen)
-  }
-
-  for position in 0..chosen.size {
-    var others = copy chosen
-    _ = others.remove(position)
-    if escape_from(picks.with_chosen(fixed, candidates, others)) is none { return position }
-  }
-
-  none
 }
 
 // Whether the motion presses into one pin faster than into another. Friction has no part in it.

@@ -22,6 +22,15 @@ internal fn all_but(excluded: [Size], count: Size) -> List<Size> {
   rest
 }
 
+internal fn without(chosen: [Size], position: Size) -> List<Size> {
+  proved require position < chosen.size
+  claim result == chosen.without(position)
+
+  var others = copy chosen
+  _ = others.remove(position)
+  others
+}
+
 internal fn with_chosen<T: Copy + Owned + Equal>(
   fixed: [T],
   candidates: [T],

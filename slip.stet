@@ -12,6 +12,7 @@ import ./meaning
 import ./picks
 import ./shape { Shape }
 import ./solver
+import ./spares { Goal }
 import ./triple { Triple, Vector }
 import ./verdict { Motion }
 
@@ -49,8 +50,7 @@ internal fn pick(fixed: [Pin], candidates: [Pin], allowances: [Allowance]) -> Ma
   }
 
   claim if result is :held(positions, forces) {
-    are_just_enough(fixed, candidates, positions, allowances)
-      and picks.are_rising(positions)
+    spares.are_just_enough(NoSlip { fixed, candidates, allowances }, positions)
       and contact.are_tight(picks.joined(fixed, candidates, positions))
       and verdict.are_exerted(picks.joined(fixed, candidates, positions), forces)
       and verdict.are_balanced(forces)
@@ -67,16 +67,34 @@ internal fn pick(fixed: [Pin], candidates: [Pin], allowances: [Allowance]) -> Ma
     return :loose(Motion.from_scaled(motion))
   }
 
+  goal = NoSlip { fixed, candidates, allowances }
   block_slips(fixed, candidates, allowances, edit chosen)
   spec unsorted = chosen
   chosen.sort()
-  proof more_are_enough(fixed, candidates, unsorted, chosen, allowances)
-  drop_spares(fixed, candidates, allowances, edit chosen)
+  proof more_stay_firm(fixed, candidates, unsorted, chosen, allowances)
+  proof more_never_slip(goal)
+  spares.drop(goal, edit chosen)
 
   pins = picks.with_chosen(fixed, candidates, chosen)
   proof margins.firm_is_tight(pins, allowances)
   :held(forces) = verdict.judge(pins) else panic("no motion escapes the chosen pins")
   :held(chosen, forces)
+}
+
+// The goal that no motion slips past the fixed pins and the picks.
+internal data NoSlip { fixed: [Pin], candidates: [Pin], allowances: [Allowance] }
+
+pub NoSlip is Goal {
+  spec fn candidate_count(self) -> Int { @candidates.size }
+
+  spec fn is_met(self, chosen: [Size]) -> Bool {
+    leave_no_slip(@fixed, @candidates, chosen, @allowances)
+  }
+
+  fn is_spare(self, chosen: [Size], position: Size) -> Bool {
+    others = picks.with_chosen(@fixed, @candidates, picks.without(chosen, position))
+    slip_from(others, @allowances) is none
+  }
 }
 
 // Takes the allowances in turn, since more picks never undo a hold. A pick resists a motion that
@@ -85,12 +103,12 @@ fn block_slips(fixed: [Pin], candidates: [Pin], allowances: [Allowance], edit ch
   proved require margins.are_firm(fixed + candidates, allowances)
   proved require picks.are_distinct(chosen, candidates.size)
   claim picks.are_distinct(chosen, candidates.size)
-    and are_enough(fixed, candidates, chosen, allowances)
+    and leave_no_slip(fixed, candidates, chosen, allowances)
 
   limits = contact.limits_of(candidates)
   for done in 0..allowances.size {
     // Nothing slips within the allowances that are done.
-    invariant are_enough(fixed, candidates, chosen, allowances[..done])
+    invariant leave_no_slip(fixed, candidates, chosen, allowances[..done])
     invariant picks.are_distinct(chosen, candidates.size)
 
     current = allowances[done..done + 1]
@@ -101,31 +119,7 @@ fn block_slips(fixed: [Pin], candidates: [Pin], allowances: [Allowance], edit ch
       proof a_new_pick_blocks(fixed, candidates, chosen, current[0], motion.value())
       chosen.push(most_pressed(candidates, limits, motion) else panic("some candidate blocks it"))
       proof pigeonhole_in_range(chosen, at => Int(at), 0, candidates.size)
-      proof more_are_enough(fixed, candidates, before, chosen, allowances[..done])
-    }
-  }
-}
-
-// A pick that's needed is still needed once others have gone, so each is only tried once.
-fn drop_spares(fixed: [Pin], candidates: [Pin], allowances: [Allowance], edit chosen: List<Size>) {
-  proved require picks.are_rising(chosen) and are_enough(fixed, candidates, chosen, allowances)
-  claim picks.are_rising(chosen) and are_just_enough(fixed, candidates, chosen, allowances)
-
-  var kept = 0
-  while kept < chosen.size {
-    decreases chosen.size - kept
-    invariant are_enough(fixed, candidates, chosen, allowances)
-
-    // Something slips without any one of the picks that have been kept so far.
-    invariant are_needed(fixed, candidates, chosen, allowances, kept)
-
-    var others = copy chosen
-    _ = others.remove(kept)
-    if slip_from(picks.with_chosen(fixed, candidates, others), allowances) is none {
-      proof still_needed(fixed, candidates, chosen, allowances, kept)
-      chosen = others
-    } else {
-      kept += 1
+      proof more_stay_firm(fixed, candidates, before, chosen, allowances[..done])
     }
   }
 }

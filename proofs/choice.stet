@@ -2,12 +2,6 @@
 
 part of choice
 
-spec fn none_is_spare(fixed: [Pin], candidates: [Pin], chosen: [Size]) -> Bool {
-  picks.are_positions(chosen, candidates.size) and every position in 0..chosen.size {
-    not contact.are_tight(picks.joined(fixed, candidates, chosen.without(position)))
-  }
-}
-
 internal proof fn picks_stand_for_candidates(
   shape: Shape,
   contacts: [Contact],
@@ -17,8 +11,7 @@ internal proof fn picks_stand_for_candidates(
   chosen: [Size],
 ) {
   require contact.are_placed(shape, contacts, fixed), contact.are_placed(shape, candidates, offered)
-  require none_is_spare(fixed, offered, chosen),
-    contact.are_tight(picks.joined(fixed, offered, chosen))
+  require spares.are_just_enough(NoEscape { fixed, candidates: offered }, chosen)
   claim contact.are_placed(
     shape,
     picks.joined(contacts, candidates, chosen),
@@ -93,5 +86,17 @@ proof fn order_is_ignored(fixed: [Pin], candidates: [Pin], chosen: [Size], reord
     not contact.is_free(picks.joined(fixed, candidates, reordered), motion)
   } by {
     each_pick_allows(fixed, candidates, chosen, motion)
+  }
+}
+
+proof fn more_stay_tight(goal: NoEscape) {
+  claim spares.more_never_hurt(goal)
+
+  prove every fewer: [Size] {
+    every more: [Size] {
+      if spares.include_enough(goal, more, fewer) { goal.is_met(more) }
+    }
+  } by {
+    order_is_ignored(goal.fixed, goal.candidates, fewer, more)
   }
 }

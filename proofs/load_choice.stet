@@ -108,7 +108,7 @@ proof fn more_are_enough(
 
   pins_of_picks(fixed, candidates, fewer)
   pins_of_picks(fixed, candidates, more)
-  slip.more_are_enough(
+  slip.more_stay_firm(
     supporting.pins_in(fixed),
     supporting.pins_in(candidates),
     fewer,

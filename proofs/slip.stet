@@ -2,7 +2,7 @@
 
 part of slip
 
-spec fn are_enough(
+spec fn leave_no_slip(
   fixed: [Pin],
   candidates: [Pin],
   chosen: [Size],
@@ -12,30 +12,7 @@ spec fn are_enough(
     and margins.are_firm(picks.joined(fixed, candidates, chosen), allowances)
 }
 
-// Whether something slips without any one of the first `count` picks.
-spec fn are_needed(
-  fixed: [Pin],
-  candidates: [Pin],
-  chosen: [Size],
-  allowances: [Allowance],
-  count: Int,
-) -> Bool {
-  count <= chosen.size and every position in 0..count {
-    not are_enough(fixed, candidates, chosen.without(position), allowances)
-  }
-}
-
-spec fn are_just_enough(
-  fixed: [Pin],
-  candidates: [Pin],
-  chosen: [Size],
-  allowances: [Allowance],
-) -> Bool {
-  are_enough(fixed, candidates, chosen, allowances)
-    and are_needed(fixed, candidates, chosen, allowances, chosen.size)
-}
-
-internal proof fn more_are_enough(
+internal proof fn more_stay_firm(
   fixed: [Pin],
   candidates: [Pin],
   fewer: [Size],
@@ -43,8 +20,8 @@ internal proof fn more_are_enough(
   allowances: [Allowance],
 ) {
   require picks.are_positions(more, candidates.size), every at in fewer { more.has(at) }
-  require are_enough(fixed, candidates, fewer, allowances)
-  claim are_enough(fixed, candidates, more, allowances)
+  require leave_no_slip(fixed, candidates, fewer, allowances)
+  claim leave_no_slip(fixed, candidates, more, allowances)
 
   prove every motion: Vector {
     every allowance in allowances {
@@ -55,24 +32,15 @@ internal proof fn more_are_enough(
   }
 }
 
-proof fn still_needed(
-  fixed: [Pin],
-  candidates: [Pin],
-  chosen: [Size],
-  allowances: [Allowance],
-  kept: Int,
-) {
-  require picks.are_positions(chosen, candidates.size), 0 <= kept < chosen.size
-  require are_needed(fixed, candidates, chosen, allowances, kept)
-  claim are_needed(fixed, candidates, chosen.without(kept), allowances, kept)
+proof fn more_never_slip(goal: NoSlip) {
+  claim spares.more_never_hurt(goal)
 
-  prove every position in 0..kept {
-    not are_enough(fixed, candidates, chosen.without(kept).without(position), allowances)
-  } by {
-    (fewer, more) = (chosen.without(kept).without(position), chosen.without(position))
-    if are_enough(fixed, candidates, fewer, allowances) {
-      more_are_enough(fixed, candidates, fewer, more, allowances)
+  prove every fewer: [Size] {
+    every more: [Size] {
+      if spares.include_enough(goal, more, fewer) { goal.is_met(more) }
     }
+  } by {
+    more_stay_firm(goal.fixed, goal.candidates, fewer, more, goal.allowances)
   }
 }
 
@@ -138,7 +106,7 @@ internal proof fn picks_stand_for_candidates(
 ) {
   require contact.are_placed(shape, contacts, fixed), contact.are_placed(shape, candidates, offered)
   require margins.are_of(shape, margin, allowances), margin.top() >= 0
-  require are_just_enough(fixed, offered, chosen, allowances)
+  require spares.are_just_enough(NoSlip { fixed, candidates: offered, allowances }, chosen)
 
   spec all_contacts = picks.joined(contacts, candidates, chosen)
   spec all_pins = picks.joined(fixed, offered, chosen)
