@@ -9,7 +9,7 @@ import ./meaning
 import ./picks
 import ./shape { Shape }
 import ./solver
-import ./spares { Goal }
+import ./spares { Finding, Goal }
 import ./triple { Triple, Vector }
 import ./verdict { Force, Motion }
 
@@ -66,8 +66,9 @@ pub NoEscape is Goal {
     contact.are_tight(picks.joined(@fixed, @candidates, chosen))
   }
 
-  fn is_spare(self, chosen: [Size], position: Size) -> Bool {
-    escape_from(picks.with_chosen(@fixed, @candidates, picks.without(chosen, position))) is none
+  fn try_without(self, chosen: [Size], position: Size) -> Finding {
+    others = picks.with_chosen(@fixed, @candidates, picks.without(chosen, position))
+    if escape_from(others) is none { :spare } else { :needed(Set()) }
   }
 }
 

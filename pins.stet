@@ -9,6 +9,7 @@ import ./contact
 import ./escape
 import ./fraction
 import ./holes
+import ./job { Job }
 import ./load as loading { Resultant }
 import ./load_choice
 import ./margin as margins { Allowance }
@@ -344,7 +345,7 @@ pub fn choose_for_loads(
     }
   }
 
-  var allowances = List<Allowance>()
+  var allowances: List<Allowance>? = none
   if margin is some(given) {
     if given.sign() < 0 { fail BadMargin.negative }
     allowances = margins.allowances(shape, given)
@@ -355,34 +356,30 @@ pub fn choose_for_loads(
   fixed = support.rate(fixed_pins, contacts, strength, :contact)
   listed = support.rate(offered_pins, candidates, strength, :candidate)
   open = holes.open_positions(contacts, candidates)
-  offered = open.map(at => listed[at])
-  resultants = loads.map(load => Resultant(load))
-  answer = load_choice.pick(fixed, offered, resultants, allowances)
+  job = Job {
+    fixed,
+    candidates: open.map(at => listed[at]),
+    loads: loads.map(load => Resultant(load)),
+    allowances,
+  }
+
+  answer = load_choice.pick(job)
   proof {
-    (supports, touches) = (fixed + offered, meaning.unrated(all))
+    (supports, touches) = (job.fixed + job.candidates, meaning.unrated(all))
     support.supports_stand_for_contacts(supports, shape, all, strength)
     contact.pins_stand_for_contacts(shape, touches, support.pins_in(supports))
     escape.best_stands_for_contacts(shape, touches, support.pins_in(supports))
-    if margin is some(given) {
-      margins.allowances_stand_for_margin(
-        shape,
-        touches,
-        support.pins_in(supports),
-        given,
-        allowances,
-      )
+    if margin is some(given) and job.allowances is some(eased) {
+      margins.allowances_stand_for_margin(shape, touches, support.pins_in(supports), given, eased)
     }
 
     match answer {
       :gives_way(position, _) | :overloaded(position, _) => {
-        bearing.driven_stands_for_contacts(supports, shape, touches, resultants[position])
+        bearing.driven_stands_for_contacts(supports, shape, touches, job.loads[position])
       }
       :borne(chosen, _) => load_choice.picks_stand_for_candidates(
-        fixed,
-        offered,
+        job,
         chosen,
-        resultants,
-        allowances,
         shape,
         contacts,
         meaning.not_passed_over(contacts, candidates),

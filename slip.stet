@@ -12,7 +12,7 @@ import ./meaning
 import ./picks
 import ./shape { Shape }
 import ./solver
-import ./spares { Goal }
+import ./spares { Finding, Goal }
 import ./triple { Triple, Vector }
 import ./verdict { Motion }
 
@@ -91,9 +91,9 @@ pub NoSlip is Goal {
     leave_no_slip(@fixed, @candidates, chosen, @allowances)
   }
 
-  fn is_spare(self, chosen: [Size], position: Size) -> Bool {
+  fn try_without(self, chosen: [Size], position: Size) -> Finding {
     others = picks.with_chosen(@fixed, @candidates, picks.without(chosen, position))
-    slip_from(others, @allowances) is none
+    if slip_from(others, @allowances) is none { :spare } else { :needed(Set()) }
   }
 }
 

@@ -2,87 +2,12 @@
 
 part of load_choice
 
-internal spec fn suffice(supports: [Support], loads: [Resultant], allowances: [Allowance]) -> Bool {
-  margins.are_firm(supporting.pins_in(supports), allowances)
-    and every load in loads { meaning.bears(supporting.bearers_of(supports), load.load) }
-}
+proof fn all_are_picked(job: Job, chosen: [Size]) {
+  require picks.are_picks(chosen, job.candidates.size),
+    every at in 0..job.candidates.size { chosen.has(at) }
+  claim job.joined(chosen) == job.fixed + job.candidates
 
-spec fn are_enough(
-  fixed: [Support],
-  candidates: [Support],
-  chosen: [Size],
-  loads: [Resultant],
-  allowances: [Allowance],
-) -> Bool {
-  picks.are_picks(chosen, candidates.size)
-    and suffice(picks.joined(fixed, candidates, chosen), loads, allowances)
-}
-
-// Whether the picks aren't enough without any one of the first `count`.
-spec fn are_needed(
-  fixed: [Support],
-  candidates: [Support],
-  chosen: [Size],
-  loads: [Resultant],
-  allowances: [Allowance],
-  count: Int,
-) -> Bool {
-  count <= chosen.size and every position in 0..count {
-    not are_enough(fixed, candidates, chosen.without(position), loads, allowances)
-  }
-}
-
-// The same, for the picks at these positions.
-spec fn are_each_needed(
-  fixed: [Support],
-  candidates: [Support],
-  chosen: [Size],
-  loads: [Resultant],
-  allowances: [Allowance],
-  positions: Set<Size>,
-) -> Bool {
-  every position in 0..chosen.size {
-    not (positions.has(position)
-      and are_enough(fixed, candidates, chosen.without(position), loads, allowances))
-  }
-}
-
-internal spec fn are_just_enough(
-  fixed: [Support],
-  candidates: [Support],
-  chosen: [Size],
-  loads: [Resultant],
-  allowances: [Allowance],
-) -> Bool {
-  are_enough(fixed, candidates, chosen, loads, allowances)
-    and are_needed(fixed, candidates, chosen, loads, allowances, chosen.size)
-}
-
-internal spec fn are_borne(supports: [Support], loads: [Resultant], balances: [Balance]) -> Bool {
-  balances.size == loads.size and every at, balance in balances {
-    meaning.is_least(supporting.bearers_of(supports), loads[at].load, balance.value())
-      and balance.usage.top() <= balance.usage.bottom()
-  }
-}
-
-proof fn pins_of_picks(fixed: [Support], candidates: [Support], chosen: [Size]) {
-  require picks.are_positions(chosen, candidates.size)
-  claim supporting.pins_in(picks.joined(fixed, candidates, chosen))
-    == picks.joined(supporting.pins_in(fixed), supporting.pins_in(candidates), chosen)
-}
-
-proof fn one_pick_fewer(fixed: [Support], candidates: [Support], chosen: [Size], position: Int) {
-  require picks.are_positions(chosen, candidates.size), 0 <= position < chosen.size
-  claim picks.joined(fixed, candidates, chosen).without(fixed.size + position)
-    == picks.joined(fixed, candidates, chosen.without(position))
-}
-
-proof fn all_are_picked(fixed: [Support], candidates: [Support], chosen: [Size]) {
-  require picks.are_picks(chosen, candidates.size),
-    every at in 0..candidates.size { chosen.has(at) }
-  claim picks.joined(fixed, candidates, chosen) == fixed + candidates
-
-  picks_count_up(chosen, candidates.size, candidates.size)
+  picks_count_up(chosen, job.candidates.size, job.candidates.size)
 }
 
 proof fn picks_count_up(chosen: [Size], count: Int, done: Int) {
@@ -94,82 +19,22 @@ proof fn picks_count_up(chosen: [Size], count: Int, done: Int) {
   if done > 0 { picks_count_up(chosen, count, done - 1) }
 }
 
-proof fn more_are_enough(
-  fixed: [Support],
-  candidates: [Support],
-  fewer: [Size],
-  more: [Size],
-  loads: [Resultant],
-  allowances: [Allowance],
-) {
-  require picks.are_picks(more, candidates.size), every at in fewer { more.has(at) }
-  require are_enough(fixed, candidates, fewer, loads, allowances)
-  claim are_enough(fixed, candidates, more, loads, allowances)
-
-  pins_of_picks(fixed, candidates, fewer)
-  pins_of_picks(fixed, candidates, more)
-  slip.more_stay_firm(
-    supporting.pins_in(fixed),
-    supporting.pins_in(candidates),
-    fewer,
-    more,
-    allowances,
-  )
-  before = supporting.bearers_of(picks.joined(fixed, candidates, fewer))
-  after = supporting.bearers_of(picks.joined(fixed, candidates, more))
-  prove every load in loads { meaning.bears(after, load.load) } by {
-    bearing.more_still_bear(before, after, places_of(fixed.size, fewer, more), load.load)
-  }
-}
-
-// Where the fixed pins and the fewer picks are, among the fixed pins and more picks.
-spec fn places_of(fixed: Int, fewer: [Size], more: [Size]) -> [Int] {
-  range_list(0, fixed) + fewer.map(pick => fixed + (more.find(pick) else 0))
-}
-
-proof fn still_needed(
-  fixed: [Support],
-  candidates: [Support],
-  chosen: [Size],
-  loads: [Resultant],
-  allowances: [Allowance],
-  kept: Int,
-) {
-  require picks.are_picks(chosen, candidates.size), 0 <= kept < chosen.size
-  require are_needed(fixed, candidates, chosen, loads, allowances, kept)
-  claim are_needed(fixed, candidates, chosen.without(kept), loads, allowances, kept)
-
-  prove every position in 0..kept {
-    not are_enough(fixed, candidates, chosen.without(kept).without(position), loads, allowances)
-  } by {
-    (fewer, more) = (chosen.without(kept).without(position), chosen.without(position))
-    if are_enough(fixed, candidates, fewer, loads, allowances) {
-      more_are_enough(fixed, candidates, fewer, more, loads, allowances)
-    }
-  }
-}
-
-// Whether these are the totals of the caller's loads, and the allowances for the caller's margin.
-spec fn stand_for(
-  resultants: [Resultant],
-  allowances: [Allowance],
-  shape: Shape,
-  loads: [Load],
-  margin: Fraction?,
-) -> Bool {
-  resultants.size == loads.size
-    and (every at, load in loads { resultants[at].load == load })
+// Whether the job has the totals of the caller's loads, and the allowances for the caller's margin.
+spec fn stand_for(job: Job, shape: Shape, loads: [Load], margin: Fraction?) -> Bool {
+  job.loads.size == loads.size
+    and (every at, load in loads { job.loads[at].load == load })
     and if margin is some(given) {
-      given.top() >= 0 and margins.are_of(shape, given, allowances)
+      job.allowances is some(allowances)
+        and given.top() >= 0
+        and margins.are_of(shape, given, allowances)
     } else {
-      allowances.is_empty()
+      job.allowances is none
     }
 }
 
 internal proof fn sufficing_will_do(
+  job: Job,
   supports: [Support],
-  resultants: [Resultant],
-  allowances: [Allowance],
   shape: Shape,
   contacts: [RatedContact],
   general: Fraction,
@@ -177,12 +42,12 @@ internal proof fn sufficing_will_do(
   margin: Fraction?,
 ) {
   require supporting.stand_for(supports, shape, contacts, general),
-    stand_for(resultants, allowances, shape, loads, margin)
+    stand_for(job, shape, loads, margin)
   claim supporting.bearers_of(supports) == meaning.bearers(shape, contacts, general)
-  claim suffice(supports, resultants, allowances)
+  claim job.is_met_by(supports, job.loads)
     == meaning.will_do(shape, contacts, general, loads, margin)
 
-  if margin is some(given) {
+  if margin is some(given) and job.allowances is some(allowances) {
     margins.allowances_stand_for_margin(
       shape,
       meaning.unrated(contacts),
@@ -194,11 +59,8 @@ internal proof fn sufficing_will_do(
 }
 
 internal proof fn picks_stand_for_candidates(
-  fixed: [Support],
-  offered: [Support],
+  job: Job,
   chosen: [Size],
-  resultants: [Resultant],
-  allowances: [Allowance],
   shape: Shape,
   contacts: [RatedContact],
   candidates: [RatedContact],
@@ -206,18 +68,17 @@ internal proof fn picks_stand_for_candidates(
   loads: [Load],
   margin: Fraction?,
 ) {
-  require supporting.stand_for(fixed, shape, contacts, general),
-    supporting.stand_for(offered, shape, candidates, general)
-  require stand_for(resultants, allowances, shape, loads, margin),
-    are_just_enough(fixed, offered, chosen, resultants, allowances)
-  claim supporting.bearers_of(picks.joined(fixed, offered, chosen))
+  require supporting.stand_for(job.fixed, shape, contacts, general),
+    supporting.stand_for(job.candidates, shape, candidates, general)
+  require stand_for(job, shape, loads, margin),
+    job.is_done_by(chosen, job.loads) and job.has_no_spare(chosen)
+  claim supporting.bearers_of(job.joined(chosen))
     == meaning.bearers(shape, picks.joined(contacts, candidates, chosen), general)
   claim just_do(shape, contacts, candidates, chosen, general, loads, margin)
 
   sufficing_will_do(
-    picks.joined(fixed, offered, chosen),
-    resultants,
-    allowances,
+    job,
+    job.joined(chosen),
     shape,
     picks.joined(contacts, candidates, chosen),
     general,
@@ -235,9 +96,8 @@ internal proof fn picks_stand_for_candidates(
   } by {
     others = chosen.without(position)
     sufficing_will_do(
-      picks.joined(fixed, offered, others),
-      resultants,
-      allowances,
+      job,
+      job.joined(others),
       shape,
       picks.joined(contacts, candidates, others),
       general,
