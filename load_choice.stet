@@ -34,69 +34,65 @@ pub type LoadChoice =
   | gives_way(Size, Motion)
   | overloaded(Size, Fraction)
 
-// Starts from the picks that hold by the margin, if there's one. Then it adds more for each load in
-// turn, since more picks never undo what's borne, and drops those that later ones made spare.
-//
-// Sharing each load exactly at each of those steps would take minutes on a large jig. So it first
-// goes through them trusting the estimate, and only goes through them again if the balances for the
-// answer show that it was misled.
+// Starts from the picks that hold by the margin, if there's one.
 internal fn pick(job: Job) -> LoadChoice {
   proved require if job.allowances is some(allowances) { margins.let_escapes_slip(allowances) }
+  claim result.is_true_of(job)
 
-  spec all = job.fixed + job.candidates
-  claim if result is :escapes(motion) {
-    job.allowances is not none and escape.is_best(supporting.pins_in(all), motion.value())
-  }
-
-  claim if result is :loose(motion) {
-    job.allowances is some(allowances)
-      and contact.are_tight(supporting.pins_in(all))
-      and margins.slips(supporting.pins_in(all), allowances, motion.value())
-  }
-
-  claim if result is :gives_way(position, motion) {
-    position < job.loads.size
-      and job.is_met_by(all, job.loads[..position])
-      and bearing.is_best_driven(all, job.loads[position], motion.value())
-      and not meaning.has_balance(supporting.bearers_of(all), job.loads[position].load)
-  }
-
-  claim if result is :overloaded(position, usage) {
-    position < job.loads.size
-      and job.is_met_by(all, job.loads[..position])
-      and meaning.is_least_usage(supporting.bearers_of(all), job.loads[position].load, usage)
-      and usage.top() > usage.bottom()
-  }
-
-  claim if result is :borne(positions, balances) {
-    job.is_done_by(positions, job.loads)
-      and job.has_no_spare(positions)
-      and jobs.are_borne(job.joined(positions), job.loads, balances)
-  }
-
-  var chosen = List<Size>()
-  if job.allowances is some(allowances) {
-    chosen = match slip.pick(
-      supporting.pins_of(job.fixed),
-      supporting.pins_of(job.candidates),
-      allowances,
-    ) {
-      :escapes(motion) => return :escapes(motion)
-      :loose(motion) => return :loose(motion)
-      :held(positions, _) => positions
+  allowances = job.allowances else return pick_for_loads(job, [])
+  match slip.pick(supporting.pins_of(job.fixed), supporting.pins_of(job.candidates), allowances) {
+    :escapes(motion) => :escapes(motion)
+    :loose(motion) => :loose(motion)
+    :held(chosen, _) => {
+      proof job.pins_of_picks(chosen)
+      pick_for_loads(job, chosen)
     }
   }
+}
 
-  proof job.pins_of_picks(chosen)
+// A pass adds picks for each load in turn, since more picks never undo what's borne, and then drops
+// those that later ones made spare.
+//
+// Sharing each load exactly at each of those steps would take minutes on a large jig. So the first
+// pass trusts the estimate, and there's only a second if the first doesn't bear every load.
+fn pick_for_loads(job: Job, take for_margin: List<Size>) -> LoadChoice {
+  proved require job.is_done_by(for_margin, [])
+  claim result.is_true_of(job)
 
-  // A load that nothing bears is left to the exact steps, which end before any pick is dropped.
   estimate = Estimate(job.fixed, job.candidates)
+  var chosen = for_margin
+
+  // A load that nothing bears is left to the exact pass, which ends before any pick is dropped.
   everything = picks.all(job.candidates.size)
   if job.loads.all(load => estimate.overload(everything, load) is none) {
-    add_likely_picks(job, estimate, edit chosen)
-    load_spares.drop_by_guessing(job, estimate, edit chosen)
+    guessed_pass(job, estimate, edit chosen)
     if job.balances(chosen) is some(balances) { return :borne(chosen, balances) }
   }
+
+  exact_pass(job, estimate, edit chosen)
+}
+
+// Skips each load that seems to be borne. None of its picks is spare, but they may not be enough.
+fn guessed_pass(job: Job, estimate: Estimate, edit chosen: List<Size>) {
+  proved require estimate.count() == job.candidates.size and job.is_done_by(chosen, [])
+  claim job.is_done_by(chosen, []) and job.has_no_spare(chosen)
+
+  for load in job.loads {
+    invariant job.is_done_by(chosen, [])
+
+    if estimate.overload(chosen, load) is none { continue }
+    spec before = chosen
+    _ = add_picks(job, load, edit chosen)
+    proof job.more_still_do(before, chosen, [])
+  }
+
+  load_spares.drop_by_guessing(job, estimate, edit chosen)
+}
+
+// Shares every load, and stops at the first that all of the candidates together don't bear.
+fn exact_pass(job: Job, estimate: Estimate, edit chosen: List<Size>) -> LoadChoice {
+  proved require estimate.count() == job.candidates.size and job.is_done_by(chosen, [])
+  claim result.is_true_of(job)
 
   for position, load in job.loads {
     // The picks hold by the margin, and bear the loads so far.
@@ -118,20 +114,6 @@ internal fn pick(job: Job) -> LoadChoice {
   load_spares.drop_exactly(job, estimate, edit chosen)
   balances = job.balances(chosen) else panic("the chosen pins bear every load")
   :borne(chosen, balances)
-}
-
-// Adds picks for each load that doesn't seem to be borne yet.
-fn add_likely_picks(job: Job, estimate: Estimate, edit chosen: List<Size>) {
-  proved require estimate.count() == job.candidates.size
-  proved require job.is_done_by(chosen, [])
-  claim job.is_done_by(chosen, [])
-
-  for load in job.loads {
-    if estimate.overload(chosen, load) is none { continue }
-    spec before = chosen
-    _ = add_picks(job, load, edit chosen)
-    proof job.more_still_do(before, chosen, [])
-  }
 }
 
 // Adds picks until they bear the load or there are no more, and returns the last attempt.
@@ -201,6 +183,29 @@ fn take_best(offers: [Offer], edit unpicked: List<Size>) {
   unpicked.sort()
   unpicked.sort_with((a, b) => offers[a].beats(offers[b]))
   unpicked.remove_range(0, ((offers.size - unpicked.size) / 8).clamp(1, unpicked.size))
+}
+
+// What an answer says, in terms of the job's supports.
+internal spec fn LoadChoice.is_true_of(self, job: Job) -> Bool {
+  all = job.fixed + job.candidates
+  (pins, bearers) = (supporting.pins_in(all), supporting.bearers_of(all))
+  match self {
+    :borne(chosen, balances) => job.is_done_by(chosen, job.loads)
+      and job.has_no_spare(chosen)
+      and jobs.are_borne(job.joined(chosen), job.loads, balances)
+    :escapes(motion) => job.allowances is not none and escape.is_best(pins, motion.value())
+    :loose(motion) => job.allowances is some(allowances)
+      and contact.are_tight(pins)
+      and margins.slips(pins, allowances, motion.value())
+    :gives_way(position, motion) => position < job.loads.size
+      and job.is_met_by(all, job.loads[..position])
+      and bearing.is_best_driven(all, job.loads[position], motion.value())
+      and not meaning.has_balance(bearers, job.loads[position].load)
+    :overloaded(position, usage) => position < job.loads.size
+      and job.is_met_by(all, job.loads[..position])
+      and meaning.is_least_usage(bearers, job.loads[position].load, usage)
+      and usage.top() > usage.bottom()
+  }
 }
 
 // Whether the chosen candidates will do, and wouldn't if any one of them were left out.
