@@ -3,19 +3,41 @@
 part proofs/job
 
 import ./bearing { Balance }
-import ./load { Resultant }
+import ./fraction { Fraction }
+import ./load { Load, Resultant }
 import ./margin as margins { Allowance }
 import ./meaning
 import ./picks
+import ./shape { Shape }
 import ./slip
 import ./support as supporting { Support }
 
 // The allowances are for the margin, if there's one.
-internal data Job {
-  fixed: List<Support>,
-  candidates: List<Support>,
-  loads: List<Resultant>,
-  allowances: List<Allowance>?,
+internal type Job {
+  pub readonly fixed: List<Support>,
+  pub readonly candidates: List<Support>,
+  pub readonly loads: List<Resultant>,
+  pub readonly allowances: List<Allowance>?,
+}
+  claim if @allowances is some(allowances) { margins.let_escapes_slip(allowances) }
+
+internal fn Job.new(
+  shape: Shape,
+  take fixed: List<Support>,
+  take candidates: List<Support>,
+  loads: [Load],
+  margin: Fraction?,
+) -> Job {
+  proved require if margin is some(given) { given.top() >= 0 }
+  claim result.fixed == old fixed and result.candidates == old candidates
+  claim result.stands_for(shape, loads, margin)
+
+  allowances = margin.map(given => margins.allowances(shape, given))
+  if margin is some(given) and allowances is some(made) {
+    proof margins.escapes_slip(shape, given, made)
+  }
+
+  Job { fixed, candidates, loads: loads.map(load => Resultant(load)), allowances }
 }
 
 // The fixed pins, followed by the chosen candidates.
@@ -57,6 +79,19 @@ internal fn Job.balances(self, chosen: [Size]) -> List<Balance>? {
   }
 
   balances
+}
+
+// Whether the job has the totals of the caller's loads, and the allowances for the caller's margin.
+internal spec fn Job.stands_for(self, shape: Shape, loads: [Load], margin: Fraction?) -> Bool {
+  @loads.size == loads.size
+    and (every at, load in loads { @loads[at].load == load })
+    and if margin is some(given) {
+      @allowances is some(allowances)
+        and given.top() >= 0
+        and margins.are_of(shape, given, allowances)
+    } else {
+      @allowances is none
+    }
 }
 
 internal spec fn Job.joined(self, chosen: [Size]) -> [Support] {

@@ -9,6 +9,7 @@ import ./cost { Cost }
 import ./escape
 import ./estimate { Estimate }
 import ./fraction { Fraction }
+import ./holes
 import ./job as jobs { Job }
 import ./load { Load, Resultant }
 import ./load_spares
@@ -34,9 +35,18 @@ pub type LoadChoice =
   | gives_way(Size, Motion)
   | overloaded(Size, Fraction)
 
+// Turns positions among a job's candidates into the positions that those have in the caller's list.
+internal fn LoadChoice.renumbered(take self, listed_at: [Size]) -> LoadChoice {
+  proved require if self is :borne(chosen, _) { picks.are_positions(chosen, listed_at.size) }
+
+  match take self {
+    :borne(chosen, balances) => :borne(chosen.map(at => listed_at[at]), balances)
+    other => other
+  }
+}
+
 // Starts from the picks that hold by the margin, if there's one.
 internal fn pick(job: Job) -> LoadChoice {
-  proved require if job.allowances is some(allowances) { margins.let_escapes_slip(allowances) }
   claim result.is_true_of(job)
 
   allowances = job.allowances else return pick_for_loads(job, [])

@@ -12,7 +12,7 @@ import ./holes
 import ./job { Job }
 import ./load as loading { Resultant }
 import ./load_choice
-import ./margin as margins { Allowance }
+import ./margin as margins
 import ./meaning
 import ./picks
 import ./point
@@ -345,56 +345,15 @@ pub fn choose_for_loads(
     }
   }
 
-  var allowances: List<Allowance>? = none
-  if margin is some(given) {
-    if given.sign() < 0 { fail BadMargin.negative }
-    allowances = margins.allowances(shape, given)
-  }
-
-  fixed_pins = contact.place(shape, support.contacts_of(contacts), :contact)
-  offered_pins = contact.place(shape, support.contacts_of(candidates), :candidate)
-  fixed = support.rate(fixed_pins, contacts, strength, :contact)
-  listed = support.rate(offered_pins, candidates, strength, :candidate)
+  if margin is some(given) and given.sign() < 0 { fail BadMargin.negative }
+  (fixed, offered) = support.place_and_rate(shape, contacts, candidates, strength)
   open = holes.open_positions(contacts, candidates)
-  job = Job {
-    fixed,
-    candidates: open.map(at => listed[at]),
-    loads: loads.map(load => Resultant(load)),
-    allowances,
-  }
-
+  job = Job(shape, fixed, open.map(at => offered[at]), loads, margin)
   answer = load_choice.pick(job)
-  proof {
-    (supports, touches) = (job.fixed + job.candidates, meaning.unrated(all))
-    support.supports_stand_for_contacts(supports, shape, all, strength)
-    contact.pins_stand_for_contacts(shape, touches, support.pins_in(supports))
-    escape.best_stands_for_contacts(shape, touches, support.pins_in(supports))
-    if margin is some(given) and job.allowances is some(eased) {
-      margins.allowances_stand_for_margin(shape, touches, support.pins_in(supports), given, eased)
-    }
-
-    match answer {
-      :gives_way(position, _) | :overloaded(position, _) => {
-        bearing.driven_stands_for_contacts(supports, shape, touches, job.loads[position])
-      }
-      :borne(chosen, _) => load_choice.picks_stand_for_candidates(
-        job,
-        chosen,
-        shape,
-        contacts,
-        meaning.not_passed_over(contacts, candidates),
-        strength,
-        loads,
-        margin,
-      )
-      else => {}
-    }
-  }
-
-  match take answer {
-    :borne(chosen, balances) => :borne(chosen.map(at => open[at]), balances)
-    other => other
-  }
+  proof load_choice.answer_stands_for_call(
+    answer, job, open, shape, contacts, candidates, strength, loads, margin,
+  )
+  answer.renumbered(open)
 }
 
 // Moves each measured contact to the nearest point of the outline, by at most the tolerance, so

@@ -6,7 +6,7 @@
 part proofs/support
 
 import big { Integer }
-import ./contact { Contact, Pin, Role }
+import ./contact { BadContact, Contact, Pin, Role }
 import ./fraction { Fraction }
 import ./meaning { Amount, Bearer }
 import ./shape { Shape }
@@ -78,6 +78,19 @@ internal fn rate(
   }
 
   supports
+}
+
+// Returns the supports of the contacts and of the candidates. Both lists are placed before either
+// is rated, since a strength is refused last.
+internal fn place_and_rate(
+  shape: Shape,
+  contacts: [RatedContact],
+  candidates: [RatedContact],
+  general: Fraction,
+) -> (List<Support>, List<Support>) fails BadContact | BadStrength {
+  fixed = contact.place(shape, contacts_of(contacts), :contact)
+  offered = contact.place(shape, contacts_of(candidates), :candidate)
+  (rate(fixed, contacts, general, :contact), rate(offered, candidates, general, :candidate))
 }
 
 internal fn pins_of(supports: [Support]) -> List<Pin> {

@@ -1,4 +1,5 @@
-// Why the picks bear every load, and none is spare.
+// Why running out of candidates means that all are picked, and why an answer for a job is also
+// true of the caller's contacts.
 
 part of load_choice
 
@@ -19,20 +20,7 @@ proof fn picks_count_up(chosen: [Size], count: Int, done: Int) {
   if done > 0 { picks_count_up(chosen, count, done - 1) }
 }
 
-// Whether the job has the totals of the caller's loads, and the allowances for the caller's margin.
-spec fn stand_for(job: Job, shape: Shape, loads: [Load], margin: Fraction?) -> Bool {
-  job.loads.size == loads.size
-    and (every at, load in loads { job.loads[at].load == load })
-    and if margin is some(given) {
-      job.allowances is some(allowances)
-        and given.top() >= 0
-        and margins.are_of(shape, given, allowances)
-    } else {
-      job.allowances is none
-    }
-}
-
-internal proof fn sufficing_will_do(
+proof fn met_job_will_do(
   job: Job,
   supports: [Support],
   shape: Shape,
@@ -42,7 +30,7 @@ internal proof fn sufficing_will_do(
   margin: Fraction?,
 ) {
   require supporting.stand_for(supports, shape, contacts, general),
-    stand_for(job, shape, loads, margin)
+    job.stands_for(shape, loads, margin)
   claim supporting.bearers_of(supports) == meaning.bearers(shape, contacts, general)
   claim job.is_met_by(supports, job.loads)
     == meaning.will_do(shape, contacts, general, loads, margin)
@@ -58,7 +46,7 @@ internal proof fn sufficing_will_do(
   }
 }
 
-internal proof fn picks_stand_for_candidates(
+proof fn picks_stand_for_candidates(
   job: Job,
   chosen: [Size],
   shape: Shape,
@@ -70,13 +58,13 @@ internal proof fn picks_stand_for_candidates(
 ) {
   require supporting.stand_for(job.fixed, shape, contacts, general),
     supporting.stand_for(job.candidates, shape, candidates, general)
-  require stand_for(job, shape, loads, margin),
+  require job.stands_for(shape, loads, margin),
     job.is_done_by(chosen, job.loads) and job.has_no_spare(chosen)
   claim supporting.bearers_of(job.joined(chosen))
     == meaning.bearers(shape, picks.joined(contacts, candidates, chosen), general)
   claim just_do(shape, contacts, candidates, chosen, general, loads, margin)
 
-  sufficing_will_do(
+  met_job_will_do(
     job,
     job.joined(chosen),
     shape,
@@ -95,7 +83,7 @@ internal proof fn picks_stand_for_candidates(
     )
   } by {
     others = chosen.without(position)
-    sufficing_will_do(
+    met_job_will_do(
       job,
       job.joined(others),
       shape,
@@ -105,4 +93,94 @@ internal proof fn picks_stand_for_candidates(
       margin,
     )
   }
+}
+
+// The job's candidates are those at the `open` positions in the caller's list.
+internal proof fn answer_stands_for_call(
+  answer: LoadChoice,
+  job: Job,
+  open: [Size],
+  shape: Shape,
+  contacts: [RatedContact],
+  candidates: [RatedContact],
+  general: Fraction,
+  loads: [Load],
+  margin: Fraction?,
+) {
+  spec kept = meaning.not_passed_over(contacts, candidates)
+  spec all = contacts + kept
+  spec touches = meaning.unrated(all)
+  spec bearers = meaning.bearers(shape, all, general)
+
+  require answer.is_true_of(job),
+    job.stands_for(shape, loads, margin),
+    holes.are_open(contacts, candidates, open)
+  require supporting.stand_for(job.fixed, shape, contacts, general),
+    supporting.stand_for(job.candidates, shape, kept, general)
+
+  claim if answer is :escapes(motion) { meaning.is_best_escape(shape, touches, motion.value()) }
+  claim if answer is :loose(motion) and margin is some(given) {
+    meaning.holds(shape, touches) and meaning.slips(shape, touches, given, motion.value())
+  }
+
+  claim supporting.bearers_of(job.fixed + job.candidates) == bearers
+  claim if answer is :gives_way(position, _) | :overloaded(position, _) {
+    meaning.will_do(shape, all, general, loads[..position], margin)
+  }
+
+  claim if answer is :gives_way(position, motion) {
+    meaning.is_best_driven(shape, touches, loads[position], motion.value())
+  }
+
+  claim if answer is :borne(chosen, _) {
+    listed = chosen.map(at => open[at])
+    just_do(shape, contacts, candidates, listed, general, loads, margin)
+      and supporting.bearers_of(job.joined(chosen))
+        == meaning.bearers(shape, picks.joined(contacts, candidates, listed), general)
+  }
+
+  supports = job.fixed + job.candidates
+  pins = supporting.pins_in(supports)
+  supporting.supports_stand_for_contacts(supports, shape, all, general)
+  contact.pins_stand_for_contacts(shape, touches, pins)
+  escape.best_stands_for_contacts(shape, touches, pins)
+  if margin is some(given) and job.allowances is some(allowances) {
+    margins.allowances_stand_for_margin(shape, touches, pins, given, allowances)
+  }
+
+  if answer is :gives_way(position, _) {
+    bearing.driven_stands_for_contacts(supports, shape, touches, job.loads[position])
+  }
+
+  if answer is :borne(chosen, _) {
+    picks_stand_for_candidates(job, chosen, shape, contacts, kept, general, loads, margin)
+    listed = chosen.map(at => open[at])
+    renumbering_keeps_picks(contacts, candidates, open, chosen, listed)
+    prove every position in 0..chosen.size {
+      picks.joined(contacts, candidates, listed.without(position))
+        == picks.joined(contacts, kept, chosen.without(position))
+    } by {
+      renumbering_keeps_picks(
+        contacts,
+        candidates,
+        open,
+        chosen.without(position),
+        listed.without(position),
+      )
+    }
+  }
+}
+
+proof fn renumbering_keeps_picks(
+  contacts: [RatedContact],
+  candidates: [RatedContact],
+  open: [Size],
+  chosen: [Size],
+  listed: [Size],
+) {
+  require holes.are_open(contacts, candidates, open), picks.are_positions(chosen, open.size)
+  require listed.size == chosen.size, every position, at in chosen { listed[position] == open[at] }
+  claim picks.are_positions(listed, candidates.size)
+  claim picks.joined(contacts, candidates, listed)
+    == picks.joined(contacts, meaning.not_passed_over(contacts, candidates), chosen)
 }
