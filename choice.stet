@@ -1,4 +1,4 @@
-// Picks extra pins from a list of candidates.
+// Picks extra pins that leave no escape.
 
 part proofs/choice
 

@@ -68,7 +68,7 @@ Checked is Goal {
 data Screening { needed: Set<Size>, doubtful: List<Resultant> }
 
 // If leaving out the pick seems to overload the others, the motion by which it does may show that
-// it's needed, along with later picks. It stops as soon as one does.
+// it's needed, along with later picks. The remaining loads are then skipped.
 fn screen(job: Job, estimate: Estimate, chosen: [Size], position: Size) -> Screening {
   proved require estimate.count() == job.candidates.size
   proved require picks.are_picks(chosen, job.candidates.size) and position < chosen.size

@@ -52,7 +52,7 @@ internal spec fn are_rising(chosen: [Size]) -> Bool {
   }
 }
 
-// Whether these are in the order that an answer has them in.
+// Whether these are in rising order, as they are in an answer.
 internal spec fn are_picks(chosen: [Size], count: Int) -> Bool {
   are_positions(chosen, count) and are_rising(chosen)
 }

@@ -1,4 +1,4 @@
-// Decides whether some pins hold a shape by a margin.
+// Decides whether some pins hold a shape by a margin, and picks extra pins that do.
 
 part proofs/slip
 
