@@ -88,8 +88,6 @@ fn guessed_pass(job: Job, estimate: Estimate, edit chosen: List<Size>) {
   claim job.is_done_by(chosen, []) and job.has_no_spare(chosen)
 
   for load in job.loads {
-    invariant job.is_done_by(chosen, [])
-
     if estimate.overload(chosen, load) is none { continue }
     spec before = chosen
     _ = add_picks(job, load, edit chosen)

@@ -78,8 +78,6 @@ fn screen(job: Job, estimate: Estimate, chosen: [Size], position: Size) -> Scree
   others = picks.without(chosen, position)
   var needed = Set<Size>(), doubtful = List<Resultant>()
   for load in job.loads {
-    invariant are_shown(job, chosen, needed) and every other in doubtful { job.loads.has(other) }
-
     motion = estimate.overload(others, load) else continue
     shown = need.shown_by(motion, job.supports(chosen), load)
     for at in position..chosen.size {

@@ -37,6 +37,8 @@ internal fn drop<G: Goal>(goal: G, edit chosen: List<Size>) {
   var kept = 0, needed = Set<Size>()
   while kept < chosen.size {
     decreases chosen.size - kept
+
+    // Dropping a pick loses nothing that's assured, and those that have been kept are needed.
     invariant picks.are_picks(chosen, goal.candidate_count()) and goal.is_assured(chosen)
     invariant are_needed(goal, chosen, kept) and are_each_needed(goal, chosen, needed)
 

@@ -13,8 +13,6 @@ internal proof fn Job.more_still_do(self, fewer: [Size], more: [Size], loads: [R
   require @is_done_by(fewer, loads)
   claim @is_done_by(more, loads)
 
-  @pins_of_picks(fewer)
-  @pins_of_picks(more)
   if @allowances is some(allowances) {
     slip.more_stay_firm(
       supporting.pins_in(@fixed),

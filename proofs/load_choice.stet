@@ -159,14 +159,6 @@ internal proof fn answer_stands_for_call(
     prove every position in 0..chosen.size {
       picks.joined(contacts, candidates, listed.without(position))
         == picks.joined(contacts, kept, chosen.without(position))
-    } by {
-      renumbering_keeps_picks(
-        contacts,
-        candidates,
-        open,
-        chosen.without(position),
-        listed.without(position),
-      )
     }
   }
 }
